@@ -1,0 +1,72 @@
+// Times on the cafe's wall clock, to the minute.
+import time
+
+pub const minutes_per_day = 1440
+
+// Minutes since the start of 1970. The range covers the years 0 to 9999.
+pub type Minute = Int where -719_528 * minutes_per_day <= it <= 2_932_897 * minutes_per_day
+
+// Minutes since midnight.
+pub type TimeOfDay = Int where 0 <= it < minutes_per_day
+
+// A stretch of time, which includes `from` and stops just before `until`.
+pub data Span { from: Minute, until: Minute } where from < until
+
+pub fn Span.size(self) -> Int { @until - @from }
+
+pub fn Span.has(self, at: Int) -> Bool { @from <= at < @until }
+
+pub fn Span.overlaps(self, other: Span) -> Bool { @from < other.until and other.from < @until }
+
+// Returns how many minutes `at` is before the start or after the end.
+pub fn Span.distance_to(self, at: Minute) -> Int { max(max(@from - at, at - @until), 0) }
+
+// The same hours on every day. They run past midnight if they close earlier than they open.
+pub data Hours { opens: TimeOfDay, closes: TimeOfDay } where opens != closes
+
+pub fn Hours.size(self) -> Int { (@closes - @opens).floor_mod(minutes_per_day) }
+
+pub fn Hours.has(self, at: Minute) -> Bool {
+  // It's less time since they last opened than they stay open for.
+  claim result == ((at - @opens).floor_mod(minutes_per_day) < @size())
+
+  now = at.floor_mod(minutes_per_day)
+  if @opens < @closes { @opens <= now < @closes } else { now >= @opens or now < @closes }
+}
+
+// Returns the minutes from `at` until the hours next close, which is never 0.
+pub fn Hours.closes_in(self, at: Minute) -> Int {
+  (@closes - at - 1).floor_mod(minutes_per_day) + 1
+}
+
+// Returns the minutes from `at` until the hours open, or 0 if they're open.
+pub fn Hours.opens_in(self, at: Minute) -> Int { max(@closes_in(at) - @size(), 0) }
+
+pub fn on_date(date: time.Date, minutes: Int) -> Minute {
+  date.day_number() * minutes_per_day + minutes
+}
+
+// As in "09:05".
+pub fn time_text(at: Int) -> Text {
+  now = at.floor_mod(minutes_per_day)
+  "{(now / 60).zero_pad(2)}:{(now % 60).zero_pad(2)}"
+}
+
+// As in "2027-01-08 09:05".
+pub fn date_time_text(at: Minute) -> Text {
+  "{time.Date.from_day_number(at.floor_div(minutes_per_day))} {time_text(at)}"
+}
+
+// As in "45m", "2h" or "2h05m".
+pub fn length_text(minutes: Int) -> Text {
+  if minutes < 60 { return "{minutes}m" }
+  if minutes % 60 == 0 { "{minutes / 60}h" } else { "{minutes / 60}h{(minutes % 60).zero_pad(2)}m" }
+}
+
+Span is Shown {
+  fn text(self) -> Text { "{date_time_text(@from)}-{time_text(@until)}" }
+}
+
+Hours is Shown {
+  fn text(self) -> Text { "{time_text(@opens)}-{time_text(@closes)}" }
+}
