@@ -1,0 +1,125 @@
+// Spends a customer's credit on their sessions, a minute at a time. Other modules guess whose
+// sessions they are and what was bought, but every figure for time comes from here.
+import ./clock { Hours, Minute, Span }
+
+// Time that was bought. With `hours`, it can only be used during them.
+pub data Credit { minutes: Size, hours: Hours? = none }
+
+// One minute on one computer. `timer` is its session's position among the customer's.
+pub data Use { timer: Size, at: Minute }
+
+// `payers[i]` is the position of the credit that paid for `uses[i]`, or none if it's unpaid.
+// `left[c]` is what remains of credit c.
+pub data Ledger { uses: List<Use>, payers: List<Size?>, left: List<Size> }
+
+pub fn Ledger.unpaid(self) -> Size { @payers.count(payer => payer is none) }
+
+pub fn Credit.applies_at(self, at: Minute) -> Bool {
+  claim result == not (@hours is some(limited) and not limited.has(at))
+
+  if @hours is some(hours) { hours.has(at) } else { true }
+}
+
+// The credit with the lowest rank is spent first. That's the one whose hours close soonest, or are
+// shortest, so that credit for any time is kept for the minutes that nothing else can pay for.
+fn Credit.rank_at(self, at: Minute) -> (Int, Int) {
+  hours = @hours else return (Int.max_value(), 0)
+  (hours.closes_in(at), hours.size())
+}
+
+// Returns the position of the credit that pays for a minute. Among equals, it's the first.
+fn choose_payer(credits: [Credit], left: [Size], at: Minute) -> Size? {
+  require left.size == credits.size
+  claim if result is some(c) {
+    c < credits.size and left[c] > 0 and credits[c].applies_at(at)
+  }
+
+  claim if result is none {
+    every c in 0..credits.size { left[c] == 0 or not credits[c].applies_at(at) }
+  }
+
+  var best: Size? = none
+  for c, credit in credits {
+    if left[c] == 0 or not credit.applies_at(at) { continue }
+    if best is some(other) and credits[other].rank_at(at) <= credit.rank_at(at) { continue }
+    best = c
+  }
+
+  best
+}
+
+spec fn has_every_powered_minute(uses: [Use], timers: [Span], outages: [Span]) -> Bool {
+  every timer, span in timers {
+    every at in span.from..span.until {
+      uses.has(Use { timer, at }) or any outage in outages { outage.from <= at < outage.until }
+    }
+  }
+}
+
+spec fn is_in_order(uses: [Use]) -> Bool {
+  every j in 0..uses.size {
+    every i in 0..j {
+      uses[i].timer < uses[j].timer or (uses[i].timer == uses[j].timer and uses[i].at < uses[j].at)
+    }
+  }
+}
+
+// Returns the minutes for which the timers ran and the power was on.
+pub fn powered_uses(timers: [Span], outages: [Span]) -> List<Use> {
+  var uses = List<Use>()
+  for timer, span in timers {
+    cuts = outages.filter(outage => outage.overlaps(span))
+    for at in span.from..span.until {
+      if not cuts.any(cut => cut.has(at)) { uses.push(Use { timer, at }) }
+    }
+  }
+
+  uses
+}
+
+// Pays for the minutes in order, so a late payment settles what was used before it, and any unpaid
+// use comes last.
+pub fn settle(timers: [Span], outages: [Span], credits: [Credit]) -> Ledger {
+  // Each bought minute pays for one minute of use, or else is left.
+  claim result.payers.size == result.uses.size and result.left.size == credits.size
+  claim every c in 0..credits.size {
+    result.payers.count(payer => payer == c) + result.left[c] == credits[c].minutes
+  }
+
+  // Only a minute when a timer ran and the power was on is charged.
+  claim every use in result.uses {
+    use.timer < timers.size
+      and timers[use.timer].from <= use.at < timers[use.timer].until
+      and every outage in outages { use.at < outage.from or use.at >= outage.until }
+  }
+
+  // Each such minute is there, and only once.
+  claim has_every_powered_minute(result.uses, timers, outages)
+  claim is_in_order(result.uses)
+
+  // A credit pays only during its hours.
+  claim every i, payer in result.payers {
+    if payer is some(c) {
+      c < credits.size and credits[c].applies_at(result.uses[i].at)
+    }
+  }
+
+  // No minute is unpaid while credit that could pay for it is left.
+  claim every i, payer in result.payers {
+    if payer is none {
+      every c in 0..credits.size {
+        result.left[c] == 0 or not credits[c].applies_at(result.uses[i].at)
+      }
+    }
+  }
+
+  uses = powered_uses(timers, outages)
+  var payers = List<Size?>(), left = credits.map(credit => credit.minutes)
+  for use in uses {
+    payer = choose_payer(credits, left, use.at)
+    if payer is some(c) { left[c] -= 1 }
+    payers.push(payer)
+  }
+
+  Ledger { uses, payers, left }
+}
