@@ -1,0 +1,97 @@
+// Works out what an amount of money could buy from the price list.
+import ./clock { Hours, Minute }
+import ./ledger { Credit }
+
+pub type Money = Decimal(2)
+
+// The upper limit is far beyond any real sale, and keeps the sums from overflowing.
+pub type Amount = Money where 0 < it <= 100_000_000
+
+pub type Length = Int where 1 <= it <= 1 << 40
+
+// An hourly rate sells any fraction of an hour. A package is only sold whole.
+pub type Kind = hourly | package(minutes: Length)
+
+// A line of the price list.
+pub data Offer { name: Text, price: Amount, kind: Kind, hours: Hours? = none }
+
+// The share of a payment that went on one offer. `offer` is its position in the price list.
+pub data Part { offer: Size, cost: Amount, credit: Credit }
+
+// One way to spend the whole of a payment.
+pub data Reading { parts: List<Part> }
+
+pub fn Reading.minutes(self) -> Int { @parts.sum(part => part.credit.minutes) }
+
+// Returns the most that a package can give from `start`, which is the rest of one night.
+fn Offer.minutes_available(self, start: Minute) -> Int? {
+  hours = try @hours
+  min(hours.closes_in(start), hours.size())
+}
+
+// Returns the minutes that `cost` buys from `start`, or none if it can't all go on this offer.
+fn Offer.minutes_for(self, cost: Amount, start: Minute) -> Int? {
+  match @kind {
+    :hourly => {
+      minutes = cost.units * 60 / @price.units
+      if minutes > 0 { minutes } else { none }
+    }
+    :package(length) => {
+      if cost.units % @price.units != 0 { return none }
+      minutes = cost.units / @price.units * length
+      available = @minutes_available(start) else return minutes
+
+      // Nobody buys one more package when the night ends before it would begin.
+      if minutes - length < available { min(minutes, available) } else { none }
+    }
+  }
+}
+
+// Returns the cost of as many whole packages as `amount` buys, or none if that's no packages.
+fn Offer.cost_of_most_packages(self, amount: Amount, start: Minute) -> Amount? {
+  :package(length) = @kind else return none
+  var count = amount.units / @price.units
+  if @minutes_available(start) is some(available) { count = min(count, available.ceil_div(length)) }
+  Amount.of(@price * count)
+}
+
+fn buy(offers: [Offer], offer: Size, cost: Amount, start: Minute) -> Part? {
+  minutes = try offers[offer].minutes_for(cost, start)
+  Part { offer, cost, credit: Credit { minutes, hours: offers[offer].hours } }
+}
+
+// Returns each way to spend `amount` on time that begins at `start`: all on one offer, or on as
+// many of one package as it buys and the rest on one other offer. `on_sale` has positions in
+// `offers`.
+pub fn readings(offers: [Offer], on_sale: [Size], amount: Amount, start: Minute) -> List<Reading> {
+  // No money is spent twice, and none is left over.
+  claim every reading in result { reading.parts.sum(part => part.cost.units) == amount.units }
+
+  // Time that's bought from a night offer is limited to that offer's hours.
+  claim every reading in result {
+    every part in reading.parts {
+      part.offer < offers.size and part.credit.hours == offers[part.offer].hours
+    }
+  }
+
+  var found = List<Reading>()
+  for first in on_sale {
+    if buy(offers, first, amount, start) is some(whole) {
+      found.push(Reading { parts: [whole] })
+      continue
+    }
+
+    cost = offers[first].cost_of_most_packages(amount, start) else continue
+    packages = buy(offers, first, cost, start) else panic("whole packages can be bought")
+    rest = Amount.of(amount - cost) else panic("the packages didn't take the whole amount")
+    for second in on_sale {
+      if second == first { continue }
+      extra = buy(offers, second, rest, start) else continue
+      if not found.has(Reading { parts: [extra, packages] }) {
+        found.push(Reading { parts: [packages, extra] })
+      }
+    }
+  }
+
+  found
+}
