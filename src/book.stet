@@ -1,0 +1,22 @@
+// What the owner typed in, once it has been checked.
+import ./clock { Minute, Span }
+import ./prices { Amount, Offer }
+
+// A line of the notebook. `at` is rough. `offer` is a position in the price list, if the notebook
+// says what was sold.
+pub data Payment { at: Minute, seat: Text, amount: Amount, offer: Size? = none }
+
+// One run of a computer's timer.
+pub data Session { span: Span, seat: Text, customer: Text? = none }
+
+pub data Shift { span: Span, attendant: Text }
+
+// All but the offers are in order of time. No two shifts overlap, nor do two outages, or two
+// sessions on one seat.
+pub data Book {
+  offers: List<Offer> = [],
+  payments: List<Payment> = [],
+  sessions: List<Session> = [],
+  shifts: List<Shift> = [],
+  outages: List<Span> = [],
+}
