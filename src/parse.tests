@@ -1,0 +1,81 @@
+import ./clock { Hours }
+
+fn read_text(text: Str) -> Book { read_book([Source { name: "f", text }]) }
+
+// The lines come after a price list and a date, so the first of them is line 3.
+fn mistakes_in(lines: Str) -> List<Text> {
+  _ = read_text("hourly Regular 20\ndate 1970-01-01\n{lines}") catch e { return e.messages }
+  []
+}
+
+test "reads every kind of line, in any order" {
+  text = """
+    \u{feff}# Thursday
+    date 1970-01-01\r
+    timer 23:30-0:30 #3 Jun  Reyes # fell asleep
+    Timer 9:00-10:00 PC1
+    paid 23:25 #3 80 night
+    paid 9:05 pc1 12.50
+    outage 14:00-14:30
+    shift 8:00-16:00 Ana Cruz
+
+    hourly Regular 20
+    package Night 80 8h 22:00-6:00
+    """
+  night = Hours { opens: 1320, closes: 360 }
+  expect read_text(text) == Book {
+    offers: [
+      Offer { name: "Regular", price: 20, kind: :hourly },
+      Offer { name: "Night", price: 80, kind: :package(480), hours: night },
+    ],
+    payments: [
+      Payment { at: 545, seat: "PC1", amount: 12.50 },
+      Payment { at: 1405, seat: "#3", amount: 80, offer: 1 },
+    ],
+    sessions: [
+      Session { span: Span { from: 540, until: 600 }, seat: "PC1" },
+      Session { span: Span { from: 1410, until: 1470 }, seat: "#3", customer: "Jun Reyes" },
+    ],
+    shifts: [Shift { span: Span { from: 480, until: 960 }, attendant: "Ana Cruz" }],
+    outages: [Span { from: 840, until: 870 }],
+  }
+}
+
+test "lists every mistake, in order of line" {
+  expect mistakes_in("paid 9:00 PC1 20 Gold\npayed 9:00 PC1 20\npaid 9:00 20\ntimer 9-10 PC1") == [
+    "f:3: the price list has no 'Gold'",
+    "f:4: 'payed' isn't one of hourly, package, date, shift, paid, timer, outage",
+    "f:5: expected: paid TIME SEAT AMOUNT [RATE-OR-PACKAGE]",
+    "f:6: '9' isn't a time from 0:00 to 23:59",
+  ]
+}
+
+test "refuses a price list that makes no sense" {
+  expect mistakes_in("hourly regular 15") == ["f:3: the price list already has 'regular'"]
+  expect mistakes_in("package N 80 9h 22:00-6:00") == ["f:3: the package is longer than its hours"]
+  expect mistakes_in("package N 0.01 61m") == ["f:3: that's less than 0.01 an hour"]
+  expect read_text("") fails Mistakes { .. }
+}
+
+test "refuses overlaps, but not ranges that touch or are on different seats" {
+  expect mistakes_in("timer 9:00-12:00 A\ntimer 9:30-10:00 a\ntimer 11:00-13:00 A")
+    == ["f:4: this overlaps the timer for A at f:3", "f:5: this overlaps the timer for A at f:3"]
+  expect mistakes_in("shift 16:00-9:00 Ben\ndate 1970-01-02\nshift 8:00-16:00 Ana")
+    == ["f:5: this overlaps the shift at f:3"]
+  expect mistakes_in("outage 9:00-9:30\noutage 9:29-9:40")
+    == ["f:4: this overlaps the outage at f:3"]
+  expect mistakes_in("timer 9:00-10:00 A\ntimer 10:00-11:00 A\ntimer 9:00-11:00 B").is_empty()
+}
+
+test "each file needs its own date, and a missing or bad one is reported once" {
+  expect mistakes_in("timer 9:00-10:00 A\ndate tomorrow\ntimer 9:00-10:00 A")
+    == ["f:4: 'tomorrow' isn't a date like 2027-01-08"]
+
+  sources = [
+    Source { name: "a", text: "hourly Regular 20\ndate 2027-01-08" },
+    Source { name: "b", text: "paid 9:00 A 20\npaid 9:30 A 20" },
+  ]
+  expect read_book(sources) fails Mistakes {
+    messages: ["b:1: a line such as 'date 2027-01-08' has to come before this one"],
+  }
+}
