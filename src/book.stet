@@ -20,3 +20,9 @@ pub data Book {
   shifts: List<Shift> = [],
   outages: List<Span> = [],
 }
+
+// Reads a clock that stops during power cuts. Waits are measured on it, so that a power cut doesn't
+// separate a customer from their payment or their credit.
+pub fn Book.powered_time(self, at: Minute) -> Minute {
+  at - @outages.sum(outage => (at - outage.from).clamp(0, outage.size()))
+}

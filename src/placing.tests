@@ -1,0 +1,33 @@
+import ./helpers { book_of }
+
+// Returns the positions of each session's payments.
+fn placed(lines: Str) -> Text {
+  "{place_payments(book_of(lines), 15).sessions.map(paid => paid.payments)}"
+}
+
+test "a payment may be up to the slack before or after its session, on the same seat" {
+  expect placed("timer 9:00-10:00 A; paid {each("8:45", "9:30", "10:15")} A 20") == "[[0]]"
+  stray = each("8:44 A", "10:16 A", "9:00 B")
+  expect place_payments(book_of("timer 9:00-10:00 A; paid {stray} 20"), 15).unplaced == [0]
+}
+
+test "only a payment near the start opens a session" {
+  book = book_of("timer 9:00-10:00 A; paid 9:15 A 20; timer 9:00-10:00 B; paid 9:16 B 20")
+  expect place_payments(book, 15).sessions.map(paid => paid.has_opening) == [true, false]
+}
+
+test "a payment that's noted early goes to the next customer's session" {
+  expect placed("timer 9:00-10:00 A; paid 9:00 A 20; timer 10:05-11:05 A; paid 9:55 A 20")
+    == "[[0], [1]]"
+}
+
+test "a customer who pays on leaving isn't mistaken for the next one" {
+  expect placed("timer 9:00-10:00 A; paid 10:04 A 20; timer 10:05-11:05 A; paid 10:05 A 20")
+    == "[[0], [1]]"
+}
+
+test "a power cut doesn't part a payment from its session" {
+  expect placed("paid 13:58 A 20; outage 14:00-15:00; timer 15:02-16:02 A") == "[[0]]"
+  expect placed("timer 13:55-14:00 A; paid 14:00 A 20; outage 14:00-15:00; timer 15:02-15:57 A")
+    == "[[0], []]"
+}
