@@ -1,0 +1,187 @@
+// Settles one customer's visit: decides what each payment bought, and spends it on the sessions.
+import ./book { Book }
+import ./clock { Minute, Span }
+import ./ledger { Credit, Ledger }
+import ./placing { Placing }
+import ./prices { Reading }
+
+// Timers are started and stopped by hand, so this many minutes either way counts as a match.
+pub const close_enough = 5
+
+// How many combinations of readings are kept after each payment. Only a visit with a great many
+// payments has more, and then the simplest are kept.
+const search_width = 200
+
+// All that's known before any visit is settled.
+pub data Evidence { book: read Book, placing: Placing, slack: Int }
+
+pub fn Evidence.new(book: Book, slack: Int) -> Evidence {
+  Evidence { book, placing: placing.place_payments(book, slack), slack }
+}
+
+// What a payment is taken to have bought, and what else it could have. `reading` has no parts if no
+// price fits, and `left` has the unused minutes of each part.
+pub data Purchase { payment: Size, reading: Reading, left: List<Size>, others: List<Reading> }
+
+pub data UnpaidUse { session: Size, span: Span }
+
+// Sessions and payments are positions in the book.
+pub data Visit { sessions: List<Size>, purchases: List<Purchase>, unpaid: List<UnpaidUse> }
+
+pub fn Visit.unpaid_minutes(self) -> Int { @unpaid.sum(use => use.span.size()) }
+
+pub fn Visit.owed_minutes(self) -> Int { @purchases.sum(purchase => purchase.left.sum()) }
+
+// A payment, and the start of the session that it was made at.
+type Sale { payment: Size, session_start: Minute }
+
+// The facts about one visit that stay the same whatever was bought.
+type Search { evidence: read Evidence, timers: [Span], uses: List<ledger.Use> }
+
+// A reading for each payment so far, as its position among that payment's. Credits with the same
+// hours are interchangeable, so they're added up, under the first offer with those hours.
+type Choice { picks: List<Size> = [], pools: List<Size>, part_count: Size = 0 }
+
+// The time that a payment buys starts when the earlier payments' runs out. That's more exact than
+// the notebook, which matters when it's the rest of a night that's being sold.
+fn Search.start_of(self, sale: Sale, bought_before: Int) -> Minute {
+  noted = @evidence.book.payments[sale.payment].at
+  next = @uses.get(bought_before) else return noted
+  if next.at <= noted + @evidence.slack { max(next.at, sale.session_start) } else { noted }
+}
+
+// An offer with hours is on sale during them and just before, or to a customer who stays into them.
+fn Search.is_on_sale(self, offer: prices.Offer, start: Minute) -> Bool {
+  hours = offer.hours else return true
+  wait = hours.opens_in(start)
+  wait <= @evidence.slack
+    or @timers.any(
+      timer => timer.until > start + wait and timer.from < start + hours.closes_in(start)
+    )
+}
+
+// Returns at least one reading, which has no parts if no price fits.
+fn Search.readings(self, sale: Sale, bought_before: Int) -> List<Reading> {
+  offers = @evidence.book.offers
+  payment = @evidence.book.payments[sale.payment]
+  start = @start_of(sale, bought_before)
+  var on_sale = List<Size>()
+  if payment.offer is some(named) { on_sale.push(named) }
+  for at, offer in offers {
+    if @is_on_sale(offer, start) { on_sale.push_unique(at) }
+  }
+
+  var found = prices.readings(offers, on_sale, payment.amount, start)
+  if payment.offer is some(named) { found.retain(reading => reading.parts[0].offer == named) }
+  if found.is_empty() { found.push(Reading { parts: [] }) }
+  found
+}
+
+fn Search.extended(self, choice: Choice, pick: Size, reading: Reading) -> Choice {
+  var next = copy choice
+  next.picks.push(pick)
+  next.part_count += reading.parts.size
+  for part in reading.parts {
+    pool = @evidence.book.offers.find_where(offer => offer.hours == part.credit.hours)
+      else panic("a part has its offer's hours")
+    next.pools[pool] += part.credit.minutes
+  }
+
+  next
+}
+
+// Lower is better. Where the timers can't tell, it's the plainest sale, and then the most time.
+fn Choice.preference(self) -> (Int, Int) { (@part_count, -@pools.sum()) }
+
+// Lower is better: first a match with the timers, then the least unpaid use, then the preference.
+fn Search.score(self, choice: Choice) -> (Bool, Int, (Int, Int)) {
+  var credits = List<Credit>()
+  for pool, minutes in choice.pools {
+    if minutes > 0 {
+      credits.push(Credit { minutes, hours: @evidence.book.offers[pool].hours })
+    }
+  }
+
+  spent = ledger.settle(@timers, @evidence.book.outages, credits)
+  is_match = not @uses.is_empty() and spent.unpaid() + spent.left.sum() <= close_enough
+  (not is_match, spent.unpaid(), choice.preference())
+}
+
+fn Search.best_picks(self, sales: [Sale]) -> List<Size> {
+  var choices: List<Choice> = [Choice { pools: List.filled(@evidence.book.offers.size, 0) }]
+  for sale in sales {
+    var longer = List<Choice>()
+    for choice in choices {
+      for pick, reading in @readings(sale, choice.pools.sum()) {
+        longer.push(@extended(choice, pick, reading))
+      }
+    }
+
+    longer.sort_by(choice => (choice.preference(), choice.pools[..]))
+    var seen = Set<List<Size>>()
+    choices.clear()
+    for choice in take longer {
+      if choices.size < search_width and seen.add(choice.pools) { choices.push(choice) }
+    }
+  }
+
+  best = choices.min_by(choice => @score(choice)) else panic("every payment has a reading")
+  best.picks
+}
+
+// Joins the unpaid minutes into stretches.
+fn unpaid_uses(spent: Ledger, sessions: [Size]) -> List<UnpaidUse> {
+  var unpaid = List<UnpaidUse>()
+  for i, use in spent.uses {
+    if spent.payers[i] is not none { continue }
+    session = sessions[use.timer]
+    if edit unpaid.last() is some(last) and last.session == session and last.span.until == use.at {
+      last.span.until += 1
+    } else {
+      unpaid.push(UnpaidUse { session, span: Span { from: use.at, until: use.at + 1 } })
+    }
+  }
+
+  unpaid
+}
+
+fn Evidence.settle_sales(self, sessions: [Size], sales: [Sale]) -> Visit {
+  timers = sessions.map(session => @book.sessions[session].span)
+  search = Search { evidence: self, timers, uses: ledger.powered_uses(timers, @book.outages) }
+
+  var purchases = List<Purchase>(), credits = List<Credit>(), bought = 0
+  for i, pick in search.best_picks(sales) {
+    var others = search.readings(sales[i], bought)
+    reading = others.remove(pick)
+    bought += reading.minutes()
+    for part in reading.parts { credits.push(part.credit) }
+    purchases.push(Purchase { payment: sales[i].payment, reading, left: [], others })
+  }
+
+  spent = ledger.settle(timers, @book.outages, credits)
+  var next_credit = 0
+  for edit purchase in purchases {
+    purchase.left.extend(spent.left[next_credit..next_credit + purchase.reading.parts.size])
+    next_credit += purchase.reading.parts.size
+  }
+
+  Visit { sessions: copy sessions, purchases, unpaid: unpaid_uses(spent, sessions) }
+}
+
+// Settles these sessions as one customer's, with the payments that were made at them.
+pub fn Evidence.settle(self, sessions: [Size]) -> Visit {
+  var sales = List<Sale>()
+  for session in sessions {
+    for payment in @placing.sessions[session].payments {
+      sales.push(Sale { payment, session_start: @book.sessions[session].span.from })
+    }
+  }
+
+  sales.sort_by(sale => sale.payment)
+  @settle_sales(sessions, sales)
+}
+
+// Returns a visit with no sessions, in which all that the payment bought is still owed.
+pub fn Evidence.settle_unplaced(self, payment: Size) -> Visit {
+  @settle_sales([], [Sale { payment, session_start: @book.payments[payment].at }])
+}

@@ -1,0 +1,91 @@
+import ./helpers { book_of }
+
+// Settles all the sessions as one visit, and returns what was bought, what's unpaid and what's
+// owed.
+fn settled(lines: Str) -> (Text, Int, Int) {
+  book = book_of(lines)
+  var sessions = List<Size>()
+  for at in 0..book.sessions.size { sessions.push(at) }
+  evidence = Evidence(book, 15)
+  found = if sessions.is_empty() { evidence.settle_unplaced(0) } else { evidence.settle(sessions) }
+  names = found.purchases.map(purchase => {
+    purchase.reading.parts.map(part => book.offers[part.offer].name).join("+")
+  })
+
+  (names.join(" "), found.unpaid_minutes(), found.owed_minutes())
+}
+
+test "the timer shows which price was sold" {
+  expect settled("paid 9:00 A 50; timer 9:00-11:30 A") == ("Regular", 0, 0)
+  expect settled("paid 9:00 A 50; timer 9:00-11:35 A") == ("Regular", 5, 0)
+  expect settled("paid 9:00 A 50; timer 9:00-11:36 A") == ("Promo", 0, 24)
+  expect settled("paid 9:00 A 50; timer 9:00-12:30 A") == ("Promo", 30, 0)
+  expect settled("paid 9:00 A 70; timer 9:00-13:00 A") == ("Promo+Regular", 0, 0)
+}
+
+test "if the timer can't tell, it's the plainest sale, and then the most time" {
+  expect settled("paid 9:00 A 50; timer 9:00-10:00 A") == ("Promo", 0, 120)
+  expect settled("paid 9:00 A 60; timer 9:00-10:00 A") == ("Regular", 0, 120)
+  expect settled("paid 9:00 A 50") == ("Promo", 0, 180)
+  expect settled("paid 5:57 A 80") == ("Regular", 0, 240)
+}
+
+test "a visit's payments are read together" {
+  expect settled("paid 9:00 A 50; paid 11:00 A 100; timer 9:00-17:00 A") == ("Promo Regular", 0, 0)
+}
+
+test "a price that the notebook names is the one that was sold" {
+  expect settled("paid 9:00 A 50 Regular; timer 9:00-12:00 A") == ("Regular", 30, 0)
+  expect settled("paid 9:00 A 70 Promo; timer 9:00-12:30 A") == ("Promo+Regular", 0, 30)
+  expect settled("paid 9:00 A 80 Night; timer 9:00-10:00 A") == ("Night", 60, 480)
+  expect settled("paid 9:00 A 20 Promo; timer 9:00-10:00 A") == ("", 60, 0)
+}
+
+test "a night package is sold only around its hours, and pays only in them" {
+  expect settled("paid 9:00 A 80; timer 9:00-10:00 A") == ("Regular", 0, 180)
+  expect settled("paid 21:50 A 80; timer 21:50-6:20 A") == ("Night", 30, 0)
+  expect settled("paid 21:00 A 100; timer 21:00-6:00 A") == ("Night+Regular", 0, 0)
+}
+
+test "a rough time doesn't change how much of the night was sold" {
+  noted = each("22:50", "23:00", "23:10", "23:45")
+  expect settled("paid {noted} A 80; timer 23:00-6:00 A") == ("Night", 0, 0)
+  expect settled("paid 21:00 A 40; paid {noted} A 80; timer 21:00-6:00 A")
+    == ("Regular Night", 0, 0)
+}
+
+test "night minutes that a power cut took are owed, but don't pay for the morning" {
+  expect settled("paid 23:00 A 80; timer 23:00-6:00 A; outage 23:10-23:50") == ("Night", 0, 40)
+  expect settled("paid 23:00 A 80; timer 23:00-6:30 A; outage 23:10-23:50") == ("Night", 30, 40)
+}
+
+test "unpaid use is split around a power cut" {
+  book = book_of("paid 9:00 A 10; timer 9:00-10:00 A; outage 9:40-9:50")
+  expect Evidence(book, 15).settle([0]).unpaid.map(use => "{use.span}")
+    == ["2027-01-08 09:30-09:40", "2027-01-08 09:50-10:00"]
+}
+
+type Tens = Int where 1 <= it <= 12
+type Used = Int where 1 <= it <= 14 * 60
+
+test "by day, the result is that of trying every combination" (amounts: [Tens; 3], used: Used) {
+  // Each is a number of minutes and a number of parts.
+  var totals: List<(Int, Int)> = [(0, 0)]
+  var lines = "timer 7:00-{clock.time_text(7 * 60 + used)} A"
+  for tens in amounts {
+    lines.add("; paid 7:00 A {tens * 10}")
+    var ways: List<(Int, Int)> = [(tens * 30, 1)]
+    if tens >= 5 {
+      ways.push((tens / 5 * 180 + tens % 5 * 30, if tens % 5 == 0 { 1 } else { 2 }))
+    }
+
+    totals = totals.flat_map(total => ways.map(way => (total.0 + way.0, total.1 + way.1)))
+  }
+
+  best = totals.min_by(((minutes, parts)) => {
+    ((minutes - used).abs() > 5, max(used - minutes, 0), parts, -minutes)
+  }) else panic("there's always one")
+
+  (_, unpaid, owed) = settled(lines)
+  expect (unpaid, owed) == (max(used - best.0, 0), max(best.0 - used, 0))
+}
