@@ -32,6 +32,17 @@ pub fn Visit.unpaid_minutes(self) -> Int { @unpaid.sum(use => use.span.size()) }
 
 pub fn Visit.owed_minutes(self) -> Int { @purchases.sum(purchase => purchase.left.sum()) }
 
+// Returns the minutes by which the time used and the time bought don't add up.
+pub fn Visit.mismatch(self) -> Int { @unpaid_minutes() + @owed_minutes() }
+
+pub fn Visit.is_match(self) -> Bool { @mismatch() <= close_enough }
+
+// A visit with no sessions starts at its payment.
+pub fn Visit.start(self, book: Book) -> Minute {
+  first = @sessions.first() else return book.payments[@purchases[0].payment].at
+  book.sessions[first].span.from
+}
+
 // A payment, and the start of the session that it was made at.
 type Sale { payment: Size, session_start: Minute }
 

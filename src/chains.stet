@@ -1,0 +1,135 @@
+// Chains sessions into visits. The logs don't say who was at a computer, so a session continues a
+// visit only if it has a use for that visit's credit, and starts about when the visit stopped.
+import ./book { Session }
+import ./clock { Minute }
+import ./visit { Evidence, Visit, close_enough }
+
+// The grounds for a link, strongest first. A match is when the time used adds up to the time
+// bought.
+type Grounds = same_seat_match | same_seat_after_outage | move_match | same_seat | move
+
+// Lower is better: the grounds, then the minutes that don't add up, and then the wait.
+type Rank = (Int, Int, Int)
+
+type Link { visit: Size, session: Size, rank: Rank }
+
+type Chainer {
+  evidence: read Evidence,
+  gap: Int,
+  starts: List<Minute>,  // each session's, in powered time
+  ends: List<Minute>,
+  alone: List<Visit>,  // each session, settled by itself
+  visits: List<Visit> = [],
+  open: List<Size> = [],                    // the visits that may still be continued
+  ranks: Map<(Size, Size), Rank?> = Map(),  // a cache, by a visit's last session and the next
+}
+
+fn last_session(found: Visit) -> Size { found.sessions.last() else panic("it has a session") }
+
+fn Chainer.session(self, at: Size) -> read Session { @evidence.book.sessions[at] }
+
+fn Chainer.needs_credit(self, session: Size) -> Bool {
+  not @evidence.placing.sessions[session].has_opening or not @alone[session].unpaid.is_empty()
+}
+
+// The attendant may start the new timer a little before stopping the old one.
+fn Chainer.follows_in_time(self, last: Size, next: Size) -> Bool {
+  @starts[next] <= @ends[last] + @gap
+    and @session(next).span.from >= @session(last).span.until - close_enough
+    and @session(next).span.until > @session(last).span.until
+}
+
+// Returns none unless `next` is likely to be the same customer. A wrong link hides unpaid use, so
+// it takes more to believe in another seat, or in a session that someone paid to start.
+fn Chainer.grounds(self, earlier: Visit, next: Size, joined: Visit) -> Grounds? {
+  before = @session(last_session(earlier))
+  has_opening = @evidence.placing.sessions[next].has_opening
+  explained = earlier.unpaid_minutes() + @alone[next].unpaid_minutes() - joined.unpaid_minutes()
+
+  if before.seat != @session(next).seat {
+    if explained > close_enough and joined.is_match() { return :move_match }
+    is_likely = explained > 0 and earlier.owed_minutes() > close_enough and not has_opening
+    return if is_likely { :move } else { none }
+  }
+
+  if explained > 0 and joined.is_match() { return :same_seat_match }
+  if earlier.owed_minutes() == 0 or explained < 0 { return none }
+  if has_opening and explained <= close_enough { return none }
+  is_after_outage = @evidence.book.has_outage_between(before, @session(next))
+  if is_after_outage { :same_seat_after_outage } else { :same_seat }
+}
+
+fn Chainer.rank(self, earlier: Visit, next: Size) -> Rank? {
+  joined = @evidence.settle(earlier.sessions + [next])
+  grounds = try @grounds(earlier, next, joined)
+  (Int(grounds), joined.mismatch(), (@starts[next] - @ends[last_session(earlier)]).abs())
+}
+
+fn Chainer.links_to(edit self, session: Size) -> List<Link> {
+  var links = List<Link>()
+  if not @needs_credit(session) { return links }
+  for at in copy @open {
+    last = last_session(@visits[at])
+    if not @follows_in_time(last, session) { continue }
+    if not @ranks.has((last, session)) { @ranks[(last, session)] = @rank(@visits[at], session) }
+    if @ranks[(last, session)] is some(rank) { links.push(Link { visit: at, session, rank }) }
+  }
+
+  links
+}
+
+// Returns the visit that a session continues. After a power cut many customers come back at once,
+// so the sessions that are about to start compete with it, and the strongest links win.
+fn Chainer.visit_continued_by(edit self, session: Size) -> Size? {
+  var links = @links_to(session)
+  if links.is_empty() { return none }
+  for rival in session + 1..@starts.size {
+    if @starts[rival] > @starts[session] + @gap + close_enough { break }
+    links.append(@links_to(rival))
+  }
+
+  links.sort_by(link => link.rank)
+  var taken_visits = Set<Size>(), taken_sessions = Set<Size>()
+  for link in links {
+    if taken_visits.has(link.visit) or taken_sessions.has(link.session) { continue }
+    if link.session == session { return link.visit }
+    taken_visits.add(link.visit)
+    taken_sessions.add(link.session)
+  }
+
+  none
+}
+
+// Sessions have to be added in order.
+fn Chainer.add(edit self, session: Size) {
+  @open = @open.filter(at => @ends[last_session(@visits[at])] + @gap >= @starts[session])
+  if @visit_continued_by(session) is some(at) {
+    @visits[at] = @evidence.settle(@visits[at].sessions + [session])
+  } else {
+    @open.push(@visits.size)
+    @visits.push(@alone[session])
+  }
+}
+
+fn guess_visits(evidence: Evidence, gap: Int) -> List<Visit> {
+  sessions = evidence.book.sessions
+  var chainer = Chainer {
+    evidence,
+    gap,
+    starts: sessions.map(session => evidence.book.powered_time(session.span.from)),
+    ends: sessions.map(session => evidence.book.powered_time(session.span.until)),
+    alone: List.filled_by(sessions.size, session => evidence.settle([session])),
+  }
+
+  for session in 0..sessions.size { chainer.add(session) }
+  take chainer.visits
+}
+
+// Returns visits that have each session and each payment once, in order of time. `gap` is the
+// longest wait between two sessions of a visit, not counting power cuts.
+pub fn find_visits(evidence: Evidence, gap: Int) -> List<Visit> {
+  var visits = guess_visits(evidence, gap)
+  for payment in evidence.placing.unplaced { visits.push(evidence.settle_unplaced(payment)) }
+  visits.sort_by(found => found.start(evidence.book))
+  visits
+}

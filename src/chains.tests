@@ -1,0 +1,82 @@
+import ./helpers { book_of }
+
+// Describes each visit by its seats, with +n for minutes owed and -n for minutes unpaid.
+fn chained(lines: Str) -> Text {
+  book = book_of(lines)
+  descriptions = find_visits(Evidence(book, 15), 10).map(found => {
+    var text = found.sessions.map(session => book.sessions[session].seat).join(">")
+    if found.owed_minutes() > 0 { text.add("+{found.owed_minutes()}") }
+    if found.unpaid_minutes() > 0 { text.add("-{found.unpaid_minutes()}") }
+    text
+  })
+
+  descriptions.join(" ")
+}
+
+// This customer stops at 9:30, with 30 minutes left.
+const half_used = "paid 9:00 A 20; timer 9:00-9:30 A"
+
+test "credit follows a customer to another seat" {
+  expect chained("{half_used}; timer 9:32-10:02 B") == "A>B"
+  expect chained("{half_used}; timer 9:32-9:47 B; timer 9:50-10:15 C") == "A>B>C-10"
+  expect chained("{half_used}; paid 9:32 B 20; timer 9:32-11:02 B") == "A>B"
+}
+
+test "the next session starts at most five minutes early, and at most the gap late" {
+  expect chained("{half_used}; timer 9:24-9:54 B") == "A+30 B-30"
+  expect chained("{half_used}; timer 9:25-9:55 B") == "A>B"
+  expect chained("{half_used}; timer 9:40-10:10 B") == "A>B"
+  expect chained("{half_used}; timer 9:41-10:11 B") == "A+30 B-30"
+}
+
+test "a top-up that's paid early carries over to the restarted timer" {
+  expect chained("paid 9:00 A 20; timer 9:00-10:00 A; paid 9:35 A 10; timer 10:03-10:33 A") == "A>A"
+}
+
+test "credit waits out a power cut of any length" {
+  expect chained("{half_used}; outage 9:30-13:00; timer 13:05-13:35 A") == "A>A"
+  expect chained("{half_used}; outage 9:30-13:00; timer 13:05-13:35 B") == "A>B"
+  expect chained("{half_used}; outage 9:30-13:00; timer 13:05-13:55 A; paid 13:30 A 20") == "A>A+40"
+  expect chained("{half_used}; timer 9:38-9:41 B; outage 9:41-13:00; timer 13:05-13:32 B")
+    == "A>B>B"
+  expect chained("{half_used}; outage 9:30-13:00") == "A+30"
+}
+
+test "a promo that's cut off just where the hourly rate would end is still followed" {
+  expect chained("paid 9:00 A 50; timer 9:00-11:30 A; outage 11:30-12:00; timer 12:01-12:31 A")
+    == "A>A"
+}
+
+test "a new customer doesn't inherit the last one's credit" {
+  expect chained("{half_used}; paid 9:32 A 20; timer 9:32-10:32 A") == "A+30 A"
+  expect chained("{half_used}; paid 9:32 A 20; timer 9:32-10:35 A") == "A+30 A-3"
+  expect chained("{half_used}; paid 9:32 B 20; timer 9:32-10:50 B") == "A+30 B-18"
+}
+
+test "unpaid use isn't hidden by a few spare minutes, or by the next customer's payment" {
+  expect chained("paid 9:00 A 20; timer 9:00-9:57 A; timer 10:00-11:00 B") == "A+3 B-60"
+  expect chained("timer 9:00-9:30 A; paid 9:32 A 20; timer 9:32-10:02 A") == "A-30 A+30"
+}
+
+test "one customer's credit goes to only one session, which is the best fit" {
+  expect chained("{half_used}; timer 9:31-9:46 B; timer 9:33-10:03 C") == "A>C B-15"
+}
+
+test "after a power cut, whoever returns to their seat keeps their credit" {
+  expect chained("{half_used}; outage 9:30-10:00; timer 10:01-10:31 B; timer 10:05-10:20 A")
+    == "A>A+15 B-30"
+}
+
+test "two customers swap seats" {
+  other = "paid 9:01 B 30; timer 9:01-9:30 B"
+  expect chained("{half_used}; {other}; timer 9:31-10:32 A; timer 9:31-10:01 B") == "A>B B>A"
+}
+
+test "night credit doesn't follow a customer into the day" {
+  expect chained("paid 1:00 A 80 Night; timer 1:00-5:00 A; outage 5:00-7:00; timer 7:00-8:00 B")
+    == "A+60 B-60"
+}
+
+test "a payment with no session is a visit of its own" {
+  expect chained("{half_used}; paid 8:00 Z 10") == "+30 A+30"
+}
