@@ -125,10 +125,34 @@ fn guess_visits(evidence: Evidence, gap: Int) -> List<Visit> {
   take chainer.visits
 }
 
+// A customer who tops up just as their time runs out carries no credit over, so nothing links their
+// sessions. This shows them as one visit if the timer restarts within a minute. The parts aren't
+// settled again, since it may just as well be the next customer in the queue.
+fn join_top_ups(evidence: Evidence, take visits: List<Visit>) -> List<Visit> {
+  var joined = List<Visit>(), ran_out = Map<(Text, Int), Size>()
+  for next in take visits {
+    first = evidence.book.sessions[next.sessions[0]]
+    last = evidence.book.sessions[last_session(next)]
+    earlier =
+      ran_out.get((first.seat, first.span.from)) else ran_out.get((first.seat, first.span.from - 1))
+    var at = joined.size
+    if earlier is some(found) and evidence.placing.sessions[next.sessions[0]].has_opening {
+      at = found
+      joined[at].append(next)
+    } else {
+      joined.push(next)
+    }
+
+    if next.mismatch() == 0 { ran_out[(last.seat, last.span.until)] = at }
+  }
+
+  joined
+}
+
 // Returns visits that have each session and each payment once, in order of time. `gap` is the
 // longest wait between two sessions of a visit, not counting power cuts.
 pub fn find_visits(evidence: Evidence, gap: Int) -> List<Visit> {
-  var visits = guess_visits(evidence, gap)
+  var visits = join_top_ups(evidence, guess_visits(evidence, gap))
   for payment in evidence.placing.unplaced { visits.push(evidence.settle_unplaced(payment)) }
   visits.sort_by(found => found.start(evidence.book))
   visits

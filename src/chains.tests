@@ -33,6 +33,15 @@ test "a top-up that's paid early carries over to the restarted timer" {
   expect chained("paid 9:00 A 20; timer 9:00-10:00 A; paid 9:35 A 10; timer 10:03-10:33 A") == "A>A"
 }
 
+test "a top-up just as the time runs out continues the visit" {
+  hour = "paid 9:00 A 20; timer 9:00-10:00 A"
+  expect chained(
+    "{hour}; paid 10:00 A 10; timer 10:00-10:30 A; paid 10:30 A 5; timer 10:31-10:40 A"
+  ) == "A>A>A+6"
+  expect chained("{hour}; paid 10:00 A 10; timer 10:02-10:32 A") == "A A"
+  expect chained("{hour}; timer 10:00-10:30 A") == "A A-30"
+}
+
 test "credit waits out a power cut of any length" {
   expect chained("{half_used}; outage 9:30-13:00; timer 13:05-13:35 A") == "A>A"
   expect chained("{half_used}; outage 9:30-13:00; timer 13:05-13:35 B") == "A>B"

@@ -43,6 +43,12 @@ pub fn Visit.start(self, book: Book) -> Minute {
   book.sessions[first].span.from
 }
 
+pub fn Visit.append(edit self, later: Visit) {
+  @sessions.extend(later.sessions)
+  @purchases.extend(later.purchases)
+  @unpaid.extend(later.unpaid)
+}
+
 // A payment, and the start of the session that it was made at.
 type Sale { payment: Size, session_start: Minute }
 
