@@ -1,5 +1,5 @@
-// Chains sessions into visits. The logs don't say who was at a computer, so a session continues a
-// visit only if it has a use for that visit's credit, and starts about when the visit stopped.
+// Chains sessions into visits. Unless the owner names the customer, a session continues a visit
+// only if it has a use for that visit's credit, and starts about when the visit stopped.
 import ./book { Session }
 import ./clock { Minute }
 import ./visit { Evidence, Visit, close_enough }
@@ -67,7 +67,7 @@ fn Chainer.rank(self, earlier: Visit, next: Size) -> Rank? {
 
 fn Chainer.links_to(edit self, session: Size) -> List<Link> {
   var links = List<Link>()
-  if not @needs_credit(session) { return links }
+  if @session(session).customer is not none or not @needs_credit(session) { return links }
   for at in copy @open {
     last = last_session(@visits[at])
     if not @follows_in_time(last, session) { continue }
@@ -121,7 +121,10 @@ fn guess_visits(evidence: Evidence, gap: Int) -> List<Visit> {
     alone: List.filled_by(sessions.size, session => evidence.settle([session])),
   }
 
-  for session in 0..sessions.size { chainer.add(session) }
+  for at, session in sessions {
+    if session.customer is none { chainer.add(at) }
+  }
+
   take chainer.visits
 }
 
@@ -149,10 +152,21 @@ fn join_top_ups(evidence: Evidence, take visits: List<Visit>) -> List<Visit> {
   joined
 }
 
+// A customer's name joins all the sessions that have it, however far apart, and no others.
+fn named_visits(evidence: Evidence) -> List<Visit> {
+  var by_customer = Map<Text, List<Size>>()
+  for at, session in evidence.book.sessions {
+    if session.customer is some(name) { by_customer.get_or_insert(name, []).push(at) }
+  }
+
+  by_customer.values().map(sessions => evidence.settle(sessions))
+}
+
 // Returns visits that have each session and each payment once, in order of time. `gap` is the
 // longest wait between two sessions of a visit, not counting power cuts.
 pub fn find_visits(evidence: Evidence, gap: Int) -> List<Visit> {
   var visits = join_top_ups(evidence, guess_visits(evidence, gap))
+  visits.append(named_visits(evidence))
   for payment in evidence.placing.unplaced { visits.push(evidence.settle_unplaced(payment)) }
   visits.sort_by(found => found.start(evidence.book))
   visits

@@ -89,3 +89,15 @@ test "night credit doesn't follow a customer into the day" {
 test "a payment with no session is a visit of its own" {
   expect chained("{half_used}; paid 8:00 Z 10") == "+30 A+30"
 }
+
+test "a name carries credit to another day, and shares it between computers" {
+  jun = "{half_used} Jun"
+  expect chained("{jun}; date 2027-01-09; timer 15:00-15:20 B jun") == "A>B+10"
+  expect chained("{jun}; timer 9:00-9:45 B Jun") == "A>B-15"
+}
+
+test "a named session is never chained by a guess" {
+  expect chained("{half_used} Jun; timer 9:32-10:02 B") == "A+30 B-30"
+  expect chained("{half_used}; timer 9:32-10:02 B Mia") == "A+30 B-30"
+  expect chained("{half_used}; timer 9:32-9:50 B; timer 9:33-10:03 C Mia") == "A>B+12 C-30"
+}
