@@ -27,6 +27,10 @@ pub fn Book.powered_time(self, at: Minute) -> Minute {
   at - @outages.sum(outage => (at - outage.from).clamp(0, outage.size()))
 }
 
+pub fn Book.powered_minutes(self, span: Span) -> Int {
+  @powered_time(span.until) - @powered_time(span.from)
+}
+
 // Whether the power was out when one session ended, when the next began, or in between.
 pub fn Book.has_outage_between(self, earlier: Session, later: Session) -> Bool {
   @outages.any(outage => outage.until >= earlier.span.until and outage.from <= later.span.from)

@@ -104,7 +104,9 @@ fn Chainer.visit_continued_by(edit self, session: Size) -> Size? {
 fn Chainer.add(edit self, session: Size) {
   @open = @open.filter(at => @ends[last_session(@visits[at])] + @gap >= @starts[session])
   if @visit_continued_by(session) is some(at) {
-    @visits[at] = @evidence.settle(@visits[at].sessions + [session])
+    var sessions = replace(edit @visits[at].sessions, [])
+    sessions.push(session)
+    @visits[at] = @evidence.settle(sessions)
   } else {
     @open.push(@visits.size)
     @visits.push(@alone[session])

@@ -3,9 +3,11 @@
 // Reads the named files and prints the closing report. No other module uses a port.
 import cli
 import io
+import ./chains
 import ./clock { minutes_per_day }
 import ./parse { Source }
 import ./report
+import ./visit { Evidence }
 
 type Minutes = Int where 0 <= it <= minutes_per_day
 type Files = List<cli.File> where it.size > 0, "name at least one file"
@@ -22,9 +24,13 @@ type Files = List<cli.File> where it.size > 0, "name at least one file"
 data Options {
   files: Files,
   slack: Minutes = 15,  // how far off a time in the notebook may be
+  gap: Minutes = 10,    // the longest wait between two sessions of a visit
+  brief: Bool,          // leave out the list of visits
 }
 
-Options is cli.Cli { files as "FILE", slack as "--slack MINUTES" }
+Options is cli.Cli {
+  files as "FILE", slack as "--slack MINUTES", gap as "--gap MINUTES"
+}
 
 fn read_sources(files: [cli.File]) -> List<Source> {
   var sources = List<Source>()
@@ -43,7 +49,8 @@ fn main() -> u8 {
     return 1
   }
 
-  text = report.closing_report(book, options.slack)
+  visits = chains.find_visits(Evidence(book, options.slack), options.gap)
+  text = report.closing_report(book, visits, options.slack, options.brief)
   io.with_stdout(add => add(text)) catch e {
     return io.report(3, "cafe-notebook: the report is incomplete: {e}")
   }

@@ -1,41 +1,32 @@
 // These tests run the real main on a simulated machine.
 import server/scenarios { CommandResult, run_command, start_command, write_file }
 
-const price_list = """
-  hourly Regular 20
-  package Promo 50 3h
-  package Night 80 8h 22:00-06:00
-  """
-
-const day = """
-  date 2027-01-08
-  shift 8:00-16:00 Ana
-  shift 16:00-1:00 Ben
-  paid 7:55 PC1 20
-  timer 8:00-9:00 PC1
-  paid 16:00 PC2 50
-  timer 16:05-18:05 PC2
-  paid 6:00 PC3 12.50
-  timer 20:00-20:45 PC4
-  outage 20:30-20:40
-  """
+const price_list: Str = embed "../sample/prices.txt"
+const friday: Str = embed "../sample/friday.txt"
+const friday_report: Str = embed "../sample/friday.report"
 
 fn with_tool(scene: fn()) {
-  scenarios.run(main, autostart: false, files: [("prices", price_list), ("day", day)], scene)
+  scenarios.run(main, autostart: false, files: [("prices", price_list), ("day", friday)], scene)
 }
 
-test "prints the report" with scenarios {
-  expected = """
-    CASH EXPECTED
-      Shift                   Attendant  Payments   Cash
-      2027-01-08 08:00-16:00  Ana               1  20.00
-      2027-01-08 16:00-01:00  Ben               1  50.00
-      Outside any shift                         1  12.50
-      Total                                     3  82.50
-
-    """
+test "prints the sample's report" with scenarios {
   with_tool(() => {
-    expect run_command("prices day") == CommandResult { stdout: expected }
+    expect run_command("prices day") == CommandResult { stdout: friday_report }
+  })
+}
+
+test "--brief leaves out only the visits" with scenarios {
+  with_tool(() => {
+    brief = run_command("--brief day prices").stdout
+    expect brief.starts_with("UNPAID USE\n") and friday_report.ends_with(brief)
+  })
+}
+
+test "--gap and --slack change what's matched" with scenarios {
+  with_tool(() => {
+    expect run_command("prices day --gap 3").stdout.contains("moved from PC2")
+    expect not run_command("prices day --gap 2").stdout.contains("moved from PC2")
+    expect run_command("prices day --slack 3").stdout.contains("= 1h unpaid")
   })
 }
 

@@ -1,27 +1,192 @@
 // Writes the closing report.
 import unicode { Align }
-import ./book { Book }
+import ./book { Book, Session }
+import ./clock { Minute, date_time_text, length_text }
+import ./prices { Money, Reading }
 import ./shifts
+import ./visit { Purchase, Visit }
 
 // Every name that the owner typed goes through a table, which makes it safe for a terminal.
-fn indented_table(rows: [List<Text>], alignments: [Align]) -> Text {
-  unicode.format_table(rows, alignments).lines().map(line => "  {line}\n").join("")
+fn section(title: Str, headings: [Text], rows: [List<Text>], alignments: [Align] = []) -> Text {
+  if rows.is_empty() { return "{title}\n  None\n" }
+  var all_rows = copy rows
+  if not headings.is_empty() { all_rows.insert(0, copy headings) }
+  lines = unicode.format_table(all_rows, alignments)
+  "{title}\n" + lines.lines().map(line => "  {line}\n").join("")
 }
 
-fn cash_section(book: Book, slack: Int) -> Text {
+// A visit's number, and its customer's name if there is one.
+fn visit_label(book: Book, found: Visit, index: Int) -> Text {
+  if found.sessions.first() is some(first) and book.sessions[first].customer is some(name) {
+    return "{index + 1} {name}"
+  }
+
+  "{index + 1}"
+}
+
+fn reading_text(book: Book, reading: Reading) -> Text {
+  parts = reading.parts.map(part => {
+    "{book.offers[part.offer].name} {length_text(part.credit.minutes)}"
+  })
+
+  parts.join(" + ")
+}
+
+fn purchase_text(book: Book, purchase: Purchase) -> Text {
+  paid = "paid {book.payments[purchase.payment].amount}"
+  if purchase.reading.parts.is_empty() { return "{paid}, which fits no price" }
+  sold = "{paid} for {reading_text(book, purchase.reading)}"
+  if purchase.others.is_empty() { return sold }
+  "{sold} (or {purchase.others.map(other => reading_text(book, other)).join(", or ")})"
+}
+
+fn session_text(book: Book, session: Session, before: read Session?) -> Text {
+  used = book.powered_minutes(session.span)
+  var text = "used {length_text(used)}"
+  if used < session.span.size() {
+    text.add(", not counting {length_text(session.span.size() - used)} without power")
+  }
+
+  earlier = before else return text
+  if session.customer is not none { return text }
+  text.add(if earlier.seat == session.seat { ", resumed" } else { ", moved from {earlier.seat}" })
+  if book.has_outage_between(earlier, session) { text.add(" after a power cut") }
+  text
+}
+
+fn balance_text(found: Visit) -> Text {
+  var parts = List<Text>()
+  if found.unpaid_minutes() > 0 { parts.push("{length_text(found.unpaid_minutes())} unpaid") }
+  if found.owed_minutes() > 0 { parts.push("{length_text(found.owed_minutes())} owed") }
+  if parts.is_empty() { "= nothing unpaid or owed" } else { "= {parts.join(", ")}" }
+}
+
+type Event { at: Minute, when: Text, seat: Str, what: Text }
+
+fn events_of(book: Book, found: Visit) -> List<Event> {
+  var events = List<Event>()
+  for purchase in found.purchases {
+    payment = book.payments[purchase.payment]
+    what = purchase_text(book, purchase)
+    events.push(Event {
+      at: payment.at,
+      when: date_time_text(payment.at),
+      seat: payment.seat,
+      what,
+    })
+  }
+
+  for i, at in found.sessions {
+    session = book.sessions[at]
+    what =
+      session_text(book, session, if i > 0 { book.sessions[found.sessions[i - 1]] } else { none })
+    events.push(Event { at: session.span.from, when: "{session.span}", seat: session.seat, what })
+  }
+
+  events.sort_by(event => event.at)
+  events
+}
+
+fn visits_section(book: Book, visits: [Visit]) -> Text {
+  var rows = List<List<Text>>()
+  for index, found in visits {
+    for i, event in events_of(book, found) {
+      label = if i == 0 { visit_label(book, found, index) } else { "" }
+      rows.push([label, event.when, event.seat, event.what])
+    }
+
+    rows.push(["", "", "", balance_text(found)])
+  }
+
+  section("VISITS", ["Visit", "When", "Seat", "What"], rows)
+}
+
+// Prices time at the first hourly rate that has no hours.
+fn worth(book: Book, minutes: Int) -> Money? {
+  rate = try book.offers.first_where(offer => offer.kind is :hourly and offer.hours is none)
+  rate.price.mul_div(minutes, 60, :half_up) else panic("no log has that many minutes")
+}
+
+fn unpaid_section(book: Book, visits: [Visit]) -> Text {
+  var rows = List<List<Text>>(), total: Money? = none
+  for index, found in visits {
+    for use in found.unpaid {
+      value = worth(book, use.span.size())
+      if value is some(money) { total = (total else 0) + money }
+      rows.push([
+        visit_label(book, found, index),
+        "{use.span}",
+        book.sessions[use.session].seat,
+        length_text(use.span.size()),
+        value.map(money => "{money}") else "-",
+      ])
+    }
+  }
+
+  if not rows.is_empty() {
+    minutes = visits.sum(found => found.unpaid_minutes())
+    rows.push(["Total", "", "", length_text(minutes), total.map(money => "{money}") else "-"])
+  }
+
+  headings: List<Text> = ["Visit", "When", "Seat", "Time", "Worth"]
+  section("UNPAID USE", headings, rows, [:left, :left, :left, :right, :right])
+}
+
+fn last_seen(book: Book, found: Visit) -> (Minute, Str) {
+  if found.sessions.max_by(at => book.sessions[at].span.until) is some(last) {
+    return (book.sessions[last].span.until, book.sessions[last].seat)
+  }
+
+  payment = book.payments[found.purchases[0].payment]
+  (payment.at, payment.seat)
+}
+
+fn owed_section(book: Book, visits: [Visit]) -> Text {
+  var rows = List<List<Text>>()
+  for index, found in visits {
+    (at, seat) = last_seen(book, found)
+    for hours, minutes in found.owed_by_hours() {
+      valid = hours.map(limit => "{limit} only") else "any time"
+      label = visit_label(book, found, index)
+      rows.push([label, date_time_text(at), seat, length_text(minutes), valid])
+    }
+  }
+
+  if not rows.is_empty() {
+    rows.push(["Total", "", "", length_text(visits.sum(found => found.owed_minutes()))])
+  }
+
+  headings: List<Text> = ["Visit", "Last seen", "Seat", "Time", "Valid"]
+  section("TIME STILL OWED", headings, rows, [:left, :left, :left, :right])
+}
+
+fn cash_section(book: Book, visits: [Visit], slack: Int) -> Text {
   takings = shifts.takings(book.shifts, book.payments, slack)
-  var rows: List<List<Text>> = [["Shift", "Attendant", "Payments", "Cash"]]
+  unpaid = visits.flat_map(found => found.unpaid.map(use => use.span))
+  unpaid_by_row = shifts.minutes_by_row(book.shifts, unpaid)
+  var rows = List<List<Text>>()
   for row, taken in takings {
+    figures: List<Text> = ["{taken.payments}", "{taken.cash}", length_text(unpaid_by_row[row])]
     if book.shifts.get(row) is some(shift) {
-      rows.push(["{shift.span}", shift.attendant, "{taken.payments}", "{taken.cash}"])
-    } else if taken.payments > 0 {
-      rows.push(["Outside any shift", "", "{taken.payments}", "{taken.cash}"])
+      rows.push(["{shift.span}", shift.attendant] + figures)
+    } else if taken.payments > 0 or unpaid_by_row[row] > 0 {
+      rows.push(["Outside any shift", ""] + figures)
     }
   }
 
   count = takings.sum(taken => taken.payments)
-  rows.push(["Total", "", "{count}", "{takings.sum(taken => taken.cash)}"])
-  "CASH EXPECTED\n" + indented_table(rows, [:left, :left, :right, :right])
+  cash = takings.sum(taken => taken.cash)
+  rows.push(["Total", "", "{count}", "{cash}", length_text(unpaid_by_row.sum())])
+  headings: List<Text> = ["Shift", "Attendant", "Payments", "Cash", "Unpaid use"]
+  section("CASH EXPECTED", headings, rows, [:left, :left, :right, :right, :right])
 }
 
-pub fn closing_report(book: Book, slack: Int) -> Text { cash_section(book, slack) }
+// The totals come last, where they stay on the screen.
+pub fn closing_report(book: Book, visits: [Visit], slack: Int, is_brief: Bool) -> Text {
+  var sections = List<Text>()
+  if not is_brief { sections.push(visits_section(book, visits)) }
+  sections.push(unpaid_section(book, visits))
+  sections.push(owed_section(book, visits))
+  sections.push(cash_section(book, visits, slack))
+  sections.join("\n")
+}

@@ -1,6 +1,6 @@
 // Adds up the cash that each shift took. It doesn't depend on how payments match the sessions.
 import ./book { Payment, Shift }
-import ./clock { Minute }
+import ./clock { Minute, Span }
 import ./prices { Money }
 
 pub data Takings { payments: Size = 0, cash: Money = 0 }
@@ -41,5 +41,15 @@ pub fn takings(shifts: [Shift], payments: [Payment], slack: Int) -> List<Takings
     taken.cash += payment.amount
   }
 
+  rows
+}
+
+// Shares out the minutes of `spans` among the same rows as `takings`.
+pub fn minutes_by_row(shifts: [Shift], spans: [Span]) -> List<Int> {
+  var rows = shifts.map(shift => {
+    spans.sum(span => max(min(span.until, shift.span.until) - max(span.from, shift.span.from), 0))
+  })
+
+  rows.push(spans.sum(span => span.size()) - rows.sum())
   rows
 }

@@ -1,5 +1,3 @@
-import ./clock { Span }
-
 const shifts: List<Shift> = [
   Shift { span: Span { from: 100, until: 200 }, attendant: "Ana" },
   Shift { span: Span { from: 200, until: 300 }, attendant: "Ben" },
@@ -17,4 +15,8 @@ test "a rough time just outside the shifts goes to the nearest, or on a tie the 
 test "with no shifts, every payment is in the last row" {
   payments = [Payment { at: 5, seat: "A", amount: 20 }, Payment { at: 5, seat: "A", amount: 20 }]
   expect takings([], payments, 15) == [Takings { payments: 2, cash: 40 }]
+}
+
+test "use that crosses a handover is split there" {
+  expect minutes_by_row(shifts, [Span { from: 190, until: 325 }]) == [10, 100, 5, 20]
 }

@@ -1,6 +1,6 @@
 // Settles one customer's visit: decides what each payment bought, and spends it on the sessions.
 import ./book { Book }
-import ./clock { Minute, Span }
+import ./clock { Hours, Minute, Span }
 import ./ledger { Credit, Ledger }
 import ./placing { Placing }
 import ./prices { Reading }
@@ -31,6 +31,18 @@ pub data Visit { sessions: List<Size>, purchases: List<Purchase>, unpaid: List<U
 pub fn Visit.unpaid_minutes(self) -> Int { @unpaid.sum(use => use.span.size()) }
 
 pub fn Visit.owed_minutes(self) -> Int { @purchases.sum(purchase => purchase.left.sum()) }
+
+// Returns the unused minutes by when they can be used, where none means at any time.
+pub fn Visit.owed_by_hours(self) -> Map<Hours?, Int> {
+  var owed = Map<Hours?, Int>()
+  for purchase in @purchases {
+    for i, part in purchase.reading.parts {
+      if purchase.left[i] > 0 { owed.get_or_insert(part.credit.hours, 0) += purchase.left[i] }
+    }
+  }
+
+  owed
+}
 
 // Returns the minutes by which the time used and the time bought don't add up.
 pub fn Visit.mismatch(self) -> Int { @unpaid_minutes() + @owed_minutes() }

@@ -1,0 +1,39 @@
+import ./chains
+import ./helpers { book_of }
+import ./parse { Source }
+import ./visit { Evidence }
+
+// Returns the report with single spaces between the columns.
+fn report_of(book: Book) -> Text {
+  text = closing_report(book, chains.find_visits(Evidence(book, 15), 10), 15, false)
+  text.lines().map(line => line.words().list().join(" ")).join("\n")
+}
+
+test "a day with no business" {
+  text = report_of(book_of(""))
+  expect text.starts_with("VISITS\nNone\n\nUNPAID USE\nNone\n\nTIME STILL OWED\nNone\n")
+  expect text.ends_with("Total 0 0.00 0m")
+}
+
+test "cash and unpaid use outside the shifts have their own row" {
+  text = report_of(book_of("shift 8:00-16:00 Ana; paid 6:00 A 12.50; timer 15:50-16:20 B"))
+  expect text.ends_with("Ana 0 0.00 10m\nOutside any shift 1 12.50 20m\nTotal 1 12.50 30m")
+}
+
+test "night minutes and other minutes are owed separately, under the customer's name" {
+  text = report_of(book_of("paid 22:00 A 100 Night; timer 22:00-23:00 A Jun"))
+  expect text.contains("1 Jun 2027-01-08 23:00 A 7h 22:00-06:00 only\n")
+  expect text.contains("1 Jun 2027-01-08 23:00 A 1h any time\nTotal 8h\n")
+}
+
+test "with no hourly rate, an odd payment buys nothing but is still cash" {
+  text = "package Promo 50 3h\ndate 2027-01-08\npaid 9:00 A 20\ntimer 9:00-10:00 A"
+  printed = report_of(parse.read_book([Source { name: "f", text }]))
+  expect printed.contains("paid 20.00, which fits no price")
+  expect printed.contains("A 1h -\nTotal 1h -\n")
+  expect printed.ends_with("Total 1 20.00 1h")
+}
+
+test "a name can't send codes to the terminal" {
+  expect not report_of(book_of("timer 9:00-10:00 A\u{1b}[2J B\u{1b}[2J")).contains("\u{1b}")
+}
