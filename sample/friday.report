@@ -35,6 +35,10 @@ TIME STILL OWED
   7      2027-01-09 06:00  PC2     25m  22:00-06:00 only
   Total                          2h15m
 
+TO CHECK
+  Visit  What
+  6      15.00 for PC5 at 2027-01-08 17:15 has no session. Was it for PC6?
+
 CASH EXPECTED
   Shift                   Attendant  Payments    Cash  Unpaid use
   2027-01-08 08:00-16:00  Ana               5  130.00          0m

@@ -2,6 +2,7 @@
 import unicode { Align }
 import ./book { Book, Session }
 import ./clock { Minute, date_time_text, length_text }
+import ./doubts { Doubt }
 import ./prices { Money, Reading }
 import ./shifts
 import ./visit { Purchase, Visit }
@@ -10,7 +11,7 @@ import ./visit { Purchase, Visit }
 fn section(title: Str, headings: [Text], rows: [List<Text>], alignments: [Align] = []) -> Text {
   if rows.is_empty() { return "{title}\n  None\n" }
   var all_rows = copy rows
-  if not headings.is_empty() { all_rows.insert(0, copy headings) }
+  all_rows.insert(0, copy headings)
   lines = unicode.format_table(all_rows, alignments)
   "{title}\n" + lines.lines().map(line => "  {line}\n").join("")
 }
@@ -160,6 +161,33 @@ fn owed_section(book: Book, visits: [Visit]) -> Text {
   section("TIME STILL OWED", headings, rows, [:left, :left, :left, :right])
 }
 
+fn payment_text(book: Book, at: Size) -> Text {
+  payment = book.payments[at]
+  "{payment.amount} for {payment.seat} at {date_time_text(payment.at)}"
+}
+
+fn doubt_text(book: Book, doubt: Doubt) -> Text {
+  match doubt {
+    :no_price(payment) => "{payment_text(book, payment)} fits no price."
+    :no_session(payment, none) => "{payment_text(book, payment)} has no session."
+    :no_session(payment, some(nearby)) => {
+      "{payment_text(book, payment)} has no session. Was it for {book.sessions[nearby].seat}?"
+    }
+    :loose_move => "The seat move is a guess, and the time used isn't the time that was bought."
+  }
+}
+
+fn doubts_section(book: Book, visits: [Visit], slack: Int) -> Text {
+  var rows = List<List<Text>>()
+  for index, found in visits {
+    for doubt in doubts.doubts_about(found, book, visits, slack) {
+      rows.push([visit_label(book, found, index), doubt_text(book, doubt)])
+    }
+  }
+
+  section("TO CHECK", ["Visit", "What"], rows)
+}
+
 fn cash_section(book: Book, visits: [Visit], slack: Int) -> Text {
   takings = shifts.takings(book.shifts, book.payments, slack)
   unpaid = visits.flat_map(found => found.unpaid.map(use => use.span))
@@ -187,6 +215,7 @@ pub fn closing_report(book: Book, visits: [Visit], slack: Int, is_brief: Bool) -
   if not is_brief { sections.push(visits_section(book, visits)) }
   sections.push(unpaid_section(book, visits))
   sections.push(owed_section(book, visits))
+  sections.push(doubts_section(book, visits, slack))
   sections.push(cash_section(book, visits, slack))
   sections.join("\n")
 }

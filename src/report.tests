@@ -30,6 +30,7 @@ test "with no hourly rate, an odd payment buys nothing but is still cash" {
   text = "package Promo 50 3h\ndate 2027-01-08\npaid 9:00 A 20\ntimer 9:00-10:00 A"
   printed = report_of(parse.read_book([Source { name: "f", text }]))
   expect printed.contains("paid 20.00, which fits no price")
+  expect printed.contains("1 20.00 for A at 2027-01-08 09:00 fits no price.")
   expect printed.contains("A 1h -\nTotal 1h -\n")
   expect printed.ends_with("Total 1 20.00 1h")
 }
