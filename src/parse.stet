@@ -192,7 +192,8 @@ pub fn read_book(sources: [Source]) -> Book {
     fail Mistakes { messages: ["there's no price list: add a line such as 'hourly Regular 20'"] }
   }
 
-  typed.payments.sort_by(payment => (payment.at, payment.seat[..], payment.amount.units))
+  // Every field is in the key, so that the order of the lines makes no difference.
+  typed.payments.sort_by(each => (each.at, each.seat[..], each.amount.units, each.offer else -1))
   typed.sessions.sort_by(session => (session.span.from, session.seat[..]))
   typed.shifts.sort_by(shift => shift.span.from)
   typed.outages.sort_by(outage => outage.from)

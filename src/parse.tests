@@ -79,3 +79,9 @@ test "each file needs its own date, and a missing or bad one is reported once" {
     messages: ["b:1: a line such as 'date 2027-01-08' has to come before this one"],
   }
 }
+
+test "payments that differ only in the price they name are in a fixed order" {
+  start = "hourly Regular 20\ndate 2027-01-08"
+  expect read_text("{start}\npaid 5:01 A 80\npaid 5:01 A 80 Regular")
+    == read_text("{start}\npaid 5:01 A 80 Regular\npaid 5:01 A 80")
+}

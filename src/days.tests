@@ -1,0 +1,146 @@
+// Generates crowded, untidy days, and checks the rules on all that's made of them.
+import ./book { Book }
+import ./chains
+import ./clock { time_text }
+import ./helpers { book_of }
+import ./report
+import ./visit { Evidence, Visit }
+
+type Seat = a | b | c
+type Wait = Int where 0 <= it <= 12
+type Length = Int where 1 <= it <= 100
+type Offset = Int where -20 <= it <= 40
+
+table Sum | text: Str {
+  small   | "5"
+  hour    | "20"
+  promo   | "50"
+  night   | "80"
+  mixed   | "130"
+  named   | "80 Night"
+  misfit  | "7 Promo"
+}
+
+// A session starts `wait` minutes after the last one on its seat, and is paid for at an offset.
+type Sitting { seat: Seat, wait: Wait, length: Length, paid: (Offset, Sum)?, is_jun: Bool }
+type Day { sittings: List<Sitting>, cuts: List<(Length, Length)> }
+
+fn date_line(at: Int) -> Text { "date 2027-01-{(8 + at / 1440).zero_pad(2)}" }
+
+fn range_text(from: Int, length: Int) -> Text { "{time_text(from)}-{time_text(from + length)}" }
+
+// Each entry has its own date, so that they can go in any order.
+fn Day.entries(self, start: Int) -> List<Text> {
+  var entries = List<Text>(), free_at = [start; 3], power_back = start
+  for sitting in @sittings.first_items(40) {
+    from = free_at[Int(sitting.seat)] + sitting.wait
+    free_at[Int(sitting.seat)] = from + sitting.length
+    who = "{sitting.seat.name} {if sitting.is_jun { "Jun" } else { "" }}"
+    entries.push("{date_line(from)}; timer {range_text(from, sitting.length)} {who}")
+    if sitting.paid is some((offset, sum)) {
+      at = from + offset
+      entries.push("{date_line(at)}; paid {time_text(at)} {sitting.seat.name} {sum.text}")
+    }
+  }
+
+  for (wait, length) in @cuts.first_items(5) {
+    from = power_back + wait
+    power_back = from + length
+    entries.push("{date_line(from)}; outage {range_text(from, length)}")
+  }
+
+  entries
+}
+
+// The days start an hour before the night hours open or close.
+fn start_time(is_evening: Bool) -> Int {
+  if is_evening { 21 * 60 } else { 5 * 60 }
+}
+
+fn visits_in(book: Book) -> List<Visit> { chains.find_visits(Evidence(book, 15), 10) }
+
+fn report_of(entries: [Text]) -> Text {
+  book = book_of(entries.join("; "))
+  report.closing_report(book, visits_in(book), 15, false)
+}
+
+test "each payment and each session is in exactly one visit" (day: Day, is_evening: Bool) {
+  book = book_of(day.entries(start_time(is_evening)).join("; "))
+  visits = visits_in(book)
+  payments = visits.flat_map(found => found.purchases.map(purchase => purchase.payment))
+  expect payments.sorted() == List.filled_by(book.payments.size, at => at)
+  sessions = visits.flat_map(found => copy found.sessions)
+  expect sessions.sorted() == List.filled_by(book.sessions.size, at => at)
+}
+
+test "time spent is the powered time that isn't unpaid, and night time is spent at night" (
+  day: Day,
+  is_evening: Bool,
+) {
+  book = book_of(day.entries(start_time(is_evening)).join("; "))
+  for found in visits_in(book) {
+    var covered = 0, covered_at_night = 0, unpaid = 0
+    for session in found.sessions {
+      span = book.sessions[session].span
+      for at in span.from..span.until {
+        if book.outages.any(cut => cut.from <= at < cut.until) { continue }
+        if found.unpaid.any(
+          use => use.session == session and use.span.from <= at < use.span.until
+        ) {
+          unpaid += 1
+          continue
+        }
+
+        covered += 1
+        if at % 1440 >= 22 * 60 or at % 1440 < 6 * 60 { covered_at_night += 1 }
+      }
+    }
+
+    var spent = 0, night_spent = 0
+    for purchase in found.purchases {
+      for i, part in purchase.reading.parts {
+        spent += part.credit.minutes - purchase.left[i]
+        if book.offers[part.offer].name == "Night" {
+          night_spent += part.credit.minutes - purchase.left[i]
+        }
+      }
+    }
+
+    expect spent == covered and unpaid == found.unpaid_minutes()
+    expect night_spent <= covered_at_night
+    expect found.owed_by_hours().values().sum() == found.owed_minutes()
+    expect unpaid == 0 or not found.owed_by_hours().has(none)
+  }
+}
+
+test "the order of the lines doesn't change the report" (day: Day, is_evening: Bool) {
+  entries = day.entries(start_time(is_evening))
+  expect report_of(entries) == report_of(entries.reversed())
+}
+
+test "the report's total is the notebook's" (day: Day) {
+  amounts = day.sittings.first_items(40)
+    .filter_map(sitting => { (try sitting.paid).1.text.cut(' ').0.to_int() })
+  entries = day.entries(start_time(true)) + ["date 2027-01-08; shift 21:30-23:00 Ana"]
+  text = report_of(entries)
+  total = text.lines().last() else panic("there's a report")
+  expect total.words().list()[..3].join(" ") == "Total {amounts.size} {amounts.sum()}.00"
+}
+
+type Interruption = Int where 1 <= it <= 179
+
+test "a customer who uses just what they bought is square, whatever interrupts them" (
+  stop: Interruption,
+  cut: Length?,
+  wait: Wait,
+  seat: Seat,
+) {
+  back = 540 + stop + (cut else 0) + min(wait, 10)
+  var lines = "paid 9:00 a 50 Promo; timer {range_text(540, stop)} a"
+  lines.add("; timer {range_text(back, 180 - stop)} {seat.name}")
+  if cut is some(length) { lines.add("; outage {range_text(540 + stop, length)}") }
+
+  // Five minutes or less aren't taken as a sign of a move.
+  expected = if seat is not :a and 180 - stop <= 5 { [180 - stop, 180 - stop][..] } else { [0][..] }
+  expect visits_in(book_of(lines)).map(found => found.mismatch()) == expected
+}
