@@ -31,3 +31,8 @@ test "a power cut doesn't part a payment from its session" {
   expect placed("timer 13:55-14:00 A; paid 14:00 A 20; outage 14:00-15:00; timer 15:02-15:57 A")
     == "[[0], []]"
 }
+
+test "a top-up just before a power cut stays with the session that was running" {
+  before = "paid 11:50 A 40; timer 11:46-13:49 A; paid 13:40 A 10"
+  expect placed("{before}; outage 13:49-14:20; timer 14:23-14:50 A") == "[[0, 1], []]"
+}
