@@ -32,6 +32,14 @@ fn Chainer.needs_credit(self, session: Size) -> Bool {
   not @evidence.placing.sessions[session].has_opening or not @alone[session].unpaid.is_empty()
 }
 
+// A payment that's noted between two sessions is taken to open the second, but it may have been a
+// late one for the first.
+fn Chainer.may_settle_debt(self, earlier: Visit, next: Size) -> Bool {
+  @session(last_session(earlier)).seat == @session(next).seat
+    and not earlier.unpaid.is_empty()
+    and @alone[next].owed_minutes() > 0
+}
+
 // The attendant may start the new timer a little before stopping the old one.
 fn Chainer.follows_in_time(self, last: Size, next: Size) -> Bool {
   @starts[next] <= @ends[last] + @gap
@@ -67,10 +75,11 @@ fn Chainer.rank(self, earlier: Visit, next: Size) -> Rank? {
 
 fn Chainer.links_to(edit self, session: Size) -> List<Link> {
   var links = List<Link>()
-  if @session(session).customer is not none or not @needs_credit(session) { return links }
+  if @session(session).customer is not none { return links }
   for at in copy @open {
     last = last_session(@visits[at])
     if not @follows_in_time(last, session) { continue }
+    if not @needs_credit(session) and not @may_settle_debt(@visits[at], session) { continue }
     if not @ranks.has((last, session)) { @ranks[(last, session)] = @rank(@visits[at], session) }
     if @ranks[(last, session)] is some(rank) { links.push(Link { visit: at, session, rank }) }
   }

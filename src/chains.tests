@@ -64,7 +64,14 @@ test "a new customer doesn't inherit the last one's credit" {
 
 test "unpaid use isn't hidden by a few spare minutes, or by the next customer's payment" {
   expect chained("paid 9:00 A 20; timer 9:00-9:57 A; timer 10:00-11:00 B") == "A+3 B-60"
-  expect chained("timer 9:00-9:30 A; paid 9:32 A 20; timer 9:32-10:02 A") == "A-30 A+30"
+  expect chained("timer 9:00-9:30 A; paid 9:32 A 20; timer 9:32-10:12 A") == "A-30 A+20"
+  expect chained("timer 9:00-9:30 A; paid 9:32 B 20; timer 9:32-10:02 B") == "A-30 B+30"
+}
+
+test "a late payment settles the session before it, if the time then adds up" {
+  expect chained("timer 9:00-9:30 A; paid 9:32 A 20; timer 9:32-10:02 A") == "A>A"
+  expect chained("timer 9:00-10:00 A; paid 10:02 A 20; timer 10:03-11:03 A; paid 11:03 A 20")
+    == "A>A"
 }
 
 test "one customer's credit goes to only one session, which is the best fit" {
