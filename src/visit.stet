@@ -1,6 +1,6 @@
 // Settles one customer's visit: decides what each payment bought, and spends it on the sessions.
 import ./book { Book }
-import ./clock { Hours, Minute, Span }
+import ./clock { Hours, Minute, Span, minutes_per_day }
 import ./ledger { Credit, Ledger }
 import ./placing { Placing }
 import ./prices { Reading }
@@ -9,7 +9,7 @@ import ./prices { Reading }
 pub const close_enough = 5
 
 // How many combinations of readings are kept after each payment. Only a visit with a great many
-// payments has more, and then the simplest are kept.
+// payments has more, and then those that cover the most use are kept.
 const search_width = 200
 
 // All that's known before any visit is settled.
@@ -136,7 +136,41 @@ fn Search.score(self, choice: Choice) -> (Bool, Int, (Int, Int)) {
   (not is_match, spent.unpaid(), choice.preference())
 }
 
+// Counts the minutes of use by which pools could pay for them, listing the narrowest pool first.
+fn Search.demand(self) -> Map<List<Size>, Int> {
+  offers = @evidence.book.offers
+  var narrowest_first = List.filled_by(offers.size, pool => Size(pool))
+  narrowest_first.sort_by(
+    pool => offers[pool].hours.map(hours => hours.size()) else minutes_per_day
+  )
+
+  var demand = Map<List<Size>, Int>()
+  for use in @uses {
+    demand.increment(narrowest_first.filter(pool => {
+      Credit { minutes: 1, hours: offers[pool].hours }.applies_at(use.at)
+    }))
+  }
+
+  demand
+}
+
+// Estimates how much use a choice pays for. It's much quicker than the ledger on a long visit.
+fn Choice.coverage(self, demand: Map<List<Size>, Int>) -> Int {
+  var left = copy @pools
+  for pools, minutes in demand {
+    var wanted = minutes
+    for pool in pools {
+      spent = min(wanted, left[pool])
+      left[pool] -= spent
+      wanted -= spent
+    }
+  }
+
+  @pools.sum() - left.sum()
+}
+
 fn Search.best_picks(self, sales: [Sale]) -> List<Size> {
+  var demand: Map<List<Size>, Int>? = none  // Most visits never need this.
   var choices: List<Choice> = [Choice { pools: List.filled(@evidence.book.offers.size, 0) }]
   for sale in sales {
     var longer = List<Choice>()
@@ -150,7 +184,14 @@ fn Search.best_picks(self, sales: [Sale]) -> List<Size> {
     var seen = Set<List<Size>>()
     choices.clear()
     for choice in take longer {
-      if choices.size < search_width and seen.add(choice.pools) { choices.push(choice) }
+      if seen.add(choice.pools) { choices.push(choice) }
+    }
+
+    if choices.size > search_width {
+      counted = demand.take() else @demand()
+      choices.sort_by_int(choice => -choice.coverage(counted))
+      choices.truncate(search_width)
+      demand = counted
     }
   }
 

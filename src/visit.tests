@@ -89,3 +89,13 @@ test "by day, the result is that of trying every combination" (amounts: [Tens; 3
   (_, unpaid, owed) = settled(lines)
   expect (unpaid, owed) == (max(used - best.0, 0), max(best.0 - used, 0))
 }
+
+test "a regular with too many payments to try them all isn't sold time that they can't use" {
+  var lines = "hourly Owl 10 0:00-5:00"
+  for day in 1..=28 {
+    lines.add("; date 2027-02-{day.zero_pad(2)}")
+    lines.add("; paid 21:00 A {80 + day % 3 * 10}; timer 21:00-1:00 A Jun")
+  }
+
+  expect settled(lines).1 == 0
+}
