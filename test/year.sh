@@ -1,0 +1,34 @@
+#!/bin/sh
+# Runs a year of a 40-seat cafe through the built program, $PROGRAM, with a power cut every day.
+set -e
+
+# Each seat takes 110.00 a day. It has a promo that a power cut interrupts and that's finished on the
+# next seat, an hour that overruns by 20 minutes, and two hours that are left with 30 minutes to go.
+awk 'BEGIN {
+  print "hourly Regular 20"
+  print "package Promo 50 3h"
+  split("31 28 31 30 31 30 31 31 30 31 30 31", days)
+  for (month = 1; month <= 12; month++) for (day = 1; day <= days[month]; day++) {
+    printf "date 2027-%02d-%02d\n", month, day
+    print "shift 8:00-22:00 Ana"
+    print "outage 10:00-10:45"
+    for (seat = 0; seat < 40; seat++) {
+      print "paid 8:55 PC" seat " 50"
+      print "timer 9:00-10:00 PC" seat
+      print "timer 10:48-12:48 PC" (seat + 1)
+      print "paid 14:10 PC" seat " 20"
+      print "timer 14:00-15:20 PC" seat
+      print "paid 18:00 PC" seat " 40"
+      print "timer 18:00-19:30 PC" seat
+    }
+  }
+}' > year
+
+"$PROGRAM" year > report
+grep '^  Total' report | tr -s ' ' > totals
+cat > expected <<END
+ Total 4866h40m 97382.00
+ Total 7300h
+ Total 43800 1606000.00 4866h40m
+END
+diff expected totals
