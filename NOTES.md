@@ -5,11 +5,11 @@ SPEC.md is a brief, so each of these was decided without the owner.
 
 - **Does a night package expire?** It's sold for no more than what's left of that night. Minutes
   that go unused after that, as in a power cut, stay owed, and still apply only in its hours.
-- **What did a payment buy, when it fits several prices?** Whatever leaves the least use unpaid. So
-  a cheap rate that's only for some customers can hide an overrun, unless the payment names its
-  price.
+- **What did a payment buy, when it fits several prices?** Whatever fits the timers best. So a cheap
+  rate that's only for some customers can hide an overrun, unless the payment names its price.
 - **Who moved seats?** The logs name nobody, so a chain of sessions is a guess from times and credit.
-  The report shows each guess, and a customer's name on the sessions overrules it.
+  The report shows each guess, and a customer's name on the sessions overrules it. A wrong
+  chain can hide unpaid use, and a missed one shows the same time as both owed and unpaid.
 - **Is unpaid use part of a shift's expected cash?** No. The cash is what the notebook says was
   taken, and unpaid use is shown beside it.
 
@@ -21,3 +21,51 @@ SPEC.md is a brief, so each of these was decided without the owner.
 5. No bought minute goes missing: it's either used or still owed.
 6. No minute on a computer goes missing: it's paid for, in a power cut, or reported as unpaid.
 7. No minute is called unpaid while its visit has credit left that could pay for it.
+
+## Other rules
+Time "adds up" when a visit's unpaid and owed minutes come to five or fewer. Those minutes are still
+reported.
+
+### Input
+- Names of seats, customers and prices ignore case. A seat and a price are one word each.
+- Times are on the wall clock, with no allowance for daylight saving.
+- An outage covers the whole cafe, and may overlap a timer that kept running.
+- Overlapping shifts, outages, or timers on one seat are refused.
+- A shift such as 8:00-8:00 is 24 hours. A timer or an outage like that is refused, as unclear.
+- An amount is from 0.01 to 100,000,000, so there are no refunds.
+- A package can't be longer than its hours, or cost less than 0.01 an hour.
+
+### Payments
+- Each session gets the payment on its seat that's closest to its start, within the slack. Any other
+  goes to a session within the slack that has no payment yet, or else to the nearest.
+- Power cuts don't count toward the slack, but a payment that's noted while a session was running
+  isn't carried across one.
+- A payment with no session is owed in full. A likely seat is suggested, but never assumed.
+- A payment that fits no price buys no time, and still counts as cash.
+- A payment at a handover belongs to the shift that's starting. One that's outside every shift goes
+  to the nearest within the slack, or else to a row of its own.
+
+### Prices
+- A payment goes on one rate or package, or on as many of one package as it buys and the rest on one
+  other rate or package. An hourly rate rounds down to whole minutes.
+- A price with hours is on sale during them, within the slack before, to a customer who stays into
+  them, or when the notebook names it.
+- A visit's payments are read together: first so that the time adds up, then for the least unpaid
+  use, then for the fewest rates and packages, and then for the most time.
+- If a visit has more than 200 combinations, only the 200 that cover the most use are tried.
+- Credit whose hours close soonest is spent first. A late payment settles the earliest use, even on
+  an earlier day if the customer is named.
+- Unpaid use is valued at the first hourly rate that has no hours. Each line is rounded to the cent.
+
+### Chains
+- A session can continue a visit if it starts from five minutes before that stopped to the gap after.
+- On the same seat, it does if the visit's credit makes the time add up or pays for more than five
+  minutes, or if there's credit left and nobody paid to start the session. It also does if its own
+  payment settles the visit's unpaid use and the time then adds up.
+- On another seat, it does if the visit's credit pays for more than five minutes and the time adds
+  up. If nobody paid to start it, it's enough that the visit has more than five minutes left and
+  pays for some of it.
+- When sessions compete for a visit, the order is: the same seat if the time adds up or there was a
+  power cut, another seat if the time adds up, the same seat, and another seat.
+- A paid timer that starts within a minute of a fully used one on that seat is shown as a top-up,
+  which changes no figure.
