@@ -38,3 +38,23 @@ test "with no hourly rate, an odd payment buys nothing but is still cash" {
 test "a name can't send codes to the terminal" {
   expect not report_of(book_of("timer 9:00-10:00 A\u{1b}[2J B\u{1b}[2J")).contains("\u{1b}")
 }
+
+test "a short power cut before a night package doesn't shrink it" {
+  timers = each("timer 21:00-6:00 A", "timer 21:00-21:20 A; timer 21:30-6:00 A")
+  text = report_of(book_of("paid 21:00 A 20; paid 22:00 A 80; {timers}; outage 21:20-21:30"))
+  expect text.contains("paid 80.00 for Night 8h (or Regular 4h, or Promo 3h + Regular 1h30m)\n")
+  expect text.contains("1 2027-01-09 06:00 A 10m any time\nTotal 10m\n")
+}
+
+test "a power cut as a night package begins is owed for night hours" {
+  timer = each("timer 22:00-6:00 A", "timer 22:10-6:00 A")
+  text = report_of(book_of("paid 22:00 A 80 Night; {timer}; outage 22:00-22:10"))
+  expect text.contains("paid 80.00 for Night 8h\n")
+  expect text.contains("1 2027-01-09 06:00 A 10m 22:00-06:00 only\nTotal 10m\n")
+}
+
+test "a customer who simply starts late gets what's left of the night" {
+  text = report_of(book_of("paid 22:00 A 80 Night; timer 22:10-6:00 A; outage 20:30-21:00"))
+  expect text.contains("paid 80.00 for Night 7h50m\n")
+  expect text.contains("TIME STILL OWED\nNone\n")
+}
