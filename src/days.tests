@@ -144,3 +144,126 @@ test "a customer who uses just what they bought is square, whatever interrupts t
   expected = if seat is not :a and 180 - stop <= 5 { [180 - stop, 180 - stop][..] } else { [0][..] }
   expect visits_in(book_of(lines)).map(found => found.mismatch()) == expected
 }
+
+type Upto5 = Int where 0 <= it <= 5
+type Rough = Int where -15 <= it <= 15
+type Lateness = Int where 0 <= it <= 180
+type Coins = Int where 1 <= it <= 60  // Each buys three minutes.
+
+// A timer runs on through a power cut, or else stops `early` and restarts `late`.
+type Reaction = runs_on | restarts(early: Upto5, late: Upto5, seat: Seat)
+
+fn paid_line(at: Int, seat: Seat, what: Str) -> Text {
+  "{date_line(at)}; paid {time_text(at)} {seat.name} {what}"
+}
+
+fn timer_line(from: Int, until: Int, seat: Seat) -> Text {
+  "{date_line(from)}; timer {range_text(from, until - from)} {seat.name} Jun"
+}
+
+fn outage_line(from: Int, length: Int) -> Text {
+  "{date_line(from)}; outage {range_text(from, length)}"
+}
+
+// Returns the length of Jun's last night package, and the minutes that are unpaid and owed.
+fn night_of(entries: [Text]) -> (Int, Int, Int) {
+  [found] = visits_in(book_of(entries.join("; "))) else panic("Jun is the only customer")
+  parts = found.purchases.flat_map(purchase => copy purchase.reading.parts)
+  night = parts.last_where(part => part.credit.hours is not none) else panic("Jun bought one")
+  (night.credit.minutes, found.unpaid_minutes(), found.owed_minutes())
+}
+
+const opening = 22 * 60
+const closing = 30 * 60
+
+// Jun pays by the hour, then for the night as that runs out, and stays until the morning.
+test "power cuts leave a night package its length, and what they took is owed" (
+  coins: Coins,
+  lateness: Lateness,
+  rough: Rough,
+  cuts: List<(Length, Length, Reaction)>,
+) {
+  begins = opening + lateness
+  var from = begins - 3 * coins, power_back = from, seat = Seat.a, lost = 0
+  var entries: List<Text> = [paid_line(from, :a, "{coins} Regular")]
+  var paid_at = Seat.a
+  for (wait, length, reaction) in cuts {
+    cut = power_back + 10 + wait
+    if cut + length + 5 >= closing { break }
+    entries.push(outage_line(cut, length))
+    power_back = cut + length
+    lost += length
+    if reaction is :restarts(early, late, next_seat) {
+      entries.push(timer_line(from, cut - early, seat))
+      from = power_back + late
+      seat = next_seat
+      lost += early + late
+      if from <= begins + rough { paid_at = seat }
+    }
+  }
+
+  entries.push(timer_line(from, closing, seat))
+  entries.push(paid_line(max(begins + rough, begins - 3 * coins), paid_at, "80 Night"))
+  expect night_of(entries) == (closing - begins, 0, lost)
+}
+
+test "a power cut that delays the timer is owed, and the customer's own delay isn't" (
+  lateness: Lateness,
+  length: Length,
+  delay: Wait,
+  is_cut_first: Bool,
+) {
+  paid = opening + lateness
+  entries: List<Text> = [
+    paid_line(paid, :a, "80 Night"),
+    outage_line(if is_cut_first { paid } else { paid + delay }, length),
+    timer_line(paid + delay + length, closing, :a),
+  ]
+
+  expect night_of(entries) == (closing - paid - delay, 0, length)
+}
+
+test "a night package keeps its length if the power fails before it begins, and stays off" (
+  coins: Coins,
+  lateness: Lateness,
+  rough: Rough,
+  stop: Lateness,
+) {
+  begins = opening + lateness
+  from = begins - 3 * coins
+  cut = min(from + 1 + stop, begins)
+  entries: List<Text> = [
+    paid_line(from, :a, "{coins} Regular"),
+    paid_line(max(begins + rough, from), :a, "80 Night"),
+    timer_line(from, cut, :a),
+    outage_line(cut, closing - cut),
+  ]
+
+  expect night_of(entries) == (closing - begins, 0, closing - cut)
+}
+
+// Jun is cut off in the morning, may use some of what's owed at noon, and buys the night as the
+// evening's hourly time runs out.
+test "a power cut earlier in the day neither shortens nor lengthens a night package" (
+  taken: Length,
+  made_up: Lateness,
+  coins: Coins,
+  lateness: Lateness,
+) {
+  begins = opening + lateness
+  used_at_noon = min(made_up, taken)
+  var entries: List<Text> = [
+    paid_line(7 * 60, :a, "40 Regular"),
+    timer_line(7 * 60, 9 * 60 - taken, :a),
+    outage_line(9 * 60 - taken, 120),
+    paid_line(begins - 3 * coins, :a, "{coins} Regular"),
+    paid_line(begins, :a, "80 Night"),
+    timer_line(begins - 3 * coins, closing, :a),
+  ]
+
+  if used_at_noon > 0 {
+    entries.push(timer_line(12 * 60, 12 * 60 + used_at_noon, :a))
+  }
+
+  expect night_of(entries) == (closing - begins, 0, taken - used_at_noon)
+}
