@@ -5,6 +5,10 @@ SPEC.md is a brief, so each of these was decided without the owner.
 
 - **Does a night package expire?** It's sold for no more than what's left of that night. Minutes
   that go unused after that, as in a power cut, stay owed, and still apply only in its hours.
+- **When would a night package have begun, had the power stayed on?** When the time bought before it
+  would have run out, with the cuts' minutes counted as used. A timer that a cut stopped is taken to
+  have run on. But a package that's noted more than the slack after that goes back no further than
+  its own timer, so one that's bought on coming back from a long cut is only the rest of the night.
 - **What did a payment buy, when it fits several prices?** Whatever fits the timers best. So a cheap
   rate that's only for some customers can hide an overrun, unless the payment names its price.
 - **Who moved seats?** The logs name nobody, so a chain of sessions is a guess from times and credit.
@@ -21,6 +25,7 @@ SPEC.md is a brief, so each of these was decided without the owner.
 5. No bought minute goes missing: it's either used or still owed.
 6. No minute on a computer goes missing: it's paid for, in a power cut, or reported as unpaid.
 7. No minute is called unpaid while its visit has credit left that could pay for it.
+8. A power cut never makes a night package shorter, and the minutes that it took are owed.
 
 ## Other rules
 Time "adds up" when a visit's unpaid and owed minutes come to five or fewer. Those minutes are still
@@ -50,6 +55,11 @@ reported.
   other rate or package. An hourly rate rounds down to whole minutes.
 - A price with hours is on sale during them, within the slack before, to a customer who stays into
   them, or when the notebook names it.
+- In sizing a package, a break between two timers that has a power cut in it is all put down to the
+  cut, if the rest of it is within the slack. Of the wait from paying to a first timer, only the
+  cut's own minutes are.
+- If a customer is away for longer than the slack, time that's still owed for a cut doesn't shorten
+  their next package, and a cut that they've made up for doesn't lengthen it.
 - A visit's payments are read together: first so that the time adds up, then for the least unpaid
   use, then for the fewest rates and packages, and then for the most time.
 - If a visit has more than 200 combinations, only the 200 that cover the most use are tried.

@@ -33,6 +33,10 @@ with the other prices that would fit. To overrule a guess, name the price or the
 last two lines. All the sessions with one name share their credit, and no other session does. That's
 also how to follow a customer who pays for a friend, or comes back another day for time that's owed.
 
+A package with hours gives what's left of them when it begins, so a customer who starts late gets
+less. A power cut doesn't shorten it: it's as long as it would have been had the power stayed on, and
+the minutes that the cut took are owed.
+
 | Option | Meaning |
 |-|-|
 | `--slack MINUTES` | How far off a time in the notebook may be. It's 15 by default. |
@@ -60,4 +64,5 @@ And for the money:
 ## What's only tested
 Reading the files, which prices fit a payment and how many minutes they give, the guesses, and turning
 the proved figures into the printed report. That each payment and each session is in just one visit
-is tested on generated days. A script runs a year of a 40-seat cafe, which takes a few seconds.
+is tested on generated days, and so is that a power cut leaves a night package its length. A script
+runs a year of a 40-seat cafe, which takes a few seconds.

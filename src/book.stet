@@ -31,6 +31,14 @@ pub fn Book.powered_minutes(self, span: Span) -> Int {
   @powered_time(span.until) - @powered_time(span.from)
 }
 
+// A timer may be stopped, or last be logged, this many minutes before the power is noted as out.
+const cut_lead = 5
+
+// Returns the power cut that a timer ended in, from its first moment to its last, or just before.
+pub fn Book.cut_that_ended(self, timer: Span) -> Span? {
+  @outages.last_where(outage => outage.from - cut_lead <= timer.until <= outage.until)
+}
+
 // Whether the power was out when one session ended, when the next began, or in between.
 pub fn Book.has_outage_between(self, earlier: Session, later: Session) -> Bool {
   @outages.any(outage => outage.until >= earlier.span.until and outage.from <= later.span.from)

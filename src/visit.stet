@@ -4,6 +4,7 @@ import ./clock { Hours, Minute, Span, minutes_per_day }
 import ./ledger { Credit, Ledger }
 import ./placing { Placing }
 import ./prices { Reading }
+import ./timeline { Tally, Timeline }
 
 // Timers are started and stopped by hand, so this many minutes either way counts as a match.
 pub const close_enough = 5
@@ -61,22 +62,19 @@ pub fn Visit.append(edit self, later: Visit) {
   @unpaid.extend(later.unpaid)
 }
 
-// A payment, and the start of the session that it was made at.
-type Sale { payment: Size, session_start: Minute }
+// A payment, and the position among the visit's sessions of the one that it was made at, if any.
+type Sale { payment: Size, timer: Size? }
 
 // The facts about one visit that stay the same whatever was bought.
-type Search { evidence: read Evidence, timers: [Span], uses: List<ledger.Use> }
+type Search { evidence: read Evidence, timers: [Span], uses: List<ledger.Use>, timeline: Timeline }
 
 // A reading for each payment so far, as its position among that payment's. Credits with the same
 // hours are interchangeable, so they're added up, under the first offer with those hours.
-type Choice { picks: List<Size> = [], pools: List<Size>, part_count: Size = 0 }
-
-// The time that a payment buys starts when the earlier payments' runs out. That's more exact than
-// the notebook, which matters when it's the rest of a night that's being sold.
-fn Search.start_of(self, sale: Sale, bought_before: Int) -> Minute {
-  noted = @evidence.book.payments[sale.payment].at
-  next = @uses.get(bought_before) else return noted
-  if next.at <= noted + @evidence.slack { max(next.at, sale.session_start) } else { noted }
+type Choice {
+  picks: List<Size> = [],
+  pools: List<Size>,
+  part_count: Size = 0,
+  tally: Tally = Tally {},
 }
 
 // An offer with hours is on sale during them and just before, or to a customer who stays into them.
@@ -90,10 +88,10 @@ fn Search.is_on_sale(self, offer: prices.Offer, start: Minute) -> Bool {
 }
 
 // Returns at least one reading, which has no parts if no price fits.
-fn Search.readings(self, sale: Sale, bought_before: Int) -> List<Reading> {
+fn Search.readings(self, sale: Sale, before: Tally) -> List<Reading> {
   offers = @evidence.book.offers
   payment = @evidence.book.payments[sale.payment]
-  start = @start_of(sale, bought_before)
+  start = sale.timer.map(timer => @timeline.start_of(timer, payment.at, before)) else payment.at
   var on_sale = List<Size>()
   if payment.offer is some(named) { on_sale.push(named) }
   for at, offer in offers {
@@ -106,8 +104,14 @@ fn Search.readings(self, sale: Sale, bought_before: Int) -> List<Reading> {
   found
 }
 
-fn Search.extended(self, choice: Choice, pick: Size, reading: Reading) -> Choice {
+fn Search.tally_after(self, sale: Sale, before: Tally, reading: Reading) -> Tally {
+  carried = sale.timer.map(timer => @timeline.carried_to(timer, before)) else before
+  Tally { ..carried, bought: carried.bought + reading.minutes() }
+}
+
+fn Search.extended(self, choice: Choice, sale: Sale, pick: Size, reading: Reading) -> Choice {
   var next = copy choice
+  next.tally = @tally_after(sale, choice.tally, reading)
   next.picks.push(pick)
   next.part_count += reading.parts.size
   for part in reading.parts {
@@ -175,8 +179,8 @@ fn Search.best_picks(self, sales: [Sale]) -> List<Size> {
   for sale in sales {
     var longer = List<Choice>()
     for choice in choices {
-      for pick, reading in @readings(sale, choice.pools.sum()) {
-        longer.push(@extended(choice, pick, reading))
+      for pick, reading in @readings(sale, choice.tally) {
+        longer.push(@extended(choice, sale, pick, reading))
       }
     }
 
@@ -217,13 +221,18 @@ fn unpaid_uses(spent: Ledger, sessions: [Size]) -> List<UnpaidUse> {
 
 fn Evidence.settle_sales(self, sessions: [Size], sales: [Sale]) -> Visit {
   timers = sessions.map(session => @book.sessions[session].span)
-  search = Search { evidence: self, timers, uses: ledger.powered_uses(timers, @book.outages) }
+  search = Search {
+    evidence: self,
+    timers,
+    uses: ledger.powered_uses(timers, @book.outages),
+    timeline: Timeline(@book, @placing, sessions, @slack),
+  }
 
-  var purchases = List<Purchase>(), credits = List<Credit>(), bought = 0
+  var purchases = List<Purchase>(), credits = List<Credit>(), tally = Tally {}
   for i, pick in search.best_picks(sales) {
-    var others = search.readings(sales[i], bought)
+    var others = search.readings(sales[i], tally)
     reading = others.remove(pick)
-    bought += reading.minutes()
+    tally = search.tally_after(sales[i], tally, reading)
     for part in reading.parts { credits.push(part.credit) }
     purchases.push(Purchase { payment: sales[i].payment, reading, left: [], others })
   }
@@ -241,10 +250,8 @@ fn Evidence.settle_sales(self, sessions: [Size], sales: [Sale]) -> Visit {
 // Settles these sessions as one customer's, with the payments that were made at them.
 pub fn Evidence.settle(self, sessions: [Size]) -> Visit {
   var sales = List<Sale>()
-  for session in sessions {
-    for payment in @placing.sessions[session].payments {
-      sales.push(Sale { payment, session_start: @book.sessions[session].span.from })
-    }
+  for timer, session in sessions {
+    for payment in @placing.sessions[session].payments { sales.push(Sale { payment, timer }) }
   }
 
   sales.sort_by(sale => sale.payment)
@@ -253,5 +260,5 @@ pub fn Evidence.settle(self, sessions: [Size]) -> Visit {
 
 // Returns a visit with no sessions, in which all that the payment bought is still owed.
 pub fn Evidence.settle_unplaced(self, payment: Size) -> Visit {
-  @settle_sales([], [Sale { payment, session_start: @book.payments[payment].at }])
+  @settle_sales([], [Sale { payment, timer: none }])
 }

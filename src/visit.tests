@@ -59,6 +59,24 @@ test "night minutes that a power cut took are owed, but don't pay for the mornin
   expect settled("paid 23:00 A 80; timer 23:00-6:30 A; outage 23:10-23:50") == ("Night", 30, 40)
 }
 
+test "a night package that's bought well after a power cut goes back only to its own timer" {
+  cut_off = "paid 21:00 A 20; timer 21:00-21:30 A; outage 21:30-23:00"
+  expect settled("{cut_off}; paid 23:00 A 80 Night; timer 23:00-6:00 A") == ("Regular Night", 0, 30)
+
+  // The hour would have run out in the last minutes of the night before.
+  long_cut = "paid 4:55 A 20; timer 4:55-5:30 A; outage 5:30-22:00"
+  expect settled("{long_cut}; paid 22:00 A 80 Night; timer 22:00-6:00 A")
+    == ("Regular Night", 0, 25)
+}
+
+test "a customer with two computers is owed a power cut on each" {
+  lines = ["A", "B"].map(seat => {
+    "paid 21:00 {seat} 20; paid 22:00 {seat} 80; timer 21:00-21:20 {seat}; timer 21:30-6:00 {seat}"
+  })
+
+  expect settled("{lines.join("; ")}; outage 21:20-21:30") == ("Regular Regular Night Night", 0, 20)
+}
+
 test "unpaid use is split around a power cut" {
   book = book_of("paid 9:00 A 10; timer 9:00-10:00 A; outage 9:40-9:50")
   expect Evidence(book, 15).settle([0]).unpaid.map(use => "{use.span}")
