@@ -58,3 +58,27 @@ test "a customer who simply starts late gets what's left of the night" {
   expect text.contains("paid 80.00 for Night 7h50m\n")
   expect text.contains("TIME STILL OWED\nNone\n")
 }
+
+test "a session that a power cut ended isn't taken to have run out" {
+  night =
+    report_of(book_of("paid 22:00 A 80; timer 22:00-2:00 A; date 2027-01-09; outage 2:00-7:00"))
+  expect night.contains("paid 80.00 for Night 8h (or Regular 4h, or Promo 3h + Regular 1h30m)\n")
+  expect night.contains("1 2027-01-09 02:00 A 4h 22:00-06:00 only\nTotal 4h\n")
+
+  promo = report_of(book_of("paid 10:00 A 50; timer 10:00-12:30 A; outage 12:35-17:00"))
+  expect promo.contains("paid 50.00 for Promo 3h (or Regular 2h30m)\n")
+  expect promo.contains("1 2027-01-08 12:30 A 30m any time\nTotal 30m\n")
+}
+
+test "a session that ended six minutes before a power cut ran out" {
+  text =
+    report_of(book_of("paid 22:00 A 80; timer 22:00-2:00 A; date 2027-01-09; outage 2:06-7:00"))
+  expect text.contains("paid 80.00 for Regular 4h (or Promo 3h + Regular 1h30m, or Night 8h)\n")
+  expect text.contains("TIME STILL OWED\nNone\n")
+}
+
+test "a price that the notebook names wins, even when a power cut ends the session" {
+  text = report_of(book_of("paid 10:00 A 50 Regular; timer 10:00-12:30 A; outage 12:30-17:00"))
+  expect text.contains("paid 50.00 for Regular 2h30m\n")
+  expect text.contains("TIME STILL OWED\nNone\n")
+}
