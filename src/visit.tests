@@ -86,12 +86,10 @@ test "unpaid use is split around a power cut" {
 type Tens = Int where 1 <= it <= 12
 type Used = Int where 1 <= it <= 14 * 60
 
-test "by day, the result is that of trying every combination" (amounts: [Tens; 3], used: Used) {
-  // Each is a number of minutes and a number of parts.
+// Returns each way to read the payments by day, as a number of minutes and a number of parts.
+fn combinations(amounts: [Tens]) -> List<(Int, Int)> {
   var totals: List<(Int, Int)> = [(0, 0)]
-  var lines = "timer 7:00-{clock.time_text(7 * 60 + used)} A"
   for tens in amounts {
-    lines.add("; paid 7:00 A {tens * 10}")
     var ways: List<(Int, Int)> = [(tens * 30, 1)]
     if tens >= 5 {
       ways.push((tens / 5 * 180 + tens % 5 * 30, if tens % 5 == 0 { 1 } else { 2 }))
@@ -100,12 +98,65 @@ test "by day, the result is that of trying every combination" (amounts: [Tens; 3
     totals = totals.flat_map(total => ways.map(way => (total.0 + way.0, total.1 + way.1)))
   }
 
-  best = totals.min_by(((minutes, parts)) => {
+  totals
+}
+
+test "by day, the result is that of trying every combination" (amounts: [Tens; 3], used: Used) {
+  var lines = "timer 7:00-{clock.time_text(7 * 60 + used)} A"
+  for tens in amounts { lines.add("; paid 7:00 A {tens * 10}") }
+  best = combinations(amounts).min_by(((minutes, parts)) => {
     ((minutes - used).abs() > 5, max(used - minutes, 0), parts, -minutes)
   }) else panic("there's always one")
 
   (_, unpaid, owed) = settled(lines)
   expect (unpaid, owed) == (max(used - best.0, 0), max(best.0 - used, 0))
+}
+
+type SmallTens = Int where 1 <= it <= 10
+type Nearby = Int where -8 <= it <= 8
+type Brief = Int where 1 <= it <= 8
+
+// The timer stops close to where one of the readings runs out, and the power fails close to that.
+test "the time adding up counts for nothing just when the visit is cut off" (
+  amounts: [SmallTens; 2],
+  which: u8,
+  overrun: Nearby,
+  cut_after: Nearby,
+  cut_length: Brief,
+) {
+  totals = combinations(amounts.map(tens => Tens(tens)))
+  end = 7 * 60 + totals[Int(which) % totals.size].0 + overrun
+  cut_from = end + cut_after
+  cut_until = cut_from + cut_length
+  var lines = "timer 7:00-{clock.time_text(end)} A"
+  lines.add("; outage {clock.time_text(cut_from)}-{clock.time_text(cut_until)}")
+  for tens in amounts { lines.add("; paid 7:00 A {tens * 10}") }
+
+  used = end - 7 * 60 - max(min(end, cut_until) - cut_from, 0)
+  is_cut_off = cut_from <= end <= cut_until or 0 <= cut_after <= 5
+  best = totals.min_by(((minutes, parts)) => {
+    (not is_cut_off and (minutes - used).abs() > 5, max(used - minutes, 0), parts, -minutes)
+  }) else panic("there's always one")
+
+  (_, unpaid, owed) = settled(lines)
+  expect (unpaid, owed) == (max(used - best.0, 0), max(best.0 - used, 0))
+}
+
+test "a visit is cut off from five minutes before a power cut to its last moment" {
+  promo = "paid 9:00 A 50; timer 9:00-11:30 A"
+  expect settled("{promo}; outage 11:36-12:00") == ("Regular", 0, 0)
+  expect settled("{promo}; outage 11:35-12:00") == ("Promo", 0, 30)
+  expect settled("{promo}; outage 11:28-11:30") == ("Promo", 0, 32)
+  expect settled("{promo}; outage 11:27-11:29") == ("Regular", 0, 2)
+}
+
+test "only the timer that ends last can cut a visit off" {
+  expect settled("paid 9:00 A 50; timer 9:00-10:00 A; outage 10:00-10:30; timer 10:30-12:00 A")
+    == ("Regular", 0, 0)
+
+  shared = "paid 9:00 A 50; timer 9:00-11:00 A; timer 9:30-10:00 B"
+  expect settled("{shared}; outage 11:00-12:00") == ("Promo", 0, 30)
+  expect settled("{shared}; outage 10:00-10:02") == ("Regular", 0, 2)
 }
 
 test "a regular with too many payments to try them all isn't sold time that they can't use" {
