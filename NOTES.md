@@ -11,6 +11,8 @@ SPEC.md is a brief, so each of these was decided without the owner.
   its own timer, so one that's bought on coming back from a long cut is only the rest of the night.
 - **What did a payment buy, when it fits several prices?** Whatever fits the timers best. So a cheap
   rate that's only for some customers can hide an overrun, unless the payment names its price.
+  And a cut in the middle of a visit can make another price add up by chance: 80 for 22:00-06:00,
+  with four hours of that cut, is read as Regular 4h with nothing owed, since it isn't cut off.
 - **Who moved seats?** The logs name nobody, so a chain of sessions is a guess from times and credit.
   The report shows each guess, and a customer's name on the sessions overrules it. A wrong
   chain can hide unpaid use, and a missed one shows the same time as both owed and unpaid.
@@ -61,7 +63,8 @@ reported.
 - If a customer is away for longer than the slack, time that's still owed for a cut doesn't shorten
   their next package, and a cut that they've made up for doesn't lengthen it.
 - A visit's payments are read together: first so that the time adds up, then for the least unpaid
-  use, then for the fewest rates and packages, and then for the most time.
+  use, then for the fewest rates and packages, and then for the most time. A visit that's cut off
+  (see README.md) skips the first of those. Its last timer is the one that ends last.
 - If a visit has more than 200 combinations, only the 200 that cover the most use are tried.
 - Credit whose hours close soonest is spent first. A late payment settles the earliest use, even on
   an earlier day if the customer is named.
@@ -78,4 +81,4 @@ reported.
 - When sessions compete for a visit, the order is: the same seat if the time adds up or there was a
   power cut, another seat if the time adds up, the same seat, and another seat.
 - A paid timer that starts within a minute of a fully used one on that seat is shown as a top-up,
-  which changes no figure.
+  which changes no figure. So each side of it is judged to be cut off or not by its own last timer.

@@ -37,6 +37,13 @@ A package with hours gives what's left of them when it begins, so a customer who
 less. A power cut doesn't shorten it: it's as long as it would have been had the power stayed on, and
 the minutes that the cut took are owed.
 
+A visit is *cut off* if its last timer ends during a power cut (its first and last moments included),
+or up to five minutes before one begins. A payment is usually read so that the time bought adds up to
+the time used, but for such a visit that counts for nothing. It's read for the least unpaid use, then
+the fewest rates and packages, and then the most time. So 80 for a timer from 22:00 that's cut off at
+02:00 is Night 8h with 4h owed, and not Regular 4h. This is a guess, since the records can't say what
+was sold. A price that the notebook names still wins.
+
 | Option | Meaning |
 |-|-|
 | `--slack MINUTES` | How far off a time in the notebook may be. It's 15 by default. |

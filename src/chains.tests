@@ -54,6 +54,10 @@ test "credit waits out a power cut of any length" {
 test "a promo that's cut off just where the hourly rate would end is still followed" {
   expect chained("paid 9:00 A 50; timer 9:00-11:30 A; outage 11:30-12:00; timer 12:01-12:31 A")
     == "A>A"
+
+  cut_off = "paid 9:00 A 50; timer 9:00-11:30 A; outage 11:30-12:00"
+  expect chained("{cut_off}; timer 12:01-12:21 A") == "A>A+10"
+  expect chained("{cut_off}; paid 12:01 A 20; timer 12:01-13:01 A") == "A+30 A"
 }
 
 test "a new customer doesn't inherit the last one's credit" {

@@ -66,7 +66,13 @@ pub fn Visit.append(edit self, later: Visit) {
 type Sale { payment: Size, timer: Size? }
 
 // The facts about one visit that stay the same whatever was bought.
-type Search { evidence: read Evidence, timers: [Span], uses: List<ledger.Use>, timeline: Timeline }
+type Search {
+  evidence: read Evidence,
+  timers: [Span],
+  uses: List<ledger.Use>,
+  timeline: Timeline,
+  is_cut_off: Bool,
+}
 
 // A reading for each payment so far, as its position among that payment's. Credits with the same
 // hours are interchangeable, so they're added up, under the first offer with those hours.
@@ -127,6 +133,7 @@ fn Search.extended(self, choice: Choice, sale: Sale, pick: Size, reading: Readin
 fn Choice.preference(self) -> (Int, Int) { (@part_count, -@pools.sum()) }
 
 // Lower is better: first a match with the timers, then the least unpaid use, then the preference.
+// If a power cut ended the visit, a match is only chance, and counts for nothing.
 fn Search.score(self, choice: Choice) -> (Bool, Int, (Int, Int)) {
   var credits = List<Credit>()
   for pool, minutes in choice.pools {
@@ -137,7 +144,7 @@ fn Search.score(self, choice: Choice) -> (Bool, Int, (Int, Int)) {
 
   spent = ledger.settle(@timers, @evidence.book.outages, credits)
   is_match = not @uses.is_empty() and spent.unpaid() + spent.left.sum() <= close_enough
-  (not is_match, spent.unpaid(), choice.preference())
+  (@is_cut_off or not is_match, spent.unpaid(), choice.preference())
 }
 
 // Counts the minutes of use by which pools could pay for them, listing the narrowest pool first.
@@ -221,11 +228,13 @@ fn unpaid_uses(spent: Ledger, sessions: [Size]) -> List<UnpaidUse> {
 
 fn Evidence.settle_sales(self, sessions: [Size], sales: [Sale]) -> Visit {
   timers = sessions.map(session => @book.sessions[session].span)
+  last = timers.max_by(timer => timer.until)
   search = Search {
     evidence: self,
     timers,
     uses: ledger.powered_uses(timers, @book.outages),
     timeline: Timeline(@book, @placing, sessions, @slack),
+    is_cut_off: last is some(timer) and @book.cut_that_ended(timer) is not none,
   }
 
   var purchases = List<Purchase>(), credits = List<Credit>(), tally = Tally {}
