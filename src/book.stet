@@ -27,8 +27,15 @@ pub fn Book.powered_time(self, at: Minute) -> Minute {
   at - @outages.sum(outage => (at - outage.from).clamp(0, outage.size()))
 }
 
+// Returns the power cuts that overlap or touch these times.
+fn Book.outages_during(self, from: Int, until: Int) -> [Span] {
+  later = @outages[@outages.partition_point(outage => outage.until < from)..]
+  later[..later.partition_point(outage => outage.from <= until)]
+}
+
 pub fn Book.powered_minutes(self, span: Span) -> Int {
-  @powered_time(span.until) - @powered_time(span.from)
+  cuts = @outages_during(span.from, span.until)
+  span.size() - cuts.sum(cut => min(cut.until, span.until) - max(cut.from, span.from))
 }
 
 // A timer may be stopped, or last be logged, this many minutes before the power is noted as out.
@@ -36,7 +43,7 @@ const cut_lead = 5
 
 // Returns the power cut that a timer ended in, from its first moment to its last, or just before.
 pub fn Book.cut_that_ended(self, timer: Span) -> Span? {
-  @outages.last_where(outage => outage.from - cut_lead <= timer.until <= outage.until)
+  @outages_during(timer.until, timer.until + cut_lead).last()
 }
 
 // Whether the power was out when one session ended, when the next began, or in between.

@@ -267,3 +267,11 @@ test "a power cut earlier in the day neither shortens nor lengthens a night pack
 
   expect night_of(entries) == (closing - begins, 0, taken - used_at_noon)
 }
+
+test "a span's powered minutes are those of the clock that stops for power cuts" (day: Day) {
+  book = book_of(day.entries(start_time(true)).join("; "))
+  for span in book.sessions.map(session => session.span) + book.outages {
+    expect book.powered_minutes(span)
+      == book.powered_time(span.until) - book.powered_time(span.from)
+  }
+}

@@ -72,16 +72,16 @@ pub fn Timeline.new(book: Book, placing: Placing, sessions: [Size], slack: Int) 
   var first = 0, used = 0, used_before = 0, stopped: Minute? = none
   for i, session in sessions {
     span = book.sessions[session].span
-    from = book.powered_time(span.from)
-    until = book.powered_time(span.until)
-    if stopped is some(at) and from > at + slack {
+    if stopped is some(at)
+        and at < span.from
+        and book.powered_minutes(Span { from: at, until: span.from }) > slack {
       timeline.add_stay(book, placing, sessions[first..i], used_before)
       first = i
       used_before = used
     }
 
-    used += until - from
-    stopped = max(stopped else until, until)
+    used += book.powered_minutes(span)
+    stopped = max(stopped else span.until, span.until)
   }
 
   timeline.add_stay(book, placing, sessions[first..], used_before)
