@@ -11,7 +11,7 @@ pub data Tally { bought: Int = 0, skipped: Int = 0 }
 
 // A stay lasts until the customer is away for longer than the slack. This has the minutes that the
 // timeline has before it, and how many of those were lost to power cuts.
-type Stay { minutes_before: Int = 0, lost_before: Int = 0 }
+type Stay { minutes_before: Int, lost_before: Int }
 
 // When one timer would have started, and when the run that it's part of would have.
 type Timer { start: Minute, run_start: Minute, stay: Stay }
@@ -20,22 +20,22 @@ type Timer { start: Minute, run_start: Minute, stay: Stay }
 // `timers` lines up with the visit's sessions.
 pub type Timeline { slack: Int, runs: List<Span> = [], timers: List<Timer> = [] }
 
+// Returns how long the power was on from one time to another, or 0 if that isn't later.
+fn powered_wait(book: Book, from: Minute, until: Minute) -> Int {
+  if from < until { book.powered_minutes(Span { from, until }) } else { 0 }
+}
+
 // A customer who had paid, and was waiting for the power, would have started that much sooner.
 fn start_without_cuts(book: Book, placing: Placing, session: Size) -> Minute {
   started = book.sessions[session].span.from
   first = placing.sessions[session].payments.first() else return started
   paid = book.payments[first].at
-  if paid < started {
-    paid + book.powered_minutes(Span { from: paid, until: started })
-  } else {
-    started
-  }
+  min(paid + powered_wait(book, paid, started), started)
 }
 
 // Whether a timer that stopped and was restarted would have run on.
 fn is_break_for_cut(book: Book, stopped: Minute, restarted: Minute, slack: Int) -> Bool {
-  if restarted <= stopped { return false }
-  waited = book.powered_minutes(Span { from: stopped, until: restarted })
+  waited = powered_wait(book, stopped, restarted)
   waited < restarted - stopped and waited <= slack
 }
 
@@ -72,9 +72,7 @@ pub fn Timeline.new(book: Book, placing: Placing, sessions: [Size], slack: Int) 
   var first = 0, used = 0, used_before = 0, stopped: Minute? = none
   for i, session in sessions {
     span = book.sessions[session].span
-    if stopped is some(at)
-        and at < span.from
-        and book.powered_minutes(Span { from: at, until: span.from }) > slack {
+    if stopped is some(at) and powered_wait(book, at, span.from) > slack {
       timeline.add_stay(book, placing, sessions[first..i], used_before)
       first = i
       used_before = used
