@@ -16,6 +16,10 @@ SPEC.md is a brief, so each of these was decided without the owner.
 - **Who moved seats?** The logs name nobody, so a chain of sessions is a guess from times and credit.
   The report shows each guess, and a customer's name on the sessions overrules it. A wrong
   chain can hide unpaid use, and a missed one shows the same time as both owed and unpaid.
+- **Who bought the night after a power cut, if the timers have no name?** On the same seat, it's the
+  customer who was cut off, if that makes the package longer. A timer on another seat, with the
+  payment noted there, looks just like a newcomer's and is sized as one. So rule 8 needs a name for a
+  customer who changes seats as they buy the night.
 - **Is unpaid use part of a shift's expected cash?** No. The cash is what the notebook says was
   taken, and unpaid use is shown beside it.
 
@@ -75,6 +79,8 @@ reported.
 - On the same seat, it does if the visit's credit makes the time add up or pays for more than five
   minutes, or if there's credit left and nobody paid to start the session. It also does if its own
   payment settles the visit's unpaid use and the time then adds up.
+- On the same seat after a power cut, it also does if that makes a night package longer, or if nobody
+  paid to start it and a cut ends it too.
 - On another seat, it does if the visit's credit pays for more than five minutes and the time adds
   up. If nobody paid to start it, it's enough that the visit has more than five minutes left and
   pays for some of it.

@@ -40,6 +40,24 @@ fn Chainer.may_settle_debt(self, earlier: Visit, next: Size) -> Bool {
     and @alone[next].owed_minutes() > 0
 }
 
+// A customer who was cut off may have bought the night before their timer was restarted. Taken for
+// a newcomer's, that package would begin with the new timer, and the cut would have shortened it.
+fn Chainer.may_lose_night(self, earlier: Visit, next: Size) -> Bool {
+  before = @session(last_session(earlier))
+  before.seat == @session(next).seat
+    and @alone[next].purchases.any(purchase => purchase.reading.has_hours())
+    and @evidence.book.has_outage_between(before, @session(next))
+}
+
+// Whether some payment buys more time at the same price in `joined` than it does in `apart`.
+fn lengthens_package(joined: Visit, apart: Visit) -> Bool {
+  apart.purchases.any(short => {
+    joined.purchases.any(
+      long => long.payment == short.payment and long.reading.outlasts(short.reading)
+    )
+  })
+}
+
 // The attendant may start the new timer a little before stopping the old one.
 fn Chainer.follows_in_time(self, last: Size, next: Size) -> Bool {
   @starts[next] <= @ends[last] + @gap
@@ -61,9 +79,18 @@ fn Chainer.grounds(self, earlier: Visit, next: Size, joined: Visit) -> Grounds? 
   }
 
   if explained > 0 and joined.is_match() { return :same_seat_match }
-  if earlier.owed_minutes() == 0 or explained < 0 { return none }
+  if explained < 0 { return none }
+  if @may_lose_night(earlier, next) and lengthens_package(joined, @alone[next]) {
+    return :same_seat_after_outage
+  }
+
   if has_opening and explained <= close_enough { return none }
   is_after_outage = @evidence.book.has_outage_between(before, @session(next))
+
+  // The payment for a timer that ran between two power cuts may be noted at the one after it.
+  is_between_cuts =
+    is_after_outage and @evidence.book.cut_that_ended(@session(next).span) is not none
+  if earlier.owed_minutes() == 0 and (has_opening or not is_between_cuts) { return none }
   if is_after_outage { :same_seat_after_outage } else { :same_seat }
 }
 
@@ -79,7 +106,10 @@ fn Chainer.links_to(edit self, session: Size) -> List<Link> {
   for at in copy @open {
     last = last_session(@visits[at])
     if not @follows_in_time(last, session) { continue }
-    if not @needs_credit(session) and not @may_settle_debt(@visits[at], session) { continue }
+    may_matter = @needs_credit(session)
+      or @may_settle_debt(@visits[at], session)
+      or @may_lose_night(@visits[at], session)
+    if not may_matter { continue }
     if not @ranks.has((last, session)) { @ranks[(last, session)] = @rank(@visits[at], session) }
     if @ranks[(last, session)] is some(rank) { links.push(Link { visit: at, session, rank }) }
   }

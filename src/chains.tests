@@ -60,6 +60,27 @@ test "a promo that's cut off just where the hourly rate would end is still follo
   expect chained("{cut_off}; paid 12:01 A 20; timer 12:01-13:01 A") == "A+30 A"
 }
 
+// This customer is cut off at 21:50, with 10 minutes left.
+const cut_short = "paid 21:00 A 20; timer 21:00-21:50 A; outage 21:50-23:00"
+
+test "a night package that's bought in a power cut continues the visit on its seat" {
+  sold = each("80 Night", "80")
+  expect chained("{cut_short}; paid 22:00 A {sold}; timer 23:04-6:00 A") == "A>A+74"
+}
+
+test "it's a newcomer's if that doesn't shorten it, or it's bought on another seat" {
+  expect chained("{cut_short}; paid 22:00 A 80 Night; timer 23:00-6:00 A") == "A+10 A+60"
+  expect chained("{cut_short}; paid 23:04 A 80 Night; timer 23:04-6:00 A") == "A+10 A"
+  expect chained("{cut_short}; paid 22:00 B 80 Night; timer 23:04-6:00 B") == "A+10 B+60"
+}
+
+test "a timer between two power cuts continues a visit that has no credit left" {
+  ran_out = "paid 21:00 A 20; timer 21:00-22:00 A; outage 22:00-22:06; timer 22:06-22:12 A"
+  expect chained("{ran_out}; outage 22:12-22:18; paid 22:15 A 80 Night; timer 22:18-6:00 A")
+    == "A>A>A+12"
+  expect chained(ran_out) == "A A-6"
+}
+
 test "a new customer doesn't inherit the last one's credit" {
   expect chained("{half_used}; paid 9:32 A 20; timer 9:32-10:32 A") == "A+30 A"
   expect chained("{half_used}; paid 9:32 A 20; timer 9:32-10:35 A") == "A+30 A-3"

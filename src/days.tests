@@ -157,54 +157,113 @@ fn paid_line(at: Int, seat: Seat, what: Str) -> Text {
   "{date_line(at)}; paid {time_text(at)} {seat.name} {what}"
 }
 
-fn timer_line(from: Int, until: Int, seat: Seat) -> Text {
-  "{date_line(from)}; timer {range_text(from, until - from)} {seat.name} Jun"
+fn timer_line(from: Int, until: Int, seat: Seat, is_named: Bool) -> Text {
+  name = if is_named { "Jun" } else { "" }
+  "{date_line(from)}; timer {range_text(from, until - from)} {seat.name} {name}"
 }
 
 fn outage_line(from: Int, length: Int) -> Text {
   "{date_line(from)}; outage {range_text(from, length)}"
 }
 
-// Returns the length of Jun's last night package, and the minutes that are unpaid and owed.
+// Returns the length of the last night package, and all the minutes that are unpaid and owed.
 fn night_of(entries: [Text]) -> (Int, Int, Int) {
-  [found] = visits_in(book_of(entries.join("; "))) else panic("Jun is the only customer")
-  parts = found.purchases.flat_map(purchase => copy purchase.reading.parts)
+  visits = visits_in(book_of(entries.join("; ")))
+  purchases = visits.flat_map(found => copy found.purchases)
+  parts = purchases.flat_map(purchase => copy purchase.reading.parts)
   night = parts.last_where(part => part.credit.hours is not none) else panic("Jun bought one")
-  (night.credit.minutes, found.unpaid_minutes(), found.owed_minutes())
+  unpaid = visits.sum(found => found.unpaid_minutes())
+  (night.credit.minutes, unpaid, visits.sum(found => found.owed_minutes()))
 }
 
 const opening = 22 * 60
 const closing = 30 * 60
 
 // Jun pays by the hour, then for the night as that runs out, and stays until the morning.
-test "power cuts leave a night package its length, and what they took is owed" (
+type Evening {
   coins: Coins,
   lateness: Lateness,
   rough: Rough,
   cuts: List<(Length, Length, Reaction)>,
-) {
-  begins = opening + lateness
-  var from = begins - 3 * coins, power_back = from, seat = Seat.a, lost = 0
-  var entries: List<Text> = [paid_line(from, :a, "{coins} Regular")]
+}
+
+fn Evening.begins(self) -> Int { opening + @lateness }
+
+fn Evening.noted(self) -> Int { @begins() + max(@rough, -3 * @coins) }
+
+// Returns the entries, and the minutes that the cuts took. With no name, Jun changes seats only
+// once the night's payment is more than the slack ago, since before that it may be taken for a
+// newcomer's.
+fn Evening.entries(self, is_named: Bool) -> (List<Text>, Int) {
+  var from = @begins() - 3 * @coins, power_back = from, seat = Seat.a, lost = 0
+  var entries: List<Text> = [paid_line(from, :a, "{@coins} Regular")]
   var paid_at = Seat.a
-  for (wait, length, reaction) in cuts {
+  for (wait, length, reaction) in @cuts {
     cut = power_back + 10 + wait
     if cut + length + 5 >= closing { break }
     entries.push(outage_line(cut, length))
     power_back = cut + length
     lost += length
     if reaction is :restarts(early, late, next_seat) {
-      entries.push(timer_line(from, cut - early, seat))
+      entries.push(timer_line(from, cut - early, seat, is_named))
       from = power_back + late
-      seat = next_seat
+      if is_named or cut > @noted() + 15 { seat = next_seat }
       lost += early + late
-      if from <= begins + rough { paid_at = seat }
+      if from <= @begins() + @rough { paid_at = seat }
     }
   }
 
-  entries.push(timer_line(from, closing, seat))
-  entries.push(paid_line(max(begins + rough, begins - 3 * coins), paid_at, "80 Night"))
-  expect night_of(entries) == (closing - begins, 0, lost)
+  entries.push(timer_line(from, closing, seat, is_named))
+  entries.push(paid_line(@noted(), paid_at, "80 Night"))
+  (entries, lost)
+}
+
+test "power cuts leave a night package its length, and what they took is owed" (evening: Evening) {
+  (entries, lost) = evening.entries(is_named: true)
+  expect visits_in(book_of(entries.join("; "))).size == 1
+  expect night_of(entries) == (closing - evening.begins(), 0, lost)
+}
+
+// With no name, Jun may be taken for a newcomer if that gives at least as much of the night. The
+// package then begins at most the slack before it was noted, and can't pay for the early evening.
+fn expect_whole_night(evening: Evening) {
+  (entries, lost) = evening.entries(is_named: false)
+  (night, unpaid, owed) = night_of(entries)
+  gained = night - (closing - evening.begins())
+  expect gained >= 0 and owed - unpaid == lost + gained
+
+  book = book_of(entries.join("; "))
+  visits = visits_in(book)
+  if visits.size == 1 {
+    expect gained == 0 and unpaid == 0
+    return
+  }
+
+  noted = book.payments.last_where(payment => payment.amount == 80) else panic("Jun paid 80")
+  midnight = noted.at - evening.noted()
+  expect book.powered_time(noted.at) - book.powered_time(midnight + closing - night) <= 15
+  expect visits.all(found => found.unpaid.all(use => use.span.until <= midnight + opening))
+}
+
+test "with no name, power cuts never shorten a night package" (evening: Evening) {
+  expect_whole_night(evening)
+}
+
+type Near = Int where 1 <= it <= 12
+type Few = Int where 1 <= it <= 10
+
+test "nor do short cuts in quick succession, just as the hourly time runs out" (
+  coins: Few,
+  lateness: Lateness,
+  rough: Rough,
+  cuts: [(Near, Near, Upto5, Upto5); 3],
+) {
+  var evening = Evening { coins, lateness, rough, cuts: [] }
+  for (wait, length, early, late) in cuts {
+    evening.cuts.push((wait, length, :restarts(early, late, :a)))
+  }
+
+  expect_whole_night(evening)
 }
 
 test "a power cut that delays the timer is owed, and the customer's own delay isn't" (
@@ -212,12 +271,13 @@ test "a power cut that delays the timer is owed, and the customer's own delay is
   length: Length,
   delay: Wait,
   is_cut_first: Bool,
+  is_named: Bool,
 ) {
   paid = opening + lateness
   entries: List<Text> = [
     paid_line(paid, :a, "80 Night"),
     outage_line(if is_cut_first { paid } else { paid + delay }, length),
-    timer_line(paid + delay + length, closing, :a),
+    timer_line(paid + delay + length, closing, :a, is_named),
   ]
 
   expect night_of(entries) == (closing - paid - delay, 0, length)
@@ -228,6 +288,7 @@ test "a night package keeps its length if the power fails before it begins, and 
   lateness: Lateness,
   rough: Rough,
   stop: Lateness,
+  is_named: Bool,
 ) {
   begins = opening + lateness
   from = begins - 3 * coins
@@ -235,7 +296,7 @@ test "a night package keeps its length if the power fails before it begins, and 
   entries: List<Text> = [
     paid_line(from, :a, "{coins} Regular"),
     paid_line(max(begins + rough, from), :a, "80 Night"),
-    timer_line(from, cut, :a),
+    timer_line(from, cut, :a, is_named),
     outage_line(cut, closing - cut),
   ]
 
@@ -249,23 +310,26 @@ test "a power cut earlier in the day neither shortens nor lengthens a night pack
   made_up: Lateness,
   coins: Coins,
   lateness: Lateness,
+  is_named: Bool,
 ) {
   begins = opening + lateness
   used_at_noon = min(made_up, taken)
   var entries: List<Text> = [
     paid_line(7 * 60, :a, "40 Regular"),
-    timer_line(7 * 60, 9 * 60 - taken, :a),
+    timer_line(7 * 60, 9 * 60 - taken, :a, is_named),
     outage_line(9 * 60 - taken, 120),
     paid_line(begins - 3 * coins, :a, "{coins} Regular"),
     paid_line(begins, :a, "80 Night"),
-    timer_line(begins - 3 * coins, closing, :a),
+    timer_line(begins - 3 * coins, closing, :a, is_named),
   ]
 
   if used_at_noon > 0 {
-    entries.push(timer_line(12 * 60, 12 * 60 + used_at_noon, :a))
+    entries.push(timer_line(12 * 60, 12 * 60 + used_at_noon, :a, is_named))
   }
 
-  expect night_of(entries) == (closing - begins, 0, taken - used_at_noon)
+  // Only a name ties the timer at noon to the morning's credit.
+  (unpaid, owed) = if is_named { (0, taken - used_at_noon) } else { (used_at_noon, taken) }
+  expect night_of(entries) == (closing - begins, unpaid, owed)
 }
 
 test "a span's powered minutes are those of the clock that stops for power cuts" (day: Day) {

@@ -23,6 +23,18 @@ pub data Reading { parts: List<Part> }
 
 pub fn Reading.minutes(self) -> Int { @parts.sum(part => part.credit.minutes) }
 
+pub fn Reading.has_hours(self) -> Bool { @parts.any(part => part.credit.hours is not none) }
+
+// Whether this gets more time than `other` for the same money on the same offer, as a night package
+// does by starting sooner.
+pub fn Reading.outlasts(self, other: Reading) -> Bool {
+  @parts.any(long => other.parts.any(short => {
+    long.offer == short.offer
+      and long.cost == short.cost
+      and long.credit.minutes > short.credit.minutes
+  }))
+}
+
 // Returns the most that a package can give from `start`, which is the rest of one night.
 fn Offer.minutes_available(self, start: Minute) -> Int? {
   hours = try @hours
