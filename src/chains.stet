@@ -180,7 +180,10 @@ fn join_top_ups(evidence: Evidence, take visits: List<Visit>) -> List<Visit> {
     earlier =
       ran_out.get((first.seat, first.span.from)) else ran_out.get((first.seat, first.span.from - 1))
     var at = joined.size
-    if earlier is some(found) and evidence.placing.sessions[next.sessions[0]].has_opening {
+    has_opening = evidence.placing.sessions[next.sessions[0]].has_opening
+
+    // A one-minute timer may have topped that visit up already.
+    if has_opening and earlier is some(found) and joined[found].mismatch() == 0 {
       at = found
       joined[at].append(next)
     } else {

@@ -42,6 +42,11 @@ test "a top-up just as the time runs out continues the visit" {
   expect chained("{hour}; timer 10:00-10:30 A") == "A A-30"
 }
 
+test "a visit that has time left again isn't topped up a second time" {
+  brief = "paid 9:00 A 20; timer 9:00-10:00 A; paid 10:00 A 20; timer 10:00-10:01 A"
+  expect chained("{brief}; paid 10:01 A 20; timer 10:01-11:04 A") == "A>A+59 A-3"
+}
+
 test "credit waits out a power cut of any length" {
   expect chained("{half_used}; outage 9:30-13:00; timer 13:05-13:35 A") == "A>A"
   expect chained("{half_used}; outage 9:30-13:00; timer 13:05-13:35 B") == "A>B"
