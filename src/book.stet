@@ -1,5 +1,5 @@
 // What the owner typed in, once it has been checked.
-import ./clock { Minute, Span }
+import ./clock { Minute, Span, are_apart, minutes_outside, shared_minutes }
 import ./prices { Amount, Offer }
 
 // A line of the notebook. `at` is rough. `offer` is a position in the price list, if the notebook
@@ -11,14 +11,19 @@ pub data Session { span: Span, seat: Text, customer: Text? = none }
 
 pub data Shift { span: Span, attendant: Text }
 
-// All but the offers are in order of time. No two shifts overlap, nor do two outages, or two
-// sessions on one seat.
+// Each one ends by the time that the next begins.
+pub type Shifts = List<Shift>
+  where every i in 1..it.size { it[i - 1].span.until <= it[i].span.from }
+
+pub type Outages = List<Span> where every i in 1..it.size { it[i - 1].until <= it[i].from }
+
+// All but the offers are in order of time, and no two sessions on one seat overlap.
 pub data Book {
   offers: List<Offer> = [],
   payments: List<Payment> = [],
   sessions: List<Session> = [],
-  shifts: List<Shift> = [],
-  outages: List<Span> = [],
+  shifts: Shifts = [],
+  outages: Outages = [],
 }
 
 // Reads a clock that stops during power cuts. Waits are measured on it, so that a power cut doesn't
@@ -29,11 +34,20 @@ pub fn Book.powered_time(self, at: Minute) -> Minute {
 
 // Returns the power cuts that overlap or touch these times.
 fn Book.outages_during(self, from: Int, until: Int) -> [Span] {
+  claim every cut in result { cut.until >= from and cut.from <= until }
+  claim result.sum(cut => shared_minutes(cut, from, until))
+    == @outages.sum(cut => shared_minutes(cut, from, until))
+
+  proof clock.neighbors_suffice(@outages)
   later = @outages[@outages.partition_point(outage => outage.until < from)..]
   later[..later.partition_point(outage => outage.from <= until)]
 }
 
 pub fn Book.powered_minutes(self, span: Span) -> Int {
+  claim result == minutes_outside(@outages, span.from, span.until)
+
+  proof clock.neighbors_suffice(@outages)
+  proof clock.outside_is_the_rest(@outages, span.from, span.until)
   cuts = @outages_during(span.from, span.until)
   span.size() - cuts.sum(cut => min(cut.until, span.until) - max(cut.from, span.from))
 }

@@ -21,6 +21,60 @@ pub fn Span.overlaps(self, other: Span) -> Bool { @from < other.until and other.
 // Returns how many minutes `at` is before the start or after the end.
 pub fn Span.distance_to(self, at: Minute) -> Int { max(max(@from - at, at - @until), 0) }
 
+// The spans are in order of time, and no two overlap.
+pub spec fn are_apart(spans: [Span]) -> Bool {
+  every j in 0..spans.size {
+    every i in 0..j { spans[i].until <= spans[j].from }
+  }
+}
+
+pub proof fn neighbors_suffice(spans: [Span]) {
+  require every i in 1..spans.size { spans[i - 1].until <= spans[i].from }
+  claim are_apart(spans)
+
+  if spans.size > 1 { neighbors_suffice(spans[..spans.size - 1]) }
+}
+
+pub spec fn is_outside(spans: [Span], at: Int) -> Bool {
+  every span in spans { at < span.from or at >= span.until }
+}
+
+// Counts the minutes from `from` to `until` that are in none of the spans, one by one.
+pub spec fn minutes_outside(spans: [Span], from: Int, until: Int) -> Int {
+  range_list(from, until).count(at => is_outside(spans, at))
+}
+
+pub spec fn shared_minutes(span: Span, from: Int, until: Int) -> Int {
+  max(min(span.until, until) - max(span.from, from), 0)
+}
+
+// Taking away each span's share comes to the same as counting.
+pub proof fn outside_is_the_rest(spans: [Span], from: Int, until: Int) {
+  require are_apart(spans), from <= until
+  decreases until - from
+  claim minutes_outside(spans, from, until)
+    == until - from - spans.sum(span => shared_minutes(span, from, until))
+
+  if from < until {
+    last = until - 1
+    outside_is_the_rest(spans, from, last)
+    if spans.find_where(span => span.from <= last < span.until) is some(at) {
+      sum_differs_at(
+        spans,
+        at,
+        span => shared_minutes(span, from, until),
+        span => shared_minutes(span, from, last),
+      )
+    } else {
+      sum_same(
+        spans,
+        span => shared_minutes(span, from, until),
+        span => shared_minutes(span, from, last),
+      )
+    }
+  }
+}
+
 // The same hours on every day. They run past midnight if they close earlier than they open.
 pub data Hours { opens: TimeOfDay, closes: TimeOfDay } where opens != closes
 

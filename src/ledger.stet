@@ -1,6 +1,6 @@
 // Spends a customer's credit on their sessions, a minute at a time. Other modules guess whose
 // sessions they are and what was bought, but every figure for time comes from here.
-import ./clock { Hours, Minute, Span }
+import ./clock { Hours, Minute, Span, minutes_outside }
 
 // Time that was bought. With `hours`, it can only be used during them.
 pub data Credit { minutes: Size, hours: Hours? = none }
@@ -66,10 +66,18 @@ spec fn is_in_order(uses: [Use]) -> Bool {
 
 // Returns the minutes for which the timers ran and the power was on.
 pub fn powered_uses(timers: [Span], outages: [Span]) -> List<Use> {
+  claim result.size == timers.sum(timer => minutes_outside(outages, timer.from, timer.until))
+
   var uses = List<Use>()
   for timer, span in timers {
+    invariant uses.size
+      == timers[..timer].sum(done => minutes_outside(outages, done.from, done.until))
+
+    spec before = uses.size
     cuts = outages.filter(outage => outage.overlaps(span))
     for at in span.from..span.until {
+      invariant uses.size == before + minutes_outside(outages, span.from, at)
+
       if not cuts.any(cut => cut.has(at)) { uses.push(Use { timer, at }) }
     }
   }
@@ -96,6 +104,7 @@ pub fn settle(timers: [Span], outages: [Span], credits: [Credit]) -> Ledger {
   // Each such minute is there, and only once.
   claim has_every_powered_minute(result.uses, timers, outages)
   claim is_in_order(result.uses)
+  claim result.uses.size == timers.sum(timer => minutes_outside(outages, timer.from, timer.until))
 
   // A credit pays only during its hours.
   claim every i, payer in result.payers {

@@ -34,6 +34,9 @@ type Today = unset | unreadable | known(time.Date)
 
 type Parser {
   book: Book = Book {},
+  // These go into the book once they're sorted, and known not to overlap.
+  shifts: List<Shift> = [],
+  outages: List<Span> = [],
   today: Today = :unset,
   seats: Map<Text, Text> = Map(),
   customers: Map<Text, Text> = Map(),
@@ -84,7 +87,7 @@ fn Parser.add_event(edit self, keyword: Keyword, words: [Str], day: time.Date, p
   match (keyword, words) {
     (:shift, [range, _, ..]) => {
       span = fields.span(range, day)
-      @book.shifts.push(Shift { span, attendant: words[1..].join(" ") })
+      @shifts.push(Shift { span, attendant: words[1..].join(" ") })
       @bookings.push(Booking { resource: :till, span, place })
     }
     (:paid, [noted, seat_word, amount_word, ..]) if words.size <= 4 => {
@@ -103,7 +106,7 @@ fn Parser.add_event(edit self, keyword: Keyword, words: [Str], day: time.Date, p
     }
     (:outage, [range]) => {
       span = fields.clear_span(range, day)
-      @book.outages.push(span)
+      @outages.push(span)
       @bookings.push(Booking { resource: :power, span, place })
     }
     else => fail bad_line("expected: {keyword.form}")
@@ -195,7 +198,7 @@ pub fn read_book(sources: [Source]) -> Book {
   // Every field is in the key, so that the order of the lines makes no difference.
   typed.payments.sort_by(each => (each.at, each.seat[..], each.amount.units, each.offer else -1))
   typed.sessions.sort_by(session => (session.span.from, session.seat[..]))
-  typed.shifts.sort_by(shift => shift.span.from)
-  typed.outages.sort_by(outage => outage.from)
+  typed.shifts = parser.shifts.sorted_by(shift => shift.span.from)
+  typed.outages = parser.outages.sorted_by(outage => outage.from)
   typed
 }
