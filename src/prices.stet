@@ -1,5 +1,5 @@
 // Works out what an amount of money could buy from the price list.
-import ./clock { Hours, Minute }
+import ./clock { Hours, Minute, minutes_per_day }
 import ./ledger { Credit }
 
 pub type Money = Decimal(2)
@@ -35,14 +35,70 @@ pub fn Reading.outlasts(self, other: Reading) -> Bool {
   }))
 }
 
+// The minutes from `start` until the hours close, or all of them if they aren't open yet.
+pub spec fn rest_of_night(hours: Hours, start: Int) -> Int {
+  length = (hours.closes - hours.opens).floor_mod(minutes_per_day)
+  gone = (start - hours.opens).floor_mod(minutes_per_day)
+  if gone < length { length - gone } else { length }
+}
+
+// The price list's rule: the minutes that `cents` buys from `start`, or 0 if it doesn't fit.
+pub spec fn minutes_sold(offer: Offer, cents: Int, start: Int) -> Int {
+  :package(length) = offer.kind else return cents * 60 / offer.price.units
+  if cents % offer.price.units != 0 { return 0 }
+  whole = cents / offer.price.units * length
+  hours = offer.hours else return whole
+  if whole - length >= rest_of_night(hours, start) {
+    0
+  } else {
+    min(whole, rest_of_night(hours, start))
+  }
+}
+
+// The reading spends all of `amount`, and each part has the time and the hours that its offer
+// gives.
+pub spec fn is_priced(reading: Reading, offers: [Offer], amount: Amount, start: Int) -> Bool {
+  reading.parts.sum(part => part.cost.units) == amount.units and every part in reading.parts {
+    part.offer < offers.size
+      and part.credit.hours == offers[part.offer].hours
+      and part.credit.minutes == minutes_sold(offers[part.offer], part.cost.units, start)
+      and part.credit.minutes > 0
+  }
+}
+
 // Returns the most that a package can give from `start`, which is the rest of one night.
 fn Offer.minutes_available(self, start: Minute) -> Int? {
+  claim if @hours is some(hours) { result == rest_of_night(hours, start) } else { result is none }
+
+  // A package that begins in its hours can last to their very end, and no longer.
+  claim if @hours is some(hours) and hours.has(start) and result is some(minutes) {
+    every at: Minute {
+      if start <= at <= start + minutes { hours.has(at) == (at < start + minutes) }
+    }
+  }
+
   hours = try @hours
   min(hours.closes_in(start), hours.size())
 }
 
 // Returns the minutes that `cost` buys from `start`, or none if it can't all go on this offer.
 fn Offer.minutes_for(self, cost: Amount, start: Minute) -> Int? {
+  claim (result else 0) == minutes_sold(self, cost.units, start) and result != 0
+
+  // Nobody gets time that they didn't pay for. They lose less than a minute on an hourly rate, and
+  // nothing on a package unless the night ends first.
+  claim if result is some(minutes) {
+    match @kind {
+      :hourly => minutes * @price.units <= cost.units * 60 < (minutes + 1) * @price.units
+      :package(length) => {
+        minutes * @price.units == cost.units * length
+          or (minutes * @price.units < cost.units * length
+            and @hours is some(hours)
+            and minutes == rest_of_night(hours, start))
+      }
+    }
+  }
+
   match @kind {
     :hourly => {
       minutes = cost.units * 60 / @price.units
@@ -83,6 +139,16 @@ pub fn readings(offers: [Offer], on_sale: [Size], amount: Amount, start: Minute)
   claim every reading in result {
     every part in reading.parts {
       part.offer < offers.size and part.credit.hours == offers[part.offer].hours
+    }
+  }
+
+  // Each part has just the minutes that its offer gives.
+  claim every reading in result { is_priced(reading, offers, amount, start) }
+
+  // No offer that the whole amount fits is overlooked.
+  claim every offer in on_sale {
+    if offer < offers.size and minutes_sold(offers[offer], amount.units, start) > 0 {
+      any reading in result { reading.parts.size == 1 and reading.parts[0].offer == offer }
     }
   }
 
