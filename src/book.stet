@@ -34,7 +34,15 @@ pub fn Book.powered_time(self, at: Minute) -> Minute {
 
 // Returns the power cuts that overlap or touch these times.
 fn Book.outages_during(self, from: Int, until: Int) -> [Span] {
-  claim every cut in result { cut.until >= from and cut.from <= until }
+  claim every cut in result {
+    @outages.has(cut) and cut.until >= from and cut.from <= until
+  }
+
+  claim every cut in @outages {
+    if cut.until >= from and cut.from <= until { result.has(cut) }
+  }
+
+  claim are_apart(result)
   claim result.sum(cut => shared_minutes(cut, from, until))
     == @outages.sum(cut => shared_minutes(cut, from, until))
 
@@ -56,7 +64,18 @@ pub fn Book.powered_minutes(self, span: Span) -> Int {
 const cut_lead = 5
 
 // Returns the power cut that a timer ended in, from its first moment to its last, or just before.
+// If there are several, it's the last.
 pub fn Book.cut_that_ended(self, timer: Span) -> Span? {
+  claim if result is some(cut) {
+    @outages.has(cut) and cut.from - 5 <= timer.until <= cut.until
+  }
+
+  claim every other in @outages {
+    if other.from - 5 <= timer.until <= other.until {
+      result is some(cut) and cut.until >= other.until
+    }
+  }
+
   @outages_during(timer.until, timer.until + cut_lead).last()
 }
 

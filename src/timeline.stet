@@ -2,7 +2,7 @@
 // payment bought begins. That decides how much of the night a package gives, so it mustn't be
 // pushed back by a power cut.
 import ./book { Book }
-import ./clock { Minute, Span }
+import ./clock { Minute, Span, minutes_outside }
 import ./placing { Placing }
 
 // The minutes that the payments so far have bought. `skipped` counts the minutes of earlier stays'
@@ -20,36 +20,111 @@ type Timer { start: Minute, run_start: Minute, stay: Stay }
 // `timers` lines up with the visit's sessions.
 pub type Timeline { slack: Int, runs: List<Span> = [], timers: List<Timer> = [] }
 
+// The minutes from one time to another that the power was out for, or 0 if that isn't later.
+spec fn minutes_cut(book: Book, from: Int, until: Int) -> Int {
+  max(until - from, 0) - minutes_outside(book.outages, from, until)
+}
+
+// When a timer would have started, but for the power cuts since its first payment.
+pub spec fn would_start(book: Book, placing: Placing, session: Size) -> Int {
+  started = book.sessions[session].span.from
+  first = placing.sessions[session].payments.first() else return started
+  started - minutes_cut(book, book.payments[first].at, started)
+}
+
+// How long a customer would have stayed at least, but for a power cut that ended their timer.
+pub spec fn would_end(book: Book, timer: Span) -> Int {
+  if book.cut_that_ended(timer) is some(cut) { cut.until } else { timer.until }
+}
+
+// The break between two timers has a power cut in it, and at most the slack besides.
+spec fn is_break_for_cut(book: Book, stopped: Int, restarted: Int, slack: Int) -> Bool {
+  minutes_cut(book, stopped, restarted) > 0
+    and minutes_outside(book.outages, stopped, restarted) <= slack
+}
+
+// There's one timer, or several that only power cuts came between.
+pub spec fn is_unbroken(book: Book, sessions: [Size], slack: Int) -> Bool {
+  sessions.size > 0
+    and every session in sessions { session < book.sessions.size }
+    and every i in 1..sessions.size {
+      stopped = book.sessions[sessions[i - 1]].span.until
+      is_break_for_cut(book, stopped, book.sessions[sessions[i]].span.from, slack)
+    }
+}
+
+// The timeline is that of one timer that ran between these times, with no power cut.
+pub spec fn Timeline.is_one_run(self, from: Int, until: Int) -> Bool {
+  @runs.size == 1 and @runs[0].from == from and @runs[0].until == until and every timer in @timers {
+    timer.run_start == from and timer.stay.minutes_before == 0 and timer.stay.lost_before == 0
+  }
+}
+
 // Returns how long the power was on from one time to another, or 0 if that isn't later.
 fn powered_wait(book: Book, from: Minute, until: Minute) -> Int {
+  claim result == minutes_outside(book.outages, from, until)
+
   if from < until { book.powered_minutes(Span { from, until }) } else { 0 }
 }
 
 // A customer who had paid, and was waiting for the power, would have started that much sooner.
 fn start_without_cuts(book: Book, placing: Placing, session: Size) -> Minute {
+  claim result == would_start(book, placing, session)
+
   started = book.sessions[session].span.from
   first = placing.sessions[session].payments.first() else return started
   paid = book.payments[first].at
   min(paid + powered_wait(book, paid, started), started)
 }
 
-// Whether a timer that stopped and was restarted would have run on.
-fn is_break_for_cut(book: Book, stopped: Minute, restarted: Minute, slack: Int) -> Bool {
-  waited = powered_wait(book, stopped, restarted)
-  waited < restarted - stopped and waited <= slack
+// Returns the position of the last run that would have gone on, had a power cut not stopped it.
+fn resumed_run(book: Book, runs: [Span], restarted: Minute, slack: Int) -> Size? {
+  claim if result is some(at) {
+    at < runs.size and is_break_for_cut(book, runs[at].until, restarted, slack)
+  }
+
+  claim if result is none {
+    every run in runs { not is_break_for_cut(book, run.until, restarted, slack) }
+  }
+
+  for at, run in reverse runs {
+    waited = powered_wait(book, run.until, restarted)
+    if waited < restarted - run.until and waited <= slack { return at }
+  }
+
+  none
 }
 
 // Adds the sessions of one stay, which comes after `used` minutes with the power on.
 fn Timeline.add_stay(edit self, book: Book, placing: Placing, sessions: [Size], used: Int) {
+  claim @slack == old @slack and @timers.size == (old @timers).size + sessions.size
+  claim if (old @runs).is_empty()
+      and (old @timers).is_empty()
+      and used == 0
+      and is_unbroken(book, sessions, @slack) {
+    @is_one_run(
+      would_start(book, placing, sessions[0]),
+      would_end(book, book.sessions[sessions[sessions.size - 1]].span),
+    )
+  }
+
   minutes_before = @runs.sum(run => run.size())
   stay = Stay { minutes_before, lost_before: minutes_before - used }
   var runs = List<Span>()
-  for session in sessions {
+  for i, session in sessions {
+    invariant @timers.size == (old @timers).size + i and (i > 0 or runs.is_empty())
+    invariant if i > 0 and (old @timers).is_empty() and is_unbroken(book, sessions, @slack) {
+      runs.size == 1
+        and runs[0].from == would_start(book, placing, sessions[0])
+        and runs[0].until == book.sessions[sessions[i - 1]].span.until
+        and every timer in @timers { timer.run_start == runs[0].from and timer.stay == stay }
+    }
+
     span = book.sessions[session].span
     start = start_without_cuts(book, placing, session)
     var run_start = start
-    if edit runs.last_where(run => is_break_for_cut(book, run.until, span.from, @slack))
-        is some(run) {
+    if resumed_run(book, runs, span.from, @slack) is some(resumed) {
+      edit run = runs[resumed]
       run.until = span.until
       run_start = run.from
     } else {
@@ -68,9 +143,31 @@ fn Timeline.add_stay(edit self, book: Book, placing: Placing, sessions: [Size], 
 }
 
 pub fn Timeline.new(book: Book, placing: Placing, sessions: [Size], slack: Int) -> Timeline {
+  claim result.slack == slack and result.timers.size == sessions.size
+
+  // However many power cuts there were, they leave no trace.
+  claim if is_unbroken(book, sessions, slack) {
+    result.is_one_run(
+      would_start(book, placing, sessions[0]),
+      would_end(book, book.sessions[sessions[sessions.size - 1]].span),
+    )
+  }
+
   var timeline = Timeline { slack }
   var first = 0, used = 0, used_before = 0, stopped: Minute? = none
   for i, session in sessions {
+    invariant timeline.slack == slack and timeline.timers.size == first and first <= i
+    invariant if is_unbroken(book, sessions, slack) {
+      first == 0
+        and used_before == 0
+        and timeline.runs.is_empty()
+        and if i == 0 {
+          stopped is none
+        } else {
+          stopped == book.sessions[sessions[i - 1]].span.until
+        }
+    }
+
     span = book.sessions[session].span
     if stopped is some(at) and powered_wait(book, at, span.from) > slack {
       timeline.add_stay(book, placing, sessions[first..i], used_before)
@@ -100,6 +197,8 @@ fn Timeline.minute_after(self, count: Int) -> Minute? {
 // Carries a tally on to one of the timers. A power cut in an earlier stay would have used up the
 // credit that was left, but no more.
 pub fn Timeline.carried_to(self, timer: Size, tally: Tally) -> Tally {
+  claim result.bought == tally.bought
+
   stay = @timers[timer].stay
   skipped = min(stay.minutes_before - tally.bought, stay.lost_before)
   Tally { ..tally, skipped: max(tally.skipped, skipped) }
@@ -108,6 +207,26 @@ pub fn Timeline.carried_to(self, timer: Size, tally: Tally) -> Tally {
 // The time that a payment buys starts when the earlier payments' would have run out. That's more
 // exact than the notebook. A late payment goes back no further than the timer that it was made at.
 pub fn Timeline.start_of(self, timer: Size, noted: Minute, tally: Tally) -> Minute {
+  // On one run, it's the run's start plus what was bought, unless the notebook is too far from
+  // that.
+  claim if @runs.size == 1
+      and @is_one_run(@runs[0].from, @runs[0].until)
+      and tally.skipped == 0
+      and tally.bought >= 0 {
+    due = @runs[0].from + tally.bought
+    if due >= @runs[0].until or due > noted + @slack {
+      result == noted
+    } else if due >= noted - @slack {
+      result == due
+    } else {
+      result == max(due, @timers[timer].start)
+    }
+  }
+
+  // On any timeline, it begins by the slack after it was noted, or by the start of its timer or
+  // run.
+  claim result <= max(noted + max(@slack, 0), max(@timers[timer].start, @timers[timer].run_start))
+
   runs_out = @minute_after(tally.bought + @carried_to(timer, tally).skipped) else return noted
   if runs_out > noted + @slack { return noted }
   is_late = runs_out < noted - @slack
