@@ -8,23 +8,64 @@ pub data Paid { payments: List<Size> = [], has_opening: Bool = false }
 // Each payment is in one of `sessions`, which lines up with the book's, or else in `unplaced`.
 pub data Placing { sessions: List<Paid>, unplaced: List<Size> }
 
+pub spec fn times_placed(sessions: [Paid], payment: Size) -> Int {
+  sessions.sum(paid => paid.payments.count_of(payment))
+}
+
+// It has each of the book's payments just once, and no others.
+pub spec fn Placing.is_complete(self, book: Book) -> Bool {
+  @sessions.size == book.sessions.size and every payment: Size {
+    times_placed(@sessions, payment) + @unplaced.count_of(payment)
+      == Int(payment < book.payments.size)
+  }
+}
+
 // A session that's close enough to a payment to be the one it was made at.
 type Candidate { payment: Size, session: Size, is_near_start: Bool }
 
+spec fn is_on_its_seat(book: Book, payment: Int, session: Int) -> Bool {
+  0 <= payment < book.payments.size
+    and 0 <= session < book.sessions.size
+    and book.payments[payment].seat == book.sessions[session].seat
+}
+
+spec fn are_candidates(book: Book, found: [List<Candidate>]) -> Bool {
+  every payment, near in found {
+    every each in near {
+      each.payment == payment and is_on_its_seat(book, payment, each.session)
+    }
+  }
+}
+
 // Returns the candidates for each payment.
 fn find_candidates(book: Book, slack: Int) -> List<List<Candidate>> {
+  claim result.size == book.payments.size
+  claim are_candidates(book, result)
+
   starts = book.sessions.map(session => book.powered_time(session.span.from))
   ends = book.sessions.map(session => book.powered_time(session.span.until))
   var by_seat = Map<Text, List<Size>>()
-  for at, session in book.sessions { by_seat.get_or_insert(session.seat, []).push(at) }
+  for at, session in book.sessions {
+    invariant every seat, on_seat in by_seat {
+      every each in on_seat {
+        each < book.sessions.size and book.sessions[each].seat == seat
+      }
+    }
+
+    by_seat.get_or_insert(session.seat, []).push(at)
+  }
 
   var found = List.filled(book.payments.size, List<Candidate>())
   for payment, line in book.payments {
+    invariant found.size == book.payments.size and are_candidates(book, found)
+
     on_seat = by_seat.get(line.seat) else continue
     noted = book.powered_time(line.at)
     first = on_seat.partition_point(session => ends[session] < noted - slack)
     var was_seated = false
     for session in on_seat[first..] {
+      invariant found.size == book.payments.size and are_candidates(book, found)
+
       span = book.sessions[session].span
       if starts[session] > noted + slack { break }
 
@@ -42,6 +83,13 @@ fn find_candidates(book: Book, slack: Int) -> List<List<Candidate>> {
 // First each session gets the payment that's closest to its start. The others are top-ups or late
 // payments, and go to a session that has nothing yet, or else to the nearest.
 pub fn place_payments(book: Book, slack: Int) -> Placing {
+  claim result.is_complete(book)
+
+  // Nobody's payment is put down to another seat.
+  claim every session, paid in result.sessions {
+    every payment in paid.payments { is_on_its_seat(book, payment, session) }
+  }
+
   candidates = find_candidates(book, slack)
   var sessions = List.filled(book.sessions.size, Paid {})
   var is_placed = List.filled(book.payments.size, false)
@@ -51,7 +99,15 @@ pub fn place_payments(book: Book, slack: Int) -> Placing {
     (book.sessions[each.session].span.from - book.payments[each.payment].at).abs()
   })
 
+  prove every each in openings { is_on_its_seat(book, each.payment, each.session) }
   for opening in openings {
+    invariant sessions.size == book.sessions.size and is_placed.size == book.payments.size
+    invariant every paid in sessions { paid.has_opening or paid.payments.is_empty() }
+    invariant every any_payment: Size {
+      times_placed(sessions, any_payment)
+        == Int(any_payment < is_placed.size and is_placed[any_payment])
+    }
+
     if is_placed[opening.payment] or sessions[opening.session].has_opening { continue }
     sessions[opening.session] = Paid { payments: [opening.payment], has_opening: true }
     is_placed[opening.payment] = true
@@ -59,6 +115,12 @@ pub fn place_payments(book: Book, slack: Int) -> Placing {
 
   var unplaced = List<Size>()
   for payment, line in book.payments {
+    invariant sessions.size == book.sessions.size
+    invariant every any_payment: Size {
+      times_placed(sessions, any_payment) + unplaced.count_of(any_payment)
+        == Int(any_payment < is_placed.size and (is_placed[any_payment] or any_payment < payment))
+    }
+
     if is_placed[payment] { continue }
     best = candidates[payment].min_by(
       each => (
@@ -73,6 +135,12 @@ pub fn place_payments(book: Book, slack: Int) -> Placing {
     }
   }
 
+  spec unsorted = sessions
   for edit paid in sessions { paid.payments.sort() }
+  prove every at, paid in sessions { is_permutation(paid.payments, unsorted[at].payments) }
+  prove every payment: Size {
+    times_placed(sessions, payment) == times_placed(unsorted, payment)
+  }
+
   Placing { sessions, unplaced }
 }
