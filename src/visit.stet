@@ -210,10 +210,41 @@ fn Search.best_picks(self, sales: [Sale]) -> List<Size> {
   best.picks
 }
 
+// Counts the stretches that have this minute of this session.
+pub spec fn times_unpaid(unpaid: [UnpaidUse], session: Size, at: Int) -> Int {
+  unpaid.count(use => use.session == session and use.span.from <= at < use.span.until)
+}
+
+// Whether the ledger's use i is that minute of that session, and nothing paid for it.
+spec fn is_unpaid(spent: Ledger, sessions: [Size], i: Int, session: Size, at: Int) -> Bool {
+  spent.uses.get(i) is some(use)
+    and use.at == at
+    and sessions.get(use.timer) == session
+    and i < spent.payers.size
+    and spent.payers[i] is none
+}
+
 // Joins the unpaid minutes into stretches.
 fn unpaid_uses(spent: Ledger, sessions: [Size]) -> List<UnpaidUse> {
+  proved require spent.payers.size == spent.uses.size
+
+  // They have the ledger's unpaid minutes, each on its own session, and no others.
+  claim result.sum(use => use.span.until - use.span.from)
+    == spent.payers.count(payer => payer is none)
+  claim every session: Size, at: Minute {
+    times_unpaid(result, session, at)
+      == range_list(0, spent.uses.size).count(i => is_unpaid(spent, sessions, i, session, at))
+  }
+
   var unpaid = List<UnpaidUse>()
   for i, use in spent.uses {
+    invariant unpaid.sum(each => each.span.until - each.span.from)
+      == spent.payers[..i].count(payer => payer is none)
+    invariant every any_session: Size, at: Minute {
+      times_unpaid(unpaid, any_session, at)
+        == range_list(0, i).count(done => is_unpaid(spent, sessions, done, any_session, at))
+    }
+
     if spent.payers[i] is not none { continue }
     session = sessions[use.timer]
     if edit unpaid.last() is some(last) and last.session == session and last.span.until == use.at {
