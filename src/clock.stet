@@ -80,9 +80,13 @@ pub data Hours { opens: TimeOfDay, closes: TimeOfDay } where opens != closes
 
 pub fn Hours.size(self) -> Int { (@closes - @opens).floor_mod(minutes_per_day) }
 
+// It's less time since they last opened than they stay open for.
+pub spec fn Hours.is_open(self, at: Int) -> Bool {
+  (at - @opens).floor_mod(minutes_per_day) < @size()
+}
+
 pub fn Hours.has(self, at: Minute) -> Bool {
-  // It's less time since they last opened than they stay open for.
-  claim result == ((at - @opens).floor_mod(minutes_per_day) < @size())
+  claim result == @is_open(at)
 
   now = at.floor_mod(minutes_per_day)
   if @opens < @closes { @opens <= now < @closes } else { now >= @opens or now < @closes }

@@ -1,6 +1,6 @@
 // Spends a customer's credit on their sessions, a minute at a time. Other modules guess whose
 // sessions they are and what was bought, but every figure for time comes from here.
-import ./clock { Hours, Minute, Span, minutes_outside }
+import ./clock { Hours, Minute, Span, is_outside, minutes_outside }
 
 // Time that was bought. With `hours`, it can only be used during them.
 pub data Credit { minutes: Size, hours: Hours? = none }
@@ -56,7 +56,7 @@ spec fn has_every_powered_minute(uses: [Use], timers: [Span], outages: [Span]) -
   }
 }
 
-spec fn is_in_order(uses: [Use]) -> Bool {
+pub spec fn is_in_order(uses: [Use]) -> Bool {
   every j in 0..uses.size {
     every i in 0..j {
       uses[i].timer < uses[j].timer or (uses[i].timer == uses[j].timer and uses[i].at < uses[j].at)
@@ -64,19 +64,50 @@ spec fn is_in_order(uses: [Use]) -> Bool {
   }
 }
 
+// Counts the minutes from `from` to `until` that are in `hours`, and that the power was on for.
+pub spec fn powered_in(hours: Hours, outages: [Span], from: Int, until: Int) -> Int {
+  range_list(from, until).count(at => hours.is_open(at) and is_outside(outages, at))
+}
+
+// The minutes that have been spent of all the credits that are limited to `hours`.
+pub spec fn spent_of(hours: Hours, credits: [Credit], left: [Size]) -> Int {
+  range_list(0, credits.size).sum(c => spent_of_one(hours, credits, left, c))
+}
+
+pub spec fn spent_of_one(hours: Hours, credits: [Credit], left: [Size], c: Int) -> Int {
+  if credits.get(c) is some(credit) and credit.hours == hours {
+    credit.minutes - (left.get(c) else 0)
+  } else {
+    0
+  }
+}
+
 // Returns the minutes for which the timers ran and the power was on.
 pub fn powered_uses(timers: [Span], outages: [Span]) -> List<Use> {
   claim result.size == timers.sum(timer => minutes_outside(outages, timer.from, timer.until))
+  claim every hours: Hours {
+    result.count(use => hours.is_open(use.at))
+      == timers.sum(timer => powered_in(hours, outages, timer.from, timer.until))
+  }
 
   var uses = List<Use>()
   for timer, span in timers {
     invariant uses.size
       == timers[..timer].sum(done => minutes_outside(outages, done.from, done.until))
 
-    spec before = uses.size
+    invariant every hours: Hours {
+      uses.count(use => hours.is_open(use.at))
+        == timers[..timer].sum(done => powered_in(hours, outages, done.from, done.until))
+    }
+
+    spec before = uses
     cuts = outages.filter(outage => outage.overlaps(span))
     for at in span.from..span.until {
-      invariant uses.size == before + minutes_outside(outages, span.from, at)
+      invariant uses.size == before.size + minutes_outside(outages, span.from, at)
+      invariant every hours: Hours {
+        uses.count(use => hours.is_open(use.at))
+          == before.count(use => hours.is_open(use.at)) + powered_in(hours, outages, span.from, at)
+      }
 
       if not cuts.any(cut => cut.has(at)) { uses.push(Use { timer, at }) }
     }
@@ -93,6 +124,9 @@ pub fn settle(timers: [Span], outages: [Span], credits: [Credit]) -> Ledger {
   claim every c in 0..credits.size {
     result.payers.count(payer => payer == c) + result.left[c] == credits[c].minutes
   }
+
+  claim result.uses.size - result.payers.count(payer => payer is none) + result.left.sum()
+    == credits.sum(credit => credit.minutes)
 
   // Only a minute when a timer ran and the power was on is charged.
   claim every use in result.uses {
@@ -113,6 +147,11 @@ pub fn settle(timers: [Span], outages: [Span], credits: [Credit]) -> Ledger {
     }
   }
 
+  claim every hours: Hours {
+    spent_of(hours, credits, result.left)
+      <= timers.sum(timer => powered_in(hours, outages, timer.from, timer.until))
+  }
+
   // No minute is unpaid while credit that could pay for it is left.
   claim every i, payer in result.payers {
     if payer is none {
@@ -124,9 +163,28 @@ pub fn settle(timers: [Span], outages: [Span], credits: [Credit]) -> Ledger {
 
   uses = powered_uses(timers, outages)
   var payers = List<Size?>(), left = credits.map(credit => credit.minutes)
-  for use in uses {
+  for i, use in uses {
+    invariant every hours: Hours {
+      spent_of(hours, credits, left) <= uses[..i].count(done => hours.is_open(done.at))
+    }
+
     payer = choose_payer(credits, left, use.at)
-    if payer is some(c) { left[c] -= 1 }
+    if payer is some(c) {
+      spec before = left
+      left[c] -= 1
+      prove every hours: Hours {
+        spent_of(hours, credits, left)
+          == spent_of(hours, credits, before) + Int(credits[c].hours == hours)
+      } by {
+        sum_differs_at(
+          range_list(0, credits.size),
+          c,
+          each => spent_of_one(hours, credits, left, each),
+          each => spent_of_one(hours, credits, before, each),
+        )
+      }
+    }
+
     payers.push(payer)
   }
 

@@ -4,6 +4,7 @@ import ./clock { Hours, Minute, Span, minutes_per_day }
 import ./ledger { Credit, Ledger }
 import ./placing { Placing }
 import ./prices { Reading }
+import ./settled { credits_of, is_settled, left_of, total_owed, total_unpaid }
 import ./timeline { Tally, Timeline }
 
 // Timers are started and stopped by hand, so this many minutes either way counts as a match.
@@ -29,9 +30,17 @@ pub data UnpaidUse { session: Size, span: Span }
 // Sessions and payments are positions in the book.
 pub data Visit { sessions: List<Size>, purchases: List<Purchase>, unpaid: List<UnpaidUse> }
 
-pub fn Visit.unpaid_minutes(self) -> Int { @unpaid.sum(use => use.span.size()) }
+pub fn Visit.unpaid_minutes(self) -> Int {
+  claim result == total_unpaid(self)
 
-pub fn Visit.owed_minutes(self) -> Int { @purchases.sum(purchase => purchase.left.sum()) }
+  @unpaid.sum(use => use.span.size())
+}
+
+pub fn Visit.owed_minutes(self) -> Int {
+  claim result == total_owed(self)
+
+  @purchases.sum(purchase => purchase.left.sum())
+}
 
 // Returns the unused minutes by when they can be used, where none means at any time.
 pub fn Visit.owed_by_hours(self) -> Map<Hours?, Int> {
@@ -257,7 +266,97 @@ fn unpaid_uses(spent: Ledger, sessions: [Size]) -> List<UnpaidUse> {
   unpaid
 }
 
+// Gives each purchase its own share of what the ledger has left.
+fn share_out(edit purchases: List<Purchase>, left: [Size]) {
+  proved require left.size == credits_of(purchases).size
+  claim left_of(purchases) == left and credits_of(purchases) == credits_of(old purchases)
+  claim purchases.size == (old purchases).size
+  claim every i, purchase in purchases {
+    purchase == Purchase { ..(old purchases)[i], left: purchase.left }
+      and purchase.left.size == purchase.reading.parts.size
+  }
+
+  var next_credit = 0
+  for i in 0..purchases.size {
+    invariant purchases.size == (old purchases).size and purchases[i..] == (old purchases)[i..]
+    invariant every done, purchase in purchases[..i] {
+      purchase == Purchase { ..(old purchases)[done], left: purchase.left }
+        and purchase.left.size == purchase.reading.parts.size
+    }
+
+    invariant next_credit == credits_of((old purchases)[..i]).size and next_credit <= left.size
+    invariant left_of(purchases[..i]) == left[..next_credit]
+
+    end = next_credit + purchases[i].reading.parts.size
+    purchases[i].left = copy left[next_credit..end]
+    next_credit = end
+  }
+}
+
+// Spends what was bought on the sessions.
+fn spend(book: Book, sessions: [Size], take purchases: List<Purchase>) -> Visit {
+  claim is_settled(result, book)
+  claim result.sessions == sessions and result.purchases.size == (old purchases).size
+  claim every i, purchase in result.purchases {
+    purchase == Purchase { ..(old purchases)[i], left: purchase.left }
+  }
+
+  timers = sessions.map(session => book.sessions[session].span)
+  credits = purchases.flat_map(purchase => purchase.reading.parts.map(part => part.credit))
+  prove credits == credits_of(purchases)
+  spent = ledger.settle(timers, book.outages, credits)
+  share_out(edit purchases, spent.left)
+  visit = Visit { sessions: copy sessions, purchases, unpaid: unpaid_uses(spent, sessions) }
+
+  prove settled.is_shared_out(visit.purchases)
+  proof settled.owed_is_what_is_left(visit.purchases)
+  prove settled.adds_up(visit, book)
+  prove settled.keeps_hours(visit, book)
+  prove every session: Size, at: Minute {
+    times_unpaid(visit.unpaid, session, at) <= sessions.count_of(session)
+  } by {
+    unpaid_at_most_once(spent, sessions, session, at, spent.uses.size, sessions.size)
+  }
+
+  prove settled.has_only_real_unpaid(visit, book)
+  prove settled.leaves_nothing_payable(visit)
+  visit
+}
+
+// The ledger has a minute of a timer only once. This looks at its first `count` uses, of which
+// those at that minute are on the first `timers` timers.
+proof fn unpaid_at_most_once(
+  spent: Ledger,
+  sessions: [Size],
+  session: Size,
+  at: Int,
+  count: Int,
+  timers: Int,
+) {
+  require ledger.is_in_order(spent.uses),
+    0 <= count <= spent.uses.size,
+    0 <= timers <= sessions.size
+  require every i in 0..count { spent.uses[i].at != at or spent.uses[i].timer < timers }
+  decreases count
+  claim range_list(0, count).count(i => is_unpaid(spent, sessions, i, session, at))
+    <= sessions[..timers].count_of(session)
+
+  if count > 0 {
+    last = spent.uses[count - 1]
+    unpaid_at_most_once(
+      spent,
+      sessions,
+      session,
+      at,
+      count - 1,
+      if last.at == at { last.timer } else { timers },
+    )
+  }
+}
+
 fn Evidence.settle_sales(self, sessions: [Size], sales: [Sale]) -> Visit {
+  claim is_settled(result, @book) and result.sessions == sessions
+
   timers = sessions.map(session => @book.sessions[session].span)
   last = timers.max_by(timer => timer.until)
   search = Search {
@@ -268,23 +367,15 @@ fn Evidence.settle_sales(self, sessions: [Size], sales: [Sale]) -> Visit {
     is_cut_off: last is some(timer) and @book.cut_that_ended(timer) is not none,
   }
 
-  var purchases = List<Purchase>(), credits = List<Credit>(), tally = Tally {}
+  var purchases = List<Purchase>(), tally = Tally {}
   for i, pick in search.best_picks(sales) {
     var others = search.readings(sales[i], tally)
     reading = others.remove(pick)
     tally = search.tally_after(sales[i], tally, reading)
-    for part in reading.parts { credits.push(part.credit) }
     purchases.push(Purchase { payment: sales[i].payment, reading, left: [], others })
   }
 
-  spent = ledger.settle(timers, @book.outages, credits)
-  var next_credit = 0
-  for edit purchase in purchases {
-    purchase.left.extend(spent.left[next_credit..next_credit + purchase.reading.parts.size])
-    next_credit += purchase.reading.parts.size
-  }
-
-  Visit { sessions: copy sessions, purchases, unpaid: unpaid_uses(spent, sessions) }
+  spend(@book, sessions, purchases)
 }
 
 // Settles these sessions as one customer's, with the payments that were made at them.

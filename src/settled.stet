@@ -1,0 +1,96 @@
+// The rules about time, stated of a visit, which is what the report is printed from. Only claims
+// use this module.
+import ./book { Book }
+import ./clock { Hours, Minute, Span, is_outside, minutes_outside }
+import ./ledger { Credit, powered_in, spent_of }
+import ./visit { Purchase, UnpaidUse, Visit, times_unpaid }
+
+// All that was bought, and in the same order, what's left of it.
+pub spec fn credits_of(purchases: [Purchase]) -> [Credit] {
+  purchases.flat_map(purchase => purchase.reading.parts.map(part => part.credit))
+}
+
+pub spec fn left_of(purchases: [Purchase]) -> [Size] {
+  purchases.flat_map(purchase => purchase.left)
+}
+
+pub spec fn total_owed(visit: Visit) -> Int { visit.purchases.sum(purchase => purchase.left.sum()) }
+
+pub spec fn total_unpaid(visit: Visit) -> Int {
+  visit.unpaid.sum(use => use.span.until - use.span.from)
+}
+
+// The minutes that a session ran with the power on, and how many of them were in `hours`.
+pub spec fn used(book: Book, session: Size) -> Int {
+  timer = book.sessions.get(session) else return 0
+  minutes_outside(book.outages, timer.span.from, timer.span.until)
+}
+
+pub spec fn used_in(hours: Hours, book: Book, session: Size) -> Int {
+  timer = book.sessions.get(session) else return 0
+  powered_in(hours, book.outages, timer.span.from, timer.span.until)
+}
+
+pub spec fn is_used(book: Book, session: Size, at: Int) -> Bool {
+  book.sessions.get(session) is some(timer)
+    and timer.span.from <= at < timer.span.until
+    and is_outside(book.outages, at)
+}
+
+// Each part of each purchase has a figure for what's left, which is no more than was bought.
+pub spec fn is_shared_out(purchases: [Purchase]) -> Bool {
+  credits = credits_of(purchases)
+  left = left_of(purchases)
+  every purchase in purchases { purchase.left.size == purchase.reading.parts.size }
+    and left.size == credits.size
+    and every c in 0..credits.size { left[c] <= credits[c].minutes }
+}
+
+// The time that was bought and isn't owed is the time that was used and isn't unpaid.
+pub spec fn adds_up(visit: Visit, book: Book) -> Bool {
+  credits_of(visit.purchases).sum(credit => credit.minutes) - total_owed(visit)
+    == visit.sessions.sum(session => used(book, session)) - total_unpaid(visit)
+}
+
+// No more of the time that has hours is spent than was used in those hours.
+pub spec fn keeps_hours(visit: Visit, book: Book) -> Bool {
+  every hours: Hours {
+    spent_of(hours, credits_of(visit.purchases), left_of(visit.purchases))
+      <= visit.sessions.sum(session => used_in(hours, book, session))
+  }
+}
+
+// An unpaid minute is one that the visit used with the power on, and it's listed just once.
+pub spec fn has_only_real_unpaid(visit: Visit, book: Book) -> Bool {
+  every session: Size, at: Minute {
+    times_unpaid(visit.unpaid, session, at)
+      <= if is_used(book, session, at) { visit.sessions.count_of(session) } else { 0 }
+  }
+}
+
+// No credit that's left could have paid for an unpaid minute.
+pub spec fn leaves_nothing_payable(visit: Visit) -> Bool {
+  credits = credits_of(visit.purchases)
+  left = left_of(visit.purchases)
+  every session: Size, at: Minute {
+    if times_unpaid(visit.unpaid, session, at) > 0 {
+      every c, credit in credits {
+        left.get(c) == 0 or (credit.hours is some(hours) and not hours.is_open(at))
+      }
+    }
+  }
+}
+
+pub spec fn is_settled(visit: Visit, book: Book) -> Bool {
+  is_shared_out(visit.purchases)
+    and adds_up(visit, book)
+    and keeps_hours(visit, book)
+    and has_only_real_unpaid(visit, book)
+    and leaves_nothing_payable(visit)
+}
+
+pub proof fn owed_is_what_is_left(purchases: [Purchase]) {
+  claim purchases.sum(purchase => purchase.left.sum()) == left_of(purchases).sum()
+
+  if purchases.size > 0 { owed_is_what_is_left(purchases[..purchases.size - 1]) }
+}
