@@ -3,6 +3,7 @@
 import ./book { Book }
 import ./clock { Hours, Minute, Span, is_outside, minutes_outside }
 import ./ledger { Credit, powered_in, spent_of }
+import ./prices { Reading, is_priced, minutes_sold }
 import ./visit { Purchase, UnpaidUse, Visit, times_unpaid }
 
 // All that was bought, and in the same order, what's left of it.
@@ -35,6 +36,26 @@ pub spec fn is_used(book: Book, session: Size, at: Int) -> Bool {
   book.sessions.get(session) is some(timer)
     and timer.span.from <= at < timer.span.until
     and is_outside(book.outages, at)
+}
+
+// The payment buys what the price list gives for it, at the price that the notebook names, if any.
+// It doesn't go for nothing if all of it fits that price, or with none named, one without hours.
+pub spec fn is_fairly_read(book: Book, payment: Size, start: Int, reading: Reading) -> Bool {
+  paid = book.payments.get(payment) else return false
+  if reading.parts.first() is some(first) {
+    return is_priced(reading, book.offers, paid.amount, start)
+      and (paid.offer is none or paid.offer == first.offer)
+  }
+
+  every at, offer in book.offers {
+    if paid.offer == at or (paid.offer is none and offer.hours is none) {
+      minutes_sold(offer, paid.amount.units, start) <= 0
+    }
+  }
+}
+
+pub spec fn is_fairly_sold(purchase: Purchase, book: Book) -> Bool {
+  is_fairly_read(book, purchase.payment, purchase.start, purchase.reading)
 }
 
 // Each part of each purchase has a figure for what's left, which is no more than was bought.
@@ -82,7 +103,8 @@ pub spec fn leaves_nothing_payable(visit: Visit) -> Bool {
 }
 
 pub spec fn is_settled(visit: Visit, book: Book) -> Bool {
-  is_shared_out(visit.purchases)
+  every purchase in visit.purchases { is_fairly_sold(purchase, book) }
+    and is_shared_out(visit.purchases)
     and adds_up(visit, book)
     and keeps_hours(visit, book)
     and has_only_real_unpaid(visit, book)

@@ -4,7 +4,9 @@ import ./clock { Hours, Minute, Span, minutes_per_day }
 import ./ledger { Credit, Ledger }
 import ./placing { Placing }
 import ./prices { Reading }
-import ./settled { credits_of, is_settled, left_of, total_owed, total_unpaid }
+import ./settled {
+  credits_of, is_fairly_read, is_fairly_sold, is_settled, left_of, total_owed, total_unpaid,
+}
 import ./timeline { Tally, Timeline }
 
 // Timers are started and stopped by hand, so this many minutes either way counts as a match.
@@ -22,8 +24,14 @@ pub fn Evidence.new(book: Book, slack: Int) -> Evidence {
 }
 
 // What a payment is taken to have bought, and what else it could have. `reading` has no parts if no
-// price fits, and `left` has the unused minutes of each part.
-pub data Purchase { payment: Size, reading: Reading, left: List<Size>, others: List<Reading> }
+// price fits, and `left` has the unused minutes of each part. The time begins at `start`.
+pub data Purchase {
+  payment: Size,
+  start: Minute,
+  reading: Reading,
+  left: List<Size>,
+  others: List<Reading>,
+}
 
 pub data UnpaidUse { session: Size, span: Span }
 
@@ -102,14 +110,25 @@ fn Search.is_on_sale(self, offer: prices.Offer, start: Minute) -> Bool {
     )
 }
 
+// Returns when the time that a sale bought begins.
+fn Search.start_of(self, sale: Sale, before: Tally) -> Minute {
+  noted = @evidence.book.payments[sale.payment].at
+  timer = sale.timer else return noted
+  @timeline.start_of(timer, noted, before)
+}
+
 // Returns at least one reading, which has no parts if no price fits.
-fn Search.readings(self, sale: Sale, before: Tally) -> List<Reading> {
+fn Search.readings(self, sale: Sale, start: Minute) -> List<Reading> {
+  claim every reading in result { is_fairly_read(@evidence.book, sale.payment, start, reading) }
+
   offers = @evidence.book.offers
   payment = @evidence.book.payments[sale.payment]
-  start = sale.timer.map(timer => @timeline.start_of(timer, payment.at, before)) else payment.at
   var on_sale = List<Size>()
   if payment.offer is some(named) { on_sale.push(named) }
   for at, offer in offers {
+    invariant payment.offer is none or on_sale.any(listed => listed == payment.offer)
+    invariant every done in 0..at { offers[done].hours is not none or on_sale.has(done) }
+
     if @is_on_sale(offer, start) { on_sale.push_unique(at) }
   }
 
@@ -125,6 +144,8 @@ fn Search.tally_after(self, sale: Sale, before: Tally, reading: Reading) -> Tall
 }
 
 fn Search.extended(self, choice: Choice, sale: Sale, pick: Size, reading: Reading) -> Choice {
+  claim result.picks == choice.picks + [pick]
+
   var next = copy choice
   next.tally = @tally_after(sale, choice.tally, reading)
   next.picks.push(pick)
@@ -190,12 +211,20 @@ fn Choice.coverage(self, demand: Map<List<Size>, Int>) -> Int {
 }
 
 fn Search.best_picks(self, sales: [Sale]) -> List<Size> {
+  claim result.size == sales.size
+
   var demand: Map<List<Size>, Int>? = none  // Most visits never need this.
   var choices: List<Choice> = [Choice { pools: List.filled(@evidence.book.offers.size, 0) }]
-  for sale in sales {
+  for i, sale in sales {
+    invariant every choice in choices { choice.picks.size == i }
+
     var longer = List<Choice>()
     for choice in choices {
-      for pick, reading in @readings(sale, choice.tally) {
+      invariant every each in longer { each.picks.size == i + 1 }
+
+      for pick, reading in @readings(sale, @start_of(sale, choice.tally)) {
+        invariant every each in longer { each.picks.size == i + 1 }
+
         longer.push(@extended(choice, sale, pick, reading))
       }
     }
@@ -204,6 +233,8 @@ fn Search.best_picks(self, sales: [Sale]) -> List<Size> {
     var seen = Set<List<Size>>()
     choices.clear()
     for choice in take longer {
+      invariant every each in choices { each.picks.size == i + 1 }
+
       if seen.add(choice.pools) { choices.push(choice) }
     }
 
@@ -295,6 +326,7 @@ fn share_out(edit purchases: List<Purchase>, left: [Size]) {
 
 // Spends what was bought on the sessions.
 fn spend(book: Book, sessions: [Size], take purchases: List<Purchase>) -> Visit {
+  proved require every purchase in purchases { is_fairly_sold(purchase, book) }
   claim is_settled(result, book)
   claim result.sessions == sessions and result.purchases.size == (old purchases).size
   claim every i, purchase in result.purchases {
@@ -356,6 +388,8 @@ proof fn unpaid_at_most_once(
 
 fn Evidence.settle_sales(self, sessions: [Size], sales: [Sale]) -> Visit {
   claim is_settled(result, @book) and result.sessions == sessions
+  claim result.purchases.size == sales.size
+  claim every i, purchase in result.purchases { purchase.payment == sales[i].payment }
 
   timers = sessions.map(session => @book.sessions[session].span)
   last = timers.max_by(timer => timer.until)
@@ -369,10 +403,18 @@ fn Evidence.settle_sales(self, sessions: [Size], sales: [Sale]) -> Visit {
 
   var purchases = List<Purchase>(), tally = Tally {}
   for i, pick in search.best_picks(sales) {
-    var others = search.readings(sales[i], tally)
+    invariant purchases.size == i
+    invariant every done, purchase in purchases {
+      done < sales.size
+        and purchase.payment == sales[done].payment
+        and is_fairly_sold(purchase, @book)
+    }
+
+    start = search.start_of(sales[i], tally)
+    var others = search.readings(sales[i], start)
     reading = others.remove(pick)
     tally = search.tally_after(sales[i], tally, reading)
-    purchases.push(Purchase { payment: sales[i].payment, reading, left: [], others })
+    purchases.push(Purchase { payment: sales[i].payment, start, reading, left: [], others })
   }
 
   spend(@book, sessions, purchases)
