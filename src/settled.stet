@@ -4,7 +4,8 @@ import ./book { Book }
 import ./clock { Hours, Minute, Span, is_outside, minutes_outside }
 import ./ledger { Credit, powered_in, spent_of }
 import ./prices { Reading, is_priced, minutes_sold }
-import ./visit { Purchase, UnpaidUse, Visit, times_unpaid }
+import ./timeline { is_unbroken, would_end, would_start }
+import ./visit { Evidence, Purchase, UnpaidUse, Visit, times_unpaid }
 
 // All that was bought, and in the same order, what's left of it.
 pub spec fn credits_of(purchases: [Purchase]) -> [Credit] {
@@ -56,6 +57,28 @@ pub spec fn is_fairly_read(book: Book, payment: Size, start: Int, reading: Readi
 
 pub spec fn is_fairly_sold(purchase: Purchase, book: Book) -> Bool {
   is_fairly_read(book, purchase.payment, purchase.start, purchase.reading)
+}
+
+pub spec fn total_bought(purchases: [Purchase]) -> Int {
+  purchases.sum(purchase => purchase.reading.parts.sum(part => part.credit.minutes))
+}
+
+// Where only power cuts came between the timers, a purchase begins just when those before it would
+// have run out with the power on. That's if it was noted within the slack of then, and the customer
+// would still have been there.
+pub spec fn ignores_cuts(purchases: [Purchase], sessions: [Size], evidence: Evidence) -> Bool {
+  book = evidence.book
+  if not is_unbroken(book, sessions, evidence.slack) { return true }
+  arrives = would_start(book, evidence.placing, sessions[0])
+  leaves = would_end(book, book.sessions[sessions[sessions.size - 1]].span)
+  every i, purchase in purchases {
+    due = arrives + total_bought(purchases[..i])
+    if book.payments.get(purchase.payment) is some(paid)
+        and due < leaves
+        and (due - paid.at).abs() <= evidence.slack {
+      purchase.start == due
+    }
+  }
 }
 
 // Each part of each purchase has a figure for what's left, which is no more than was bought.

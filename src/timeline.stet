@@ -27,9 +27,10 @@ spec fn minutes_cut(book: Book, from: Int, until: Int) -> Int {
 
 // When a timer would have started, but for the power cuts since its first payment.
 pub spec fn would_start(book: Book, placing: Placing, session: Size) -> Int {
-  started = book.sessions[session].span.from
-  first = placing.sessions[session].payments.first() else return started
-  started - minutes_cut(book, book.payments[first].at, started)
+  started = book.sessions.get(session)?.span.from else return 0
+  first = placing.sessions.get(session)?.payments.first() else return started
+  paid = book.payments.get(first) else return started
+  started - minutes_cut(book, paid.at, started)
 }
 
 // How long a customer would have stayed at least, but for a power cut that ended their timer.

@@ -5,7 +5,8 @@ import ./ledger { Credit, Ledger }
 import ./placing { Placing }
 import ./prices { Reading }
 import ./settled {
-  credits_of, is_fairly_read, is_fairly_sold, is_settled, left_of, total_owed, total_unpaid,
+  credits_of, ignores_cuts, total_bought, is_fairly_read, is_fairly_sold, is_settled, left_of,
+  total_owed, total_unpaid,
 }
 import ./timeline { Tally, Timeline }
 
@@ -390,6 +391,9 @@ fn Evidence.settle_sales(self, sessions: [Size], sales: [Sale]) -> Visit {
   claim is_settled(result, @book) and result.sessions == sessions
   claim result.purchases.size == sales.size
   claim every i, purchase in result.purchases { purchase.payment == sales[i].payment }
+  claim if sales.all(sale => sale.timer is not none) {
+    ignores_cuts(result.purchases, sessions, self)
+  }
 
   timers = sessions.map(session => @book.sessions[session].span)
   last = timers.max_by(timer => timer.until)
@@ -410,6 +414,12 @@ fn Evidence.settle_sales(self, sessions: [Size], sales: [Sale]) -> Visit {
         and is_fairly_sold(purchase, @book)
     }
 
+    invariant tally.bought == total_bought(purchases) and tally.bought >= 0
+    invariant if timeline.is_unbroken(@book, sessions, @slack) { tally.skipped == 0 }
+    invariant if sales.all(sale => sale.timer is not none) {
+      ignores_cuts(purchases, sessions, self)
+    }
+
     start = search.start_of(sales[i], tally)
     var others = search.readings(sales[i], start)
     reading = others.remove(pick)
@@ -417,14 +427,29 @@ fn Evidence.settle_sales(self, sessions: [Size], sales: [Sale]) -> Visit {
     purchases.push(Purchase { payment: sales[i].payment, start, reading, left: [], others })
   }
 
-  spend(@book, sessions, purchases)
+  spec unspent = purchases
+  visit = spend(@book, sessions, purchases)
+  prove every i in 0..unspent.size {
+    total_bought(visit.purchases[..i]) == total_bought(unspent[..i])
+  }
+
+  visit
 }
 
 // Settles these sessions as one customer's, with the payments that were made at them.
 pub fn Evidence.settle(self, sessions: [Size]) -> Visit {
+  claim is_settled(result, @book) and result.sessions == sessions
+  claim ignores_cuts(result.purchases, sessions, self)
+
   var sales = List<Sale>()
   for timer, session in sessions {
-    for payment in @placing.sessions[session].payments { sales.push(Sale { payment, timer }) }
+    invariant sales.all(sale => sale.timer is not none)
+
+    for payment in @placing.sessions[session].payments {
+      invariant sales.all(sale => sale.timer is not none)
+
+      sales.push(Sale { payment, timer })
+    }
   }
 
   sales.sort_by(sale => sale.payment)
@@ -433,5 +458,7 @@ pub fn Evidence.settle(self, sessions: [Size]) -> Visit {
 
 // Returns a visit with no sessions, in which all that the payment bought is still owed.
 pub fn Evidence.settle_unplaced(self, payment: Size) -> Visit {
+  claim is_settled(result, @book) and result.sessions.is_empty()
+
   @settle_sales([], [Sale { payment, timer: none }])
 }
