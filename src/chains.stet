@@ -2,6 +2,7 @@
 // only if it has a use for that visit's credit, and starts about when the visit stopped.
 import ./book { Session }
 import ./clock { Minute }
+import ./settled { has_its_payments, is_settled, total_owed, total_unpaid }
 import ./visit { Evidence, Visit, close_enough }
 
 // The grounds for a link, strongest first. A match is when the time used adds up to the time
@@ -22,6 +23,16 @@ type Chainer {
   visits: List<Visit> = [],
   open: List<Size> = [],                    // the visits that may still be continued
   ranks: Map<(Size, Size), Rank?> = Map(),  // a cache, by a visit's last session and the next
+}
+
+spec fn are_settled(visits: [Visit], evidence: Evidence) -> Bool {
+  every found in visits {
+    is_settled(found, evidence.book) and has_its_payments(found, evidence.placing)
+  }
+}
+
+spec fn times_seated(visits: [Visit], session: Size) -> Int {
+  visits.sum(found => found.sessions.count_of(session))
 }
 
 fn last_session(found: Visit) -> Size { found.sessions.last() else panic("it has a session") }
@@ -141,6 +152,13 @@ fn Chainer.visit_continued_by(edit self, session: Size) -> Size? {
 
 // Sessions have to be added in order.
 fn Chainer.add(edit self, session: Size) {
+  proved require are_settled(@visits, @evidence) and are_settled(@alone, @evidence)
+  proved require every at, found in @alone { found.sessions == [at] }
+  claim are_settled(@visits, @evidence) and @alone == old @alone and @evidence == old @evidence
+  claim every other: Size {
+    times_seated(@visits, other) == times_seated(old @visits, other) + Int(other == session)
+  }
+
   @open = @open.filter(at => @ends[last_session(@visits[at])] + @gap >= @starts[session])
   if @visit_continued_by(session) is some(at) {
     var sessions = replace(edit @visits[at].sessions, [])
@@ -153,6 +171,12 @@ fn Chainer.add(edit self, session: Size) {
 }
 
 fn guess_visits(evidence: Evidence, gap: Int) -> List<Visit> {
+  claim are_settled(result, evidence)
+  claim every session: Size {
+    times_seated(result, session)
+      == Int(evidence.book.sessions.get(session) is some(timer) and timer.customer is none)
+  }
+
   sessions = evidence.book.sessions
   var chainer = Chainer {
     evidence,
@@ -162,7 +186,16 @@ fn guess_visits(evidence: Evidence, gap: Int) -> List<Visit> {
     alone: List.filled_by(sessions.size, session => evidence.settle([session])),
   }
 
+  spec alone = chainer.alone
+  prove are_settled(alone, evidence) and every at, found in alone { found.sessions == [at] }
   for at, session in sessions {
+    invariant chainer.evidence == evidence
+      and chainer.alone == alone
+      and are_settled(chainer.visits, evidence)
+    invariant every other: Size {
+      times_seated(chainer.visits, other) == Int(other < at and sessions[other].customer is none)
+    }
+
     if session.customer is none { chainer.add(at) }
   }
 
@@ -173,8 +206,28 @@ fn guess_visits(evidence: Evidence, gap: Int) -> List<Visit> {
 // sessions. This shows them as one visit if the timer restarts within a minute. The parts aren't
 // settled again, since it may just as well be the next customer in the queue.
 fn join_top_ups(evidence: Evidence, take visits: List<Visit>) -> List<Visit> {
+  proved require are_settled(visits, evidence)
+  claim are_settled(result, evidence)
+  claim every session: Size {
+    times_seated(result, session) == times_seated(old visits, session)
+  }
+
+  // It changes no figure.
+  claim result.sum(found => total_owed(found)) == (old visits).sum(found => total_owed(found))
+  claim result.sum(found => total_unpaid(found)) == (old visits).sum(found => total_unpaid(found))
+
   var joined = List<Visit>(), ran_out = Map<(Text, Int), Size>()
-  for next in take visits {
+  for i, next in take visits {
+    invariant are_settled(joined, evidence)
+    invariant every session: Size {
+      times_seated(joined, session) == times_seated((old visits)[..i], session)
+    }
+
+    invariant joined.sum(found => total_owed(found))
+      == (old visits)[..i].sum(found => total_owed(found))
+    invariant joined.sum(found => total_unpaid(found))
+      == (old visits)[..i].sum(found => total_unpaid(found))
+
     first = evidence.book.sessions[next.sessions[0]]
     last = evidence.book.sessions[last_session(next)]
     earlier =
@@ -185,7 +238,9 @@ fn join_top_ups(evidence: Evidence, take visits: List<Visit>) -> List<Visit> {
     // A one-minute timer may have topped that visit up already.
     if has_opening and earlier is some(found) and joined[found].mismatch() == 0 {
       at = found
+      spec before = joined[at]
       joined[at].append(next)
+      proof settled.join_is_settled(joined[at], before, next, evidence.book)
     } else {
       joined.push(next)
     }

@@ -3,6 +3,7 @@
 import ./book { Book }
 import ./clock { Hours, Minute, Span, is_outside, minutes_outside }
 import ./ledger { Credit, powered_in, spent_of }
+import ./placing { Placing, times_placed }
 import ./prices { Reading, is_priced, minutes_sold }
 import ./timeline { is_unbroken, would_end, would_start }
 import ./visit { Evidence, Purchase, UnpaidUse, Visit, times_unpaid }
@@ -134,8 +135,75 @@ pub spec fn is_settled(visit: Visit, book: Book) -> Bool {
     and leaves_nothing_payable(visit)
 }
 
+pub spec fn times_sold(visit: Visit, payment: Size) -> Int {
+  visit.purchases.count(purchase => purchase.payment == payment)
+}
+
+pub spec fn placed_at(placing: Placing, session: Size, payment: Size) -> Int {
+  paid = placing.sessions.get(session) else return 0
+  paid.payments.count_of(payment)
+}
+
+// The visit has the payments that were made at its sessions, and no others.
+pub spec fn has_its_payments(visit: Visit, placing: Placing) -> Bool {
+  every payment: Size {
+    times_sold(visit, payment)
+      == visit.sessions.sum(session => placed_at(placing, session, payment))
+  }
+}
+
+pub spec fn is_join(joined: Visit, earlier: Visit, later: Visit) -> Bool {
+  joined.sessions == earlier.sessions + later.sessions
+    and joined.purchases == earlier.purchases + later.purchases
+    and joined.unpaid == earlier.unpaid + later.unpaid
+}
+
 pub proof fn owed_is_what_is_left(purchases: [Purchase]) {
   claim purchases.sum(purchase => purchase.left.sum()) == left_of(purchases).sum()
 
   if purchases.size > 0 { owed_is_what_is_left(purchases[..purchases.size - 1]) }
+}
+
+proof fn spending_adds(hours: Hours, a: [Credit], a_left: [Size], b: [Credit], b_left: [Size]) {
+  require a_left.size == a.size, b_left.size == b.size
+  claim spent_of(hours, a + b, a_left + b_left)
+    == spent_of(hours, a, a_left) + spent_of(hours, b, b_left)
+
+  prove every n in 0..=b.size {
+    range_list(0, a.size + n).sum(c => ledger.spent_of_one(hours, a + b, a_left + b_left, c))
+      == spent_of(hours, a, a_left)
+        + range_list(0, n).sum(c => ledger.spent_of_one(hours, b, b_left, c))
+  }
+}
+
+// A visit with nothing owed or unpaid can have another joined on, with no need to settle them
+// again.
+pub proof fn join_is_settled(joined: Visit, earlier: Visit, later: Visit, book: Book) {
+  require is_join(joined, earlier, later), is_settled(earlier, book), is_settled(later, book)
+  require total_owed(earlier) + total_unpaid(earlier) == 0
+  claim is_settled(joined, book)
+
+  prove credits_of(joined.purchases) == credits_of(earlier.purchases) + credits_of(later.purchases)
+  prove left_of(joined.purchases) == left_of(earlier.purchases) + left_of(later.purchases)
+
+  owed_is_what_is_left(earlier.purchases)
+  prove earlier.unpaid.is_empty()
+  prove every left in left_of(earlier.purchases) { left == 0 }
+  prove is_shared_out(joined.purchases)
+  prove adds_up(joined, book)
+  prove every hours: Hours {
+    spent_of(hours, credits_of(joined.purchases), left_of(joined.purchases))
+      <= joined.sessions.sum(session => used_in(hours, book, session))
+  } by {
+    spending_adds(
+      hours,
+      credits_of(earlier.purchases),
+      left_of(earlier.purchases),
+      credits_of(later.purchases),
+      left_of(later.purchases),
+    )
+  }
+
+  prove has_only_real_unpaid(joined, book)
+  prove leaves_nothing_payable(joined)
 }

@@ -5,8 +5,8 @@ import ./ledger { Credit, Ledger }
 import ./placing { Placing }
 import ./prices { Reading }
 import ./settled {
-  credits_of, ignores_cuts, total_bought, is_fairly_read, is_fairly_sold, is_settled, left_of,
-  total_owed, total_unpaid,
+  credits_of, has_its_payments, placed_at, times_sold, ignores_cuts, total_bought, is_fairly_read,
+  is_fairly_sold, is_settled, left_of, total_owed, total_unpaid,
 }
 import ./timeline { Tally, Timeline }
 
@@ -18,9 +18,16 @@ pub const close_enough = 5
 const search_width = 200
 
 // All that's known before any visit is settled.
-pub data Evidence { book: read Book, placing: Placing, slack: Int }
+pub type Evidence {
+  pub readonly book: read Book,
+  pub readonly placing: Placing,
+  pub readonly slack: Int,
+}
+  claim @placing.is_complete(@book)
 
 pub fn Evidence.new(book: Book, slack: Int) -> Evidence {
+  claim result.book == book
+
   Evidence { book, placing: placing.place_payments(book, slack), slack }
 }
 
@@ -75,6 +82,8 @@ pub fn Visit.start(self, book: Book) -> Minute {
 }
 
 pub fn Visit.append(edit self, later: Visit) {
+  claim settled.is_join(self, old self, later)
+
   @sessions.extend(later.sessions)
   @purchases.extend(later.purchases)
   @unpaid.extend(later.unpaid)
@@ -391,6 +400,10 @@ fn Evidence.settle_sales(self, sessions: [Size], sales: [Sale]) -> Visit {
   claim is_settled(result, @book) and result.sessions == sessions
   claim result.purchases.size == sales.size
   claim every i, purchase in result.purchases { purchase.payment == sales[i].payment }
+  claim every sold: Size {
+    times_sold(result, sold) == sales.count(sale => sale.payment == sold)
+  }
+
   claim if sales.all(sale => sale.timer is not none) {
     ignores_cuts(result.purchases, sessions, self)
   }
@@ -440,12 +453,25 @@ fn Evidence.settle_sales(self, sessions: [Size], sales: [Sale]) -> Visit {
 pub fn Evidence.settle(self, sessions: [Size]) -> Visit {
   claim is_settled(result, @book) and result.sessions == sessions
   claim ignores_cuts(result.purchases, sessions, self)
+  claim has_its_payments(result, @placing)
 
   var sales = List<Sale>()
   for timer, session in sessions {
     invariant sales.all(sale => sale.timer is not none)
 
-    for payment in @placing.sessions[session].payments {
+    invariant every sold: Size {
+      sales.count(sale => sale.payment == sold)
+        == sessions[..timer].sum(done => placed_at(@placing, done, sold))
+    }
+
+    spec before = sales
+    payments = @placing.sessions[session].payments
+    for i, payment in payments {
+      invariant every sold: Size {
+        sales.count(sale => sale.payment == sold)
+          == before.count(sale => sale.payment == sold) + payments[..i].count_of(sold)
+      }
+
       invariant sales.all(sale => sale.timer is not none)
 
       sales.push(Sale { payment, timer })
@@ -459,6 +485,7 @@ pub fn Evidence.settle(self, sessions: [Size]) -> Visit {
 // Returns a visit with no sessions, in which all that the payment bought is still owed.
 pub fn Evidence.settle_unplaced(self, payment: Size) -> Visit {
   claim is_settled(result, @book) and result.sessions.is_empty()
+  claim every sold: Size { times_sold(result, sold) == Int(sold == payment) }
 
   @settle_sales([], [Sale { payment, timer: none }])
 }
