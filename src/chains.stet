@@ -2,7 +2,7 @@
 // only if it has a use for that visit's credit, and starts about when the visit stopped.
 import ./book { Session }
 import ./clock { Minute }
-import ./settled { has_its_payments, is_settled, total_owed, total_unpaid }
+import ./settled { are_settled, is_settled, times_paid, times_seated, total_owed, total_unpaid }
 import ./visit { Evidence, Visit, close_enough }
 
 // The grounds for a link, strongest first. A match is when the time used adds up to the time
@@ -23,16 +23,6 @@ type Chainer {
   visits: List<Visit> = [],
   open: List<Size> = [],                    // the visits that may still be continued
   ranks: Map<(Size, Size), Rank?> = Map(),  // a cache, by a visit's last session and the next
-}
-
-spec fn are_settled(visits: [Visit], evidence: Evidence) -> Bool {
-  every found in visits {
-    is_settled(found, evidence.book) and has_its_payments(found, evidence.placing)
-  }
-}
-
-spec fn times_seated(visits: [Visit], session: Size) -> Int {
-  visits.sum(found => found.sessions.count_of(session))
 }
 
 fn last_session(found: Visit) -> Size { found.sessions.last() else panic("it has a session") }
@@ -253,20 +243,57 @@ fn join_top_ups(evidence: Evidence, take visits: List<Visit>) -> List<Visit> {
 
 // A customer's name joins all the sessions that have it, however far apart, and no others.
 fn named_visits(evidence: Evidence) -> List<Visit> {
+  claim are_settled(result, evidence)
+  claim every session: Size {
+    times_seated(result, session)
+      == Int(evidence.book.sessions.get(session) is some(timer) and timer.customer is not none)
+  }
+
   var by_customer = Map<Text, List<Size>>()
   for at, session in evidence.book.sessions {
+    invariant every other: Size {
+      by_customer.values().sum(sessions => sessions.count_of(other))
+        == Int(other < at and evidence.book.sessions[other].customer is not none)
+    }
+
     if session.customer is some(name) { by_customer.get_or_insert(name, []).push(at) }
   }
 
   by_customer.values().map(sessions => evidence.settle(sessions))
 }
 
-// Returns visits that have each session and each payment once, in order of time. `gap` is the
-// longest wait between two sessions of a visit, not counting power cuts.
+// Returns the visits in order of time. `gap` is the longest wait between two sessions of a visit,
+// not counting power cuts.
 pub fn find_visits(evidence: Evidence, gap: Int) -> List<Visit> {
+  // However the guesses fall, each session and each payment is in exactly one visit.
+  claim every session: Size {
+    times_seated(result, session) == Int(session < evidence.book.sessions.size)
+  }
+
+  claim every payment: Size {
+    times_paid(result, payment) == Int(payment < evidence.book.payments.size)
+  }
+
+  claim every found in result { is_settled(found, evidence.book) }
+
   var visits = join_top_ups(evidence, guess_visits(evidence, gap))
   visits.append(named_visits(evidence))
-  for payment in evidence.placing.unplaced { visits.push(evidence.settle_unplaced(payment)) }
+  proof settled.payments_follow_sessions(visits, evidence)
+  spec seated = visits
+  for i, payment in evidence.placing.unplaced {
+    invariant every found in visits { is_settled(found, evidence.book) }
+    invariant every session: Size {
+      times_seated(visits, session) == times_seated(seated, session)
+    }
+
+    invariant every sold: Size {
+      times_paid(visits, sold)
+        == times_paid(seated, sold) + evidence.placing.unplaced[..i].count_of(sold)
+    }
+
+    visits.push(evidence.settle_unplaced(payment))
+  }
+
   visits.sort_by(found => found.start(evidence.book))
   visits
 }

@@ -152,6 +152,20 @@ pub spec fn has_its_payments(visit: Visit, placing: Placing) -> Bool {
   }
 }
 
+pub spec fn are_settled(visits: [Visit], evidence: Evidence) -> Bool {
+  every found in visits {
+    is_settled(found, evidence.book) and has_its_payments(found, evidence.placing)
+  }
+}
+
+pub spec fn times_seated(visits: [Visit], session: Size) -> Int {
+  visits.sum(found => found.sessions.count_of(session))
+}
+
+pub spec fn times_paid(visits: [Visit], payment: Size) -> Int {
+  visits.sum(found => times_sold(found, payment))
+}
+
 pub spec fn is_join(joined: Visit, earlier: Visit, later: Visit) -> Bool {
   joined.sessions == earlier.sessions + later.sessions
     and joined.purchases == earlier.purchases + later.purchases
@@ -206,4 +220,63 @@ pub proof fn join_is_settled(joined: Visit, earlier: Visit, later: Visit, book: 
 
   prove has_only_real_unpaid(joined, book)
   prove leaves_nothing_payable(joined)
+}
+
+// If the visits have each session once, they have each payment as often as it was placed.
+pub proof fn payments_follow_sessions(visits: [Visit], evidence: Evidence) {
+  require are_settled(visits, evidence)
+  require every session: Size {
+    times_seated(visits, session) == Int(session < evidence.placing.sessions.size)
+  }
+
+  claim every payment: Size {
+    times_paid(visits, payment) == times_placed(evidence.placing.sessions, payment)
+  } by {
+    count_up_to(visits, evidence.placing, payment, evidence.placing.sessions.size)
+    prove every found in visits {
+      times_sold(found, payment)
+        == placed_before(found.sessions, evidence.placing, payment, evidence.placing.sessions.size)
+    }
+  }
+}
+
+// Counts a payment at just those of `sessions` that come before `limit`.
+spec fn placed_before(sessions: [Size], placing: Placing, payment: Size, limit: Int) -> Int {
+  sessions.sum(session => if session < limit { placed_at(placing, session, payment) } else { 0 })
+}
+
+proof fn count_one_more(sessions: [Size], placing: Placing, payment: Size, next: Size) {
+  claim placed_before(sessions, placing, payment, next + 1)
+    == placed_before(sessions, placing, payment, next)
+      + sessions.count_of(next) * placed_at(placing, next, payment)
+
+  if sessions.size > 0 {
+    count_one_more(sessions[..sessions.size - 1], placing, payment, next)
+  }
+}
+
+proof fn count_one_more_in_all(visits: [Visit], placing: Placing, payment: Size, next: Size) {
+  claim visits.sum(found => placed_before(found.sessions, placing, payment, next + 1))
+    == visits.sum(found => placed_before(found.sessions, placing, payment, next))
+      + times_seated(visits, next) * placed_at(placing, next, payment)
+
+  if visits.last() is some(last) {
+    count_one_more_in_all(visits[..visits.size - 1], placing, payment, next)
+    count_one_more(last.sessions, placing, payment, next)
+  }
+}
+
+proof fn count_up_to(visits: [Visit], placing: Placing, payment: Size, limit: Size) {
+  require limit <= placing.sessions.size,
+    every session: Size { session >= limit or times_seated(visits, session) == 1 }
+  decreases limit
+  claim visits.sum(found => placed_before(found.sessions, placing, payment, limit))
+    == times_placed(placing.sessions[..limit], payment)
+
+  if limit > 0 {
+    count_up_to(visits, placing, payment, limit - 1)
+    count_one_more_in_all(visits, placing, payment, limit - 1)
+  } else {
+    prove every found in visits { placed_before(found.sessions, placing, payment, 0) == 0 }
+  }
 }
