@@ -26,7 +26,7 @@ pub type Evidence {
   claim @placing.is_complete(@book)
 
 pub fn Evidence.new(book: Book, slack: Int) -> Evidence {
-  claim result.book == book
+  claim result.book == book and result.slack == slack
 
   Evidence { book, placing: placing.place_payments(book, slack), slack }
 }
@@ -58,11 +58,46 @@ pub fn Visit.owed_minutes(self) -> Int {
   @purchases.sum(purchase => purchase.left.sum())
 }
 
+// What's left of those of a purchase's first `count` parts that have these hours.
+pub spec fn left_for(hours: Hours?, purchase: Purchase, count: Int) -> Int {
+  range_list(0, count).sum(i => {
+    if purchase.reading.parts.get(i) is some(part) and part.credit.hours == hours {
+      purchase.left.get(i) else 0
+    } else {
+      0
+    }
+  })
+}
+
 // Returns the unused minutes by when they can be used, where none means at any time.
 pub fn Visit.owed_by_hours(self) -> Map<Hours?, Int> {
+  claim every hours: Hours? {
+    (result.get(hours) else 0)
+      == @purchases.sum(purchase => left_for(hours, purchase, purchase.reading.parts.size))
+  }
+
+  claim if settled.is_shared_out(@purchases) { result.values().sum() == total_owed(self) }
+
   var owed = Map<Hours?, Int>()
-  for purchase in @purchases {
+  for done, purchase in @purchases {
+    invariant every hours: Hours? {
+      (owed.get(hours) else 0)
+        == @purchases[..done].sum(each => left_for(hours, each, each.reading.parts.size))
+    }
+
+    invariant if settled.is_shared_out(@purchases) {
+      owed.values().sum() == @purchases[..done].sum(each => each.left.sum())
+    }
+
+    spec before = owed
     for i, part in purchase.reading.parts {
+      invariant every hours: Hours? {
+        (owed.get(hours) else 0) == (before.get(hours) else 0) + left_for(hours, purchase, i)
+      }
+
+      invariant i <= purchase.left.size
+        and owed.values().sum() == before.values().sum() + purchase.left[..i].sum()
+
       if purchase.left[i] > 0 { owed.get_or_insert(part.credit.hours, 0) += purchase.left[i] }
     }
   }
