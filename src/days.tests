@@ -29,12 +29,33 @@ fn date_line(at: Int) -> Text { "date 2027-01-{(8 + at / 1440).zero_pad(2)}" }
 
 fn range_text(from: Int, length: Int) -> Text { "{time_text(from)}-{time_text(from + length)}" }
 
-// Each entry has its own date, so that they can go in any order.
-fn Day.entries(self, start: Int) -> List<Text> {
-  var entries = List<Text>(), free_at = [start; 3], power_back = start
+// Returns the start and the end of each sitting, in minutes since the first midnight.
+fn Day.timers(self, start: Int) -> List<(Int, Int)> {
+  var timers = List<(Int, Int)>(), free_at = [start; 3]
   for sitting in @sittings.first_items(40) {
     from = free_at[Int(sitting.seat)] + sitting.wait
     free_at[Int(sitting.seat)] = from + sitting.length
+    timers.push((from, from + sitting.length))
+  }
+
+  timers
+}
+
+fn Day.outages(self, start: Int) -> List<(Int, Int)> {
+  var outages = List<(Int, Int)>(), power_back = start
+  for (wait, length) in @cuts.first_items(5) {
+    outages.push((power_back + wait, power_back + wait + length))
+    power_back += wait + length
+  }
+
+  outages
+}
+
+// Each entry has its own date, so that they can go in any order.
+fn Day.entries(self, start: Int) -> List<Text> {
+  var entries = List<Text>()
+  for i, (from, _) in @timers(start) {
+    sitting = @sittings[i]
     who = "{sitting.seat.name} {if sitting.is_jun { "Jun" } else { "" }}"
     entries.push("{date_line(from)}; timer {range_text(from, sitting.length)} {who}")
     if sitting.paid is some((offset, sum)) {
@@ -43,12 +64,7 @@ fn Day.entries(self, start: Int) -> List<Text> {
     }
   }
 
-  for (wait, length) in @cuts.first_items(5) {
-    from = power_back + wait
-    power_back = from + length
-    entries.push("{date_line(from)}; outage {range_text(from, length)}")
-  }
-
+  for (from, until) in @outages(start) { entries.push(outage_line(from, until - from)) }
   entries
 }
 
@@ -125,6 +141,115 @@ test "the report's total is the notebook's" (day: Day) {
   text = report_of(entries)
   total = text.lines().last() else panic("there's a report")
   expect total.words().list()[..3].join(" ") == "Total {amounts.size} {amounts.sum()}.00"
+}
+
+// Returns the words of each row of one of the report's tables.
+fn rows_of(text: Str, title: Str) -> List<List<Text>> {
+  section = text.split_text("\n\n").first_where(each => each.starts_with(title))
+    else panic("the report has that table")
+  section.lines()[2..].map(line => line.words().map(word => Text(word.trim_suffix(","))))
+}
+
+// Reads a length such as "2h05m".
+fn minutes_of(word: Str) -> Int {
+  (before, after) = word.trim_suffix("m").cut('h')
+  number = before.to_int() else panic("it's a length")
+  rest = after else return number
+  number * 60 + if rest.is_empty() { 0 } else { rest.to_int() else panic("it's a length") }
+}
+
+// One visit's figures, as they're printed in the list of visits.
+type Printed { bought: Int = 0, used: Int = 0, unpaid: Int = 0, owed: Int = 0 }
+
+fn printed_visits(text: Str) -> List<Printed> {
+  var visits = List<Printed>(), figures = Printed {}
+  for row in rows_of(text, "VISITS") {
+    for i, word in row {
+      if word == "(or" or word == "nothing" { break }
+      match word[..] {
+        "Regular" | "Promo" | "Night" => figures.bought += minutes_of(row[i + 1])
+        "used" => figures.used += minutes_of(row[i + 1])
+        "unpaid" => figures.unpaid = minutes_of(row[i - 1])
+        "owed" => figures.owed = minutes_of(row[i - 1])
+        else => {}
+      }
+    }
+
+    if row[0] == "=" { visits.push(replace(edit figures, Printed {})) }
+  }
+
+  visits
+}
+
+// Adds up the lengths in a table's rows that begin with `label`.
+fn minutes_listed(text: Str, title: Str, label: Str) -> Int {
+  rows_of(text, title).filter(row => row[0] == label).sum(row => {
+    length =
+      row.first_where(word => word[0].is_digit() and (word.ends_with("h") or word.ends_with("m")))
+    minutes_of(length else panic("each row has a length"))
+  })
+}
+
+test "the printed minutes add up, and are the same in every table" (day: Day, is_evening: Bool) {
+  start = start_time(is_evening)
+  text = report_of(day.entries(start))
+  visits = printed_visits(text)
+  for i, found in visits {
+    expect found.bought - found.owed == found.used - found.unpaid
+    expect minutes_listed(text, "UNPAID USE", "{i + 1}") == found.unpaid
+    expect minutes_listed(text, "TIME STILL OWED", "{i + 1}") == found.owed
+  }
+
+  expect minutes_listed(text, "UNPAID USE", "Total") == visits.sum(found => found.unpaid)
+  expect minutes_listed(text, "CASH EXPECTED", "Total") == visits.sum(found => found.unpaid)
+  expect minutes_listed(text, "TIME STILL OWED", "Total") == visits.sum(found => found.owed)
+
+  var powered = 0
+  outages = day.outages(start)
+  for (from, until) in day.timers(start) {
+    for at in from..until {
+      if not outages.any(cut => cut.0 <= at < cut.1) { powered += 1 }
+    }
+  }
+
+  expect visits.sum(found => found.used) == powered
+}
+
+// Returns who a minute is put down to, if Ana is on until 22:00 and Ben after that.
+fn attendant_at(at: Int, first: Int, last: Int) -> Str {
+  if at < first or at > last { "shift" } else if at < 22 * 60 { "Ana" } else { "Ben" }
+}
+
+test "each shift's printed row has its own cash and unpaid use" (day: Day) {
+  start = start_time(true)
+  shifts: List<Text> = ["date 2027-01-08; shift 21:20-22:00 Ana; shift 22:00-22:30 Ben"]
+  text = report_of(day.entries(start) + shifts)
+  book = book_of((day.entries(start) + shifts).join("; "))
+  midnight = book.shifts[1].span.from - 22 * 60
+
+  // The last of these is how "Outside any shift" ends. Only a payment is allowed the slack.
+  for name in ["Ana", "Ben", "shift"] {
+    var count = 0, cash = 0, unpaid = 0
+    for i, (from, _) in day.timers(start) {
+      if day.sittings[i].paid is some((offset, sum))
+          and attendant_at(from + offset, 21 * 60 + 5, 22 * 60 + 45) == name {
+        count += 1
+        cash += sum.text.cut(' ').0.to_int() else panic("it begins with the amount")
+      }
+    }
+
+    for use in visits_in(book).flat_map(found => copy found.unpaid) {
+      for at in use.span.from..use.span.until {
+        if attendant_at(at - midnight, 21 * 60 + 20, 22 * 60 + 29) == name { unpaid += 1 }
+      }
+    }
+
+    if rows_of(text, "CASH EXPECTED").first_where(row => row[2] == name) is some(row) {
+      expect (row[3], row[4], minutes_of(row[5])) == ("{count}", "{cash}.00", unpaid)
+    } else {
+      expect name == "shift" and count == 0 and unpaid == 0
+    }
+  }
 }
 
 type Interruption = Int where 1 <= it <= 179
