@@ -85,3 +85,28 @@ test "payments that differ only in the price they name are in a fixed order" {
   expect read_text("{start}\npaid 5:01 A 80\npaid 5:01 A 80 Regular")
     == read_text("{start}\npaid 5:01 A 80 Regular\npaid 5:01 A 80")
 }
+
+test "refuses a price or a date that has too few words" {
+  expect mistakes_in("hourly Cheap\npackage Promo 50\ndate") == [
+    "f:3: expected: hourly NAME PRICE [FROM-UNTIL]",
+    "f:4: expected: package NAME PRICE LENGTH [FROM-UNTIL]",
+    "f:5: expected: date YYYY-MM-DD",
+  ]
+}
+
+type Hour = Int where 0 <= it <= 11
+type FewHours = Int where 1 <= it <= 4
+
+// The proofs rely on this. A Book checks it too, but by a panic.
+test "ranges in any order are refused just when two of them overlap" (
+  ranges: [(Hour, FewHours); 4],
+) {
+  (keyword, rest) = each(("shift", "Ana"), ("outage", ""), ("timer", "A"))
+  lines = ranges.map(((from, hours)) => "{keyword} {from}:00-{from + hours}:00 {rest}")
+  var has_overlap = false
+  for hour in 0..24 {
+    if ranges.count(((from, hours)) => from <= hour < from + hours) > 1 { has_overlap = true }
+  }
+
+  expect mistakes_in(lines.join("\n")).is_empty() == not has_overlap
+}
