@@ -54,7 +54,6 @@ fn Book.outages_during(self, from: Int, until: Int) -> [Span] {
 pub fn Book.powered_minutes(self, span: Span) -> Int {
   claim result == minutes_outside(@outages, span.from, span.until)
 
-  proof clock.neighbors_suffice(@outages)
   proof clock.outside_is_the_rest(@outages, span.from, span.until)
   cuts = @outages_during(span.from, span.until)
   span.size() - cuts.sum(cut => min(cut.until, span.until) - max(cut.from, span.from))

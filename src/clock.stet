@@ -65,12 +65,6 @@ pub proof fn outside_is_the_rest(spans: [Span], from: Int, until: Int) {
         span => shared_minutes(span, from, until),
         span => shared_minutes(span, from, last),
       )
-    } else {
-      sum_same(
-        spans,
-        span => shared_minutes(span, from, until),
-        span => shared_minutes(span, from, last),
-      )
     }
   }
 }

@@ -64,8 +64,6 @@ fn find_candidates(book: Book, slack: Int) -> List<List<Candidate>> {
     first = on_seat.partition_point(session => ends[session] < noted - slack)
     var was_seated = false
     for session in on_seat[first..] {
-      invariant found.size == book.payments.size and are_candidates(book, found)
-
       span = book.sessions[session].span
       if starts[session] > noted + slack { break }
 

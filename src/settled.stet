@@ -276,7 +276,5 @@ proof fn count_up_to(visits: [Visit], placing: Placing, payment: Size, limit: Si
   if limit > 0 {
     count_up_to(visits, placing, payment, limit - 1)
     count_one_more_in_all(visits, placing, payment, limit - 1)
-  } else {
-    prove every found in visits { placed_before(found.sessions, placing, payment, 0) == 0 }
   }
 }

@@ -113,7 +113,6 @@ fn Timeline.add_stay(edit self, book: Book, placing: Placing, sessions: [Size], 
   stay = Stay { minutes_before, lost_before: minutes_before - used }
   var runs = List<Span>()
   for i, session in sessions {
-    invariant @timers.size == (old @timers).size + i and (i > 0 or runs.is_empty())
     invariant if i > 0 and (old @timers).is_empty() and is_unbroken(book, sessions, @slack) {
       runs.size == 1
         and runs[0].from == would_start(book, placing, sessions[0])
@@ -157,7 +156,6 @@ pub fn Timeline.new(book: Book, placing: Placing, sessions: [Size], slack: Int) 
   var timeline = Timeline { slack }
   var first = 0, used = 0, used_before = 0, stopped: Minute? = none
   for i, session in sessions {
-    invariant timeline.slack == slack and timeline.timers.size == first and first <= i
     invariant if is_unbroken(book, sessions, slack) {
       first == 0
         and used_before == 0

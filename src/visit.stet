@@ -5,8 +5,8 @@ import ./ledger { Credit, Ledger }
 import ./placing { Placing }
 import ./prices { Reading }
 import ./settled {
-  credits_of, has_its_payments, placed_at, times_sold, ignores_cuts, total_bought, is_fairly_read,
-  is_fairly_sold, is_settled, left_of, total_owed, total_unpaid,
+  credits_of, has_its_payments, ignores_cuts, is_fairly_read, is_fairly_sold, is_settled, left_of,
+  placed_at, times_sold, total_bought, total_owed, total_unpaid,
 }
 import ./timeline { Tally, Timeline }
 
@@ -171,7 +171,6 @@ fn Search.readings(self, sale: Sale, start: Minute) -> List<Reading> {
   var on_sale = List<Size>()
   if payment.offer is some(named) { on_sale.push(named) }
   for at, offer in offers {
-    invariant payment.offer is none or on_sale.any(listed => listed == payment.offer)
     invariant every done in 0..at { offers[done].hours is not none or on_sale.has(done) }
 
     if @is_on_sale(offer, start) { on_sale.push_unique(at) }
@@ -268,8 +267,6 @@ fn Search.best_picks(self, sales: [Sale]) -> List<Size> {
       invariant every each in longer { each.picks.size == i + 1 }
 
       for pick, reading in @readings(sale, @start_of(sale, choice.tally)) {
-        invariant every each in longer { each.picks.size == i + 1 }
-
         longer.push(@extended(choice, sale, pick, reading))
       }
     }
@@ -278,8 +275,6 @@ fn Search.best_picks(self, sales: [Sale]) -> List<Size> {
     var seen = Set<List<Size>>()
     choices.clear()
     for choice in take longer {
-      invariant every each in choices { each.picks.size == i + 1 }
-
       if seen.add(choice.pools) { choices.push(choice) }
     }
 
@@ -323,8 +318,6 @@ fn unpaid_uses(spent: Ledger, sessions: [Size]) -> List<UnpaidUse> {
 
   var unpaid = List<UnpaidUse>()
   for i, use in spent.uses {
-    invariant unpaid.sum(each => each.span.until - each.span.from)
-      == spent.payers[..i].count(payer => payer is none)
     invariant every any_session: Size, at: Minute {
       times_unpaid(unpaid, any_session, at)
         == range_list(0, i).count(done => is_unpaid(spent, sessions, done, any_session, at))
@@ -475,11 +468,7 @@ fn Evidence.settle_sales(self, sessions: [Size], sales: [Sale]) -> Visit {
     purchases.push(Purchase { payment: sales[i].payment, start, reading, left: [], others })
   }
 
-  spec unspent = purchases
   visit = spend(@book, sessions, purchases)
-  prove every i in 0..unspent.size {
-    total_bought(visit.purchases[..i]) == total_bought(unspent[..i])
-  }
 
   visit
 }
@@ -506,8 +495,6 @@ pub fn Evidence.settle(self, sessions: [Size]) -> Visit {
         sales.count(sale => sale.payment == sold)
           == before.count(sale => sale.payment == sold) + payments[..i].count_of(sold)
       }
-
-      invariant sales.all(sale => sale.timer is not none)
 
       sales.push(Sale { payment, timer })
     }
