@@ -79,8 +79,9 @@ reported.
 - On the same seat, it does if the visit's credit makes the time add up or pays for more than five
   minutes, or if there's credit left and nobody paid to start the session. It also does if its own
   payment settles the visit's unpaid use and the time then adds up.
-- On the same seat after a power cut, it also does if that makes a night package longer, or if nobody
-  paid to start it and a cut ends it too.
+- On the same seat after a power cut, it also does if a night package then begins sooner and is
+  longer. So does one that nobody paid to start and that a cut ends too, if a payment on that seat is
+  noted after it starts, and within the slack of when the visit stopped.
 - On another seat, it does if the visit's credit pays for more than five minutes and the time adds
   up. If nobody paid to start it, it's enough that the visit has more than five minutes left and
   pays for some of it.

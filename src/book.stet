@@ -32,6 +32,12 @@ pub fn Book.powered_time(self, at: Minute) -> Minute {
   at - @outages.sum(outage => (at - outage.from).clamp(0, outage.size()))
 }
 
+// Returns the payments that were noted at these times or between them.
+pub fn Book.payments_during(self, from: Int, until: Int) -> [Payment] {
+  later = @payments[@payments.partition_point(payment => payment.at < from)..]
+  later[..later.partition_point(payment => payment.at <= until)]
+}
+
 // Returns the power cuts that overlap or touch these times.
 fn Book.outages_during(self, from: Int, until: Int) -> [Span] {
   claim every cut in result {

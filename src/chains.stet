@@ -50,13 +50,23 @@ fn Chainer.may_lose_night(self, earlier: Visit, next: Size) -> Bool {
     and @evidence.book.has_outage_between(before, @session(next))
 }
 
-// Whether some payment buys more time at the same price in `joined` than it does in `apart`.
+// Whether some payment buys more time in `joined` than it does in `apart`, by beginning sooner.
 fn lengthens_package(joined: Visit, apart: Visit) -> Bool {
-  apart.purchases.any(short => {
-    joined.purchases.any(
-      long => long.payment == short.payment and long.reading.outlasts(short.reading)
-    )
-  })
+  apart.purchases.any(short => joined.purchases.any(long => {
+    long.payment == short.payment
+      and long.start < short.start
+      and long.reading.outlasts(short.reading)
+  }))
+}
+
+// If a second power cut soon stops a restarted timer, a top-up that was noted about when the first
+// one came may have been placed at the timer after it.
+fn Chainer.may_be_paid_later(self, before: Session, next: Session) -> Bool {
+  book = @evidence.book
+  book.has_outage_between(before, next)
+    and book.cut_that_ended(next.span) is not none
+    and book.payments_during(next.span.from, before.span.until + @evidence.slack)
+      .any(payment => payment.seat == next.seat)
 }
 
 // The attendant may start the new timer a little before stopping the old one.
@@ -85,13 +95,13 @@ fn Chainer.grounds(self, earlier: Visit, next: Size, joined: Visit) -> Grounds? 
     return :same_seat_after_outage
   }
 
+  if not has_opening and @may_be_paid_later(before, @session(next)) {
+    return :same_seat_after_outage
+  }
+
+  if earlier.owed_minutes() == 0 { return none }
   if has_opening and explained <= close_enough { return none }
   is_after_outage = @evidence.book.has_outage_between(before, @session(next))
-
-  // The payment for a timer that ran between two power cuts may be noted at the one after it.
-  is_between_cuts =
-    is_after_outage and @evidence.book.cut_that_ended(@session(next).span) is not none
-  if earlier.owed_minutes() == 0 and (has_opening or not is_between_cuts) { return none }
   if is_after_outage { :same_seat_after_outage } else { :same_seat }
 }
 

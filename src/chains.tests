@@ -79,11 +79,17 @@ test "it's a newcomer's if that doesn't shorten it, or it's bought on another se
   expect chained("{cut_short}; paid 22:00 B 80 Night; timer 23:04-6:00 B") == "A+10 B+60"
 }
 
-test "a timer between two power cuts continues a visit that has no credit left" {
+test "a timer between two power cuts continues the visit, if a top-up was noted then" {
   ran_out = "paid 21:00 A 20; timer 21:00-22:00 A; outage 22:00-22:06; timer 22:06-22:12 A"
   expect chained("{ran_out}; outage 22:12-22:18; paid 22:15 A 80 Night; timer 22:18-6:00 A")
     == "A>A>A+12"
   expect chained(ran_out) == "A A-6"
+  expect chained("{ran_out}; outage 22:12-22:18") == "A A-6"
+}
+
+test "a timer isn't chained just so that its package becomes the next night's" {
+  first = "paid 5:15 A 80 Night; timer 5:14-5:29 A; outage 5:23-5:57"
+  expect chained("{first}; paid 6:03 A 80 Night; timer 5:50-6:05 A") == "A+37 A+7-5"
 }
 
 test "a new customer doesn't inherit the last one's credit" {
