@@ -476,8 +476,14 @@ fn Evidence.settle_sales(self, sessions: [Size], sales: [Sale]) -> Visit {
 // Settles these sessions as one customer's, with the payments that were made at them.
 pub fn Evidence.settle(self, sessions: [Size]) -> Visit {
   claim is_settled(result, @book) and result.sessions == sessions
-  claim ignores_cuts(result.purchases, sessions, self)
   claim has_its_payments(result, @placing)
+
+  // The purchases are in the notebook's order, and each begins as those before it run out.
+  claim every i in 1..result.purchases.size {
+    result.purchases[i - 1].payment <= result.purchases[i].payment
+  }
+
+  claim ignores_cuts(result.purchases, sessions, self)
 
   var sales = List<Sale>()
   for timer, session in sessions {
