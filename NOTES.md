@@ -32,6 +32,7 @@ SPEC.md is a brief, so each of these was decided without the owner.
 6. No minute on a computer goes missing: it's paid for, in a power cut, or reported as unpaid.
 7. No minute is called unpaid while its visit has credit left that could pay for it.
 8. A power cut never makes a night package shorter, and the minutes that it took are owed.
+9. Every payment and every session is in exactly one visit.
 
 ## Other rules
 Time "adds up" when a visit's unpaid and owed minutes come to five or fewer. Those minutes are still

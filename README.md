@@ -55,21 +55,52 @@ option or a file that it can't read, and with 3 if the report couldn't be writte
 [NOTES.md](NOTES.md) has the rules that it guesses by.
 
 ## What's proved
-Given a visit's sessions and the time that it bought:
-- Each bought minute either pays for one minute on one computer, or is left over.
-- A minute in a power cut is never charged. Every other minute of a session is counted just once, as
-  paid or as unpaid.
-- Time that has hours, such as a night package, pays only for minutes in those hours.
-- No minute is unpaid while the visit has time left that could pay for it.
+The proofs start from the records once they've been read, and end at the figures that the report
+prints. They hold for any price list, however the guesses fall, whenever the program gets as far as a
+report. [src/settled.stet](src/settled.stet) states the rules about a visit.
 
-And for the money:
-- Each payment is in exactly one row of the shift totals, and the rows add up to the notebook. A
-  payment that's noted during a shift is in that shift's row.
-- Each way of reading a payment spends exactly its amount, and the time that it buys keeps the hours
-  from the price list.
+For the visits:
+- Each payment and each session is in exactly one visit. A payment is only ever placed at a timer on
+  its own seat.
+- In each visit, the time bought less the time owed is the time used less the time unpaid. The time
+  used is the minutes that its timers ran with the power on, which is also the figure behind "used".
+- A minute that's listed as unpaid is one of those, it's listed once, and no time that the visit has
+  left could have paid for it.
+- Time that has hours, such as a night package, pays only for minutes in those hours. That's proved
+  minute by minute as the time is spent, and as a total for each finished visit.
+- What's left of each purchase is no more than it bought, and is all listed as owed, under its hours.
+- Showing a top-up with the visit before it changes neither the time owed nor the time unpaid.
+
+For what a payment buys:
+- It's spent exactly, at the price that the notebook names, if any. An hourly rate gives every whole
+  minute that was paid for. A package gives its full length, or the rest of the night if that's less.
+- It isn't read as buying nothing if all of it fits the named price or, with none named, a price that
+  has no hours.
+- Power cuts don't move the time at which it begins, and so don't shorten a night package. It begins
+  when the visit's earlier purchases would have run out with the power on. This is proved for a visit
+  with one timer, or whose every break is a power cut and at most the slack besides, and for a payment
+  that's noted within the slack of that moment, while the customer would still have been there. Each
+  side of a top-up counts as a visit here.
+
+For the shifts:
+- Each payment is in exactly one row of the shift totals, and the rows add up to the notebook. It's
+  the row of the shift that was on, or else of the nearest within the slack, or else the last row.
+- Each unpaid minute goes to the row of the shift that it fell in, or to the last row if there's none.
+
+## What's checked as it runs
+The proofs rely on the shifts, and the outages, being in order and not overlapping. That's checked
+once the files have been read.
 
 ## What's only tested
-Reading the files, which prices fit a payment and how many minutes they give, the guesses, and turning
-the proved figures into the printed report. That each payment and each session is in just one visit
-is tested on generated days, and so is that a power cut leaves a night package its length. A script
-runs a year of a 40-seat cafe, which takes a few seconds.
+- Reading the files, and laying out the proved figures as text. Generated days check the printed
+  tables against each other and against what was typed.
+- The guesses: which timer on its seat a payment goes with, which sessions make a visit, which of the
+  prices that fit was sold, and which credit is spent first. So are the list of other prices that
+  would fit, the list to check, and what unpaid use is worth.
+- When a purchase begins in the other cases: a late payment, two computers at once, or a customer who
+  leaves and comes back.
+- That a customer who was cut off is followed closely enough to keep a night package's length. It's
+  tested on generated nights, with a name on the timers and without. With no name it can still fall
+  short for a customer who changes seats just as they buy it, who may be taken for a newcomer.
+
+A script runs a year of a 40-seat cafe, which takes a few seconds.
