@@ -12,7 +12,11 @@ pub type TimeOfDay = Int where 0 <= it < minutes_per_day
 // A stretch of time, which includes `from` and stops just before `until`.
 pub data Span { from: Minute, until: Minute } where from < until
 
-pub fn Span.size(self) -> Int { @until - @from }
+pub fn Span.size(self) -> Int {
+  claim result == range_list(@from, @until).size
+
+  @until - @from
+}
 
 pub fn Span.has(self, at: Int) -> Bool { @from <= at < @until }
 
@@ -72,7 +76,12 @@ pub proof fn outside_is_the_rest(spans: [Span], from: Int, until: Int) {
 // The same hours on every day. They run past midnight if they close earlier than they open.
 pub data Hours { opens: TimeOfDay, closes: TimeOfDay } where opens != closes
 
-pub fn Hours.size(self) -> Int { (@closes - @opens).floor_mod(minutes_per_day) }
+pub fn Hours.size(self) -> Int {
+  claim result
+    == if @opens < @closes { @closes - @opens } else { minutes_per_day - @opens + @closes }
+
+  (@closes - @opens).floor_mod(minutes_per_day)
+}
 
 // It's less time since they last opened than they stay open for.
 pub spec fn Hours.is_open(self, at: Int) -> Bool {
