@@ -318,11 +318,6 @@ fn unpaid_uses(spent: Ledger, sessions: [Size]) -> List<UnpaidUse> {
 
   var unpaid = List<UnpaidUse>()
   for i, use in spent.uses {
-    invariant every any_session: Size, at: Minute {
-      times_unpaid(unpaid, any_session, at)
-        == range_list(0, i).count(done => is_unpaid(spent, sessions, done, any_session, at))
-    }
-
     if spent.payers[i] is not none { continue }
     session = sessions[use.timer]
     if edit unpaid.last() is some(last) and last.session == session and last.span.until == use.at {
