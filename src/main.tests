@@ -48,6 +48,15 @@ test "a missing file or a wrong option exits with 2" with scenarios {
   })
 }
 
+test "a notebook that's named twice is refused, and not counted twice" with scenarios {
+  with_tool(() => {
+    write_file("notebook", "date 2027-01-08\npaid 9:00 PC1 20\n")
+    result = run_command("notebook prices {each("notebook", "./notebook")}")
+    expect result.exit_code == 2 and result.stdout == ""
+    expect result.stderr.contains("notebook is named twice")
+  })
+}
+
 test "a reader that goes away ends the tool with 141" with scenarios {
   with_tool(() => {
     process = start_command("prices day")
