@@ -51,7 +51,7 @@ was sold. A price that the notebook names still wins.
 | `--brief` | Leaves out the list of visits. |
 
 It exits with 0 after a report, with 1 after listing the mistakes in the files, with 2 for a wrong
-option or a file that it can't read, and with 3 if the report couldn't be written.
+option or a file that's named twice or can't be read, and with 3 if the report couldn't be written.
 [NOTES.md](NOTES.md) has the rules that it guesses by.
 
 ## What's proved

@@ -41,9 +41,29 @@ fn read_sources(files: [cli.File]) -> List<Source> {
   sources
 }
 
+// Returns a file that has been named before, by any path. Its payments would be counted twice.
+fn repeated_file(files: [cli.File], sources: [Source]) -> Size? {
+  for later, source in sources {
+    for earlier in 0..later {
+      if sources[earlier].text != source.text { continue }
+      if io.is_same_file(files[earlier].path(), files[later].path()) { return later }
+    }
+  }
+
+  none
+}
+
 fn main() -> u8 {
   options = cli.read<Options>("cafe-notebook") catch e { return cli.report(e) }
   sources = read_sources(options.files) catch e { return io.report(2, "cafe-notebook: {e}") }
+  repeated = repeated_file(options.files, sources) catch e {
+    return io.report(2, "cafe-notebook: {e}")
+  }
+
+  if repeated is some(at) {
+    return io.report(2, "cafe-notebook: {options.files[at]} is named twice")
+  }
+
   book = parse.read_book(sources) catch mistakes {
     for message in mistakes.messages { io.print_error(message) }
     return 1
