@@ -41,6 +41,11 @@ test "reads every kind of line, in any order" {
   }
 }
 
+test "a comment that begins with a digit isn't a customer's name" {
+  book = read_text("hourly Regular 20\ndate 2027-01-08\ntimer 9:32-10:02 PC2 #2nd seat")
+  expect book.sessions[0].customer is none
+}
+
 test "lists every mistake, in order of line" {
   expect mistakes_in("paid 9:00 PC1 20 Gold\npayed 9:00 PC1 20\npaid 9:00 20\ntimer 9-10 PC1") == [
     "f:3: the price list has no 'Gold'",
