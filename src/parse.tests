@@ -46,6 +46,24 @@ test "a comment that begins with a digit isn't a customer's name" {
   expect book.sessions[0].customer is none
 }
 
+test "a comment at the end of a line changes nothing, whatever it says" (number: u8?, words: Text) {
+  line = each(
+    "hourly Cheap 10",
+    "package Promo 50 3h",
+    "date 2027-01-09",
+    "shift 8:00-16:00 Ana",
+    "paid 9:00 #3 20",
+    "timer 9:00-10:00 #3",
+    "timer 9:00-10:00 PC1 Jun",
+    "outage 9:00-10:00",
+    "",
+  )
+
+  text = "hourly Regular 20\ndate 2027-01-08\n{line}"
+  comment = (number.map(digits => "{digits}") else "") + words.replace("\n", " ")
+  expect read_text("{text} #{comment}") == read_text(text)
+}
+
 test "lists every mistake, in order of line" {
   expect mistakes_in("paid 9:00 PC1 20 Gold\npayed 9:00 PC1 20\npaid 9:00 20\ntimer 9-10 PC1") == [
     "f:3: the price list has no 'Gold'",
