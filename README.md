@@ -11,7 +11,7 @@ That prints [sample/friday.report](sample/friday.report).
 
 ## What to type
 Give it one or more text files. The prices can have a file of their own, and several days can be
-given at once. A `#` starts a comment.
+given at once. A word that begins with `#` starts a comment, unless it's a seat such as `#3`.
 
     hourly  Regular 20                  # 20 an hour, sold by the minute
     package Promo   50 3h

@@ -51,12 +51,17 @@ fn first_spelling(edit spellings: Map<Text, Text>, name: Str) -> Text {
   spellings.get_or_insert(unicode.name_key(name), name)
 }
 
+// Whether the next word of a line that begins with these is its seat.
+fn is_seat_next(words: [Str]) -> Bool {
+  words.size == 2 and Keyword.from_name(words[0].lower_ascii()) is some(:paid | :timer)
+}
+
 // A comment starts at a #, unless that's part of a word or a seat such as #3.
 fn words_before_comment(line: Str) -> List<Str> {
   var words = List<Str>()
   for word in line.words() {
-    is_number = word.get(1) is some(second) and second.is_digit() and not words.is_empty()
-    if word.starts_with("#") and not is_number { break }
+    is_numbered_seat = is_seat_next(words) and word.get(1) is some(second) and second.is_digit()
+    if word.starts_with("#") and not is_numbered_seat { break }
     words.push(word)
   }
 
