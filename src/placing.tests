@@ -36,3 +36,9 @@ test "a top-up just before a power cut stays with the session that was running" 
   before = "paid 11:50 A 40; timer 11:46-13:49 A; paid 13:40 A 10"
   expect placed("{before}; outage 13:49-14:20; timer 14:23-14:50 A") == "[[0, 1], []]"
 }
+
+test "a top-up after a power cut stays with the session that's running" {
+  before = "timer 12:30-14:00 A Mia; outage 14:00-20:00"
+  expect placed("{before}; timer 20:00-22:00 A Jun; paid 20:00 A 20; paid 20:10 A 20")
+    == "[[], [0, 1]]"
+}
