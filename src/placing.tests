@@ -1,3 +1,4 @@
+import ./clock
 import ./helpers { book_of }
 
 // Returns the positions of each session's payments.
@@ -41,4 +42,47 @@ test "a top-up after a power cut stays with the session that's running" {
   before = "timer 12:30-14:00 A Mia; outage 14:00-20:00"
   expect placed("{before}; timer 20:00-22:00 A Jun; paid 20:00 A 20; paid 20:10 A 20")
     == "[[], [0, 1]]"
+}
+
+type Wait = Int where 0 <= it <= 20
+type Length = Int where 1 <= it <= 40
+type Offset = Int where -30 <= it <= 60
+
+fn range_text(from: Int, until: Int) -> Text { "{clock.time_text(from)}-{clock.time_text(until)}" }
+
+// One seat has four timers, with payments around their starts, and the power may fail between them.
+test "a payment goes to a session that's close to it, if there's one" (
+  sittings: [(Wait, Length?, Length, [Offset; 2]?); 4],
+) {
+  var lines = List<Text>(), now = 9 * 60
+  for (wait, cut, length, paid) in sittings {
+    from = now + wait + (cut else 0)
+    if cut is some(minutes) { lines.push("outage {range_text(now, now + minutes)}") }
+    if paid is some(offsets) {
+      for offset in offsets { lines.push("paid {clock.time_text(from + offset)} A 20") }
+    }
+
+    now = from + length
+    lines.push("timer {range_text(from, now)} A")
+  }
+
+  book = book_of(lines.join("; "))
+  placing = place_payments(book, 15)
+  for payment, line in book.payments {
+    is_seated = book.sessions.any(session => session.span.from <= line.at <= session.span.until)
+    is_close = book.sessions.map(session => {
+      var wait = 0
+      for at in min(line.at, session.span.until)..max(line.at, session.span.from) {
+        if is_seated or not book.outages.any(cut => cut.from <= at < cut.until) { wait += 1 }
+      }
+
+      wait <= 15
+    })
+
+    if placing.sessions.find_where(paid => paid.payments.has(payment)) is some(session) {
+      expect is_close[session]
+    } else {
+      expect not is_close.has(true)
+    }
+  }
 }
