@@ -62,14 +62,11 @@ fn find_candidates(book: Book, slack: Int) -> List<List<Candidate>> {
     on_seat = by_seat.get(line.seat) else continue
     noted = book.powered_time(line.at)
     first = on_seat.partition_point(session => ends[session] < noted - slack)
-    var was_seated = false
-    for session in on_seat[first..] {
-      span = book.sessions[session].span
-      if starts[session] > noted + slack { break }
-
-      // A top-up just before a power cut stays with the session that was running.
-      if was_seated and span.from > line.at + slack { break }
-      if span.distance_to(line.at) == 0 { was_seated = true }
+    near = on_seat[first..on_seat.partition_point(session => starts[session] <= noted + slack)]
+    was_seated = near.any(session => book.sessions[session].span.distance_to(line.at) == 0)
+    for session in near {
+      // A top-up just before or after a power cut stays with the session that was running.
+      if was_seated and book.sessions[session].span.distance_to(line.at) > slack { continue }
       is_near_start = starts[session] >= noted - slack
       found[payment].push(Candidate { payment, session, is_near_start })
     }
