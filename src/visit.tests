@@ -69,6 +69,11 @@ test "a night package that's bought well after a power cut goes back only to its
     == ("Regular Night", 0, 25)
 }
 
+test "a night package that's paid in advance is still one if the power fails before the night" {
+  paid = "paid 21:00 A 20; paid 21:30 A 80"
+  expect settled("{paid}; timer 21:00-21:50 A; outage 21:50-7:00") == ("Regular Night", 0, 490)
+}
+
 test "a customer with two computers is owed a power cut on each" {
   lines = ["A", "B"].map(seat => {
     "paid 21:00 {seat} 20; paid 22:00 {seat} 80; timer 21:00-21:20 {seat}; timer 21:30-6:00 {seat}"
