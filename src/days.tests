@@ -428,6 +428,30 @@ test "a night package keeps its length if the power fails before it begins, and 
   expect night_of(entries) == (closing - begins, 0, closing - cut)
 }
 
+// Returns each payment's readings, the chosen one or not, in the notebook's order.
+fn prices_that_fit(entries: [Text]) -> List<List<Text>> {
+  purchases = visits_in(book_of(entries.join("; "))).flat_map(found => copy found.purchases)
+  purchases.sorted_by(purchase => purchase.payment).map(purchase => {
+    (purchase.others + [purchase.reading]).map(reading => "{reading}").sorted()
+  })
+}
+
+test "a power cut that lasts the night takes no price away from a payment before it" (
+  coins: Coins,
+  ahead: Lateness,
+  stop: Lateness,
+  sum: Sum,
+  is_named: Bool,
+) {
+  from = opening - 3 * coins
+  noted = max(opening - ahead, from + 1)
+  cut = noted + stop
+  paid: List<Text> = [paid_line(from, :a, "{coins} Regular"), paid_line(noted, :a, sum.text)]
+  cut_off: List<Text> = [timer_line(from, cut, :a, is_named), outage_line(cut, closing - cut)]
+  expect prices_that_fit(paid + cut_off)
+    == prices_that_fit(paid + [timer_line(from, closing, :a, is_named)])
+}
+
 // Jun is cut off in the morning, may use some of what's owed at noon, and buys the night as the
 // evening's hourly time runs out.
 test "a power cut earlier in the day neither shortens nor lengthens a night package" (
