@@ -61,7 +61,8 @@ reported.
 - A payment goes on one rate or package, or on as many of one package as it buys and the rest on one
   other rate or package. An hourly rate rounds down to whole minutes.
 - A price with hours is on sale during them, within the slack before, to a customer who stays into
-  them, or when the notebook names it.
+  them, or when the notebook names it. One who's cut off until then counts as staying, if the time
+  that they'd already bought would have lasted to within the slack of them.
 - In sizing a package, a break between two timers that has a power cut in it is all put down to the
   cut, if the rest of it is within the slack. Of the wait from paying to a first timer, only the
   cut's own minutes are.

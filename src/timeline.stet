@@ -203,6 +203,18 @@ pub fn Timeline.carried_to(self, timer: Size, tally: Tally) -> Tally {
   Tally { ..tally, skipped: max(tally.skipped, skipped) }
 }
 
+// When the time that's been bought would have run out, or none if it outlasts the timeline.
+fn Timeline.runs_out(self, timer: Size, tally: Tally) -> Minute? {
+  @minute_after(tally.bought + @carried_to(timer, tally).skipped)
+}
+
+// Whether the customer would have been there for some of the time from `opens` to `closes`, having
+// bought enough to last until about then.
+pub fn Timeline.lasts_into(self, timer: Size, tally: Tally, opens: Int, closes: Int) -> Bool {
+  if @runs_out(timer, tally) is some(at) and at < opens - @slack { return false }
+  @runs.any(run => run.until > opens and run.from < closes)
+}
+
 // The time that a payment buys starts when the earlier payments' would have run out. That's more
 // exact than the notebook. A late payment goes back no further than the timer that it was made at.
 pub fn Timeline.start_of(self, timer: Size, noted: Minute, tally: Tally) -> Minute {
@@ -226,7 +238,7 @@ pub fn Timeline.start_of(self, timer: Size, noted: Minute, tally: Tally) -> Minu
   // run.
   claim result <= max(noted + max(@slack, 0), max(@timers[timer].start, @timers[timer].run_start))
 
-  runs_out = @minute_after(tally.bought + @carried_to(timer, tally).skipped) else return noted
+  runs_out = @runs_out(timer, tally) else return noted
   if runs_out > noted + @slack { return noted }
   is_late = runs_out < noted - @slack
   max(runs_out, if is_late { @timers[timer].start } else { @timers[timer].run_start })

@@ -146,13 +146,14 @@ type Choice {
 }
 
 // An offer with hours is on sale during them and just before, or to a customer who stays into them.
-fn Search.is_on_sale(self, offer: prices.Offer, start: Minute) -> Bool {
+// That includes one who was cut off until then, if what they had bought would have lasted.
+fn Search.is_on_sale(self, offer: prices.Offer, sale: Sale, start: Minute, before: Tally) -> Bool {
   hours = offer.hours else return true
-  wait = hours.opens_in(start)
-  wait <= @evidence.slack
-    or @timers.any(
-      timer => timer.until > start + wait and timer.from < start + hours.closes_in(start)
-    )
+  opens = start + hours.opens_in(start)
+  closes = start + hours.closes_in(start)
+  opens - start <= @evidence.slack
+    or @timers.any(timer => timer.until > opens and timer.from < closes)
+    or (sale.timer is some(timer) and @timeline.lasts_into(timer, before, opens, closes))
 }
 
 // Returns when the time that a sale bought begins.
@@ -163,7 +164,7 @@ fn Search.start_of(self, sale: Sale, before: Tally) -> Minute {
 }
 
 // Returns at least one reading, which has no parts if no price fits.
-fn Search.readings(self, sale: Sale, start: Minute) -> List<Reading> {
+fn Search.readings(self, sale: Sale, start: Minute, before: Tally) -> List<Reading> {
   claim every reading in result { is_fairly_read(@evidence.book, sale.payment, start, reading) }
 
   offers = @evidence.book.offers
@@ -173,7 +174,7 @@ fn Search.readings(self, sale: Sale, start: Minute) -> List<Reading> {
   for at, offer in offers {
     invariant every done in 0..at { offers[done].hours is not none or on_sale.has(done) }
 
-    if @is_on_sale(offer, start) { on_sale.push_unique(at) }
+    if @is_on_sale(offer, sale, start, before) { on_sale.push_unique(at) }
   }
 
   var found = prices.readings(offers, on_sale, payment.amount, start)
@@ -266,7 +267,7 @@ fn Search.best_picks(self, sales: [Sale]) -> List<Size> {
     for choice in choices {
       invariant every each in longer { each.picks.size == i + 1 }
 
-      for pick, reading in @readings(sale, @start_of(sale, choice.tally)) {
+      for pick, reading in @readings(sale, @start_of(sale, choice.tally), choice.tally) {
         longer.push(@extended(choice, sale, pick, reading))
       }
     }
@@ -457,7 +458,7 @@ fn Evidence.settle_sales(self, sessions: [Size], sales: [Sale]) -> Visit {
     }
 
     start = search.start_of(sales[i], tally)
-    var others = search.readings(sales[i], start)
+    var others = search.readings(sales[i], start, tally)
     reading = others.remove(pick)
     tally = search.tally_after(sales[i], tally, reading)
     purchases.push(Purchase { payment: sales[i].payment, start, reading, left: [], others })

@@ -74,6 +74,11 @@ test "a night package that's paid in advance is still one if the power fails bef
   expect settled("{paid}; timer 21:00-21:50 A; outage 21:50-7:00") == ("Regular Night", 0, 490)
 }
 
+test "an afternoon's top-up doesn't become a night package because the power stays off" {
+  paid = "paid 14:00 A 20; paid 14:50 A 80"
+  expect settled("{paid}; timer 14:00-14:55 A; outage 14:55-23:00") == ("Regular Regular", 0, 245)
+}
+
 test "a customer with two computers is owed a power cut on each" {
   lines = ["A", "B"].map(seat => {
     "paid 21:00 {seat} 20; paid 22:00 {seat} 80; timer 21:00-21:20 {seat}; timer 21:30-6:00 {seat}"
