@@ -87,6 +87,12 @@ test "a timer between two power cuts continues the visit, if a top-up was noted 
   expect chained("{ran_out}; outage 22:12-22:18") == "A A-6"
 }
 
+test "a night package that's paid late covers the timer before a power cut" {
+  name = each("", "Jun")
+  timers = "timer 22:00-23:00 A {name}; outage 23:00-23:30; timer 23:30-6:00 A {name}"
+  expect chained("{timers}; date 2027-01-09; paid {each("1:00", "6:00")} A 80") == "A>A+30"
+}
+
 test "a timer isn't chained just so that its package becomes the next night's" {
   first = "paid 5:15 A 80 Night; timer 5:14-5:29 A; outage 5:23-5:57"
   expect chained("{first}; paid 6:03 A 80 Night; timer 5:50-6:05 A") == "A+37 A+7-5"
