@@ -391,6 +391,58 @@ test "nor do short cuts in quick succession, just as the hourly time runs out" (
   expect_whole_night(evening)
 }
 
+type Overdue = Int where 0 <= it <= 8 * 60
+
+// Jun has been into the night for more than five minutes when a cut first stops the timer, and pays
+// for it at any time until the morning.
+test "power cuts don't shorten a night package that's in use, however late it's paid for" (
+  coins: Coins?,
+  lateness: Lateness,
+  overdue: Overdue,
+  cuts: [(Length, Length, Upto5, Upto5); 3],
+  is_named: Bool,
+) {
+  begins = opening + lateness
+  var entries: List<Text> = [paid_line(min(begins + overdue, closing), :a, "80 Night")]
+  var from = begins - 3 * (coins else 0), power_back = begins, lost = 0
+  if coins is some(count) { entries.push(paid_line(from, :a, "{count} Regular")) }
+  for (wait, length, early, late) in cuts {
+    cut = power_back + 10 + wait
+    if cut + length + 5 >= closing { break }
+    entries.push(outage_line(cut, length))
+    entries.push(timer_line(from, cut - early, :a, is_named))
+    power_back = cut + length
+    from = power_back + late
+    lost += early + length + late
+  }
+
+  entries.push(timer_line(from, closing, :a, is_named))
+  expect night_of(entries) == (closing - begins, 0, lost)
+}
+
+type Left = Int where 16 <= it <= 59
+
+// Jun comes back from the cut to more than the slack of hourly time, and pays once that's used up.
+test "nor one that's bought as the hourly time runs out, however long the cut" (
+  lateness: Lateness,
+  left: Left,
+  length: Lateness,
+  overdue: Overdue,
+  is_named: Bool,
+) {
+  begins = opening + lateness
+  back = begins - left + length + 1
+  entries: List<Text> = [
+    paid_line(begins - 60, :a, "20 Regular"),
+    timer_line(begins - 60, begins - left, :a, is_named),
+    outage_line(begins - left, length + 1),
+    timer_line(back, closing, :a, is_named),
+    paid_line(min(back + left + overdue, closing), :a, "80 Night"),
+  ]
+
+  expect night_of(entries) == (closing - begins, 0, length + 1)
+}
+
 test "a power cut that delays the timer is owed, and the customer's own delay isn't" (
   lateness: Lateness,
   length: Length,
