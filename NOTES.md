@@ -7,8 +7,10 @@ SPEC.md is a brief, so each of these was decided without the owner.
   that go unused after that, as in a power cut, stay owed, and still apply only in its hours.
 - **When would a night package have begun, had the power stayed on?** When the time bought before it
   would have run out, with the cuts' minutes counted as used. A timer that a cut stopped is taken to
-  have run on. But a package that's noted more than the slack after that goes back no further than
-  its own timer, so one that's bought on coming back from a long cut is only the rest of the night.
+  have run on. But a package that's bought on coming back from a long cut is only the rest of the
+  night. That's one that's noted more than the slack after that moment, and by the slack after its
+  timer was restarted, if no earlier timer ran more than five minutes past that moment. The
+  alternative is to date it back too, and then a newcomer on that seat would be owed the cut.
 - **What did a payment buy, when it fits several prices?** Whatever fits the timers best. So a cheap
   rate that's only for some customers can hide an overrun, unless the payment names its price.
   And a cut in the middle of a visit can make another price add up by chance: 80 for 22:00-06:00,
@@ -66,6 +68,7 @@ reported.
 - In sizing a package, a break between two timers that has a power cut in it is all put down to the
   cut, if the rest of it is within the slack. Of the wait from paying to a first timer, only the
   cut's own minutes are.
+- A late payment doesn't go back across a timer's stop to an earlier night than the one it's noted in.
 - If a customer is away for longer than the slack, time that's still owed for a cut doesn't shorten
   their next package, and a cut that they've made up for doesn't lengthen it.
 - A visit's payments are read together: first so that the time adds up, then for the least unpaid
@@ -82,8 +85,7 @@ reported.
   minutes, or if there's credit left and nobody paid to start the session. It also does if its own
   payment settles the visit's unpaid use and the time then adds up.
 - On the same seat after a power cut, it also does if a night package then begins sooner and is
-  longer. So does one that nobody paid to start and that a cut ends too, if a payment on that seat is
-  noted after it starts, and within the slack of when the visit stopped.
+  longer. The package may be paid for at a later timer there, if only more cuts come between.
 - On another seat, it does if the visit's credit pays for more than five minutes and the time adds
   up. If nobody paid to start it, it's enough that the visit has more than five minutes left and
   pays for some of it.

@@ -32,12 +32,6 @@ pub fn Book.powered_time(self, at: Minute) -> Minute {
   at - @outages.sum(outage => (at - outage.from).clamp(0, outage.size()))
 }
 
-// Returns the payments that were noted at these times or between them.
-pub fn Book.payments_during(self, from: Int, until: Int) -> [Payment] {
-  later = @payments[@payments.partition_point(payment => payment.at < from)..]
-  later[..later.partition_point(payment => payment.at <= until)]
-}
-
 // Returns the power cuts that overlap or touch these times.
 fn Book.outages_during(self, from: Int, until: Int) -> [Span] {
   claim every cut in result {
@@ -88,3 +82,6 @@ pub fn Book.cut_that_ended(self, timer: Span) -> Span? {
 pub fn Book.has_outage_between(self, earlier: Session, later: Session) -> Bool {
   @outages.any(outage => outage.until >= earlier.span.until and outage.from <= later.span.from)
 }
+
+// Timers are started and stopped by hand, so this many minutes either way counts as a match.
+pub const close_enough = 5

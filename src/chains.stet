@@ -1,9 +1,9 @@
 // Chains sessions into visits. Unless the owner names the customer, a session continues a visit
 // only if it has a use for that visit's credit, and starts about when the visit stopped.
-import ./book { Session }
+import ./book { Session, close_enough }
 import ./clock { Minute }
 import ./settled { are_settled, is_settled, times_paid, times_seated, total_owed, total_unpaid }
-import ./visit { Evidence, Visit, close_enough }
+import ./visit { Evidence, Visit }
 
 // The grounds for a link, strongest first. A match is when the time used adds up to the time
 // bought.
@@ -41,13 +41,32 @@ fn Chainer.may_settle_debt(self, earlier: Visit, next: Size) -> Bool {
     and @alone[next].owed_minutes() > 0
 }
 
-// A customer who was cut off may have bought the night before their timer was restarted. Taken for
-// a newcomer's, that package would begin with the new timer, and the cut would have shortened it.
-fn Chainer.may_lose_night(self, earlier: Visit, next: Size) -> Bool {
-  before = @session(last_session(earlier))
-  before.seat == @session(next).seat
-    and @alone[next].purchases.any(purchase => purchase.reading.has_hours())
-    and @evidence.book.has_outage_between(before, @session(next))
+// Returns the next timer on a session's seat, if a power cut and at most the gap come between them.
+fn Chainer.restart_of(self, session: Size) -> Size? {
+  for later in session + 1..@starts.size {
+    if @starts[later] > @ends[session] + @gap { break }
+    if @session(later).seat != @session(session).seat { continue }
+    is_restart = @session(later).customer is none
+      and @evidence.book.has_outage_between(@session(session), @session(later))
+    return if is_restart { later } else { none }
+  }
+
+  none
+}
+
+// A customer who was cut off may have bought the night at the timer that was restarted for them, or
+// after more cuts, at a later one. Taken for a newcomer's, that package would begin with the new
+// timer, and the cut would have shortened it. This returns the timers from `next` to that one.
+fn Chainer.timers_to_night(self, earlier: Visit, next: Size) -> List<Size>? {
+  stopped = last_session(earlier)
+  if @session(stopped).seat != @session(next).seat or @restart_of(stopped) != next { return none }
+  var timers: List<Size> = [next], last = next
+  while not @alone[last].purchases.any(purchase => purchase.reading.has_hours()) {
+    last = try @restart_of(last)
+    timers.push(last)
+  }
+
+  timers
 }
 
 // Whether some payment buys more time in `joined` than it does in `apart`, by beginning sooner.
@@ -57,16 +76,6 @@ fn lengthens_package(joined: Visit, apart: Visit) -> Bool {
       and long.start < short.start
       and long.reading.outlasts(short.reading)
   }))
-}
-
-// If a second power cut soon stops a restarted timer, a top-up that was noted about when the first
-// one came may have been placed at the timer after it.
-fn Chainer.may_be_paid_later(self, before: Session, next: Session) -> Bool {
-  book = @evidence.book
-  book.has_outage_between(before, next)
-    and book.cut_that_ended(next.span) is not none
-    and book.payments_during(next.span.from, before.span.until + @evidence.slack)
-      .any(payment => payment.seat == next.seat)
 }
 
 // The attendant may start the new timer a little before stopping the old one.
@@ -91,11 +100,8 @@ fn Chainer.grounds(self, earlier: Visit, next: Size, joined: Visit) -> Grounds? 
 
   if explained > 0 and joined.is_match() { return :same_seat_match }
   if explained < 0 { return none }
-  if @may_lose_night(earlier, next) and lengthens_package(joined, @alone[next]) {
-    return :same_seat_after_outage
-  }
-
-  if not has_opening and @may_be_paid_later(before, @session(next)) {
+  if @timers_to_night(earlier, next) is some(timers)
+      and lengthens_package(@evidence.settle(earlier.sessions + timers), @evidence.settle(timers)) {
     return :same_seat_after_outage
   }
 
@@ -119,7 +125,7 @@ fn Chainer.links_to(edit self, session: Size) -> List<Link> {
     if not @follows_in_time(last, session) { continue }
     may_matter = @needs_credit(session)
       or @may_settle_debt(@visits[at], session)
-      or @may_lose_night(@visits[at], session)
+      or @timers_to_night(@visits[at], session) is not none
     if not may_matter { continue }
     if not @ranks.has((last, session)) { @ranks[(last, session)] = @rank(@visits[at], session) }
     if @ranks[(last, session)] is some(rank) { links.push(Link { visit: at, session, rank }) }

@@ -1,7 +1,7 @@
 // Lays out a visit as it would have gone had the power stayed on, to find when the time that each
 // payment bought begins. That decides how much of the night a package gives, so it mustn't be
 // pushed back by a power cut.
-import ./book { Book }
+import ./book { Book, close_enough }
 import ./clock { Minute, Span, minutes_outside }
 import ./placing { Placing }
 
@@ -13,8 +13,8 @@ pub data Tally { bought: Int = 0, skipped: Int = 0 }
 // timeline has before it, and how many of those were lost to power cuts.
 type Stay { minutes_before: Int, lost_before: Int }
 
-// When one timer would have started, and when the run that it's part of would have.
-type Timer { start: Minute, run_start: Minute, stay: Stay }
+// When one timer ran, when it would have started, and when the run that it's part of would have.
+type Timer { span: Span, start: Minute, run_start: Minute, stay: Stay }
 
 // A run is a timer, or several that only power cuts came between, with the cuts' minutes included.
 // `timers` lines up with the visit's sessions.
@@ -131,7 +131,7 @@ fn Timeline.add_stay(edit self, book: Book, placing: Placing, sessions: [Size], 
       runs.push(Span { from: start, until: span.until })
     }
 
-    @timers.push(Timer { start, run_start, stay })
+    @timers.push(Timer { span, start, run_start, stay })
   }
 
   // A customer who was cut off, and didn't come back, would have stayed on.
@@ -184,6 +184,14 @@ pub fn Timeline.new(book: Book, placing: Placing, sessions: [Size], slack: Int) 
 
 // Returns the minute that follows the first `count` of the timeline, or none if it ends first.
 fn Timeline.minute_after(self, count: Int) -> Minute? {
+  claim if @runs.size == 1 and count >= 0 {
+    if @runs[0].from + count < @runs[0].until {
+      result == @runs[0].from + count
+    } else {
+      result is none
+    }
+  }
+
   var left = count
   for run in @runs {
     if left < run.size() { return run.from + left }
@@ -215,8 +223,16 @@ pub fn Timeline.lasts_into(self, timer: Size, tally: Tally, opens: Int, closes: 
   @runs.any(run => run.until > opens and run.from < closes)
 }
 
+// Whether a late payment was made on coming back to a timer, for time that no earlier one had begun
+// to use.
+fn Timeline.is_paid_on_return(self, timer: Size, noted: Minute, runs_out: Minute) -> Bool {
+  runs_out < noted - @slack
+    and noted <= @timers[timer].span.from + @slack
+    and @timers[..timer].all(earlier => earlier.span.until <= runs_out + close_enough)
+}
+
 // The time that a payment buys starts when the earlier payments' would have run out. That's more
-// exact than the notebook. A late payment goes back no further than the timer that it was made at.
+// exact than the notebook. A late payment goes back across power cuts, unless it's made on return.
 pub fn Timeline.start_of(self, timer: Size, noted: Minute, tally: Tally) -> Minute {
   // On one run, it's the run's start plus what was bought, unless the notebook is too far from
   // that.
@@ -227,7 +243,9 @@ pub fn Timeline.start_of(self, timer: Size, noted: Minute, tally: Tally) -> Minu
     due = @runs[0].from + tally.bought
     if due >= @runs[0].until or due > noted + @slack {
       result == noted
-    } else if due >= noted - @slack {
+    } else if due >= noted - @slack
+        or noted > @timers[timer].span.from + @slack
+        or any earlier in @timers[..timer] { earlier.span.until > due + 5 } {
       result == due
     } else {
       result == max(due, @timers[timer].start)
@@ -240,6 +258,6 @@ pub fn Timeline.start_of(self, timer: Size, noted: Minute, tally: Tally) -> Minu
 
   runs_out = @runs_out(timer, tally) else return noted
   if runs_out > noted + @slack { return noted }
-  is_late = runs_out < noted - @slack
-  max(runs_out, if is_late { @timers[timer].start } else { @timers[timer].run_start })
+  is_return = @is_paid_on_return(timer, noted, runs_out)
+  max(runs_out, if is_return { @timers[timer].start } else { @timers[timer].run_start })
 }

@@ -1,5 +1,5 @@
 // Settles one customer's visit: decides what each payment bought, and spends it on the sessions.
-import ./book { Book }
+import ./book { Book, close_enough }
 import ./clock { Hours, Minute, Span, minutes_per_day }
 import ./ledger { Credit, Ledger }
 import ./placing { Placing }
@@ -9,9 +9,6 @@ import ./settled {
   placed_at, times_sold, total_bought, total_owed, total_unpaid,
 }
 import ./timeline { Tally, Timeline }
-
-// Timers are started and stopped by hand, so this many minutes either way counts as a match.
-pub const close_enough = 5
 
 // How many combinations of readings are kept after each payment. Only a visit with a great many
 // payments has more, and then those that cover the most use are kept.
@@ -156,11 +153,24 @@ fn Search.is_on_sale(self, offer: prices.Offer, sale: Sale, start: Minute, befor
     or (sale.timer is some(timer) and @timeline.lasts_into(timer, before, opens, closes))
 }
 
-// Returns when the time that a sale bought begins.
+// Whether an offer that's on sale at `noted` has closed between these two times.
+fn Search.closed_between(self, from: Minute, until: Minute, noted: Minute) -> Bool {
+  @evidence.book.offers.any(offer => {
+    offer.hours is some(hours)
+      and hours.opens_in(noted) <= @evidence.slack
+      and from + hours.closes_in(from) <= until
+  })
+}
+
+// Returns when the time that a sale bought begins. A late payment doesn't go back across a power
+// cut to the night before.
 fn Search.start_of(self, sale: Sale, before: Tally) -> Minute {
   noted = @evidence.book.payments[sale.payment].at
   timer = sale.timer else return noted
-  @timeline.start_of(timer, noted, before)
+  start = @timeline.start_of(timer, noted, before)
+  resumed = min(@timers[timer].from, noted)
+  is_late = start < noted - @evidence.slack
+  if is_late and @closed_between(start, resumed, noted) { resumed } else { start }
 }
 
 // Returns at least one reading, which has no parts if no price fits.

@@ -67,6 +67,12 @@ test "a night package that's bought well after a power cut goes back only to its
   long_cut = "paid 4:55 A 20; timer 4:55-5:30 A; outage 5:30-22:00"
   expect settled("{long_cut}; paid 22:00 A 80 Night; timer 22:00-6:00 A")
     == ("Regular Night", 0, 25)
+
+  expect settled("{long_cut}; paid 22:25 A 80 Night; timer 22:00-6:00 A")
+    == ("Regular Night", 0, 25)
+
+  overran = "paid 4:55 A 20; timer 4:55-6:05 A; outage 6:05-22:00"
+  expect settled("{overran}; paid 22:00 A 80 Night; timer 22:00-6:00 A") == ("Regular Night", 10, 0)
 }
 
 test "a night package that's paid in advance is still one if the power fails before the night" {
@@ -77,6 +83,12 @@ test "a night package that's paid in advance is still one if the power fails bef
 test "an afternoon's top-up doesn't become a night package because the power stays off" {
   paid = "paid 14:00 A 20; paid 14:50 A 80"
   expect settled("{paid}; timer 14:00-14:55 A; outage 14:55-23:00") == ("Regular Regular", 0, 245)
+}
+
+test "it goes back before the cut if the earlier time had run out by more than five minutes" {
+  night = "outage 22:10-23:00; paid 23:00 A 80 Night; timer 23:00-6:00 A"
+  expect settled("paid 21:00 A 20; timer 21:00-22:05 A; {night}") == ("Regular Night", 5, 0)
+  expect settled("paid 21:00 A 20; timer 21:00-22:06 A; {night}") == ("Regular Night", 0, 54)
 }
 
 test "a customer with two computers is owed a power cut on each" {
