@@ -79,6 +79,14 @@ test "it's a newcomer's if that doesn't shorten it, or it's bought on another se
   expect chained("{cut_short}; paid 22:00 B 80 Night; timer 23:04-6:00 B") == "A+10 B+60"
 }
 
+test "credit from before a power cut pays for the few minutes until the night begins" {
+  cut_off = "paid 21:00 A 20; timer 21:00-21:20 A; outage 21:20-21:56"
+  expect chained("{cut_off}; paid 22:00 A 80; timer 21:56-6:00 A") == "A>A+36"
+
+  // A few minutes too many at the end are no sign that it's the same customer.
+  expect chained("{cut_off}; paid 22:00 A 80; timer 22:00-6:04 A") == "A+40 A-4"
+}
+
 test "a timer between two power cuts continues the visit, if a top-up was noted then" {
   ran_out = "paid 21:00 A 20; timer 21:00-22:00 A; outage 22:00-22:06; timer 22:06-22:12 A"
   expect chained("{ran_out}; outage 22:12-22:18; paid 22:15 A 80 Night; timer 22:18-6:00 A")
