@@ -350,24 +350,23 @@ test "power cuts leave a night package its length, and what they took is owed" (
 }
 
 // With no name, Jun may be taken for a newcomer if that gives at least as much of the night. The
-// package then begins at most the slack before it was noted, and can't pay for the early evening.
+// package then begins at most the slack before it was noted. Jun has still paid for every minute.
 fn expect_whole_night(evening: Evening) {
   (entries, lost) = evening.entries(is_named: false)
   (night, unpaid, owed) = night_of(entries)
   gained = night - (closing - evening.begins())
-  expect gained >= 0 and owed - unpaid == lost + gained
+  expect gained >= 0 and unpaid == 0 and owed == lost + gained
 
   book = book_of(entries.join("; "))
   visits = visits_in(book)
   if visits.size == 1 {
-    expect gained == 0 and unpaid == 0
+    expect gained == 0
     return
   }
 
   noted = book.payments.last_where(payment => payment.amount == 80) else panic("Jun paid 80")
   midnight = noted.at - evening.noted()
   expect book.powered_time(noted.at) - book.powered_time(midnight + closing - night) <= 15
-  expect visits.all(found => found.unpaid.all(use => use.span.until <= midnight + opening))
 }
 
 test "with no name, power cuts never shorten a night package" (evening: Evening) {
