@@ -78,6 +78,12 @@ fn lengthens_package(joined: Visit, apart: Visit) -> Bool {
   }))
 }
 
+// Whether a session's own payments leave its first minutes unpaid, as a night package does that's
+// started early.
+fn Chainer.starts_unpaid(self, session: Size) -> Bool {
+  @alone[session].unpaid.first()?.span.from == @session(session).span.from
+}
+
 // The attendant may start the new timer a little before stopping the old one.
 fn Chainer.follows_in_time(self, last: Size, next: Size) -> Bool {
   @starts[next] <= @ends[last] + @gap
@@ -106,8 +112,9 @@ fn Chainer.grounds(self, earlier: Visit, next: Size, joined: Visit) -> Grounds? 
   }
 
   if earlier.owed_minutes() == 0 { return none }
-  if has_opening and explained <= close_enough { return none }
   is_after_outage = @evidence.book.has_outage_between(before, @session(next))
+  if is_after_outage and explained > 0 and @starts_unpaid(next) { return :same_seat_after_outage }
+  if has_opening and explained <= close_enough { return none }
   if is_after_outage { :same_seat_after_outage } else { :same_seat }
 }
 
