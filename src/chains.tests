@@ -101,6 +101,12 @@ test "a night package that's paid late covers the timer before a power cut" {
   expect chained("{timers}; date 2027-01-09; paid {each("1:00", "6:00")} A 80") == "A>A+30"
 }
 
+test "making up for a power cut doesn't shorten the night package that's bought next" {
+  name = each("", "Jun")
+  made_up = "paid 21:00 A 20; timer 21:00-22:10 A {name}; outage 21:20-21:30"
+  expect chained("{made_up}; paid 22:10 A 80; timer 22:10-6:00 A {name}") == "A>A+10"
+}
+
 test "a timer isn't chained just so that its package becomes the next night's" {
   first = "paid 5:15 A 80 Night; timer 5:14-5:29 A; outage 5:23-5:57"
   expect chained("{first}; paid 6:03 A 80 Night; timer 5:50-6:05 A") == "A+37 A+7-5"
