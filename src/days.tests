@@ -442,6 +442,38 @@ test "nor one that's bought as the hourly time runs out, however long the cut" (
   expect night_of(entries) == (closing - begins, 0, length + 1)
 }
 
+// Jun uses all of the hourly time, which the cuts make last longer, and then buys the night. It has
+// a timer of its own, which with a name may be on another seat.
+test "power cuts that were made up for don't shorten a night package on a new timer" (
+  lateness: Lateness,
+  cuts: [(Near, Length, Reaction)?; 2],
+  pause: Upto5,
+  rough: Rough,
+  named_seat: Seat?,
+) {
+  is_named = named_seat is not none
+  var from = opening + lateness - 60, power_back = from, lost = 0
+  var entries: List<Text> = [paid_line(from, :a, "20 Regular")]
+  for (wait, length, reaction) in cuts.filter_map(cut => cut) {
+    cut = power_back + 10 + wait
+    entries.push(outage_line(cut, length))
+    power_back = cut + length
+    lost += length
+    if reaction is :restarts(early, late, _) {
+      entries.push(timer_line(from, cut - early, :a, is_named))
+      from = power_back + late
+      lost += early + late
+    }
+  }
+
+  ran_out = opening + lateness + lost
+  seat = named_seat else Seat.a
+  entries.push(timer_line(from, ran_out, :a, is_named))
+  entries.push(timer_line(ran_out + pause, closing, seat, is_named))
+  entries.push(paid_line(ran_out + pause + rough, seat, "80 Night"))
+  expect night_of(entries) == (closing - (opening + lateness + pause), 0, lost)
+}
+
 test "a power cut that delays the timer is owed, and the customer's own delay isn't" (
   lateness: Lateness,
   length: Length,
