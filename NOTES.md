@@ -84,9 +84,11 @@ reported.
 - On the same seat, it does if the visit's credit makes the time add up or pays for more than five
   minutes, or if there's credit left and nobody paid to start the session. It also does if its own
   payment settles the visit's unpaid use and the time then adds up.
-- On the same seat after a power cut, it also does if a night package then begins sooner and is
-  longer. The package may be paid for at a later timer there, if only more cuts come between. It
-  does too if the visit's credit pays for first minutes that the session's own payments can't.
+- On the same seat, it also does if a night package then begins sooner and is longer, provided that a
+  power cut came between them, or that the visit had one and its time adds up. The package may be
+  paid for at a later timer there, if only more cuts come between.
+- On the same seat after a power cut, it also does if the session's own payments leave its first
+  minutes unpaid, and the visit's credit pays for some of it.
 - On another seat, it does if the visit's credit pays for more than five minutes and the time adds
   up. If nobody paid to start it, it's enough that the visit has more than five minutes left and
   pays for some of it.

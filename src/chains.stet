@@ -1,7 +1,7 @@
 // Chains sessions into visits. Unless the owner names the customer, a session continues a visit
 // only if it has a use for that visit's credit, and starts about when the visit stopped.
 import ./book { Session, close_enough }
-import ./clock { Minute }
+import ./clock { Minute, Span }
 import ./settled { are_settled, is_settled, times_paid, times_seated, total_owed, total_unpaid }
 import ./visit { Evidence, Visit }
 
@@ -54,12 +54,24 @@ fn Chainer.restart_of(self, session: Size) -> Size? {
   none
 }
 
-// A customer who was cut off may have bought the night at the timer that was restarted for them, or
-// after more cuts, at a later one. Taken for a newcomer's, that package would begin with the new
-// timer, and the cut would have shortened it. This returns the timers from `next` to that one.
+// Whether a visit lasted longer for a power cut, and has just used up its time.
+fn Chainer.made_up_for_cut(self, earlier: Visit) -> Bool {
+  span = Span {
+    from: earlier.start(@evidence.book),
+    until: @session(last_session(earlier)).span.until,
+  }
+
+  earlier.is_match() and @evidence.book.powered_minutes(span) < span.size()
+}
+
+// A customer who lost time to a power cut may have bought the night at the next timer on their
+// seat, or after more cuts, at a later one. Taken for a newcomer's, that package would begin with
+// the new timer, and the cut would have shortened it. This returns the timers from `next` to that
+// one.
 fn Chainer.timers_to_night(self, earlier: Visit, next: Size) -> List<Size>? {
   stopped = last_session(earlier)
-  if @session(stopped).seat != @session(next).seat or @restart_of(stopped) != next { return none }
+  if @session(stopped).seat != @session(next).seat { return none }
+  if @restart_of(stopped) != next and not @made_up_for_cut(earlier) { return none }
   var timers: List<Size> = [next], last = next
   while not @alone[last].purchases.any(purchase => purchase.reading.has_hours()) {
     last = try @restart_of(last)

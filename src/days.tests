@@ -452,7 +452,8 @@ test "power cuts that were made up for don't shorten a night package on a new ti
   named_seat: Seat?,
 ) {
   is_named = named_seat is not none
-  var from = opening + lateness - 60, power_back = from, lost = 0
+  due = opening + lateness
+  var from = due - 60, stopped = from, power_back = from, lost = 0
   var entries: List<Text> = [paid_line(from, :a, "20 Regular")]
   for (wait, length, reaction) in cuts.filter_map(cut => cut) {
     cut = power_back + 10 + wait
@@ -460,18 +461,36 @@ test "power cuts that were made up for don't shorten a night package on a new ti
     power_back = cut + length
     lost += length
     if reaction is :restarts(early, late, _) {
-      entries.push(timer_line(from, cut - early, :a, is_named))
+      stopped = cut - early
+      entries.push(timer_line(from, stopped, :a, is_named))
       from = power_back + late
       lost += early + late
     }
   }
 
-  ran_out = opening + lateness + lost
+  restarted = due + lost + pause
+  noted = restarted + rough
   seat = named_seat else Seat.a
-  entries.push(timer_line(from, ran_out, :a, is_named))
-  entries.push(timer_line(ran_out + pause, closing, seat, is_named))
-  entries.push(paid_line(ran_out + pause + rough, seat, "80 Night"))
-  expect night_of(entries) == (closing - (opening + lateness + pause), 0, lost)
+  entries.push(timer_line(from, due + lost, :a, is_named))
+  entries.push(timer_line(restarted, closing, seat, is_named))
+  entries.push(paid_line(noted, seat, "80 Night"))
+
+  // A rough time may put the payment at the timer before. The night then began before the pause. It
+  // began with that timer if it looks bought on coming back from a long cut, or as a newcomer's is
+  // no shorter.
+  book = book_of(entries.join("; "))
+  placed = Evidence(book, 15).placing.sessions
+  begins = if placed[placed.size - 1].has_opening {
+    due + pause
+  } else if due + 15 < noted <= from + 15 and stopped <= due + 5 {
+    from
+  } else if not is_named and visits_in(book).size > 1 {
+    from.clamp(opening, due)
+  } else {
+    due
+  }
+
+  expect night_of(entries) == (closing - begins, 0, restarted - begins)
 }
 
 test "a power cut that delays the timer is owed, and the customer's own delay isn't" (

@@ -14,7 +14,8 @@ pub data Tally { bought: Int = 0, skipped: Int = 0 }
 type Stay { minutes_before: Int, lost_before: Int }
 
 // When one timer ran, when it would have started, and when the run that it's part of would have.
-type Timer { span: Span, start: Minute, run_start: Minute, stay: Stay }
+// `lost` is the minutes that power cuts took from it, and from the wait for it.
+type Timer { span: Span, start: Minute, run_start: Minute, lost: Size, stay: Stay }
 
 // A run is a timer, or several that only power cuts came between, with the cuts' minutes included.
 // `timers` lines up with the visit's sessions.
@@ -122,16 +123,18 @@ fn Timeline.add_stay(edit self, book: Book, placing: Placing, sessions: [Size], 
 
     span = book.sessions[session].span
     start = start_without_cuts(book, placing, session)
-    var run_start = start
+    var run_start = start, waited_from = start
     if resumed_run(book, runs, span.from, @slack) is some(resumed) {
       edit run = runs[resumed]
+      waited_from = run.until
       run.until = span.until
       run_start = run.from
     } else {
       runs.push(Span { from: start, until: span.until })
     }
 
-    @timers.push(Timer { span, start, run_start, stay })
+    lost = span.until - waited_from - book.powered_minutes(span)
+    @timers.push(Timer { span, start, run_start, lost, stay })
   }
 
   // A customer who was cut off, and didn't come back, would have stayed on.
@@ -223,10 +226,29 @@ pub fn Timeline.lasts_into(self, timer: Size, tally: Tally, opens: Int, closes: 
   @runs.any(run => run.until > opens and run.from < closes)
 }
 
-// Whether a late payment was made on coming back to a timer, for time that no earlier one had begun
-// to use.
+// Returns how much sooner a timer's run would have started, had the customer not first made up for
+// the power cuts in their stay. Timers that ran side by side count once.
+fn Timeline.delay_of(self, timer: Size) -> Int {
+  claim result >= 0
+
+  own = @timers[timer]
+  var delay = 0, from = own.run_start
+  for earlier in reverse @timers[..timer] {
+    if earlier.stay != own.stay { break }
+    if earlier.run_start < own.run_start and earlier.span.until <= from + close_enough {
+      delay += earlier.lost
+      from = earlier.span.from
+    }
+  }
+
+  delay
+}
+
+// Whether a late payment was made on coming back from a power cut, for time that no earlier timer
+// had begun to use.
 fn Timeline.is_paid_on_return(self, timer: Size, noted: Minute, runs_out: Minute) -> Bool {
   runs_out < noted - @slack
+    and @timers[timer].run_start < @timers[timer].start
     and noted <= @timers[timer].span.from + @slack
     and @timers[..timer].all(earlier => earlier.span.until <= runs_out + close_enough)
 }
@@ -258,6 +280,6 @@ pub fn Timeline.start_of(self, timer: Size, noted: Minute, tally: Tally) -> Minu
 
   runs_out = @runs_out(timer, tally) else return noted
   if runs_out > noted + @slack { return noted }
-  is_return = @is_paid_on_return(timer, noted, runs_out)
-  max(runs_out, if is_return { @timers[timer].start } else { @timers[timer].run_start })
+  if @is_paid_on_return(timer, noted, runs_out) { return max(runs_out, @timers[timer].start) }
+  max(runs_out, @timers[timer].run_start - @delay_of(timer))
 }
