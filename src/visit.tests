@@ -99,6 +99,11 @@ test "a customer with two computers is owed a power cut on each" {
   expect settled("{lines.join("; ")}; outage 21:20-21:30") == ("Regular Regular Night Night", 0, 20)
 }
 
+test "a friend's night package isn't shortened by what's left of the first" {
+  two = "paid 23:00 A 80; paid 23:00 B 80; timer 23:00-5:50 A; timer 23:00-5:50 B"
+  expect settled("{two}; date 2027-01-09; outage 5:50-7:00") == ("Night Night", 0, 20)
+}
+
 test "unpaid use is split around a power cut" {
   book = book_of("paid 9:00 A 10; timer 9:00-10:00 A; outage 9:40-9:50")
   expect Evidence(book, 15).settle([0]).unpaid.map(use => "{use.span}")
