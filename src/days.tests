@@ -530,6 +530,25 @@ test "a night package keeps its length if the power fails before it begins, and 
   expect night_of(entries) == (closing - begins, 0, closing - cut)
 }
 
+// Jun buys the night for two computers. One may start a little later, and either may stop early.
+test "a night package that starts a computer is the rest of the night, whatever the other one does" (
+  lateness: Lateness,
+  computers: [(Wait, Rough, Lateness); 2],
+  cut: (Lateness, Length)?,
+) {
+  var entries = List<Text>(), nights = List<Int>()
+  for i, (wait, rough, early) in computers {
+    from = opening + lateness + wait
+    entries.push(paid_line(from + rough, Seat.all[i], "80 Night"))
+    entries.push(timer_line(from, closing - early, Seat.all[i], is_named: true))
+    nights.push(closing - from)
+  }
+
+  if cut is some((ahead, length)) { entries.push(outage_line(closing - ahead, length)) }
+  purchases = visits_in(book_of(entries.join("; "))).flat_map(found => copy found.purchases)
+  expect purchases.map(purchase => purchase.reading.minutes()).sorted() == nights.sorted()
+}
+
 // Returns each payment's readings, the chosen one or not, in the notebook's order.
 fn prices_that_fit(entries: [Text]) -> List<List<Text>> {
   purchases = visits_in(book_of(entries.join("; "))).flat_map(found => copy found.purchases)
