@@ -244,6 +244,24 @@ fn Timeline.delay_of(self, timer: Size) -> Int {
   delay
 }
 
+// Returns when a timer would have started, if it's an extra computer: one that runs beside another
+// from about its start, and doesn't take over from one that has just stopped.
+pub fn Timeline.start_if_extra(self, timer: Size) -> Minute? {
+  claim if @runs.size == 1 { result is none }
+
+  own = @timers[timer]
+  if @runs.size == 1 or own.start != own.run_start { return none }
+  var is_beside_another = false
+  for at, other in @timers {
+    if other.span.from > own.span.from + @slack { break }
+    if at == timer or other.span.until < own.span.from - @slack { continue }
+    if other.span.until <= own.span.from + close_enough { return none }
+    if other.span.from < own.span.until - close_enough { is_beside_another = true }
+  }
+
+  if is_beside_another { own.start } else { none }
+}
+
 // Whether a late payment was made on coming back from a power cut, for time that no earlier timer
 // had begun to use.
 fn Timeline.is_paid_on_return(self, timer: Size, noted: Minute, runs_out: Minute) -> Bool {

@@ -122,7 +122,8 @@ pub fn Visit.append(edit self, later: Visit) {
 }
 
 // A payment, and the position among the visit's sessions of the one that it was made at, if any.
-type Sale { payment: Size, timer: Size? }
+// `is_opening` says that it was the first there, and was made as that session started.
+type Sale { payment: Size, timer: Size?, is_opening: Bool = false }
 
 // The facts about one visit that stay the same whatever was bought.
 type Search {
@@ -167,6 +168,9 @@ fn Search.closed_between(self, from: Minute, until: Minute, noted: Minute) -> Bo
 fn Search.start_of(self, sale: Sale, before: Tally) -> Minute {
   noted = @evidence.book.payments[sale.payment].at
   timer = sale.timer else return noted
+
+  // What starts an extra computer doesn't wait for the other one's time to run out.
+  if sale.is_opening and @timeline.start_if_extra(timer) is some(started) { return started }
   start = @timeline.start_of(timer, noted, before)
   resumed = min(@timers[timer].from, noted)
   is_late = start < noted - @evidence.slack
@@ -508,7 +512,8 @@ pub fn Evidence.settle(self, sessions: [Size]) -> Visit {
           == before.count(sale => sale.payment == sold) + payments[..i].count_of(sold)
       }
 
-      sales.push(Sale { payment, timer })
+      is_opening = i == 0 and @placing.sessions[session].has_opening
+      sales.push(Sale { payment, timer, is_opening })
     }
   }
 
