@@ -85,6 +85,11 @@ test "an afternoon's top-up doesn't become a night package because the power sta
   expect settled("{paid}; timer 14:00-14:55 A; outage 14:55-23:00") == ("Regular Regular", 0, 245)
 }
 
+test "a timer that runs through a day-long power cut doesn't make tonight's package last night's" {
+  lines = "paid 4:55 A 20; timer 4:55-23:30 A; outage 5:30-22:00; paid 22:00 A 80 Night"
+  expect settled(lines) == ("Regular Night", 0, 415)
+}
+
 test "it goes back before the cut if the earlier time had run out by more than five minutes" {
   night = "outage 22:10-23:00; paid 23:00 A 80 Night; timer 23:00-6:00 A"
   expect settled("paid 21:00 A 20; timer 21:00-22:05 A; {night}") == ("Regular Night", 5, 0)
