@@ -530,6 +530,35 @@ test "a night package keeps its length if the power fails before it begins, and 
   expect night_of(entries) == (closing - begins, 0, closing - cut)
 }
 
+// The power is off from before one night ends until around the start of the next.
+test "a package that's bought after a day-long power cut has at least the rest of that night" (
+  coins: Coins,
+  ahead: Lateness,
+  back: Offset,
+  overdue: Lateness,
+  is_restarted: Bool,
+  is_named: Bool,
+) {
+  cut = 6 * 60 - ahead
+  power_back = opening + 3 * back
+  noted = max(power_back, opening) + overdue
+  var entries: List<Text> = [
+    paid_line(cut - 10, :a, "{coins} Regular"),
+    outage_line(cut, power_back - cut),
+    paid_line(noted, :a, "80 Night"),
+  ]
+
+  until = min(noted + 60, cut + 23 * 60)
+  if is_restarted {
+    entries.push(timer_line(cut - 10, cut, :a, is_named))
+    entries.push(timer_line(power_back, until, :a, is_named))
+  } else {
+    entries.push(timer_line(cut - 10, until, :a, is_named))
+  }
+
+  expect night_of(entries).0 >= closing - (noted + 15)
+}
+
 // Jun buys the night for two computers. One may start a little later, and either may stop early.
 test "a night package that starts a computer is the rest of the night, whatever the other one does" (
   lateness: Lateness,
