@@ -68,7 +68,7 @@ reported.
 - In sizing a package, a break between two timers that has a power cut in it is all put down to the
   cut, if the rest of it is within the slack. Of the wait from paying to a first timer, only the
   cut's own minutes are.
-- A late payment doesn't go back across a timer's stop to an earlier night than the one it's noted in.
+- A late payment doesn't go back across a power cut to an earlier night than the one it's noted in.
 - A payment that starts a customer's second computer begins with that timer.
 - If a customer is away for longer than the slack, time that's still owed for a cut doesn't shorten
   their next package, and a cut that they've made up for doesn't lengthen it.

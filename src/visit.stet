@@ -154,13 +154,19 @@ fn Search.is_on_sale(self, offer: prices.Offer, sale: Sale, start: Minute, befor
     or (sale.timer is some(timer) and @timeline.lasts_into(timer, before, opens, closes))
 }
 
-// Whether an offer that's on sale at `noted` has closed between these two times.
-fn Search.closed_between(self, from: Minute, until: Minute, noted: Minute) -> Bool {
-  @evidence.book.offers.any(offer => {
-    offer.hours is some(hours)
-      and hours.opens_in(noted) <= @evidence.slack
-      and from + hours.closes_in(from) <= until
+// Returns when an offer that's on sale at `noted` closed after `start`, if that was in a power cut
+// or before this timer began.
+fn Search.missed_closing(self, timer: Size, start: Minute, noted: Minute) -> Minute? {
+  book = @evidence.book
+  closings = book.offers.filter_map(offer => {
+    hours = try offer.hours
+    closes = start + hours.closes_in(start)
+    if closes > noted or hours.opens_in(noted) > @evidence.slack { return none }
+    was_away = closes <= @timers[timer].from or book.outages.any(cut => cut.has(closes))
+    if was_away { Minute.of(closes) } else { none }
   })
+
+  closings.max()
 }
 
 // Returns when the time that a sale bought begins. A late payment doesn't go back across a power
@@ -172,9 +178,8 @@ fn Search.start_of(self, sale: Sale, before: Tally) -> Minute {
   // What starts an extra computer doesn't wait for the other one's time to run out.
   if sale.is_opening and @timeline.start_if_extra(timer) is some(started) { return started }
   start = @timeline.start_of(timer, noted, before)
-  resumed = min(@timers[timer].from, noted)
-  is_late = start < noted - @evidence.slack
-  if is_late and @closed_between(start, resumed, noted) { resumed } else { start }
+  if start >= noted - @evidence.slack { return start }
+  @missed_closing(timer, start, noted) else start
 }
 
 // Returns at least one reading, which has no parts if no price fits.
