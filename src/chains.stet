@@ -2,7 +2,9 @@
 // only if it has a use for that visit's credit, and starts about when the visit stopped.
 import ./book { Session, close_enough }
 import ./clock { Minute, Span }
-import ./settled { are_settled, is_settled, times_paid, times_seated, total_owed, total_unpaid }
+import ./settled {
+  all_ignore_cuts, are_settled, is_settled, times_paid, times_seated, total_owed, total_unpaid,
+}
 import ./visit { Evidence, Visit }
 
 // The grounds for a link, strongest first. A match is when the time used adds up to the time
@@ -179,6 +181,8 @@ fn Chainer.visit_continued_by(edit self, session: Size) -> Size? {
 fn Chainer.add(edit self, session: Size) {
   proved require are_settled(@visits, @evidence) and are_settled(@alone, @evidence)
   proved require every at, found in @alone { found.sessions == [at] }
+  proved require all_ignore_cuts(@visits, @evidence) and all_ignore_cuts(@alone, @evidence)
+  claim all_ignore_cuts(@visits, @evidence)
   claim are_settled(@visits, @evidence) and @alone == old @alone and @evidence == old @evidence
   claim every other: Size {
     times_seated(@visits, other) == times_seated(old @visits, other) + Int(other == session)
@@ -196,7 +200,7 @@ fn Chainer.add(edit self, session: Size) {
 }
 
 fn guess_visits(evidence: Evidence, gap: Int) -> List<Visit> {
-  claim are_settled(result, evidence)
+  claim are_settled(result, evidence) and all_ignore_cuts(result, evidence)
   claim every session: Size {
     times_seated(result, session)
       == Int(evidence.book.sessions.get(session) is some(timer) and timer.customer is none)
@@ -213,10 +217,12 @@ fn guess_visits(evidence: Evidence, gap: Int) -> List<Visit> {
 
   spec alone = chainer.alone
   prove are_settled(alone, evidence) and every at, found in alone { found.sessions == [at] }
+  prove all_ignore_cuts(alone, evidence)
   for at, session in sessions {
     invariant chainer.evidence == evidence
       and chainer.alone == alone
       and are_settled(chainer.visits, evidence)
+      and all_ignore_cuts(chainer.visits, evidence)
     invariant every other: Size {
       times_seated(chainer.visits, other) == Int(other < at and sessions[other].customer is none)
     }
@@ -278,7 +284,7 @@ fn join_top_ups(evidence: Evidence, take visits: List<Visit>) -> List<Visit> {
 
 // A customer's name joins all the sessions that have it, however far apart, and no others.
 fn named_visits(evidence: Evidence) -> List<Visit> {
-  claim are_settled(result, evidence)
+  claim are_settled(result, evidence) and all_ignore_cuts(result, evidence)
   claim every session: Size {
     times_seated(result, session)
       == Int(evidence.book.sessions.get(session) is some(timer) and timer.customer is not none)
@@ -311,12 +317,21 @@ pub fn find_visits(evidence: Evidence, gap: Int) -> List<Visit> {
 
   claim every found in result { is_settled(found, evidence.book) }
 
+  // No payment moves from the session that it was placed at to another customer's visit.
+  claim every found in result {
+    found.sessions.is_empty() or settled.has_its_payments(found, evidence.placing)
+  }
+
   var visits = join_top_ups(evidence, guess_visits(evidence, gap))
   visits.append(named_visits(evidence))
   proof settled.payments_follow_sessions(visits, evidence)
   spec seated = visits
   for i, payment in evidence.placing.unplaced {
     invariant every found in visits { is_settled(found, evidence.book) }
+    invariant every found in visits {
+      found.sessions.is_empty() or settled.has_its_payments(found, evidence.placing)
+    }
+
     invariant every session: Size {
       times_seated(visits, session) == times_seated(seated, session)
     }

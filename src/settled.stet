@@ -158,6 +158,10 @@ pub spec fn are_settled(visits: [Visit], evidence: Evidence) -> Bool {
   }
 }
 
+pub spec fn all_ignore_cuts(visits: [Visit], evidence: Evidence) -> Bool {
+  every found in visits { ignores_cuts(found.purchases, found.sessions, evidence) }
+}
+
 pub spec fn times_seated(visits: [Visit], session: Size) -> Int {
   visits.sum(found => found.sessions.count_of(session))
 }
