@@ -5,6 +5,17 @@ SPEC.md is a brief, so each of these was decided without the owner.
 
 - **Does a night package expire?** It's sold for no more than what's left of that night. Minutes
   that go unused after that, as in a power cut, stay owed, and still apply only in its hours.
+- **May a night package pay for minutes before it was bought?** It does, in its hours, since it's
+  spent first. After 20 at 22:00 and Night at 23:00, an hour that a cut takes at 01:00 is owed at
+  any time, and can pay for 06:00-07:00. The alternative is to spend in the order bought, and owe it
+  for night hours only.
+- **Can one payment buy the night for two computers?** No. 160 is read as Night 8h + Regular 4h, so
+  two friends who stay all night show 4h unpaid, unless it's typed as two payments of 80. The
+  alternative is a package for each computer that's running under that name.
+- **Is each day of a named customer judged by itself?** No, all their sessions are one visit, and
+  only its last timer can be cut off. So 80 for 22:00 to a cut at 02:00 is Night with 4h owed, but
+  becomes Regular 4h with nothing owed once they come back and pay for an hour the next day. Naming
+  the price prevents that. The alternative is to read each stay's payments by its own last timer.
 - **When would a night package have begun, had the power stayed on?** When the time bought before it
   would have run out, with the cuts' minutes counted as used. A timer that a cut stopped is taken to
   have run on. But a package that's bought on coming back from a long cut is only the rest of the
@@ -15,13 +26,16 @@ SPEC.md is a brief, so each of these was decided without the owner.
   rate that's only for some customers can hide an overrun, unless the payment names its price.
   And a cut in the middle of a visit can make another price add up by chance: 80 for 22:00-06:00,
   with four hours of that cut, is read as Regular 4h with nothing owed, since it isn't cut off.
-- **Who moved seats?** The logs name nobody, so a chain of sessions is a guess from times and credit.
-  The report shows each guess, and a customer's name on the sessions overrules it. A wrong
+  That goes against rule 8. The alternative is to treat any visit with a cut in it as cut off.
+- **Who moved seats?** The logs name nobody, so a chain of sessions is a guess from times and
+  credit. The report shows each guess, and a customer's name on the sessions overrules it. A wrong
   chain can hide unpaid use, and a missed one shows the same time as both owed and unpaid.
 - **Who bought the night after a power cut, if the timers have no name?** On the same seat, it's the
-  customer who was cut off, if that makes the package longer. A timer on another seat, with the
-  payment noted there, looks just like a newcomer's and is sized as one. So rule 8 needs a name for a
-  customer who changes seats as they buy the night.
+  customer who was cut off, or who has just made up for the cut, if that makes the package longer.
+  If it was really a newcomer, they're owed too much, and their package can hide the last customer's
+  unpaid use. A timer on another seat, with the payment noted there, looks just like a newcomer's
+  and is sized as one. So rule 8 needs a name for a customer who changes seats as they buy the
+  night.
 - **Is unpaid use part of a shift's expected cash?** No. The cash is what the notebook says was
   taken, and unpaid use is shown beside it.
 
@@ -81,12 +95,13 @@ reported.
 - Unpaid use is valued at the first hourly rate that has no hours. Each line is rounded to the cent.
 
 ### Chains
-- A session can continue a visit if it starts from five minutes before that stopped to the gap after.
+- A session can continue a visit if it starts from five minutes before that stopped to the gap
+  after.
 - On the same seat, it does if the visit's credit makes the time add up or pays for more than five
   minutes, or if there's credit left and nobody paid to start the session. It also does if its own
   payment settles the visit's unpaid use and the time then adds up.
-- On the same seat, it also does if a night package then begins sooner and is longer, provided that a
-  power cut came between them, or that the visit had one and its time adds up. The package may be
+- On the same seat, it also does if a night package then begins sooner and is longer, provided that
+  a power cut came between them, or that the visit had one and its time adds up. The package may be
   paid for at a later timer there, if only more cuts come between.
 - On the same seat after a power cut, it also does if the session's own payments leave its first
   minutes unpaid, and the visit's credit pays for some of it.

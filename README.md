@@ -32,10 +32,12 @@ Which sessions are one customer's, and what a payment bought, are guesses. The r
 with the other prices that would fit. To overrule a guess, name the price or the customer, as in the
 last two lines. All the sessions with one name share their credit, and no other session does. That's
 also how to follow a customer who pays for a friend, or comes back another day for time that's owed.
+Type a night package for each computer as a payment of its own.
 
 A package with hours gives what's left of them when it begins, so a customer who starts late gets
 less. A power cut doesn't shorten it: it's as long as it would have been had the power stayed on, and
-the minutes that the cut took are owed.
+the minutes that the cut took are owed. But one that's bought on coming back from a long cut is only
+the rest of the night.
 
 A visit is *cut off* if its last timer ends during a power cut (its first and last moments included),
 or up to five minutes before one begins. A payment is usually read so that the time bought adds up to
@@ -61,31 +63,34 @@ report. [src/settled.stet](src/settled.stet) states the rules about a visit.
 
 For the visits:
 - Each payment and each session is in exactly one visit. A payment is only ever placed at a timer on
-  its own seat.
+  its own seat, and is then in that timer's visit.
 - In each visit, the time bought less the time owed is the time used less the time unpaid. The time
   used is the minutes that its timers ran with the power on, which is also the figure behind "used".
 - A minute that's listed as unpaid is one of those, it's listed once, and no time that the visit has
   left could have paid for it.
 - Time that has hours, such as a night package, pays only for minutes in those hours. That's proved
   minute by minute as the time is spent, and as a total for each finished visit.
-- What's left of each purchase is no more than it bought, and is all listed as owed, under its hours.
+- What's left of each purchase is no more than it bought, and is all listed as owed, under its
+  hours.
 - Showing a top-up with the visit before it changes neither the time owed nor the time unpaid.
 
 For what a payment buys:
 - It's spent exactly, at the price that the notebook names, if any. An hourly rate gives every whole
-  minute that was paid for. A package gives its full length, or the rest of the night if that's less.
-- It isn't read as buying nothing if all of it fits the named price or, with none named, a price that
-  has no hours.
+  minute that was paid for. A package gives its full length, or the rest of the night if that's
+  less.
+- It isn't read as buying nothing if all of it fits the named price or, with none named, a price
+  that has no hours.
 - Power cuts don't move the time at which it begins, and so don't shorten a night package. It begins
-  when the visit's earlier purchases would have run out with the power on. This is proved for a visit
-  with one timer, or whose every break is a power cut and at most the slack besides, and for a payment
-  that's noted within the slack of that moment, while the customer would still have been there. Each
-  side of a top-up counts as a visit here.
+  when the visit's earlier purchases would have run out with the power on. This is proved for a
+  visit with one timer, or whose every break is a power cut and at most the slack besides, and for a
+  payment that's noted within the slack of that moment, while the customer would still have been
+  there. Each side of a top-up counts as a visit here.
 
 For the shifts:
 - Each payment is in exactly one row of the shift totals, and the rows add up to the notebook. It's
   the row of the shift that was on, or else of the nearest within the slack, or else the last row.
-- Each unpaid minute goes to the row of the shift that it fell in, or to the last row if there's none.
+- Each unpaid minute goes to the row of the shift that it fell in, or to the last row if there's
+  none.
 
 ## What's checked as it runs
 The proofs rely on the shifts, and the outages, being in order and not overlapping. That's checked
@@ -94,11 +99,12 @@ once the files have been read.
 ## What's only tested
 - Reading the files, and laying out the proved figures as text. Generated days check the printed
   tables against each other and against what was typed.
-- The guesses: which timer on its seat a payment goes with, which sessions make a visit, which of the
-  prices that fit was sold, and which credit is spent first. So are the list of other prices that
-  would fit, the list to check, and what unpaid use is worth.
-- When a purchase begins in the other cases: a late payment, two computers at once, or a customer who
-  leaves and comes back.
+- The guesses: which timer on its seat a payment goes with, if any, which sessions make a visit,
+  which prices with hours are on sale, which of the prices that fit was sold, and which credit is
+  spent first. So are the list of other prices that would fit, the list to check, and what unpaid
+  use is worth.
+- When a purchase begins in the other cases: a payment that's early or late, a new timer for a
+  top-up, two computers at once, or a customer who leaves and comes back.
 - That a customer who was cut off is followed closely enough to keep a night package's length. It's
   tested on generated nights, with a name on the timers and without. With no name it can still fall
   short for a customer who changes seats just as they buy it, who may be taken for a newcomer.
