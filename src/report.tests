@@ -82,3 +82,32 @@ test "a price that the notebook names wins, even when a power cut ends the sessi
   expect text.contains("paid 50.00 for Regular 2h30m\n")
   expect text.contains("TIME STILL OWED\nNone\n")
 }
+
+const two_all_night = "timer 22:00-6:00 A Jun; timer 22:00-6:00 B Jun"
+
+test "one payment buys the night for two friends" {
+  text = report_of(book_of("paid 22:00 A 160; {two_all_night}"))
+  expect text.contains("paid 160.00 for Night 16h (or Regular 8h, or Promo 9h + Regular 30m)\n")
+  expect text.contains("= nothing unpaid or owed\n")
+  expect text.ends_with("Total 1 160.00 0m")
+}
+
+test "two friends who start late each get the rest of the night, and are each owed a power cut" {
+  timers = "timer 23:00-6:00 A Jun; timer 23:00-6:00 B Jun"
+  text = report_of(book_of("paid 23:00 A 160 Night; {timers}; date 2027-01-09; outage 1:00-1:30"))
+  expect text.contains("paid 160.00 for Night 14h\n")
+  expect text.contains("1 Jun 2027-01-09 06:00 A 1h 22:00-06:00 only\nTotal 1h\n")
+}
+
+test "what's left after a night for each friend goes on another price" {
+  text = report_of(book_of("paid 22:00 A 240; {two_all_night}"))
+  expect text.contains("for Night 16h + Regular 4h (or Regular 12h, or Promo 12h + Regular 2h)\n")
+  expect text.contains("1 Jun 2027-01-09 06:00 A 4h any time\nTotal 4h\n")
+}
+
+test "timers that overlap by five minutes are one computer's" {
+  timers = "timer 22:00-2:05 A Jun; date 2027-01-09; timer 2:00-6:00 B Jun"
+  text = report_of(book_of("paid 22:00 A 160 Night; {timers}"))
+  expect text.contains("paid 160.00 for Night 8h + Regular 4h\n")
+  expect text.contains("1 Jun 2027-01-09 06:00 B 3h55m any time\nTotal 3h55m\n")
+}
