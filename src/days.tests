@@ -638,3 +638,82 @@ test "a span's powered minutes are those of the clock that stops for power cuts"
       == book.powered_time(span.until) - book.powered_time(span.from)
   }
 }
+
+type Friends = Int where 1 <= it <= 4
+type Packages = Int where 1 <= it <= 12
+type Step = Int where 0 <= it <= 16
+
+// A timer starts and stops close to the edges of the night or to its middle, or on the next night.
+table Landmark | at: Int {
+  dusk         | 21 * 60 + 52
+  middle       | 26 * 60
+  dawn         | 29 * 60 + 52
+  next_night   | 46 * 60
+}
+
+// Tries every set of timers, and counts the minutes of the first night that they all ran for.
+fn computers_in(timers: [(Int, Int)]) -> Int {
+  var most = 1
+  for set in 1..1 << timers.size {
+    var members = List<(Int, Int)>(), together = 0
+    for i, timer in timers {
+      if ((set >> i) & 1) == 1 { members.push(timer) }
+    }
+
+    for at in opening..closing {
+      if members.all(((from, until)) => from <= at < until) { together += 1 }
+    }
+
+    if together > 5 { most = max(most, members.size) }
+  }
+
+  most
+}
+
+// Jun pays for the night, in packages of three hours. They're dealt out like cards, for as long as
+// the next computer has some of the night left.
+test "a payment's packages are shared evenly among the computers that run side by side that night" (
+  others: [(Landmark, Step, Landmark, Step); 3],
+  lateness: Lateness,
+  packages: Packages,
+) {
+  begins = opening + lateness
+  var timers: List<(Int, Int)> = [(begins, begins + 20)]
+  for (first, from, last, until) in others {
+    if 0 < last.at + until - (first.at + from) < 1440 {
+      timers.push((first.at + from, last.at + until))
+    }
+  }
+
+  var lines = "package Owl 30 3h 22:00-06:00; {paid_line(begins, :a, "{30 * packages} Owl")}"
+  for i, (from, until) in timers {
+    seat = if i == 0 { "a" } else { "PC{i}" }
+    lines.add("; {date_line(from)}; timer {range_text(from, until - from)} {seat} Jun")
+  }
+
+  var shares = List.filled(computers_in(timers), 0), dealt = 0
+  while dealt < packages and shares[dealt % shares.size] < closing - begins {
+    edit share = shares[dealt % shares.size]
+    share = min(share + 180, closing - begins)
+    dealt += 1
+  }
+
+  part = visits_in(book_of(lines))[0].purchases[0].reading.parts[0]
+  expect (part.credit.minutes, part.cost.units) == (shares.sum(), 3000 * dealt)
+}
+
+test "friends who pay for the night together have no unpaid use, and are each owed a power cut" (
+  friends: Friends,
+  lateness: Lateness,
+  overdue: Lateness,
+  cut: (Lateness, Length)?,
+) {
+  begins = opening + lateness
+  var entries: List<Text> = [paid_line(begins + overdue, :a, "{80 * friends} Night")]
+  for seat in ["a", "b", "c", "d"][..friends] {
+    entries.push("{date_line(begins)}; timer {range_text(begins, closing - begins)} {seat} Jun")
+  }
+
+  if cut is some((wait, length)) { entries.push(outage_line(begins + wait, length)) }
+  expect night_of(entries) == (friends * (closing - begins), 0, friends * (cut?.1 else 0))
+}
