@@ -9,9 +9,10 @@ SPEC.md is a brief, so each of these was decided without the owner.
   spent first. After 20 at 22:00 and Night at 23:00, an hour that a cut takes at 01:00 is owed at
   any time, and can pay for 06:00-07:00. The alternative is to spend in the order bought, and owe it
   for night hours only.
-- **Can one payment buy the night for two computers?** No. 160 is read as Night 8h + Regular 4h, so
-  two friends who stay all night show 4h unpaid, unless it's typed as two payments of 80. The
-  alternative is a package for each computer that's running under that name.
+- **Do friends count as several computers if a cut stops them before the night?** No, only timers
+  that run in the package's hours count, with the power on or off. So `160 Night` paid at 21:30, for
+  two timers that a cut ends for good at 21:50, is Night 8h + Regular 4h. Two payments of 80 give
+  each their night. The alternative is to count the timers that would have run on.
 - **Is each day of a named customer judged by itself?** No, all their sessions are one visit, and
   only its last timer can be cut off. So 80 for 22:00 to a cut at 02:00 is Night with 4h owed, but
   becomes Regular 4h with nothing owed once they come back and pay for an hour the next day. Naming
@@ -76,6 +77,8 @@ reported.
 ### Prices
 - A payment goes on one rate or package, or on as many of one package as it buys and the rest on one
   other rate or package. An hourly rate rounds down to whole minutes.
+- "As many as it buys" counts all the computers that a package with hours is for. So 240 for two is
+  Night 16h + Regular 4h, and 160 for two is never Night 8h + Regular 4h.
 - A price with hours is on sale during them, within the slack before, to a customer who stays into
   them, or when the notebook names it. One who's cut off until then counts as staying, if the time
   that they'd already bought would have lasted to within the slack of them.

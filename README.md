@@ -32,12 +32,16 @@ Which sessions are one customer's, and what a payment bought, are guesses. The r
 with the other prices that would fit. To overrule a guess, name the price or the customer, as in the
 last two lines. All the sessions with one name share their credit, and no other session does. That's
 also how to follow a customer who pays for a friend, or comes back another day for time that's owed.
-Type a night package for each computer as a payment of its own.
 
 A package with hours gives what's left of them when it begins, so a customer who starts late gets
 less. A power cut doesn't shorten it: it's as long as it would have been had the power stayed on, and
 the minutes that the cut took are owed. But one that's bought on coming back from a long cut is only
 the rest of the night.
+
+One payment can buy a package with hours for several computers, if their timers have the same name.
+Their number is the most timers that run side by side for more than five minutes, in the package's
+hours on the night that it's for. The packages are shared among them as evenly as can be, all begin
+when the payment's time does, and are shown added up. So 160 for two friends at 23:00 is Night 14h.
 
 A visit is *cut off* if its last timer ends during a power cut (its first and last moments included),
 or up to five minutes before one begins. A payment is usually read so that the time bought adds up to
@@ -77,7 +81,10 @@ For the visits:
 For what a payment buys:
 - It's spent exactly, at the price that the notebook names, if any. An hourly rate gives every whole
   minute that was paid for. A package gives its full length, or the rest of the night if that's
-  less.
+  less. With several computers that goes for each one's share, so friends who split a payment evenly
+  each get what one would alone from the same start.
+- The count of computers is the most timers that run side by side for more than five minutes between
+  two times. That it's given the right timers and the right night is only tested.
 - It isn't read as buying nothing if all of it fits the named price or, with none named, a price
   that has no hours.
 - Power cuts don't move the time at which it begins, and so don't shorten a night package. It begins

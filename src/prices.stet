@@ -9,6 +9,9 @@ pub type Amount = Money where 0 < it <= 100_000_000
 
 pub type Length = Int where 1 <= it <= 1 << 40
 
+// How many computers share an offer's packages. It's 1 for an offer with no hours.
+pub type Computers = Int where 1 <= it
+
 // An hourly rate sells any fraction of an hour. A package is only sold whole.
 pub type Kind = hourly | package(minutes: Length)
 
@@ -42,31 +45,52 @@ pub spec fn rest_of_night(hours: Hours, start: Int) -> Int {
   if gone < length { length - gone } else { length }
 }
 
+// The minutes that `count` packages give one computer, in a night that has `night` minutes left.
+spec fn share_of(count: Int, length: Int, night: Int) -> Int { min(count * length, night) }
+
 // The price list's rule: the minutes that `cents` buys from `start`, or 0 if it doesn't fit.
-pub spec fn minutes_sold(offer: Offer, cents: Int, start: Int) -> Int {
+// Packages with hours are shared among the computers, so that none has two more than another.
+pub spec fn minutes_sold(offer: Offer, cents: Int, start: Int, computers: Computers) -> Int {
   :package(length) = offer.kind else return cents * 60 / offer.price.units
   if cents % offer.price.units != 0 { return 0 }
-  whole = cents / offer.price.units * length
-  hours = offer.hours else return whole
-  if whole - length >= rest_of_night(hours, start) {
-    0
-  } else {
-    min(whole, rest_of_night(hours, start))
-  }
+  count = cents / offer.price.units
+  hours = offer.hours else return count * length
+  night = rest_of_night(hours, start)
+  fewest = count / computers
+  with_more = count % computers
+  most = if with_more == 0 { fewest } else { fewest + 1 }
+  if (most - 1) * length >= night { return 0 }
+  with_more * share_of(most, length, night)
+    + (computers - with_more) * share_of(fewest, length, night)
+}
+
+// Friends who split a payment evenly get just what each would have for their part of it alone.
+pub proof fn each_gets_as_much(offer: Offer, packages: Size, start: Int, friends: Computers) {
+  require offer.kind is :package(_)
+  claim minutes_sold(offer, friends * packages * offer.price.units, start, friends)
+    == friends * minutes_sold(offer, packages * offer.price.units, start, 1)
 }
 
 // The reading spends all of `amount`, and each part has the time and the hours that its offer
 // gives.
-pub spec fn is_priced(reading: Reading, offers: [Offer], amount: Amount, start: Int) -> Bool {
+pub spec fn is_priced(
+  reading: Reading,
+  offers: [Offer],
+  amount: Amount,
+  start: Int,
+  computers: [Computers],
+) -> Bool {
   reading.parts.sum(part => part.cost.units) == amount.units and every part in reading.parts {
     part.offer < offers.size
+      and part.offer < computers.size
       and part.credit.hours == offers[part.offer].hours
-      and part.credit.minutes == minutes_sold(offers[part.offer], part.cost.units, start)
+      and part.credit.minutes
+        == minutes_sold(offers[part.offer], part.cost.units, start, computers[part.offer])
       and part.credit.minutes > 0
   }
 }
 
-// Returns the most that a package can give from `start`, which is the rest of one night.
+// Returns the most that a package can give a computer from `start`, which is the rest of one night.
 fn Offer.minutes_available(self, start: Minute) -> Int? {
   claim if @hours is some(hours) { result == rest_of_night(hours, start) } else { result is none }
 
@@ -82,11 +106,11 @@ fn Offer.minutes_available(self, start: Minute) -> Int? {
 }
 
 // Returns the minutes that `cost` buys from `start`, or none if it can't all go on this offer.
-fn Offer.minutes_for(self, cost: Amount, start: Minute) -> Int? {
-  claim (result else 0) == minutes_sold(self, cost.units, start) and result != 0
+fn Offer.minutes_for(self, cost: Amount, start: Minute, computers: Computers) -> Int? {
+  claim (result else 0) == minutes_sold(self, cost.units, start, computers) and result != 0
 
   // Nobody gets time that they didn't pay for. They lose less than a minute on an hourly rate, and
-  // nothing on a package unless the night ends first.
+  // nothing on a package unless the night ends first, on one of the computers or on all of them.
   claim if result is some(minutes) {
     match @kind {
       :hourly => minutes * @price.units <= cost.units * 60 < (minutes + 1) * @price.units
@@ -94,7 +118,7 @@ fn Offer.minutes_for(self, cost: Amount, start: Minute) -> Int? {
         minutes * @price.units == cost.units * length
           or (minutes * @price.units < cost.units * length
             and @hours is some(hours)
-            and minutes == rest_of_night(hours, start))
+            and rest_of_night(hours, start) <= minutes <= computers * rest_of_night(hours, start))
       }
     }
   }
@@ -106,32 +130,51 @@ fn Offer.minutes_for(self, cost: Amount, start: Minute) -> Int? {
     }
     :package(length) => {
       if cost.units % @price.units != 0 { return none }
-      minutes = cost.units / @price.units * length
-      available = @minutes_available(start) else return minutes
+      count = cost.units / @price.units
+      available = @minutes_available(start) else return count * length
 
       // Nobody buys one more package when the night ends before it would begin.
-      if minutes - length < available { min(minutes, available) } else { none }
+      if (count - 1) / computers * length >= available { return none }
+      share = count / computers * length
+      with_more = count % computers
+      with_more * min(share + length, available) + (computers - with_more) * min(share, available)
     }
   }
 }
 
 // Returns the cost of as many whole packages as `amount` buys, or none if that's no packages.
-fn Offer.cost_of_most_packages(self, amount: Amount, start: Minute) -> Amount? {
+fn Offer.cost_of_most_packages(
+  self,
+  amount: Amount,
+  start: Minute,
+  computers: Computers,
+) -> Amount? {
   :package(length) = @kind else return none
   var count = amount.units / @price.units
-  if @minutes_available(start) is some(available) { count = min(count, available.ceil_div(length)) }
+  if @minutes_available(start) is some(available) {
+    count = min(count, computers * available.ceil_div(length))
+  }
+
   Amount.of(@price * count)
 }
 
-fn buy(offers: [Offer], offer: Size, cost: Amount, start: Minute) -> Part? {
-  minutes = try offers[offer].minutes_for(cost, start)
+fn buy(offers: [Offer], offer: Size, cost: Amount, start: Minute, computers: [Computers]) -> Part? {
+  minutes = try offers[offer].minutes_for(cost, start, computers[offer])
   Part { offer, cost, credit: Credit { minutes, hours: offers[offer].hours } }
 }
 
 // Returns each way to spend `amount` on time that begins at `start`: all on one offer, or on as
 // many of one package as it buys and the rest on one other offer. `on_sale` has positions in
-// `offers`.
-pub fn readings(offers: [Offer], on_sale: [Size], amount: Amount, start: Minute) -> List<Reading> {
+// `offers`, and `computers` lines up with them.
+pub fn readings(
+  offers: [Offer],
+  on_sale: [Size],
+  amount: Amount,
+  start: Minute,
+  computers: [Computers],
+) -> List<Reading> {
+  require computers.size == offers.size
+
   // No money is spent twice, and none is left over.
   claim every reading in result { reading.parts.sum(part => part.cost.units) == amount.units }
 
@@ -143,28 +186,29 @@ pub fn readings(offers: [Offer], on_sale: [Size], amount: Amount, start: Minute)
   }
 
   // Each part has just the minutes that its offer gives.
-  claim every reading in result { is_priced(reading, offers, amount, start) }
+  claim every reading in result { is_priced(reading, offers, amount, start, computers) }
 
   // No offer that the whole amount fits is overlooked.
   claim every offer in on_sale {
-    if offer < offers.size and minutes_sold(offers[offer], amount.units, start) > 0 {
+    if offer < offers.size
+        and minutes_sold(offers[offer], amount.units, start, computers[offer]) > 0 {
       any reading in result { reading.parts.size == 1 and reading.parts[0].offer == offer }
     }
   }
 
   var found = List<Reading>()
   for first in on_sale {
-    if buy(offers, first, amount, start) is some(whole) {
+    if buy(offers, first, amount, start, computers) is some(whole) {
       found.push(Reading { parts: [whole] })
       continue
     }
 
-    cost = offers[first].cost_of_most_packages(amount, start) else continue
-    packages = buy(offers, first, cost, start) else panic("whole packages can be bought")
+    cost = offers[first].cost_of_most_packages(amount, start, computers[first]) else continue
+    packages = buy(offers, first, cost, start, computers) else panic("whole packages can be bought")
     rest = Amount.of(amount - cost) else panic("the packages didn't take the whole amount")
     for second in on_sale {
       if second == first { continue }
-      extra = buy(offers, second, rest, start) else continue
+      extra = buy(offers, second, rest, start, computers) else continue
       if not found.has(Reading { parts: [extra, packages] }) {
         found.push(Reading { parts: [packages, extra] })
       }

@@ -1,9 +1,10 @@
 // Settles one customer's visit: decides what each payment bought, and spends it on the sessions.
 import ./book { Book, close_enough }
 import ./clock { Hours, Minute, Span, minutes_per_day }
+import ./computers { side_by_side }
 import ./ledger { Credit, Ledger }
 import ./placing { Placing }
-import ./prices { Reading }
+import ./prices { Computers, Reading }
 import ./settled {
   credits_of, has_its_payments, ignores_cuts, is_fairly_read, is_fairly_sold, is_settled, left_of,
   placed_at, times_sold, total_bought, total_owed, total_unpaid,
@@ -30,9 +31,11 @@ pub fn Evidence.new(book: Book, slack: Int) -> Evidence {
 
 // What a payment is taken to have bought, and what else it could have. `reading` has no parts if no
 // price fits, and `left` has the unused minutes of each part. The time begins at `start`.
+// `computers` lines up with the price list.
 pub data Purchase {
   payment: Size,
   start: Minute,
+  computers: List<Computers>,
   reading: Reading,
   left: List<Size>,
   others: List<Reading>,
@@ -182,9 +185,18 @@ fn Search.start_of(self, sale: Sale, before: Tally) -> Minute {
   @missed_closing(timer, start, noted) else start
 }
 
+// Returns how many computers each offer can be bought for.
+fn Search.computers_at(self, start: Minute) -> List<Computers> {
+  @evidence.book.offers.map(offer => {
+    if offer.hours is some(hours) { side_by_side(@timers, hours, start) } else { 1 }
+  })
+}
+
 // Returns at least one reading, which has no parts if no price fits.
 fn Search.readings(self, sale: Sale, start: Minute, before: Tally) -> List<Reading> {
-  claim every reading in result { is_fairly_read(@evidence.book, sale.payment, start, reading) }
+  claim every reading in result {
+    is_fairly_read(@evidence.book, sale.payment, start, @computers_at(start), reading)
+  }
 
   offers = @evidence.book.offers
   payment = @evidence.book.payments[sale.payment]
@@ -196,7 +208,7 @@ fn Search.readings(self, sale: Sale, start: Minute, before: Tally) -> List<Readi
     if @is_on_sale(offer, sale, start, before) { on_sale.push_unique(at) }
   }
 
-  var found = prices.readings(offers, on_sale, payment.amount, start)
+  var found = prices.readings(offers, on_sale, payment.amount, start, @computers_at(start))
   if payment.offer is some(named) { found.retain(reading => reading.parts[0].offer == named) }
   if found.is_empty() { found.push(Reading { parts: [] }) }
   found
@@ -480,7 +492,15 @@ fn Evidence.settle_sales(self, sessions: [Size], sales: [Sale]) -> Visit {
     var others = search.readings(sales[i], start, tally)
     reading = others.remove(pick)
     tally = search.tally_after(sales[i], tally, reading)
-    purchases.push(Purchase { payment: sales[i].payment, start, reading, left: [], others })
+    computers = search.computers_at(start)
+    purchases.push(Purchase {
+      payment: sales[i].payment,
+      start,
+      computers,
+      reading,
+      left: [],
+      others,
+    })
   }
 
   visit = spend(@book, sessions, purchases)
