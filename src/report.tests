@@ -111,3 +111,33 @@ test "timers that overlap by five minutes are one computer's" {
   expect text.contains("paid 160.00 for Night 8h + Regular 4h\n")
   expect text.contains("1 Jun 2027-01-09 06:00 B 3h55m any time\nTotal 3h55m\n")
 }
+
+test "time that's owed for a cut is still owed when the customer comes back" {
+  night = "paid 22:00 A 80; timer 22:00-2:00 A Jun; date 2027-01-09; outage 2:00-7:00"
+  text = report_of(book_of("{night}; paid 15:00 B 20; timer 15:00-16:00 B Jun"))
+  expect text.contains("paid 80.00 for Night 8h (or Regular 4h, or Promo 3h + Regular 1h30m)\n")
+  expect text.contains("paid 20.00 for Regular 1h\n")
+  expect text.contains("1 Jun 2027-01-09 16:00 B 4h 22:00-06:00 only\nTotal 4h\n")
+
+  again = report_of(book_of("{night}; paid 22:00 B 80; timer 22:00-6:00 B Jun"))
+  expect again.count("paid 80.00 for Night 8h (or Regular 4h, or Promo 3h + Regular 1h30m)\n") == 2
+  expect again.contains("1 Jun 2027-01-10 06:00 B 4h 22:00-06:00 only\nTotal 4h\n")
+}
+
+test "an overrun on the next day doesn't change what was bought before the cut" {
+  night = "paid 22:00 A 80; timer 22:00-1:00 A Jun; date 2027-01-09; outage 1:00-7:00"
+  text = report_of(book_of("{night}; paid 15:00 B 20; timer 15:00-16:03 B Jun"))
+  expect text.contains("paid 80.00 for Night 8h (or Regular 4h, or Promo 3h + Regular 1h30m)\n")
+  expect text.contains("= 3m unpaid, 5h owed\n")
+  expect text.contains("1 Jun 2027-01-09 16:00-16:03 B 3m 1.00\nTotal 3m 1.00\n")
+}
+
+test "a promo that's cut off stays one if the customer is back a minute after the gap" {
+  promo = "paid 10:00 A 50; timer 10:00-11:00 A Jun; outage 11:00-12:00"
+  text = report_of(book_of("{promo}; timer 12:11-13:41 A Jun"))
+  expect text.contains("paid 50.00 for Promo 3h (or Regular 2h30m)\n")
+  expect text.contains("1 Jun 2027-01-08 13:41 A 30m any time\nTotal 30m\n")
+
+  in_time = report_of(book_of("{promo}; timer 12:10-13:40 A Jun"))
+  expect in_time.contains("paid 50.00 for Regular 2h30m (or Promo 3h)\n")
+}
