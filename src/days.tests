@@ -4,7 +4,7 @@ import ./chains
 import ./clock { time_text }
 import ./helpers { book_of }
 import ./report
-import ./visit { Evidence, Visit }
+import ./visit { Evidence, Purchase, Visit }
 
 type Seat = a | b | c
 type Wait = Int where 0 <= it <= 12
@@ -716,4 +716,107 @@ test "friends who pay for the night together have no unpaid use, and are each ow
 
   if cut is some((wait, length)) { entries.push(outage_line(begins + wait, length)) }
   expect night_of(entries) == (friends * (closing - begins), 0, friends * (cut?.1 else 0))
+}
+
+type Away = Int where 1 <= it <= 20 * 60
+type Hours = Int where 1 <= it <= 8
+type Overrun = Int where -6 <= it <= 6
+
+// One of Jun's timers. It runs for about a whole number of hours or half hours, as prices do.
+type Turn {
+  seat: Seat,
+  wait: Wait,
+  hours: Hours,
+  is_halved: Bool,
+  overrun: Overrun,
+  paid: (Rough, Sum)?,
+}
+
+// Returns the entries, and when the last timer ends. Turns on different seats run side by side.
+fn turn_entries(turns: [Turn], start: Int) -> (List<Text>, Int) {
+  var entries = List<Text>(), free_at = [start; 3]
+  for i, turn in turns {
+    from = free_at[Int(turn.seat)] + if i == 0 { 0 } else { turn.wait }
+    until = from + turn.hours * (if turn.is_halved { 30 } else { 60 }) + turn.overrun
+    free_at[Int(turn.seat)] = until
+    entries.push(timer_line(from, until, turn.seat, is_named: true))
+    if turn.paid is some((rough, sum)) {
+      entries.push(paid_line(from + rough, turn.seat, sum.text))
+    }
+  }
+
+  (entries, free_at.max() else start)
+}
+
+// Returns how each payment was read, in the notebook's order.
+fn as_read(book: Book, purchases: [Purchase]) -> List<Text> {
+  purchases.map(purchase => {
+    "{book.payments[purchase.payment]} {purchase.start} {purchase.reading} {purchase.others}"
+  })
+}
+
+// Returns how the payments are read if the files have just these sessions, and their payments.
+fn read_alone(book: Book, sessions: [Size]) -> List<Text> {
+  placed = Evidence(book, 15).placing.sessions
+  payments = sessions.flat_map(session => copy placed[session].payments).sorted()
+  alone = Book {
+    ..book,
+    sessions: sessions.map(session => book.sessions[session]),
+    payments: payments.map(payment => book.payments[payment]),
+  }
+
+  as_read(alone, visits_in(alone)[0].purchases)
+}
+
+// Jun comes three times. Each stay ends in a power cut or just before one, and they're then away
+// for longer than the gap: by a few minutes, or by up to a day.
+test "what a customer bought on one side of a break doesn't depend on the other side" (
+  stays: [(Turn, Turn?, Upto5, Length, Near, Away?); 3],
+  is_evening: Bool,
+) {
+  var entries = List<Text>(), sides = List<List<Size>>(), now = start_time(is_evening) + 60
+  for (first, second, early, length, over_gap, away) in stays {
+    var turns: List<Turn> = [first]
+    if second is some(turn) { turns.push(turn) }
+    (lines, end) = turn_entries(turns, now)
+    entries.append(lines)
+    entries.push(outage_line(end + early, length))
+    earlier = sides.sum(side => side.size)
+    sides.push(List.filled_by(turns.size, i => Size(earlier + i)))
+    now = end + length + 10 + (away else over_gap)
+  }
+
+  book = book_of(entries.join("; "))
+  [found] = visits_in(book) else panic("the name makes it one visit")
+  expect as_read(book, found.purchases).sorted()
+    == sides.flat_map(side => read_alone(book, side)).sorted()
+}
+
+// Jun isn't cut off, or is back within the gap, or has a friend whose timer outlasts the cut.
+type Pause = before_cut(Near, Away) | within_gap(Upto5, Upto5) | friend_stays(Away)
+
+test "any other break leaves a visit's payments to be read together" (
+  before: Turn,
+  pause: Pause,
+  length: Length,
+  after: Turn,
+  is_evening: Bool,
+) {
+  start = start_time(is_evening) + 60
+  (first, end) = turn_entries([before], start)
+  (early, away) = match pause {
+    :before_cut(near, wait) => (5 + near, wait)
+    :within_gap(lead, late) => (lead, 10 - lead - late)
+    :friend_stays(wait) => (0, wait)
+  }
+
+  var entries = first + turn_entries([after], end + early + length + away).0
+  entries.push(outage_line(end + early, length))
+  if pause is :friend_stays(_) {
+    entries.push("{date_line(start)}; timer {range_text(start, end + length + 1 - start)} d Jun")
+  }
+
+  book = book_of(entries.join("; "))
+  [found] = visits_in(book) else panic("the name makes it one visit")
+  expect found == Evidence(book, 15).settle(found.sessions)
 }
