@@ -13,10 +13,11 @@ SPEC.md is a brief, so each of these was decided without the owner.
   that run in the package's hours count, with the power on or off. So `160 Night` paid at 21:30, for
   two timers that a cut ends for good at 21:50, is Night 8h + Regular 4h. Two payments of 80 give
   each their night. The alternative is to count the timers that would have run on.
-- **Is each day of a named customer judged by itself?** No, all their sessions are one visit, and
-  only its last timer can be cut off. So 80 for 22:00 to a cut at 02:00 is Night with 4h owed, but
-  becomes Regular 4h with nothing owed once they come back and pay for an hour the next day. Naming
-  the price prevents that. The alternative is to read each stay's payments by its own last timer.
+- **Should time that's used after a break count as paid when a package is dated?** No, since that
+  side is read as if the other weren't there. So a customer who uses 30m that's owed at noon, and
+  buys an hour at 22:00 and Night at 23:00, gets Night 7h30m and is owed 30m. It also means that a
+  late payment doesn't go back across a break: 80 at 01:00, for 22:00-23:00 and then 23:42-06:00
+  after a cut until 23:30, is Night 6h18m with 1h unpaid. A longer `--gap` avoids that.
 - **When would a night package have begun, had the power stayed on?** When the time bought before it
   would have run out, with the cuts' minutes counted as used. A timer that a cut stopped is taken to
   have run on. But a package that's bought on coming back from a long cut is only the rest of the
@@ -88,10 +89,12 @@ reported.
 - A late payment doesn't go back across a power cut to an earlier night than the one it's noted in.
 - A payment that starts a customer's second computer begins with that timer.
 - If a customer is away for longer than the slack, time that's still owed for a cut doesn't shorten
-  their next package, and a cut that they've made up for doesn't lengthen it.
-- A visit's payments are read together: first so that the time adds up, then for the least unpaid
-  use, then for the fewest rates and packages, and then for the most time. A visit that's cut off
-  (see README.md) skips the first of those. Its last timer is the one that ends last.
+  their next package, and a cut that they've made up for doesn't lengthen it, unless that was after
+  a break.
+- A visit's payments are read together, or those of each side if it has a break: first so that the
+  time adds up, then for the least unpaid use, then for the fewest rates and packages, and then for
+  the most time. One that's cut off (see README.md) skips the first of those. Its last timer is the
+  one that ends last, so there's no break while a friend's timer is still running.
 - If a visit has more than 200 combinations, only the 200 that cover the most use are tried.
 - Credit whose hours close soonest is spent first. A late payment settles the earliest use, even on
   an earlier day if the customer is named.

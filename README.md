@@ -50,6 +50,11 @@ the fewest rates and packages, and then the most time. So 80 for a timer from 22
 02:00 is Night 8h with 4h owed, and not Regular 4h. This is a guess, since the records can't say what
 was sold. A price that the notebook names still wins.
 
+Where a named customer is cut off, and then stays away for longer than the gap (not counting power
+cuts), that's a *break*. The payments on each side of it are read just as they would be if the other
+side weren't in the files, and a payment is on the side of the timer that it goes with. It's still
+one visit, whose time is shared across the break. So that Night 8h stays, whatever they do next day.
+
 | Option | Meaning |
 |-|-|
 | `--slack MINUTES` | How far off a time in the notebook may be. It's 15 by default. |
@@ -91,7 +96,10 @@ For what a payment buys:
   when the visit's earlier purchases would have run out with the power on. This is proved for a
   visit with one timer, or whose every break is a power cut and at most the slack besides, and for a
   payment that's noted within the slack of that moment, while the customer would still have been
-  there. Each side of a top-up counts as a visit here.
+  there. Each side of a top-up, or of a break, counts as a visit here.
+- A named customer's sessions are split at each break and nowhere else, and each payment buys just
+  what it does when its side is settled alone. That taking the other side out of the files also
+  leaves each payment at its timer is only tested.
 
 For the shifts:
 - Each payment is in exactly one row of the shift totals, and the rows add up to the notebook. It's

@@ -1,6 +1,7 @@
 // Chains sessions into visits. Unless the owner names the customer, a session continues a visit
 // only if it has a use for that visit's credit, and starts about when the visit stopped.
 import ./book { Session, close_enough }
+import ./breaks { split_at_breaks }
 import ./clock { Minute, Span }
 import ./settled {
   all_ignore_cuts, are_settled, is_settled, times_paid, times_seated, total_owed, total_unpaid,
@@ -283,11 +284,16 @@ fn join_top_ups(evidence: Evidence, take visits: List<Visit>) -> List<Visit> {
 }
 
 // A customer's name joins all the sessions that have it, however far apart, and no others.
-fn named_visits(evidence: Evidence) -> List<Visit> {
-  claim are_settled(result, evidence) and all_ignore_cuts(result, evidence)
+fn named_visits(evidence: Evidence, gap: Int) -> List<Visit> {
+  claim are_settled(result, evidence)
   claim every session: Size {
     times_seated(result, session)
       == Int(evidence.book.sessions.get(session) is some(timer) and timer.customer is not none)
+  }
+
+  // Each side of a break is read as `settle` reads it alone, and so ignores the cuts within it.
+  claim every found in result {
+    found == evidence.settle_sides(split_at_breaks(evidence.book, found.sessions, gap))
   }
 
   var by_customer = Map<Text, List<Size>>()
@@ -300,7 +306,9 @@ fn named_visits(evidence: Evidence) -> List<Visit> {
     if session.customer is some(name) { by_customer.get_or_insert(name, []).push(at) }
   }
 
-  by_customer.values().map(sessions => evidence.settle(sessions))
+  by_customer.values().map(sessions => {
+    evidence.settle_sides(split_at_breaks(evidence.book, sessions, gap))
+  })
 }
 
 // Returns the visits in order of time. `gap` is the longest wait between two sessions of a visit,
@@ -323,7 +331,7 @@ pub fn find_visits(evidence: Evidence, gap: Int) -> List<Visit> {
   }
 
   var visits = join_top_ups(evidence, guess_visits(evidence, gap))
-  visits.append(named_visits(evidence))
+  visits.append(named_visits(evidence, gap))
   proof settled.payments_follow_sessions(visits, evidence)
   spec seated = visits
   for i, payment in evidence.placing.unplaced {

@@ -73,7 +73,9 @@ fn start_time(is_evening: Bool) -> Int {
   if is_evening { 21 * 60 } else { 5 * 60 }
 }
 
-fn visits_in(book: Book) -> List<Visit> { chains.find_visits(Evidence(book, 15), 10) }
+fn visits_in(book: Book, gap: Int = 10) -> List<Visit> {
+  chains.find_visits(Evidence(book, 15), gap)
+}
 
 fn report_of(entries: [Text]) -> Text {
   book = book_of(entries.join("; "))
@@ -292,8 +294,8 @@ fn outage_line(from: Int, length: Int) -> Text {
 }
 
 // Returns the length of the last night package, and all the minutes that are unpaid and owed.
-fn night_of(entries: [Text]) -> (Int, Int, Int) {
-  visits = visits_in(book_of(entries.join("; ")))
+fn night_of(entries: [Text], gap: Int = 10) -> (Int, Int, Int) {
+  visits = visits_in(book_of(entries.join("; ")), gap)
   purchases = visits.flat_map(found => copy found.purchases)
   parts = purchases.flat_map(purchase => copy purchase.reading.parts)
   night = parts.last_where(part => part.credit.hours is not none) else panic("Jun bought one")
@@ -604,7 +606,7 @@ test "a power cut that lasts the night takes no price away from a payment before
 
 // Jun is cut off in the morning, may use some of what's owed at noon, and buys the night as the
 // evening's hourly time runs out.
-test "a power cut earlier in the day neither shortens nor lengthens a night package" (
+test "a power cut earlier in the day never shortens a night package, and lengthens it only across a break" (
   taken: Length,
   made_up: Lateness,
   coins: Coins,
@@ -627,8 +629,17 @@ test "a power cut earlier in the day neither shortens nor lengthens a night pack
   }
 
   // Only a name ties the timer at noon to the morning's credit.
-  (unpaid, owed) = if is_named { (0, taken - used_at_noon) } else { (used_at_noon, taken) }
-  expect night_of(entries) == (closing - begins, unpaid, owed)
+  if not is_named {
+    expect night_of(entries) == (closing - begins, used_at_noon, taken)
+    return
+  }
+
+  // With a gap this long, there's no break.
+  expect night_of(entries, gap: 24 * 60) == (closing - begins, 0, taken - used_at_noon)
+
+  // Without the morning, the evening's hourly time pays for noon first, and runs out sooner.
+  sooner = min(min(used_at_noon, 3 * coins), lateness)
+  expect night_of(entries) == (closing - begins + sooner, 0, taken - used_at_noon + sooner)
 }
 
 test "a span's powered minutes are those of the clock that stops for power cuts" (day: Day) {

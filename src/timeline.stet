@@ -63,7 +63,7 @@ pub spec fn Timeline.is_one_run(self, from: Int, until: Int) -> Bool {
 }
 
 // Returns how long the power was on from one time to another, or 0 if that isn't later.
-fn powered_wait(book: Book, from: Minute, until: Minute) -> Int {
+pub fn powered_wait(book: Book, from: Minute, until: Minute) -> Int {
   claim result == minutes_outside(book.outages, from, until)
 
   if from < until { book.powered_minutes(Span { from, until }) } else { 0 }

@@ -546,6 +546,40 @@ pub fn Evidence.settle(self, sessions: [Size]) -> Visit {
   @settle_sales(sessions, sales)
 }
 
+// Settles the sides of a customer's breaks as one visit. Each side's payments are read by
+// themselves, and then all the time that they bought is shared.
+pub fn Evidence.settle_sides(self, sides: [List<Size>]) -> Visit {
+  claim is_settled(result, @book) and result.sessions == sides.flat_map(side => side)
+  claim has_its_payments(result, @placing)
+
+  // Each purchase is just as it is when its side is settled alone, apart from what's left of it.
+  claim every side in sides {
+    every alone in @settle(side).purchases {
+      any purchase in result.purchases { purchase == Purchase { ..alone, left: purchase.left } }
+    }
+  }
+
+  var sessions = List<Size>(), purchases = List<Purchase>()
+  for i, side in sides {
+    invariant sessions == sides[..i].flat_map(done => done)
+    invariant every purchase in purchases { is_fairly_sold(purchase, @book) }
+    invariant every sold: Size {
+      purchases.count(purchase => purchase.payment == sold)
+        == sessions.sum(session => placed_at(@placing, session, sold))
+    }
+
+    invariant every done in sides[..i] {
+      every alone in @settle(done).purchases { purchases.has(alone) }
+    }
+
+    sessions.extend(side)
+    purchases.extend(@settle(side).purchases)
+  }
+
+  purchases.sort_by(purchase => purchase.payment)
+  spend(@book, sessions, purchases)
+}
+
 // Returns a visit with no sessions, in which all that the payment bought is still owed.
 pub fn Evidence.settle_unplaced(self, payment: Size) -> Visit {
   claim is_settled(result, @book) and result.sessions.is_empty()
