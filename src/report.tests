@@ -141,3 +141,15 @@ test "a promo that's cut off stays one if the customer is back a minute after th
   in_time = report_of(book_of("{promo}; timer 12:10-13:40 A Jun"))
   expect in_time.contains("paid 50.00 for Regular 2h30m (or Promo 3h)\n")
 }
+
+test "friends who paid by the hour first get the night from when that runs out" {
+  hour = "paid 21:00 A 40; timer 21:00-6:00 A Jun; timer 21:00-6:00 B Jun"
+  late = report_of(book_of("{hour}; paid {each("22:10", "23:00")} {each("A", "B")} 160"))
+  expect late.contains("paid 160.00 for Night 16h ") and late.contains("= nothing unpaid or owed\n")
+}
+
+test "a power cut in that hour doesn't shorten their night" {
+  hour = "paid 21:00 A 40; timer 21:00-6:00 A Jun; timer 21:00-6:00 B Jun; outage 21:20-21:30"
+  text = report_of(book_of("{hour}; paid 22:10 A 160"))
+  expect text.contains("paid 160.00 for Night 16h ") and text.contains("= 20m owed\n")
+}
