@@ -831,3 +831,60 @@ test "any other break leaves a visit's payments to be read together" (
   [found] = visits_in(book) else panic("the name makes it one visit")
   expect found == Evidence(book, 15).settle(found.sessions)
 }
+
+// Jun and some friends come together, pay by the hour and then for the night, and go through the
+// same power cuts. Their timers run on, or are restarted, or the power may never come back.
+type Party {
+  coins: Coins,
+  lateness: Lateness,
+  rough: Rough,
+  overdue: Lateness?,
+  cuts: [(Length, Length, (Upto5, Upto5)?)?; 2],
+  last_cut: Lateness?,
+  payer: Seat,
+}
+
+fn Party.entries(self, friends: Int) -> List<Text> {
+  seats = Seat.all[..friends]
+  payer = seats[Int(@payer) % friends]
+  begins = opening + @lateness
+  var from = begins - 3 * @coins, power_back = from, timers = List<(Int, Int)>()
+  var entries: List<Text> = [
+    paid_line(from, payer, "{@coins * friends} Regular"),
+    paid_line(max(begins + @rough + (@overdue else 0), from + 1), payer, "{80 * friends} Night"),
+  ]
+
+  for (wait, length, restart) in @cuts.filter_map(cut => cut) {
+    cut = power_back + 20 + wait
+    if cut + length + 20 >= closing { break }
+    entries.push(outage_line(cut, length))
+    power_back = cut + length
+    if restart is some((early, late)) {
+      timers.push((from, cut - early))
+      from = power_back + late
+    }
+  }
+
+  // They only count as several computers if they get more than five minutes into the night.
+  end = if @last_cut is some(wait) {
+    min(max(max(from, power_back), opening) + 6 + wait, closing)
+  } else {
+    closing
+  }
+
+  if end < closing { entries.push(outage_line(end, closing - end)) }
+  timers.push((from, end))
+  for seat in seats {
+    for (start, stop) in timers { entries.push(timer_line(start, stop, seat, is_named: true)) }
+  }
+
+  entries
+}
+
+test "friends who buy the night together each get as much of it as one would alone" (
+  party: Party,
+  is_three: Bool,
+) {
+  friends = if is_three { 3 } else { 2 }
+  expect night_of(party.entries(friends)).0 >= friends * night_of(party.entries(1)).0
+}
