@@ -88,6 +88,9 @@ reported.
   cut's own minutes are.
 - A late payment doesn't go back across a power cut to an earlier night than the one it's noted in.
 - A payment that starts a customer's second computer begins with that timer.
+- Any other that's enough for packages on several computers begins when the earlier time would have
+  run out with all of them spending it. If it's noted more than the slack from then, it begins no
+  later than it would with that time spent on one computer after another.
 - If a customer is away for longer than the slack, time that's still owed for a cut doesn't shorten
   their next package, and a cut that they've made up for doesn't lengthen it, unless that was after
   a break.

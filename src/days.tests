@@ -886,5 +886,10 @@ test "friends who buy the night together each get as much of it as one would alo
   is_three: Bool,
 ) {
   friends = if is_three { 3 } else { 2 }
-  expect night_of(party.entries(friends)).0 >= friends * night_of(party.entries(1)).0
+  shared = night_of(party.entries(friends)).0
+  alone = night_of(party.entries(1)).0
+  expect shared >= friends * alone
+
+  // If they pay on time, they get no more either.
+  expect party.overdue is not none or shared == friends * alone
 }

@@ -301,3 +301,48 @@ pub fn Timeline.start_of(self, timer: Size, noted: Minute, tally: Tally) -> Minu
   if @is_paid_on_return(timer, noted, runs_out) { return max(runs_out, @timers[timer].start) }
   max(runs_out, @timers[timer].run_start - @delay_of(timer))
 }
+
+// As `runs_out`, but the computers spend the time side by side, and not one after another.
+fn Timeline.runs_out_together(self, book: Book, timer: Size, tally: Tally) -> Minute? {
+  last = try @runs.last()
+
+  // Friends who were cut off beside the last run would have stayed on too.
+  runs = @runs.map(run => {
+    if run.until > last.from and book.cut_that_ended(run) is some(cut) {
+      Span { ..run, until: cut.until }
+    } else {
+      run
+    }
+  })
+
+  bought = tally.bought + @carried_to(timer, tally).skipped
+  from = try runs.map(run => run.from).min()
+  length = (try runs.map(run => run.until).max()) - from
+  lasts = length.partition_point(minutes => {
+    runs.sum(run => (from + minutes + 1 - run.from).clamp(0, run.size())) <= bought
+  })
+
+  if lasts < length { from + lasts } else { none }
+}
+
+// As `start_of`, for a payment that's for several computers. It's none if the time that they had
+// bought would have lasted until well after it was noted.
+pub fn Timeline.start_together(
+  self,
+  book: Book,
+  timer: Size,
+  noted: Minute,
+  tally: Tally,
+) -> Minute? {
+  claim if @runs.size == 1 { result is none }
+
+  if @runs.size == 1 { return none }
+  runs_out = try @runs_out_together(book, timer, tally)
+  if runs_out > noted + @slack { return none }
+
+  // A friend's timer that's running beside this one isn't an earlier one.
+  own = @timers[timer]
+  first = @timers[..timer].find_where(other => other.span.until > own.span.from + close_enough)
+  if @is_paid_on_return(first else timer, noted, runs_out) { return max(runs_out, own.start) }
+  max(runs_out, own.run_start - @delay_of(timer))
+}

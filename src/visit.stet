@@ -172,6 +172,17 @@ fn Search.missed_closing(self, timer: Size, start: Minute, noted: Minute) -> Min
   closings.max()
 }
 
+// Whether a sale is enough for packages on more than one of the computers.
+fn Search.may_be_shared(self, sale: Sale, start: Minute) -> Bool {
+  amount = @evidence.book.payments[sale.payment].amount
+  @evidence.book.offers.any(offer => {
+    offer.kind is :package(_)
+      and amount >= offer.price * 2
+      and offer.hours is some(hours)
+      and side_by_side(@timers, hours, start) > 1
+  })
+}
+
 // Returns when the time that a sale bought begins. A late payment doesn't go back across a power
 // cut to the night before.
 fn Search.start_of(self, sale: Sale, before: Tally) -> Minute {
@@ -180,7 +191,15 @@ fn Search.start_of(self, sale: Sale, before: Tally) -> Minute {
 
   // What starts an extra computer doesn't wait for the other one's time to run out.
   if sale.is_opening and @timeline.start_if_extra(timer) is some(started) { return started }
-  start = @timeline.start_of(timer, noted, before)
+  var start = @timeline.start_of(timer, noted, before)
+
+  // Friends spend their earlier time side by side. But if the notebook doesn't bear that out, it
+  // may have been just one friend's, and the others' night began sooner.
+  if @may_be_shared(sale, start)
+      and @timeline.start_together(@evidence.book, timer, noted, before) is some(together) {
+    start = if together >= noted - @evidence.slack { together } else { min(start, together) }
+  }
+
   if start >= noted - @evidence.slack { return start }
   @missed_closing(timer, start, noted) else start
 }

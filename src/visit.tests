@@ -200,3 +200,9 @@ test "a regular with too many payments to try them all isn't sold time that they
 
   expect settled(lines).1 == 0
 }
+
+test "a late payment for two friends' nights isn't put off by a third friend's package" {
+  first = "paid 22:00 A 80; timer 22:00-6:00 A; timer 23:00-6:00 B; timer 23:00-6:00 C"
+  expect settled("{first}; date 2027-01-09; paid {each("0:00", "3:00")} B 160")
+    == ("Night Night", 0, 0)
+}
