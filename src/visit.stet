@@ -578,6 +578,9 @@ pub fn Evidence.settle_sides(self, sides: [List<Size>]) -> Visit {
     }
   }
 
+  // Spending is the slow part of a long visit, so it's only done again if there's a break.
+  if sides is [only] { return @settle(only) }
+
   var sessions = List<Size>(), purchases = List<Purchase>()
   for i, side in sides {
     invariant sessions == sides[..i].flat_map(done => done)
