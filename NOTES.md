@@ -1,45 +1,15 @@
 # Notes
 
 ## Open questions
-SPEC.md is a brief, so each of these was decided without the owner.
-
-- **Does a night package expire?** It's sold for no more than what's left of that night. Minutes
-  that go unused after that, as in a power cut, stay owed, and still apply only in its hours.
-- **May a night package pay for minutes before it was bought?** It does, in its hours, since it's
-  spent first. After 20 at 22:00 and Night at 23:00, an hour that a cut takes at 01:00 is owed at
-  any time, and can pay for 06:00-07:00. The alternative is to spend in the order bought, and owe it
-  for night hours only.
 - **Do friends count as several computers if a cut stops them before the night?** No, only timers
   that run in the package's hours count, with the power on or off. So `160 Night` paid at 21:30, for
-  two timers that a cut ends for good at 21:50, is Night 8h + Regular 4h. Two payments of 80 give
-  each their night. The alternative is to count the timers that would have run on.
+  two timers that a cut ends for good at 21:50, is Night 8h + Regular 4h. Two payments of `80 Night`
+  give each their night. The alternative is to count the timers that would have run on.
 - **Should time that's used after a break count as paid when a package is dated?** No, since that
   side is read as if the other weren't there. So a customer who uses 30m that's owed at noon, and
   buys an hour at 22:00 and Night at 23:00, gets Night 7h30m and is owed 30m. It also means that a
   late payment doesn't go back across a break: 80 at 01:00, for 22:00-23:00 and then 23:42-06:00
   after a cut until 23:30, is Night 6h18m with 1h unpaid. A longer `--gap` avoids that.
-- **When would a night package have begun, had the power stayed on?** When the time bought before it
-  would have run out, with the cuts' minutes counted as used. A timer that a cut stopped is taken to
-  have run on. But a package that's bought on coming back from a long cut is only the rest of the
-  night. That's one that's noted more than the slack after that moment, and by the slack after its
-  timer was restarted, if no earlier timer ran more than five minutes past that moment. The
-  alternative is to date it back too, and then a newcomer on that seat would be owed the cut.
-- **What did a payment buy, when it fits several prices?** Whatever fits the timers best. So a cheap
-  rate that's only for some customers can hide an overrun, unless the payment names its price.
-  And a cut in the middle of a visit can make another price add up by chance: 80 for 22:00-06:00,
-  with four hours of that cut, is read as Regular 4h with nothing owed, since it isn't cut off.
-  That goes against rule 8. The alternative is to treat any visit with a cut in it as cut off.
-- **Who moved seats?** The logs name nobody, so a chain of sessions is a guess from times and
-  credit. The report shows each guess, and a customer's name on the sessions overrules it. A wrong
-  chain can hide unpaid use, and a missed one shows the same time as both owed and unpaid.
-- **Who bought the night after a power cut, if the timers have no name?** On the same seat, it's the
-  customer who was cut off, or who has just made up for the cut, if that makes the package longer.
-  If it was really a newcomer, they're owed too much, and their package can hide the last customer's
-  unpaid use. A timer on another seat, with the payment noted there, looks just like a newcomer's
-  and is sized as one. So rule 8 needs a name for a customer who changes seats as they buy the
-  night.
-- **Is unpaid use part of a shift's expected cash?** No. The cash is what the notebook says was
-  taken, and unpaid use is shown beside it.
 
 ## Rules that must always hold
 1. A minute that was bought covers at most one minute on one computer.
@@ -49,8 +19,13 @@ SPEC.md is a brief, so each of these was decided without the owner.
 5. No bought minute goes missing: it's either used or still owed.
 6. No minute on a computer goes missing: it's paid for, in a power cut, or reported as unpaid.
 7. No minute is called unpaid while its visit has credit left that could pay for it.
-8. A power cut never makes a night package shorter, and the minutes that it took are owed.
+8. Where a payment is read as a night package, a power cut never makes that package shorter, and the
+   minutes that it took are owed. A customer who changes seats while buying one needs a name for
+   this. Each side of a break (see README.md) counts by itself.
 9. Every payment and every session is in exactly one visit.
+10. When one payment buys the night for several friends, each gets as much of it as one would alone.
+11. Nothing that a customer does after a break changes what they bought before it. A payment counts
+    as before the break if the timer that it goes with is.
 
 ## Other rules
 Time "adds up" when a visit's unpaid and owed minutes come to five or fewer. Those minutes are still
@@ -74,6 +49,7 @@ reported.
 - A payment that fits no price buys no time, and still counts as cash.
 - A payment at a handover belongs to the shift that's starting. One that's outside every shift goes
   to the nearest within the slack, or else to a row of its own.
+- A shift's expected cash is what the notebook says was taken. Unpaid use is shown beside it.
 
 ### Prices
 - A payment goes on one rate or package, or on as many of one package as it buys and the rest on one
@@ -83,7 +59,14 @@ reported.
 - A price with hours is on sale during them, within the slack before, to a customer who stays into
   them, or when the notebook names it. One who's cut off until then counts as staying, if the time
   that they'd already bought would have lasted to within the slack of them.
-- In sizing a package, a break between two timers that has a power cut in it is all put down to the
+- A night package is sold for no more than what's left of that night. It doesn't expire: minutes
+  that go unused, as in a power cut, stay owed, and still apply only in its hours.
+- A package begins when the time bought before it would have run out, with the cuts' minutes counted
+  as used. A timer that a cut stopped is taken to have run on.
+- One that's bought on coming back from a long cut is only the rest of the night. That's one that's
+  noted more than the slack after the earlier time would have run out, and by the slack after its
+  timer was restarted, if no earlier timer ran more than five minutes past that moment.
+- In sizing a package, a pause between two timers that has a power cut in it is all put down to the
   cut, if the rest of it is within the slack. Of the wait from paying to a first timer, only the
   cut's own minutes are.
 - A late payment doesn't go back across a power cut to an earlier night than the one it's noted in.
@@ -98,9 +81,12 @@ reported.
   time adds up, then for the least unpaid use, then for the fewest rates and packages, and then for
   the most time. One that's cut off (see README.md) skips the first of those. Its last timer is the
   one that ends last, so there's no break while a friend's timer is still running.
+- A cut in the middle of a visit doesn't make it cut off.
 - If a visit has more than 200 combinations, only the 200 that cover the most use are tried.
 - Credit whose hours close soonest is spent first. A late payment settles the earliest use, even on
   an earlier day if the customer is named.
+- So a night package also pays for minutes in its hours from before it was bought. After 20 at 22:00
+  and Night at 23:00, an hour that a cut takes at 01:00 is owed at any time.
 - Unpaid use is valued at the first hourly rate that has no hours. Each line is rounded to the cent.
 
 ### Chains
@@ -112,6 +98,7 @@ reported.
 - On the same seat, it also does if a night package then begins sooner and is longer, provided that
   a power cut came between them, or that the visit had one and its time adds up. The package may be
   paid for at a later timer there, if only more cuts come between.
+- A timer on another seat, with the night's payment noted there, is sized as a newcomer's.
 - On the same seat after a power cut, it also does if the session's own payments leave its first
   minutes unpaid, and the visit's credit pays for some of it.
 - On another seat, it does if the visit's credit pays for more than five minutes and the time adds

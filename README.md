@@ -65,6 +65,20 @@ It exits with 0 after a report, with 1 after listing the mistakes in the files, 
 option or a file that's named twice or can't be read, and with 3 if the report couldn't be written.
 [NOTES.md](NOTES.md) has the rules that it guesses by.
 
+## Limits, and when to name the price or the customer
+- **A cut in the middle of a visit can make another price add up by chance,** since it doesn't make
+  the visit cut off. 80 for 22:00-06:00, with four hours of that cut, is read as Regular 4h with
+  nothing owed. Name the price, as in `80 Night`, whenever the power failed during a package.
+- **A cheap rate that's only for some customers can hide an overrun,** since a payment is read as
+  whatever fits the timers best. Name the price if you have such a rate.
+- **With no names, a newcomer who buys the night after a cut can be taken for that seat's last
+  customer, and hide their unpaid use.** They're also owed too much. Name the customer on the new
+  timer when a seat changes hands around a cut.
+- **With no names, a seat move is a guess from times and credit.** A wrong one can hide unpaid use,
+  and a missed one shows the same time as both owed and unpaid. Name a customer who changes seats
+  while buying the night, or a cut may shorten it. Give friends who pay together the same name, and
+  name anyone who comes back later for time that's owed.
+
 ## What's proved
 The proofs start from the records once they've been read, and end at the figures that the report
 prints. They hold for any price list, however the guesses fall, whenever the program gets as far as a
@@ -94,7 +108,7 @@ For what a payment buys:
   that has no hours.
 - Power cuts don't move the time at which it begins, and so don't shorten a night package. It begins
   when the visit's earlier purchases would have run out with the power on. This is proved for a
-  visit with one timer, or whose every break is a power cut and at most the slack besides, and for a
+  visit with one timer, or whose every pause is a power cut and at most the slack besides, and for a
   payment that's noted within the slack of that moment, while the customer would still have been
   there. Each side of a top-up, or of a break, counts as a visit here.
 - A named customer's sessions are split at each break and nowhere else, and each payment buys just
@@ -123,5 +137,7 @@ once the files have been read.
 - That a customer who was cut off is followed closely enough to keep a night package's length. It's
   tested on generated nights, with a name on the timers and without. With no name it can still fall
   short for a customer who changes seats just as they buy it, who may be taken for a newcomer.
+- That a package for several friends begins no later than it would for one alone. It's tested on
+  generated nights, for friends who come and go together.
 
 A script runs a year of a 40-seat cafe, which takes a few seconds.

@@ -606,7 +606,7 @@ test "a power cut that lasts the night takes no price away from a payment before
 
 // Jun is cut off in the morning, may use some of what's owed at noon, and buys the night as the
 // evening's hourly time runs out.
-test "a power cut earlier in the day never shortens a night package, and lengthens it only across a break" (
+test "an earlier power cut never shortens a night package, and lengthens it only across a break" (
   taken: Length,
   made_up: Lateness,
   coins: Coins,

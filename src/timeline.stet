@@ -39,8 +39,8 @@ pub spec fn would_end(book: Book, timer: Span) -> Int {
   if book.cut_that_ended(timer) is some(cut) { cut.until } else { timer.until }
 }
 
-// The break between two timers has a power cut in it, and at most the slack besides.
-spec fn is_break_for_cut(book: Book, stopped: Int, restarted: Int, slack: Int) -> Bool {
+// The pause between two timers has a power cut in it, and at most the slack besides.
+spec fn is_pause_for_cut(book: Book, stopped: Int, restarted: Int, slack: Int) -> Bool {
   minutes_cut(book, stopped, restarted) > 0
     and minutes_outside(book.outages, stopped, restarted) <= slack
 }
@@ -51,7 +51,7 @@ pub spec fn is_unbroken(book: Book, sessions: [Size], slack: Int) -> Bool {
     and every session in sessions { session < book.sessions.size }
     and every i in 1..sessions.size {
       stopped = book.sessions[sessions[i - 1]].span.until
-      is_break_for_cut(book, stopped, book.sessions[sessions[i]].span.from, slack)
+      is_pause_for_cut(book, stopped, book.sessions[sessions[i]].span.from, slack)
     }
 }
 
@@ -82,11 +82,11 @@ fn start_without_cuts(book: Book, placing: Placing, session: Size) -> Minute {
 // Returns the position of the last run that would have gone on, had a power cut not stopped it.
 fn resumed_run(book: Book, runs: [Span], restarted: Minute, slack: Int) -> Size? {
   claim if result is some(at) {
-    at < runs.size and is_break_for_cut(book, runs[at].until, restarted, slack)
+    at < runs.size and is_pause_for_cut(book, runs[at].until, restarted, slack)
   }
 
   claim if result is none {
-    every run in runs { not is_break_for_cut(book, run.until, restarted, slack) }
+    every run in runs { not is_pause_for_cut(book, run.until, restarted, slack) }
   }
 
   for at, run in reverse runs {
