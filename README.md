@@ -103,7 +103,7 @@ For what a payment buys:
   less. With several computers that goes for each one's share, so friends who split a payment evenly
   each get what one would alone from the same start.
 - The count of computers is the most timers that run side by side for more than five minutes between
-  two times. That it's given the right timers and the right night is only tested.
+  two times. That a purchase gets the count for its own timers and its own night is only tested.
 - It isn't read as buying nothing if all of it fits the named price or, with none named, a price
   that has no hours.
 - Power cuts don't move the time at which it begins, and so don't shorten a night package. It begins

@@ -23,7 +23,6 @@ proof fn starts_suffice(count: Int, timers: [Span], opens: Int, closes: Int, at:
 
   if at > opens and not timers.any(timer => timer.from == at and timer.until - at > 5) {
     starts_suffice(count, timers, opens, closes, at - 1)
-    prove running_from(timers, at) <= running_from(timers, at - 1)
   }
 }
 
@@ -39,6 +38,7 @@ fn most_between(timers: [Span], opens: Int, closes: Int) -> Computers {
   var most = 1
   spec var busiest = opens
   for i, timer in timers {
+    // Only the starts are tried, which `starts_suffice` shows is enough.
     invariant every done in timers[..i] { is_enough_at(most, done, timers, opens, closes) }
     invariant most == 1 or (opens <= busiest < closes - 5 and running_from(timers, busiest) == most)
 

@@ -599,7 +599,15 @@ pub fn Evidence.settle_sides(self, sides: [List<Size>]) -> Visit {
   }
 
   purchases.sort_by(purchase => purchase.payment)
-  spend(@book, sessions, purchases)
+  spec sorted = purchases
+  visit = spend(@book, sessions, purchases)
+
+  // Spending changes only what's left of each purchase.
+  prove every sold: Size {
+    times_sold(visit, sold) == sorted.count(purchase => purchase.payment == sold)
+  }
+
+  visit
 }
 
 // Returns a visit with no sessions, in which all that the payment bought is still owed.
