@@ -1,31 +1,31 @@
 # Notes
 
 ## Open questions
-- **Do friends count as several computers if a cut stops them before the night?** No, only timers
-  that run in the package's hours count, with the power on or off. So `160 Night` paid at 21:30, for
-  two timers that a cut ends for good at 21:50, is Night 8h + Regular 4h. Two payments of `80 Night`
-  give each their night. The alternative is to count the timers that would have run on.
-- **Should time that's used after a break count as paid when a package is dated?** No, since that
-  side is read as if the other weren't there. So a customer who uses 30m that's owed at noon, and
-  buys an hour at 22:00 and Night at 23:00, gets Night 7h30m and is owed 30m. It also means that a
-  late payment doesn't go back across a break: 80 at 01:00, for 22:00-23:00 and then 23:42-06:00
-  after a cut until 23:30, is Night 6h18m with 1h unpaid. A longer `--gap` avoids that.
+- **Does a payment count as seeing a customer, for `keep`?** Not if it has a timer, just as for
+  "Last seen". So with `keep 30`, one who pays at 23:55 on the thirtieth day, for a timer from 00:05,
+  has lost their old time. The alternative is to count from the payment.
 
 ## Rules that must always hold
-1. A minute that was bought covers at most one minute on one computer.
+1. A minute that was brought or bought covers at most one minute on one computer.
 2. A power cut never uses up a customer's credit.
 3. A night package pays only for minutes in its hours.
 4. Every payment in the notebook is in the shift totals exactly once.
-5. No bought minute goes missing: it's either used or still owed.
+5. Every minute that's brought or bought is used, lapsed or still owed, exactly once.
 6. No minute on a computer goes missing: it's paid for, in a power cut, or reported as unpaid.
 7. No minute is called unpaid while its visit has credit left that could pay for it.
 8. Where a payment is read as a night package, a power cut never makes that package shorter, and the
    minutes that it took are owed. A customer who changes seats while buying one needs a name for
    this. Each side of a break (see README.md) counts by itself.
-9. Every payment and every session is in exactly one visit.
+9. Every payment, every session and every `owed` line is in exactly one visit.
 10. When one payment buys the night for several friends, each gets as much of it as one would alone.
 11. Nothing that a customer does after a break changes what they bought before it. A payment counts
     as before the break if the timer that it goes with is.
+12. Brought time isn't cash, and plays no part in reading a payment.
+13. Without a `keep` line, nothing lapses. With one, a named customer who's away for more days than
+    that starts a new visit, and neither visit's time pays for the other's use.
+14. A carry file, read with only the same prices and `keep`, gives each named customer just the time
+    that they were still owed, with the same hours.
+15. A carry file is replaced whole or left as it was, and is never one of the files being read.
 
 ## Other rules
 Time "adds up" when a visit's unpaid and owed minutes come to five or fewer. Those minutes are still
@@ -56,6 +56,8 @@ reported.
   other rate or package. An hourly rate rounds down to whole minutes.
 - "As many as it buys" counts all the computers that a package with hours is for. So 240 for two is
   Night 16h + Regular 4h, and 160 for two is never Night 8h + Regular 4h.
+- Only timers that run in a package's hours count as its computers, with the power on or off. So
+  `160 Night` at 21:30, for two timers that a cut ends for good at 21:50, is Night 8h + Regular 4h.
 - A price with hours is on sale during them, within the slack before, to a customer who stays into
   them, or when the notebook names it. One who's cut off until then counts as staying, if the time
   that they'd already bought would have lasted to within the slack of them.
@@ -77,6 +79,8 @@ reported.
 - If a customer is away for longer than the slack, time that's still owed for a cut doesn't shorten
   their next package, and a cut that they've made up for doesn't lengthen it, unless that was after
   a break.
+- Time that's used after a break doesn't count as paid when a package is dated, and a late payment
+  doesn't go back across a break, since each side is read as if the other weren't there.
 - A visit's payments are read together, or those of each side if it has a break: first so that the
   time adds up, then for the least unpaid use, then for the fewest rates and packages, and then for
   the most time. One that's cut off (see README.md) skips the first of those. Its last timer is the
@@ -108,3 +112,18 @@ reported.
   power cut, another seat if the time adds up, the same seat, and another seat.
 - A paid timer that starts within a minute of a fully used one on that seat is shown as a top-up,
   which changes no figure. So each side of it is judged to be cut off or not by its own last timer.
+
+### Time that's brought, kept and carried
+- An `owed` line's hours needn't be in the price list, and its length can be longer than they are.
+- Brought time is spent before bought time with the same hours. Like a late payment, it settles the
+  visit's earliest use, even from before the line's own time.
+- `owed` lines are listed by time, then by seat, and then as they were typed. If a customer's last
+  timer ends at the time of their last `owed` line, "Last seen" has the timer's seat.
+- A customer is next seen when a timer starts, and last seen when one ends. A timer that ends at
+  24:00 ends on the next date. Shifts, outages and `date` lines don't move the closing date.
+- An `owed` line that falls between two timers can keep them in one visit, whose payments are then
+  read together as usual.
+- An old visit that has no time left still says "nothing unpaid or owed". Unpaid use never lapses.
+- With nothing owed, the carry file is empty.
+- The carry file is written even if the report can't be, and the report is printed even if the carry
+  file can't be written.
