@@ -1,5 +1,6 @@
 // What the owner typed in, once it has been checked.
 import ./clock { Minute, Span, are_apart, minutes_outside, shared_minutes }
+import ./ledger { Credit }
 import ./prices { Amount, Offer }
 
 // A line of the notebook. `at` is rough. `offer` is a position in the price list, if the notebook
@@ -8,6 +9,9 @@ pub data Payment { at: Minute, seat: Text, amount: Amount, offer: Size? = none }
 
 // One run of a computer's timer.
 pub data Session { span: Span, seat: Text, customer: Text? = none }
+
+// Time that a customer brings from an earlier closing, and when and where they were last seen.
+pub data OwedLine { at: Minute, seat: Text, credit: Credit, customer: Text }
 
 pub data Shift { span: Span, attendant: Text }
 
@@ -22,6 +26,7 @@ pub data Book {
   offers: List<Offer> = [],
   payments: List<Payment> = [],
   sessions: List<Session> = [],
+  owed_lines: List<OwedLine> = [],
   shifts: Shifts = [],
   outages: Outages = [],
 }

@@ -8,8 +8,13 @@ pub data BadLine { message: Text }
 
 pub fn bad_line(message: Str) -> BadLine { BadLine { message } }
 
+pub fn any_date(word: Str) -> time.Date {
+  time.Date.read(word) else fail bad_line("'{word}' isn't a date like 2027-01-08")
+}
+
+// Reads a date that a range can start on, and so one that has a next day.
 pub fn date(word: Str) -> time.Date {
-  day = time.Date.read(word) else fail bad_line("'{word}' isn't a date like 2027-01-08")
+  day = any_date(word)
   if day.plus_days(1) is none { fail bad_line("{word} is too far in the future") }
   day
 }
@@ -40,6 +45,13 @@ pub fn hours(word: Str) -> Hours {
   Hours { opens, closes }
 }
 
+pub fn hours_or_any(word: Str) -> Hours? {
+  if word.lower_ascii() == "any" { return none }
+  hours(word) catch _ {
+    fail bad_line("'{word}' isn't 'any', or part of a day like 22:00-06:00")
+  }
+}
+
 // Reads a range that starts on `day`. If it doesn't end later than it starts, it ends the next day.
 pub fn span(word: Str, day: time.Date) -> Span {
   (start, end) = start_and_end(word)
@@ -64,14 +76,19 @@ pub fn amount(word: Str) -> Amount {
   Amount.of(money) else fail bad_line("an amount has to be from 0.01 to 100000000")
 }
 
-fn parse_length(word: Str) -> Length? {
+fn parse_minutes(word: Str) -> Int? {
   (hour_digits, rest) = word.cut('h')
-  minutes = rest else return Length.of(try (try word.strip_suffix("m")).parse_digits(10))
+  minutes = rest else return (try word.strip_suffix("m")).parse_digits(10)
   whole_hours = try (try hour_digits.parse_digits(10)).checked_mul(60)
-  if minutes.is_empty() { return Length.of(whole_hours) }
-  Length.of(try whole_hours.checked_add(try minutes.trim_suffix("m").parse_digits(10)))
+  if minutes.is_empty() { return whole_hours }
+  whole_hours.checked_add(try minutes.trim_suffix("m").parse_digits(10))
 }
 
-pub fn length(word: Str) -> Length {
-  parse_length(word) else fail bad_line("'{word}' isn't a length like 3h, 45m or 1h30m")
+fn bad_length(word: Str) -> BadLine { bad_line("'{word}' isn't a length like 3h, 45m or 1h30m") }
+
+// What a customer is owed can come from many payments, and so be longer than any package.
+pub fn any_length(word: Str) -> Int {
+  if parse_minutes(word) is some(minutes) and minutes > 0 { minutes } else { fail bad_length(word) }
 }
+
+pub fn length(word: Str) -> Length { Length.of(any_length(word)) else fail bad_length(word) }

@@ -1,9 +1,10 @@
 // Reads the owner's files into a Book, or lists every mistake in them.
 import time
 import unicode
-import ./book { Book, Payment, Session, Shift }
+import ./book { Book, OwedLine, Payment, Session, Shift }
 import ./clock { Span }
 import ./fields { BadLine, bad_line }
+import ./ledger { Credit }
 import ./prices { Kind, Offer }
 
 pub data Source { name: Text, text: Text }
@@ -19,6 +20,7 @@ table Keyword | form: Str {
   paid        | "paid TIME SEAT AMOUNT [RATE-OR-PACKAGE]"
   timer       | "timer FROM-UNTIL SEAT [CUSTOMER]"
   outage      | "outage FROM-UNTIL"
+  owed        | "owed YYYY-MM-DD TIME SEAT LENGTH FROM-UNTIL|any CUSTOMER"
 }
 
 // `file` is a position among the sources.
@@ -43,6 +45,7 @@ type Parser {
   bookings: List<Booking> = [],
   // Offers are looked up at the end, so that the price list can come in any file.
   named_offers: List<(Size, Text, Place)> = [],
+  minutes_brought: Size = 0,
   mistakes: List<(Place, Text)> = [],
 }
 
@@ -53,7 +56,11 @@ fn first_spelling(edit spellings: Map<Text, Text>, name: Str) -> Text {
 
 // Whether the next word of a line that begins with these is its seat.
 fn is_seat_next(words: [Str]) -> Bool {
-  words.size == 2 and Keyword.from_name(words[0].lower_ascii()) is some(:paid | :timer)
+  match words {
+    [first, _] => Keyword.from_name(first.lower_ascii()) is some(:paid | :timer)
+    [first, _, _] => Keyword.from_name(first.lower_ascii()) is some(:owed)
+    else => false
+  }
 }
 
 // A comment starts at a #, unless that's part of a word or a seat such as #3.
@@ -118,6 +125,23 @@ fn Parser.add_event(edit self, keyword: Keyword, words: [Str], day: time.Date, p
   }
 }
 
+fn Parser.add_owed(edit self, words: [Str]) {
+  [day, noted, seat, length, hours, _, ..] =
+    words else fail bad_line("expected: {Keyword.owed.form}")
+  at = clock.on_date(fields.any_date(day), fields.time_of_day(noted))
+  minutes = fields.any_length(length)
+
+  // The lines are added up later, so their total has to fit too.
+  @minutes_brought = Size.of(i128(minutes) + @minutes_brought)
+    else fail bad_line("that's more time than can be added up")
+  @book.owed_lines.push(OwedLine {
+    at,
+    seat: first_spelling(edit @seats, seat),
+    credit: Credit { minutes, hours: fields.hours_or_any(hours) },
+    customer: first_spelling(edit @customers, words[5..].join(" ")),
+  })
+}
+
 fn Parser.add_line(edit self, line: Str, place: Place) {
   all_words = words_before_comment(line)
   first = all_words.first() else return
@@ -134,6 +158,7 @@ fn Parser.add_line(edit self, line: Str, place: Place) {
       @add_offer(name, price, :package(fields.length(length)), words.get(3))
     }
     (:date, [word]) => @today = :known(fields.date(word))
+    (:owed, _) => @add_owed(words)
     (:hourly | :package | :date, _) => fail bad_line("expected: {keyword.form}")
     (:shift | :paid | :timer | :outage, _) => match @today {
       :known(day) => @add_event(keyword, words, day, place)
@@ -205,5 +230,8 @@ pub fn read_book(sources: [Source]) -> Book {
   typed.sessions.sort_by(session => (session.span.from, session.seat[..]))
   typed.shifts = parser.shifts.sorted_by(shift => shift.span.from)
   typed.outages = parser.outages.sorted_by(outage => outage.from)
+
+  // One customer's rows stay in the order that they were carried in, which changes no figure.
+  typed.owed_lines.sort_by(line => (line.at, line.seat[..]))
   typed
 }

@@ -56,6 +56,7 @@ test "a comment at the end of a line changes nothing, whatever it says" (number:
     "timer 9:00-10:00 #3",
     "timer 9:00-10:00 PC1 Jun",
     "outage 9:00-10:00",
+    "owed 2027-01-07 9:00 #3 1h any Jun",
     "",
   )
 
@@ -67,7 +68,7 @@ test "a comment at the end of a line changes nothing, whatever it says" (number:
 test "lists every mistake, in order of line" {
   expect mistakes_in("paid 9:00 PC1 20 Gold\npayed 9:00 PC1 20\npaid 9:00 20\ntimer 9-10 PC1") == [
     "f:3: the price list has no 'Gold'",
-    "f:4: 'payed' isn't one of hourly, package, date, shift, paid, timer, outage",
+    "f:4: 'payed' isn't one of hourly, package, date, shift, paid, timer, outage, owed",
     "f:5: expected: paid TIME SEAT AMOUNT [RATE-OR-PACKAGE]",
     "f:6: '9' isn't a time from 0:00 to 23:59",
   ]
@@ -132,4 +133,44 @@ test "ranges in any order are refused just when two of them overlap" (
   }
 
   expect mistakes_in(lines.join("\n")).is_empty() == not has_overlap
+}
+
+test "reads owed lines, which need no date line" {
+  text = """
+    owed 1970-01-02 2:00 #3 16h 22:00-06:00 Jun  Reyes
+    Owed 1970-01-01 19:25 PC1 1h05m ANY jun reyes
+    hourly Regular 20
+    """
+  night = Hours { opens: 1320, closes: 360 }
+  customer = "Jun Reyes"
+  expect read_text(text).owed_lines == [
+    OwedLine { at: 1165, seat: "PC1", credit: Credit { minutes: 65 }, customer },
+    OwedLine { at: 1560, seat: "#3", credit: Credit { minutes: 960, hours: night }, customer },
+  ]
+}
+
+test "an owed line doesn't set or change the date" {
+  owed = "owed 1970-01-05 2:00 A 1h any Jun\npaid 9:00 A 20"
+  expect read_text("hourly Regular 20\ndate 1970-01-01\n{owed}").payments[0].at == 540
+  expect read_text("hourly Regular 20\n{owed}") fails Mistakes {
+    messages: ["f:3: a line such as 'date 2027-01-08' has to come before this one"],
+  }
+}
+
+test "refuses an owed line with no name, or with a word that it can't read" {
+  (rest, message) = each(
+    ("2027-01-08 2:00 A 1h any", "expected: {Keyword.owed.form}"),
+    ("2027-01-08 2:00 A 1h any # Jun", "expected: {Keyword.owed.form}"),
+    ("2027-02-30 2:00 A 1h any Jun", "'2027-02-30' isn't a date like 2027-01-08"),
+    ("2027-01-08 24:00 A 1h any Jun", "'24:00' isn't a time from 0:00 to 23:59"),
+    ("2027-01-08 2:00 A 0m any Jun", "'0m' isn't a length like 3h, 45m or 1h30m"),
+    ("2027-01-08 2:00 A 1h Mia Cruz", "'Mia' isn't 'any', or part of a day like 22:00-06:00"),
+  )
+
+  expect mistakes_in("owed {rest}") == ["f:3: {message}"]
+}
+
+test "refuses owed lines whose total would overflow" {
+  line = "owed 2027-01-08 2:00 A 1000000000000000h any Jun"
+  expect mistakes_in("{line}\n{line}") == ["f:4: that's more time than can be added up"]
 }
