@@ -45,6 +45,8 @@ type Parser {
   bookings: List<Booking> = [],
   // Offers are looked up at the end, so that the price list can come in any file.
   named_offers: List<(Size, Text, Place)> = [],
+  // These line up with the book's owed lines, until those are sorted.
+  owed_places: List<Place> = [],
   minutes_brought: Size = 0,
   mistakes: List<(Place, Text)> = [],
 }
@@ -125,7 +127,7 @@ fn Parser.add_event(edit self, keyword: Keyword, words: [Str], day: time.Date, p
   }
 }
 
-fn Parser.add_owed(edit self, words: [Str]) {
+fn Parser.add_owed(edit self, words: [Str], place: Place) {
   [day, noted, seat, length, hours, _, ..] =
     words else fail bad_line("expected: {Keyword.owed.form}")
   at = clock.on_date(fields.any_date(day), fields.time_of_day(noted))
@@ -140,6 +142,8 @@ fn Parser.add_owed(edit self, words: [Str]) {
     credit: Credit { minutes, hours: fields.hours_or_any(hours) },
     customer: first_spelling(edit @customers, words[5..].join(" ")),
   })
+
+  @owed_places.push(place)
 }
 
 fn Parser.add_line(edit self, line: Str, place: Place) {
@@ -158,7 +162,7 @@ fn Parser.add_line(edit self, line: Str, place: Place) {
       @add_offer(name, price, :package(fields.length(length)), words.get(3))
     }
     (:date, [word]) => @today = :known(fields.date(word))
-    (:owed, _) => @add_owed(words)
+    (:owed, _) => @add_owed(words, place)
     (:hourly | :package | :date, _) => fail bad_line("expected: {keyword.form}")
     (:shift | :paid | :timer | :outage, _) => match @today {
       :known(day) => @add_event(keyword, words, day, place)
@@ -197,6 +201,28 @@ fn Parser.find_overlaps(edit self, sources: [Source]) {
   }
 }
 
+// An owed line sums up earlier files, so it can't be read with them, or with another such summary.
+fn Parser.find_time_brought_twice(edit self, sources: [Source]) {
+  first = @owed_places.first() else return
+  var timer_ends = Map<(Resource, Int), Place>()
+  for booking in @bookings {
+    timer_ends[(booking.resource, booking.span.until)] = booking.place
+  }
+
+  for i, line in @book.owed_lines {
+    place = @owed_places[i]
+    reason = if timer_ends.get((:seat(line.seat), line.at)) is some(timer) {
+      "the timer at {timer.text(sources)} ends then"
+    } else if place.file != first.file {
+      "{sources[first.file].name} has owed lines too"
+    } else {
+      continue
+    }
+
+    @mistakes.push((place, "this time may be counted twice, since {reason}"))
+  }
+}
+
 fn Place.text(self, sources: [Source]) -> Text { "{sources[@file].name}:{@line}" }
 
 pub fn read_book(sources: [Source]) -> Book {
@@ -213,6 +239,7 @@ pub fn read_book(sources: [Source]) -> Book {
 
   parser.look_up_named_offers()
   parser.find_overlaps(sources)
+  parser.find_time_brought_twice(sources)
   if not parser.mistakes.is_empty() {
     parser.mistakes.sort_by(((place, _)) => (place.file, place.line))
     fail Mistakes {

@@ -174,3 +174,36 @@ test "refuses owed lines whose total would overflow" {
   line = "owed 2027-01-08 2:00 A 1000000000000000h any Jun"
   expect mistakes_in("{line}\n{line}") == ["f:4: that's more time than can be added up"]
 }
+
+test "refuses an owed line if a timer on its seat ends at its time, whoever's it is" {
+  owed = "owed 1970-01-02 2:00 pc1 4h any Jun"
+  expect mistakes_in("{owed}\ntimer 22:00-2:00 PC1 {each("Jun", "Mia", "")}")
+    == ["f:3: this time may be counted twice, since the timer at f:4 ends then"]
+
+  other = each(
+    "timer 22:00-2:01 PC1 Jun",
+    "timer 22:00-2:00 PC2 Jun",
+    "timer 1:00-2:00 PC1 Jun",
+    "date 1970-01-02\ntimer 2:00-3:00 PC1 Jun",
+    "outage 22:00-2:00",
+  )
+
+  expect mistakes_in("{owed}\n{other}").is_empty()
+}
+
+test "only one file can have owed lines" {
+  owed = "owed 2027-01-08 2:00 A 4h any Jun\nowed 2027-01-08 3:00 B 1h any Mia"
+  sources = [
+    Source { name: "a", text: "hourly Regular 20\n# owed 2027-01-07 2:00 A 4h any" },
+    Source { name: "b", text: owed },
+    Source { name: "c", text: owed },
+  ]
+
+  expect read_book(sources[..2]).owed_lines.size == 2
+  expect read_book(sources) fails Mistakes {
+    messages: [
+      "c:1: this time may be counted twice, since b has owed lines too",
+      "c:2: this time may be counted twice, since b has owed lines too",
+    ],
+  }
+}
