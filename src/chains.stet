@@ -3,8 +3,10 @@
 import ./book { Session, close_enough }
 import ./breaks { split_at_breaks }
 import ./clock { Minute, Span }
+import ./customers
 import ./settled {
-  all_ignore_cuts, are_settled, is_settled, times_paid, times_seated, total_owed, total_unpaid,
+  all_ignore_cuts, are_settled, is_settled, lines_of, times_paid, times_seated, total_owed,
+  total_unpaid,
 }
 import ./visit { Evidence, Visit }
 
@@ -283,7 +285,6 @@ fn join_top_ups(evidence: Evidence, take visits: List<Visit>) -> List<Visit> {
   joined
 }
 
-// A customer's name joins all the sessions that have it, however far apart, and no others.
 fn named_visits(evidence: Evidence, gap: Int) -> List<Visit> {
   claim are_settled(result, evidence)
   claim every session: Size {
@@ -293,21 +294,12 @@ fn named_visits(evidence: Evidence, gap: Int) -> List<Visit> {
 
   // Each side of a break is read as `settle` reads it alone, and so ignores the cuts within it.
   claim every found in result {
-    found == evidence.settle_sides(split_at_breaks(evidence.book, found.sessions, gap))
+    found
+      == evidence.settle_sides(split_at_breaks(evidence.book, found.sessions, gap), lines_of(found))
   }
 
-  var by_customer = Map<Text, List<Size>>()
-  for at, session in evidence.book.sessions {
-    invariant every other: Size {
-      by_customer.values().sum(sessions => sessions.count_of(other))
-        == Int(other < at and evidence.book.sessions[other].customer is not none)
-    }
-
-    if session.customer is some(name) { by_customer.get_or_insert(name, []).push(at) }
-  }
-
-  by_customer.values().map(sessions => {
-    evidence.settle_sides(split_at_breaks(evidence.book, sessions, gap))
+  customers.named_records(evidence.book).map(records => {
+    evidence.settle_sides(split_at_breaks(evidence.book, records.sessions, gap), records.owed_lines)
   })
 }
 

@@ -64,3 +64,56 @@ test "a reader that goes away ends the tool with 141" with scenarios {
     expect process.wait_for_exit(1m) == 141
   })
 }
+
+test "a customer's owed lines add up, and are spent with what they buy" with scenarios {
+  day = """
+    date 2027-01-08
+    owed 2027-01-06 12:00 PC5 10m any Jun
+    owed 2027-01-07 06:00 PC4 20m any JUN
+    owed 2027-01-07 06:00 PC4 25m 22:00-06:00 Jun
+    owed 2027-01-07 18:00 #3 30m any Mia  # from a slip
+    paid 10:00 PC2 50
+    timer 10:00-13:00 PC2 mia
+    paid 14:00 PC1 20
+    timer 14:00-16:10 PC1 Jun
+    outage 15:00-15:20
+    """
+  stdout = """
+    VISITS
+      Visit  When                    Seat  What
+      1 Jun  2027-01-06 12:00        PC5   brought 10m
+             2027-01-07 06:00        PC4   brought 20m
+             2027-01-07 06:00        PC4   brought 25m, 22:00-06:00 only
+             2027-01-08 14:00        PC1   paid 20.00 for Regular 1h
+             2027-01-08 14:00-16:10  PC1   used 1h50m, not counting 20m without power
+                                           = 20m unpaid, 25m owed
+      2 Mia  2027-01-07 18:00        #3    brought 30m
+             2027-01-08 10:00        PC2   paid 50.00 for Promo 3h (or Regular 2h30m)
+             2027-01-08 10:00-13:00  PC2   used 3h
+                                           = 30m owed
+
+    UNPAID USE
+      Visit  When                    Seat  Time  Worth
+      1 Jun  2027-01-08 15:50-16:10  PC1    20m   6.67
+      Total                                 20m   6.67
+
+    TIME STILL OWED
+      Visit  Last seen         Seat  Time  Valid
+      1 Jun  2027-01-08 16:10  PC1    25m  22:00-06:00 only
+      2 Mia  2027-01-08 13:00  PC2    30m  any time
+      Total                           55m
+
+    TO CHECK
+      None
+
+    CASH EXPECTED
+      Shift              Attendant  Payments   Cash  Unpaid use
+      Outside any shift                    2  70.00         20m
+      Total                                2  70.00         20m
+
+    """
+  with_tool(() => {
+    write_file("day", day)
+    expect run_command("prices day") == CommandResult { stdout }
+  })
+}

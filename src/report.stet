@@ -18,11 +18,7 @@ fn section(title: Str, headings: [Text], rows: [List<Text>], alignments: [Align]
 
 // A visit's number, and its customer's name if there is one.
 fn visit_label(book: Book, found: Visit, index: Int) -> Text {
-  if found.sessions.first() is some(first) and book.sessions[first].customer is some(name) {
-    return "{index + 1} {name}"
-  }
-
-  "{index + 1}"
+  if found.customer(book) is some(name) { "{index + 1} {name}" } else { "{index + 1}" }
 }
 
 fn reading_text(book: Book, reading: Reading) -> Text {
@@ -66,6 +62,13 @@ type Event { at: Minute, when: Text, seat: Str, what: Text }
 
 fn events_of(book: Book, found: Visit) -> List<Event> {
   var events = List<Event>()
+  for brought in found.brought {
+    line = book.owed_lines[brought.line]
+    limit = line.credit.hours.map(hours => ", {hours} only") else ""
+    what = "brought {length_text(line.credit.minutes)}{limit}"
+    events.push(Event { at: line.at, when: date_time_text(line.at), seat: line.seat, what })
+  }
+
   for purchase in found.purchases {
     payment = book.payments[purchase.payment]
     what = purchase_text(book, purchase)
@@ -133,19 +136,10 @@ fn unpaid_section(book: Book, visits: [Visit]) -> Text {
   section("UNPAID USE", headings, rows, [:left, :left, :left, :right, :right])
 }
 
-fn last_seen(book: Book, found: Visit) -> (Minute, Str) {
-  if found.sessions.max_by(at => book.sessions[at].span.until) is some(last) {
-    return (book.sessions[last].span.until, book.sessions[last].seat)
-  }
-
-  payment = book.payments[found.purchases[0].payment]
-  (payment.at, payment.seat)
-}
-
 fn owed_section(book: Book, visits: [Visit]) -> Text {
   var rows = List<List<Text>>()
   for index, found in visits {
-    (at, seat) = last_seen(book, found)
+    (at, seat) = found.last_seen(book)
     for hours, minutes in found.owed_by_hours() {
       valid = hours.map(limit => "{limit} only") else "any time"
       label = visit_label(book, found, index)

@@ -153,3 +153,46 @@ test "a power cut in that hour doesn't shorten their night" {
   text = report_of(book_of("{hour}; paid 22:10 A 160"))
   expect text.contains("paid 160.00 for Night 16h ") and text.contains("= 20m owed\n")
 }
+
+const night_owed = "owed 2027-01-08 2:00 PC1 4h 22:00-06:00 Jun"
+
+test "brought time pays for a later day's use, in its hours, and isn't cash" {
+  text = report_of(book_of("{night_owed}; timer 21:30-0:30 PC4 Jun"))
+  expect text.contains("1 Jun 2027-01-08 02:00 PC1 brought 4h, 22:00-06:00 only\n")
+  expect text.contains("2027-01-08 21:30-00:30 PC4 used 3h\n= 30m unpaid, 1h30m owed\n")
+  expect text.contains("1 Jun 2027-01-09 00:30 PC4 1h30m 22:00-06:00 only\nTotal 1h30m\n")
+  expect text.ends_with("Total 0 0.00 30m")
+}
+
+test "brought time makes a visit of its own, and pays for nobody else" {
+  text = report_of(book_of("{night_owed}; timer 2:00-3:00 PC1 {each("Mia", "")}"))
+  expect text.contains("Jun 2027-01-08 02:00 PC1 brought 4h, 22:00-06:00 only\n= 4h owed\n")
+  expect text.contains("Jun 2027-01-08 02:00 PC1 4h 22:00-06:00 only\nTotal 4h\n")
+  expect text.contains("used 1h\n= 1h unpaid\n") and text.contains("TO CHECK\nNone\n")
+}
+
+test "brought time comes before the payments and timers of its minute" {
+  text =
+    report_of(book_of("timer 9:00-10:00 A Jun; paid 9:00 A 20; owed 2027-01-08 9:00 B 5m any Jun"))
+  expect text.contains("""
+    1 Jun 2027-01-08 09:00 B brought 5m
+    2027-01-08 09:00 A paid 20.00 for Regular 1h
+    2027-01-08 09:00-10:00 A used 1h
+    = 5m owed
+    """)
+}
+
+test "an owed line after the last timer is where the customer was last seen" {
+  text = report_of(book_of("timer 9:00-9:20 A Jun; owed 2027-01-08 12:00 B 1h any Jun"))
+  expect text.contains("1 Jun 2027-01-08 12:00 B 40m any time\nTotal 40m\n")
+}
+
+test "brought time doesn't make another price add up, or delay a night package" {
+  hour = "owed 2027-01-07 12:00 B 1h any Jun"
+  promo = report_of(book_of("{hour}; paid 9:00 A 50; timer 9:00-12:30 A Jun"))
+  expect promo.contains("paid 50.00 for Promo 3h (or") and promo.contains("= 30m owed\n")
+
+  night = report_of(book_of("{hour}; paid 23:00 A 80 Night; timer 22:00-6:00 A Jun"))
+  expect night.contains("paid 80.00 for Night 8h\n")
+    and night.contains(" A 1h any time\nTotal 1h\n")
+}

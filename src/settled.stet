@@ -17,7 +17,20 @@ pub spec fn left_of(purchases: [Purchase]) -> [Size] {
   purchases.flat_map(purchase => purchase.left)
 }
 
-pub spec fn total_owed(visit: Visit) -> Int { visit.purchases.sum(purchase => purchase.left.sum()) }
+// The same, with what was brought before it.
+pub spec fn all_credits(visit: Visit) -> [Credit] {
+  visit.brought.map(each => each.credit) + credits_of(visit.purchases)
+}
+
+pub spec fn all_left(visit: Visit) -> [Size] {
+  visit.brought.map(each => each.left) + left_of(visit.purchases)
+}
+
+pub spec fn lines_of(visit: Visit) -> [Size] { visit.brought.map(each => each.line) }
+
+pub spec fn total_owed(visit: Visit) -> Int {
+  visit.brought.sum(each => each.left) + visit.purchases.sum(purchase => purchase.left.sum())
+}
 
 pub spec fn total_unpaid(visit: Visit) -> Int {
   visit.unpaid.sum(use => use.span.until - use.span.from)
@@ -98,16 +111,23 @@ pub spec fn is_shared_out(purchases: [Purchase]) -> Bool {
     and every c in 0..credits.size { left[c] <= credits[c].minutes }
 }
 
-// The time that was bought and isn't owed is the time that was used and isn't unpaid.
+// The time that was brought is just what the owed lines give, and no more than that is left.
+pub spec fn is_fairly_brought(visit: Visit, book: Book) -> Bool {
+  every each in visit.brought {
+    book.owed_lines.get(each.line)?.credit == each.credit and each.left <= each.credit.minutes
+  }
+}
+
+// The time that was brought or bought and isn't left is the time that was used and isn't unpaid.
 pub spec fn adds_up(visit: Visit, book: Book) -> Bool {
-  credits_of(visit.purchases).sum(credit => credit.minutes) - total_owed(visit)
+  all_credits(visit).sum(credit => credit.minutes) - total_owed(visit)
     == visit.sessions.sum(session => used(book, session)) - total_unpaid(visit)
 }
 
 // No more of the time that has hours is spent than was used in those hours.
 pub spec fn keeps_hours(visit: Visit, book: Book) -> Bool {
   every hours: Hours {
-    spent_of(hours, credits_of(visit.purchases), left_of(visit.purchases))
+    spent_of(hours, all_credits(visit), all_left(visit))
       <= visit.sessions.sum(session => used_in(hours, book, session))
   }
 }
@@ -122,8 +142,8 @@ pub spec fn has_only_real_unpaid(visit: Visit, book: Book) -> Bool {
 
 // No credit that's left could have paid for an unpaid minute.
 pub spec fn leaves_nothing_payable(visit: Visit) -> Bool {
-  credits = credits_of(visit.purchases)
-  left = left_of(visit.purchases)
+  credits = all_credits(visit)
+  left = all_left(visit)
   every session: Size, at: Minute {
     if times_unpaid(visit.unpaid, session, at) > 0 {
       every c, credit in credits {
@@ -136,6 +156,7 @@ pub spec fn leaves_nothing_payable(visit: Visit) -> Bool {
 pub spec fn is_settled(visit: Visit, book: Book) -> Bool {
   every purchase in visit.purchases { is_fairly_sold(purchase, book) }
     and is_shared_out(visit.purchases)
+    and is_fairly_brought(visit, book)
     and adds_up(visit, book)
     and keeps_hours(visit, book)
     and has_only_real_unpaid(visit, book)
@@ -179,6 +200,7 @@ pub spec fn times_paid(visits: [Visit], payment: Size) -> Int {
 
 pub spec fn is_join(joined: Visit, earlier: Visit, later: Visit) -> Bool {
   joined.sessions == earlier.sessions + later.sessions
+    and joined.brought == earlier.brought + later.brought
     and joined.purchases == earlier.purchases + later.purchases
     and joined.unpaid == earlier.unpaid + later.unpaid
 }

@@ -7,7 +7,7 @@ import ./placing { Placing }
 import ./prices { Computers, Reading }
 import ./settled {
   credits_of, has_its_payments, ignores_cuts, is_fairly_read, is_fairly_sold, is_settled, left_of,
-  placed_at, times_sold, total_bought, total_owed, total_unpaid,
+  lines_of, placed_at, times_sold, total_bought, total_owed, total_unpaid,
 }
 import ./timeline { Tally, Timeline }
 
@@ -43,8 +43,16 @@ pub data Purchase {
 
 pub data UnpaidUse { session: Size, span: Span }
 
-// Sessions and payments are positions in the book.
-pub data Visit { sessions: List<Size>, purchases: List<Purchase>, unpaid: List<UnpaidUse> }
+// The time that an owed line brought, and the minutes of it that are unused.
+pub data Brought { line: Size, credit: Credit, left: Size }
+
+// Sessions, payments and owed lines are positions in the book.
+pub data Visit {
+  sessions: List<Size>,
+  brought: List<Brought>,
+  purchases: List<Purchase>,
+  unpaid: List<UnpaidUse>,
+}
 
 pub fn Visit.unpaid_minutes(self) -> Int {
   claim result == total_unpaid(self)
@@ -55,7 +63,12 @@ pub fn Visit.unpaid_minutes(self) -> Int {
 pub fn Visit.owed_minutes(self) -> Int {
   claim result == total_owed(self)
 
-  @purchases.sum(purchase => purchase.left.sum())
+  @brought.sum(each => each.left) + @purchases.sum(purchase => purchase.left.sum())
+}
+
+// What's left of the brought time that has these hours.
+pub spec fn brought_left_for(hours: Hours?, brought: [Brought]) -> Int {
+  brought.sum(each => if each.credit.hours == hours { each.left } else { 0 })
 }
 
 // What's left of those of a purchase's first `count` parts that have these hours.
@@ -73,20 +86,27 @@ pub spec fn left_for(hours: Hours?, purchase: Purchase, count: Int) -> Int {
 pub fn Visit.owed_by_hours(self) -> Map<Hours?, Int> {
   claim every hours: Hours? {
     (result.get(hours) else 0)
-      == @purchases.sum(purchase => left_for(hours, purchase, purchase.reading.parts.size))
+      == brought_left_for(hours, @brought)
+        + @purchases.sum(purchase => left_for(hours, purchase, purchase.reading.parts.size))
   }
 
   claim if settled.is_shared_out(@purchases) { result.values().sum() == total_owed(self) }
 
   var owed = Map<Hours?, Int>()
+  for each in @brought {
+    if each.left > 0 { owed.get_or_insert(each.credit.hours, 0) += each.left }
+  }
+
   for done, purchase in @purchases {
     invariant every hours: Hours? {
       (owed.get(hours) else 0)
-        == @purchases[..done].sum(each => left_for(hours, each, each.reading.parts.size))
+        == brought_left_for(hours, @brought)
+          + @purchases[..done].sum(each => left_for(hours, each, each.reading.parts.size))
     }
 
     invariant if settled.is_shared_out(@purchases) {
-      owed.values().sum() == @purchases[..done].sum(each => each.left.sum())
+      owed.values().sum()
+        == @brought.sum(each => each.left) + @purchases[..done].sum(each => each.left.sum())
     }
 
     spec before = owed
@@ -110,16 +130,40 @@ pub fn Visit.mismatch(self) -> Int { @unpaid_minutes() + @owed_minutes() }
 
 pub fn Visit.is_match(self) -> Bool { @mismatch() <= close_enough }
 
-// A visit with no sessions starts at its payment.
+// A visit starts at its first timer or owed line, or if it has neither, at its payment.
 pub fn Visit.start(self, book: Book) -> Minute {
-  first = @sessions.first() else return book.payments[@purchases[0].payment].at
-  book.sessions[first].span.from
+  brought = @brought.first().map(each => book.owed_lines[each.line].at)
+  first = @sessions.first() else return brought else book.payments[@purchases[0].payment].at
+  started = book.sessions[first].span.from
+  min(started, brought else started)
+}
+
+// Returns the time and the seat of the last timer's end or owed line, or else of the payment.
+pub fn Visit.last_seen(self, book: Book) -> (Minute, Str) {
+  var seen = List<(Minute, Str)>()
+  for at in @sessions {
+    seen.push((book.sessions[at].span.until, book.sessions[at].seat))
+  }
+
+  for each in @brought {
+    seen.push((book.owed_lines[each.line].at, book.owed_lines[each.line].seat))
+  }
+
+  if seen.max_by(((at, _)) => at) is some(last) { return last }
+  payment = book.payments[@purchases[0].payment]
+  (payment.at, payment.seat)
+}
+
+pub fn Visit.customer(self, book: Book) -> Str? {
+  if @brought.first() is some(first) { return book.owed_lines[first.line].customer }
+  book.sessions[try @sessions.first()].customer
 }
 
 pub fn Visit.append(edit self, later: Visit) {
   claim settled.is_join(self, old self, later)
 
   @sessions.extend(later.sessions)
+  @brought.extend(later.brought)
   @purchases.extend(later.purchases)
   @unpaid.extend(later.unpaid)
 }
@@ -408,21 +452,33 @@ fn share_out(edit purchases: List<Purchase>, left: [Size]) {
   }
 }
 
-// Spends what was bought on the sessions.
-fn spend(book: Book, sessions: [Size], take purchases: List<Purchase>) -> Visit {
+// Spends what was brought and bought on the sessions.
+fn spend(
+  book: Book,
+  sessions: [Size],
+  owed_lines: [Size],
+  take purchases: List<Purchase>,
+) -> Visit {
   proved require every purchase in purchases { is_fairly_sold(purchase, book) }
   claim is_settled(result, book)
   claim result.sessions == sessions and result.purchases.size == (old purchases).size
+  claim lines_of(result) == owed_lines
   claim every i, purchase in result.purchases {
     purchase == Purchase { ..(old purchases)[i], left: purchase.left }
   }
 
   timers = sessions.map(session => book.sessions[session].span)
-  credits = purchases.flat_map(purchase => purchase.reading.parts.map(part => part.credit))
-  prove credits == credits_of(purchases)
+  bought = purchases.flat_map(purchase => purchase.reading.parts.map(part => part.credit))
+  prove bought == credits_of(purchases)
+  credits = owed_lines.map(line => book.owed_lines[line].credit) + bought
   spent = ledger.settle(timers, book.outages, credits)
-  share_out(edit purchases, spent.left)
-  visit = Visit { sessions: copy sessions, purchases, unpaid: unpaid_uses(spent, sessions) }
+  brought = List.filled_by(owed_lines.size, i => {
+    Brought { line: owed_lines[i], credit: credits[i], left: spent.left[i] }
+  })
+
+  share_out(edit purchases, spent.left[owed_lines.size..])
+  unpaid = unpaid_uses(spent, sessions)
+  visit = Visit { sessions: copy sessions, brought, purchases, unpaid }
 
   prove settled.is_shared_out(visit.purchases)
   proof settled.owed_is_what_is_left(visit.purchases)
@@ -522,7 +578,7 @@ fn Evidence.settle_sales(self, sessions: [Size], sales: [Sale]) -> Visit {
     })
   }
 
-  visit = spend(@book, sessions, purchases)
+  visit = spend(@book, sessions, [], purchases)
 
   visit
 }
@@ -566,8 +622,9 @@ pub fn Evidence.settle(self, sessions: [Size]) -> Visit {
 }
 
 // Settles the sides of a customer's breaks as one visit. Each side's payments are read by
-// themselves, and then all the time that they bought is shared.
-pub fn Evidence.settle_sides(self, sides: [List<Size>]) -> Visit {
+// themselves, and then all the time that they bought is shared, along with what was brought.
+pub fn Evidence.settle_sides(self, sides: [List<Size>], owed_lines: [Size]) -> Visit {
+  claim lines_of(result) == owed_lines
   claim is_settled(result, @book) and result.sessions == sides.flat_map(side => side)
   claim has_its_payments(result, @placing)
 
@@ -578,8 +635,8 @@ pub fn Evidence.settle_sides(self, sides: [List<Size>]) -> Visit {
     }
   }
 
-  // Spending is the slow part of a long visit, so it's only done again if there's a break.
-  if sides is [only] { return @settle(only) }
+  // Spending is the slow part of a long visit, so it's only done again if it could differ.
+  if sides is [only] and owed_lines.is_empty() { return @settle(only) }
 
   var sessions = List<Size>(), purchases = List<Purchase>()
   for i, side in sides {
@@ -600,7 +657,7 @@ pub fn Evidence.settle_sides(self, sides: [List<Size>]) -> Visit {
 
   purchases.sort_by(purchase => purchase.payment)
   spec sorted = purchases
-  visit = spend(@book, sessions, purchases)
+  visit = spend(@book, sessions, owed_lines, purchases)
 
   // Spending changes only what's left of each purchase.
   prove every sold: Size {
