@@ -21,6 +21,8 @@ pub type Shifts = List<Shift>
 
 pub type Outages = List<Span> where every i in 1..it.size { it[i - 1].until <= it[i].from }
 
+pub type Days = Int where 1 <= it <= 9999
+
 // All but the offers are in order of time, and no two sessions on one seat overlap.
 pub data Book {
   offers: List<Offer> = [],
@@ -29,6 +31,12 @@ pub data Book {
   owed_lines: List<OwedLine> = [],
   shifts: Shifts = [],
   outages: Outages = [],
+  keep: Days? = none,  // With none, time is kept for ever.
+}
+
+// Whether a customer who was last seen on one day has lost their time by another.
+pub fn Book.is_past_keeping(self, last_seen: Int, today: Int) -> Bool {
+  @keep is some(days) and today - last_seen > days
 }
 
 // Reads a clock that stops during power cuts. Waits are measured on it, so that a power cut doesn't

@@ -107,6 +107,9 @@ pub fn on_date(date: time.Date, minutes: Int) -> Minute {
   date.day_number() * minutes_per_day + minutes
 }
 
+// Returns the date, as days since the start of 1970.
+pub fn day_of(at: Minute) -> Int { at.floor_div(minutes_per_day) }
+
 // As in "09:05".
 pub fn time_text(at: Int) -> Text {
   now = at.floor_mod(minutes_per_day)
@@ -115,7 +118,7 @@ pub fn time_text(at: Int) -> Text {
 
 // As in "2027-01-08 09:05".
 pub fn date_time_text(at: Minute) -> Text {
-  "{time.Date.from_day_number(at.floor_div(minutes_per_day))} {time_text(at)}"
+  "{time.Date.from_day_number(day_of(at))} {time_text(at)}"
 }
 
 // As in "45m", "2h" or "2h05m".

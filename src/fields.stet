@@ -1,5 +1,6 @@
 // Reads the words that make up a line of input.
 import time
+import ./book { Days }
 import ./clock { Hours, Span, TimeOfDay, minutes_per_day }
 import ./prices { Amount, Length, Money }
 
@@ -17,6 +18,11 @@ pub fn date(word: Str) -> time.Date {
   day = any_date(word)
   if day.plus_days(1) is none { fail bad_line("{word} is too far in the future") }
   day
+}
+
+pub fn days(word: Str) -> Days {
+  if word.parse_digits(10) is some(number) and Days.of(number) is some(count) { return count }
+  fail bad_line("'{word}' isn't a number of days from 1 to 9999")
 }
 
 fn parse_time(word: Str) -> TimeOfDay? {

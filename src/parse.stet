@@ -21,6 +21,7 @@ table Keyword | form: Str {
   timer       | "timer FROM-UNTIL SEAT [CUSTOMER]"
   outage      | "outage FROM-UNTIL"
   owed        | "owed YYYY-MM-DD TIME SEAT LENGTH FROM-UNTIL|any CUSTOMER"
+  keep        | "keep DAYS"
 }
 
 // `file` is a position among the sources.
@@ -163,7 +164,11 @@ fn Parser.add_line(edit self, line: Str, place: Place) {
     }
     (:date, [word]) => @today = :known(fields.date(word))
     (:owed, _) => @add_owed(words, place)
-    (:hourly | :package | :date, _) => fail bad_line("expected: {keyword.form}")
+    (:keep, [word]) => {
+      if @book.keep is not none { fail bad_line("there's already a keep line") }
+      @book.keep = fields.days(word)
+    }
+    (:hourly | :package | :date | :keep, _) => fail bad_line("expected: {keyword.form}")
     (:shift | :paid | :timer | :outage, _) => match @today {
       :known(day) => @add_event(keyword, words, day, place)
       :unreadable => {}

@@ -57,6 +57,7 @@ test "a comment at the end of a line changes nothing, whatever it says" (number:
     "timer 9:00-10:00 PC1 Jun",
     "outage 9:00-10:00",
     "owed 2027-01-07 9:00 #3 1h any Jun",
+    "keep 30",
     "",
   )
 
@@ -68,7 +69,7 @@ test "a comment at the end of a line changes nothing, whatever it says" (number:
 test "lists every mistake, in order of line" {
   expect mistakes_in("paid 9:00 PC1 20 Gold\npayed 9:00 PC1 20\npaid 9:00 20\ntimer 9-10 PC1") == [
     "f:3: the price list has no 'Gold'",
-    "f:4: 'payed' isn't one of hourly, package, date, shift, paid, timer, outage, owed",
+    "f:4: 'payed' isn't one of hourly, package, date, shift, paid, timer, outage, owed, keep",
     "f:5: expected: paid TIME SEAT AMOUNT [RATE-OR-PACKAGE]",
     "f:6: '9' isn't a time from 0:00 to 23:59",
   ]
@@ -206,4 +207,14 @@ test "only one file can have owed lines" {
       "c:2: this time may be counted twice, since b has owed lines too",
     ],
   }
+}
+
+test "there can be one keep line, of 1 to 9999 days, which needs no date" {
+  days = each(1, 30, 9999)
+  expect read_text("keep {days}\nhourly Regular 20").keep == days
+  expect mistakes_in("keep {days}\nKeep {days}") == ["f:4: there's already a keep line"]
+  expect mistakes_in(each("keep", "keep 30 days")) == ["f:3: expected: keep DAYS"]
+
+  word = each("0", "10000", "-1", "1.5", "30d")
+  expect mistakes_in("keep {word}") == ["f:3: '{word}' isn't a number of days from 1 to 9999"]
 }

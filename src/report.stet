@@ -3,6 +3,7 @@ import unicode { Align }
 import ./book { Book, Session }
 import ./clock { Minute, date_time_text, length_text }
 import ./doubts { Doubt }
+import ./lapse { Standing }
 import ./prices { Money, Reading }
 import ./shifts
 import ./visit { Purchase, Visit }
@@ -51,10 +52,13 @@ fn session_text(book: Book, session: Session, before: read Session?) -> Text {
   text
 }
 
-fn balance_text(found: Visit) -> Text {
+fn balance_text(found: Visit, standing: Standing) -> Text {
   var parts = List<Text>()
   if found.unpaid_minutes() > 0 { parts.push("{length_text(found.unpaid_minutes())} unpaid") }
-  if found.owed_minutes() > 0 { parts.push("{length_text(found.owed_minutes())} owed") }
+  if found.owed_minutes() > 0 {
+    parts.push("{length_text(found.owed_minutes())} {standing.name}")
+  }
+
   if parts.is_empty() { "= nothing unpaid or owed" } else { "= {parts.join(", ")}" }
 }
 
@@ -91,7 +95,7 @@ fn events_of(book: Book, found: Visit) -> List<Event> {
   events
 }
 
-fn visits_section(book: Book, visits: [Visit]) -> Text {
+fn visits_section(book: Book, visits: [Visit], standings: [Standing]) -> Text {
   var rows = List<List<Text>>()
   for index, found in visits {
     for i, event in events_of(book, found) {
@@ -99,7 +103,7 @@ fn visits_section(book: Book, visits: [Visit]) -> Text {
       rows.push([label, event.when, event.seat, event.what])
     }
 
-    rows.push(["", "", "", balance_text(found)])
+    rows.push(["", "", "", balance_text(found, standings[index])])
   }
 
   section("VISITS", ["Visit", "When", "Seat", "What"], rows)
@@ -136,9 +140,17 @@ fn unpaid_section(book: Book, visits: [Visit]) -> Text {
   section("UNPAID USE", headings, rows, [:left, :left, :left, :right, :right])
 }
 
-fn owed_section(book: Book, visits: [Visit]) -> Text {
-  var rows = List<List<Text>>()
+// Lists what's left of the visits that have this standing.
+fn time_left_section(
+  book: Book,
+  visits: [Visit],
+  standings: [Standing],
+  standing: Standing,
+) -> Text {
+  var rows = List<List<Text>>(), total = 0
   for index, found in visits {
+    if standings[index] != standing { continue }
+    total += found.owed_minutes()
     (at, seat) = found.last_seen(book)
     for hours, minutes in found.owed_by_hours() {
       valid = hours.map(limit => "{limit} only") else "any time"
@@ -147,12 +159,15 @@ fn owed_section(book: Book, visits: [Visit]) -> Text {
     }
   }
 
-  if not rows.is_empty() {
-    rows.push(["Total", "", "", length_text(visits.sum(found => found.owed_minutes()))])
-  }
+  if not rows.is_empty() { rows.push(["Total", "", "", length_text(total)]) }
 
   headings: List<Text> = ["Visit", "Last seen", "Seat", "Time", "Valid"]
-  section("TIME STILL OWED", headings, rows, [:left, :left, :left, :right])
+  title = match standing {
+    :owed => "TIME STILL OWED"
+    :lapsed => "TIME LAPSED"
+  }
+
+  section(title, headings, rows, [:left, :left, :left, :right])
 }
 
 fn payment_text(book: Book, at: Size) -> Text {
@@ -205,10 +220,15 @@ fn cash_section(book: Book, visits: [Visit], slack: Int) -> Text {
 
 // The totals come last, where they stay on the screen.
 pub fn closing_report(book: Book, visits: [Visit], slack: Int, is_brief: Bool) -> Text {
+  standings = lapse.standings(book, visits)
   var sections = List<Text>()
-  if not is_brief { sections.push(visits_section(book, visits)) }
+  if not is_brief { sections.push(visits_section(book, visits, standings)) }
   sections.push(unpaid_section(book, visits))
-  sections.push(owed_section(book, visits))
+  sections.push(time_left_section(book, visits, standings, :owed))
+  if book.keep is not none {
+    sections.push(time_left_section(book, visits, standings, :lapsed))
+  }
+
   sections.push(doubts_section(book, visits, slack))
   sections.push(cash_section(book, visits, slack))
   sections.join("\n")

@@ -185,6 +185,9 @@ test "brought time comes before the payments and timers of its minute" {
 test "an owed line after the last timer is where the customer was last seen" {
   text = report_of(book_of("timer 9:00-9:20 A Jun; owed 2027-01-08 12:00 B 1h any Jun"))
   expect text.contains("1 Jun 2027-01-08 12:00 B 40m any time\nTotal 40m\n")
+
+  tie = report_of(book_of("timer 9:00-9:20 A Jun; owed 2027-01-08 9:20 B 1h any Jun"))
+  expect tie.contains("1 Jun 2027-01-08 09:20 A 40m any time\nTotal 40m\n")
 }
 
 test "brought time doesn't make another price add up, or delay a night package" {
@@ -195,4 +198,40 @@ test "brought time doesn't make another price add up, or delay a night package" 
   night = report_of(book_of("{hour}; paid 23:00 A 80 Night; timer 22:00-6:00 A Jun"))
   expect night.contains("paid 80.00 for Night 8h\n")
     and night.contains(" A 1h any time\nTotal 1h\n")
+}
+
+const half_left = "paid 9:00 A 20; timer 9:00-9:30 A"
+
+test "time lapses once a timer ends, a payment is noted or an owed line falls past its keeping" {
+  later = each(
+    "date 2027-01-10; timer 23:00-24:00 B",
+    "date 2027-01-11; paid 0:00 B 5",
+    "owed 2027-01-11 0:00 B 5m any Mia",
+  )
+
+  text = report_of(book_of("keep 2; {half_left}; {later}"))
+  expect text.contains("used 30m\n= 30m lapsed\n")
+  expect text.contains("""
+    TIME LAPSED
+    Visit Last seen Seat Time Valid
+    1 2027-01-08 09:30 A 30m any time
+    Total 30m
+
+    TO CHECK
+    """)
+  expect text.count("09:30 A 30m any time") == 1
+  expect not report_of(book_of("{half_left}; {later}")).lower_ascii().contains("lapsed")
+}
+
+test "it's owed to the end of its last day, and shifts and outages don't move the closing date" {
+  later =
+    "date 2027-01-10; timer 23:00-23:59 B; date 2027-01-20; shift 8:00-9:00 Ana; outage 8:00-9:00"
+  text = report_of(book_of("keep 2; {half_left}; {later}"))
+  expect text.contains("1 2027-01-08 09:30 A 30m any time\nTotal 30m\n\nTIME LAPSED\nNone\n")
+}
+
+test "only time that's left lapses" {
+  old_visits = "paid 9:00 A 20; timer 9:00-10:00 A; paid 21:30 B 80 Night; timer 21:30-23:00 B"
+  text = report_of(book_of("keep 1; {old_visits}; date 2027-01-10; paid 9:00 C 5"))
+  expect text.contains("= nothing unpaid or owed\n") and text.contains("= 30m unpaid, 7h lapsed\n")
 }

@@ -60,6 +60,7 @@ pub fn Visit.unpaid_minutes(self) -> Int {
   @unpaid.sum(use => use.span.size())
 }
 
+// Returns the minutes that are left. Whether they've lapsed is only decided at closing.
 pub fn Visit.owed_minutes(self) -> Int {
   claim result == total_owed(self)
 
