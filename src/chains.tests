@@ -164,3 +164,19 @@ test "a named session is never chained by a guess" {
   expect chained("{half_used}; timer 9:32-10:02 B Mia") == "A+30 B-30"
   expect chained("{half_used}; timer 9:32-9:50 B; timer 9:33-10:03 C Mia") == "A>B+12 C-30"
 }
+
+test "a named customer's days away run from their last timer's end to their next one's start" {
+  next = "keep 1; date 2027-01-10; timer 23:50-0:10 C Jun"
+  expect chained("paid 23:00 A 40; timer 23:00-23:59 A Jun; {next}") == "A+61 C-20"
+  expect chained("paid 23:00 A 40; timer 23:00-24:00 A Jun; {next}") == "A>C+40"
+
+  // The timer that ends last needn't be the one that starts last.
+  expect chained("paid 23:00 A 40; timer 23:00-24:00 A Jun; timer 23:10-23:20 B Jun; {next}")
+    == "A>B>C+30"
+}
+
+test "an owed line counts as being seen, and a power cut doesn't stop the days" {
+  visits = "keep 1; paid 9:00 A 20; timer 9:00-9:30 A Jun; date 2027-01-10; timer 9:00-9:30 B Jun"
+  expect chained("{visits}; owed 2027-01-09 12:00 C 5m any Jun") == "A>B+5"
+  expect chained("{visits}; date 2027-01-09; outage 0:00-24:00") == "A+30 B-30"
+}

@@ -117,3 +117,122 @@ test "a customer's owed lines add up, and are spent with what they buy" with sce
     expect run_command("prices day") == CommandResult { stdout }
   })
 }
+
+test "brought time that's too old lapses, and doesn't pay for its customer's new visit"
+    with scenarios {
+  carry = """
+    owed 2026-12-08 06:00 PC4 25m 22:00-06:00 Ivy
+    owed 2026-12-08 23:59 PC2 1h any Mia
+    owed 2026-12-09 00:00 PC3 45m any Leo
+    owed 2026-12-09 08:00 PC1 2h any Jun
+    """
+  stdout = """
+    VISITS
+      Visit  When                    Seat  What
+      1 Ivy  2026-12-08 06:00        PC4   brought 25m, 22:00-06:00 only
+                                           = 25m lapsed
+      2 Mia  2026-12-08 23:59        PC2   brought 1h
+                                           = 1h lapsed
+      3 Leo  2026-12-09 00:00        PC3   brought 45m
+                                           = 45m owed
+      4 Jun  2026-12-09 08:00        PC1   brought 2h
+             2027-01-08 20:00-21:30  PC1   used 1h30m
+                                           = 30m owed
+      5 Mia  2027-01-08 09:00-09:30  PC2   used 30m
+                                           = 30m unpaid
+
+    UNPAID USE
+      Visit  When                    Seat  Time  Worth
+      5 Mia  2027-01-08 09:00-09:30  PC2    30m  10.00
+      Total                                 30m  10.00
+
+    TIME STILL OWED
+      Visit  Last seen         Seat   Time  Valid
+      3 Leo  2026-12-09 00:00  PC3     45m  any time
+      4 Jun  2027-01-08 21:30  PC1     30m  any time
+      Total                          1h15m
+
+    TIME LAPSED
+      Visit  Last seen         Seat   Time  Valid
+      1 Ivy  2026-12-08 06:00  PC4     25m  22:00-06:00 only
+      2 Mia  2026-12-08 23:59  PC2      1h  any time
+      Total                          1h25m
+
+    TO CHECK
+      None
+
+    CASH EXPECTED
+      Shift              Attendant  Payments  Cash  Unpaid use
+      Outside any shift                    0  0.00         30m
+      Total                                0  0.00         30m
+
+    """
+  with_tool(() => {
+    write_file("prices", "{price_list}keep 30\n")
+    write_file("carry", carry)
+    write_file("day", "date 2027-01-08\ntimer 09:00-09:30 PC2 Mia\ntimer 20:00-21:30 PC1 Jun\n")
+    expect run_command("prices carry day") == CommandResult { stdout }
+  })
+}
+
+test "a new visit's payment doesn't settle the old one's unpaid use" with scenarios {
+  days = """
+    date 2027-01-08
+    paid 10:00 PC1 40
+    timer 10:00-11:00 PC1 Jun
+    paid 12:00 PC3 20
+    timer 12:00-12:40 PC3
+    timer 14:00-14:30 PC2 Mia
+    date 2027-01-10
+    timer 18:00-18:20 PC1 Jun
+    date 2027-01-11
+    paid 09:00 PC2 20
+    timer 09:00-09:30 PC2 Mia
+    """
+  stdout = """
+    VISITS
+      Visit  When                    Seat  What
+      1 Jun  2027-01-08 10:00        PC1   paid 40.00 for Regular 2h
+             2027-01-08 10:00-11:00  PC1   used 1h
+             2027-01-10 18:00-18:20  PC1   used 20m
+                                           = 40m owed
+      2      2027-01-08 12:00        PC3   paid 20.00 for Regular 1h
+             2027-01-08 12:00-12:40  PC3   used 40m
+                                           = 20m lapsed
+      3 Mia  2027-01-08 14:00-14:30  PC2   used 30m
+                                           = 30m unpaid
+      4 Mia  2027-01-11 09:00        PC2   paid 20.00 for Regular 1h
+             2027-01-11 09:00-09:30  PC2   used 30m
+                                           = 30m owed
+
+    UNPAID USE
+      Visit  When                    Seat  Time  Worth
+      3 Mia  2027-01-08 14:00-14:30  PC2    30m  10.00
+      Total                                 30m  10.00
+
+    TIME STILL OWED
+      Visit  Last seen         Seat   Time  Valid
+      1 Jun  2027-01-10 18:20  PC1     40m  any time
+      4 Mia  2027-01-11 09:30  PC2     30m  any time
+      Total                          1h10m
+
+    TIME LAPSED
+      Visit  Last seen         Seat  Time  Valid
+      2      2027-01-08 12:40  PC3    20m  any time
+      Total                           20m
+
+    TO CHECK
+      None
+
+    CASH EXPECTED
+      Shift              Attendant  Payments   Cash  Unpaid use
+      Outside any shift                    3  80.00         30m
+      Total                                3  80.00         30m
+
+    """
+  with_tool(() => {
+    write_file("prices", "{price_list}keep 2\n")
+    write_file("days", days)
+    expect run_command("prices days") == CommandResult { stdout }
+  })
+}
