@@ -1,6 +1,6 @@
 // Decides whether what's left of a visit's time is still owed at closing.
 import ./book { Book }
-import ./clock { day_of }
+import ./clock { Hours, day_of }
 import ./visit { Visit }
 
 // The report prints these names.
@@ -22,4 +22,20 @@ pub fn standings(book: Book, visits: [Visit]) -> List<Standing> {
       closing is some(today) and book.is_past_keeping(day_of(found.last_seen(book).0), today)
     if is_too_old { Standing.lapsed } else { :owed }
   })
+}
+
+// What one visit has left for some hours, or for any time. `visit` is a position among the visits.
+pub data TimeLeft { visit: Size, hours: Hours?, minutes: Int }
+
+// Lists what's left of the visits that have this standing.
+pub fn time_left(visits: [Visit], standings: [Standing], standing: Standing) -> List<TimeLeft> {
+  var rows = List<TimeLeft>()
+  for index, found in visits {
+    if standings[index] != standing { continue }
+    for hours, minutes in found.owed_by_hours() {
+      rows.push(TimeLeft { visit: index, hours, minutes })
+    }
+  }
+
+  rows
 }

@@ -1,8 +1,10 @@
 // cafe-notebook [OPTIONS] FILE...
 //
-// Reads the named files and prints the closing report. No other module uses a port.
+// Reads the named files, prints the closing report, and may write a carry file. No other module
+// uses a port.
 import cli
 import io
+import ./carry
 import ./chains
 import ./clock { minutes_per_day }
 import ./parse { Source }
@@ -21,15 +23,18 @@ type Files = List<cli.File> where it.size > 0, "name at least one file"
 //     paid    09:05 PC1 20
 //     timer   09:07-10:07 PC1
 //     outage  14:00-14:30
+//     owed    2027-01-07 02:00 PC1 4h 22:00-06:00 Jun
+//     keep    30
 data Options {
   files: Files,
   slack: Minutes = 15,  // how far off a time in the notebook may be
   gap: Minutes = 10,    // the longest wait between two sessions of a visit
   brief: Bool,          // leave out the list of visits
+  carry: cli.File?,     // write the time that's still owed, to give with the next day's file
 }
 
 Options is cli.Cli {
-  files as "FILE", slack as "--slack MINUTES", gap as "--gap MINUTES"
+  files as "FILE", slack as "--slack MINUTES", gap as "--gap MINUTES", carry as "--carry FILE"
 }
 
 fn read_sources(files: [cli.File]) -> List<Source> {
@@ -53,6 +58,11 @@ fn repeated_file(files: [cli.File], sources: [Source]) -> Size? {
   none
 }
 
+// Whether `target` is one of the files, by any path.
+fn is_among(target: cli.File, files: [cli.File]) -> Bool {
+  files.any(file => io.is_same_file(target.path(), file.path()))
+}
+
 fn main() -> u8 {
   options = cli.read<Options>("cafe-notebook") catch e { return cli.report(e) }
   sources = read_sources(options.files) catch e { return io.report(2, "cafe-notebook: {e}") }
@@ -64,16 +74,41 @@ fn main() -> u8 {
     return io.report(2, "cafe-notebook: {options.files[at]} is named twice")
   }
 
+  // If there's no telling what the carry file is, it isn't safe to write.
+  var carry_error: io.Error? = none
+  if options.carry is some(target) {
+    is_input = is_among(target, options.files) catch e {
+      carry_error = e
+      false
+    }
+
+    if is_input {
+      return io.report(2, "cafe-notebook: --carry would replace {target}, which is being read")
+    }
+  }
+
   book = parse.read_book(sources) catch mistakes {
     for message in mistakes.messages { io.print_error(message) }
     return 1
   }
 
   visits = chains.find_visits(Evidence(book, options.slack), options.gap)
-  text = report.closing_report(book, visits, options.slack, options.brief)
-  io.with_stdout(add => add(text)) catch e {
-    return io.report(3, "cafe-notebook: the report is incomplete: {e}")
+
+  // This comes first, since a reader that stops early ends the program.
+  if options.carry is some(target) and carry_error is none {
+    io.save(target.path(), carry.carry_text(book, visits)) catch e { carry_error = e }
   }
 
-  0
+  text = report.closing_report(book, visits, options.slack, options.brief)
+  var code: u8 = 0
+  io.with_stdout(add => add(text)) catch e {
+    code = io.report(3, "cafe-notebook: the report is incomplete: {e}")
+  }
+
+  // This comes last, where it stays on the screen.
+  if carry_error is some(e) {
+    code = io.report(3, "cafe-notebook: the carry file can't be written: {e}")
+  }
+
+  code
 }

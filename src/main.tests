@@ -1,5 +1,7 @@
 // These tests run the real main on a simulated machine.
-import server/scenarios { CommandResult, run_command, start_command, write_file }
+import server/scenarios {
+  CommandResult, check_all_or_nothing, read_file, run_command, start_command, write_file,
+}
 
 const price_list: Str = embed "../sample/prices.txt"
 const friday: Str = embed "../sample/friday.txt"
@@ -234,5 +236,173 @@ test "a new visit's payment doesn't settle the old one's unpaid use" with scenar
     write_file("prices", "{price_list}keep 2\n")
     write_file("days", days)
     expect run_command("prices days") == CommandResult { stdout }
+  })
+}
+
+const cut_friday = """
+  date 2027-01-08
+  shift 16:00-07:00 Ben
+  paid 19:00 PC3 30
+  timer 19:00-19:25 PC3
+  paid 20:00 PC2 50
+  timer 20:00-22:10 PC2 Mia Cruz
+  paid 22:00 PC1 80
+  timer 22:00-02:00 PC1 Jun
+  date 2027-01-09
+  outage 02:00-07:00
+  """
+
+const cut_friday_report = """
+  VISITS
+    Visit       When                    Seat  What
+    1           2027-01-08 19:00        PC3   paid 30.00 for Regular 1h30m
+                2027-01-08 19:00-19:25  PC3   used 25m
+                                              = 1h05m owed
+    2 Mia Cruz  2027-01-08 20:00        PC2   paid 50.00 for Promo 3h (or Regular 2h30m)
+                2027-01-08 20:00-22:10  PC2   used 2h10m
+                                              = 50m owed
+    3 Jun       2027-01-08 22:00        PC1   paid 80.00 for Night 8h (or Regular 4h, or Promo 3h + Regular 1h30m)
+                2027-01-08 22:00-02:00  PC1   used 4h
+                                              = 4h owed
+
+  UNPAID USE
+    None
+
+  TIME STILL OWED
+    Visit       Last seen         Seat   Time  Valid
+    1           2027-01-08 19:25  PC3   1h05m  any time
+    2 Mia Cruz  2027-01-08 22:10  PC2     50m  any time
+    3 Jun       2027-01-09 02:00  PC1      4h  22:00-06:00 only
+    Total                               5h55m
+
+  TO CHECK
+    None
+
+  CASH EXPECTED
+    Shift                   Attendant  Payments    Cash  Unpaid use
+    2027-01-08 16:00-07:00  Ben               3  160.00          0m
+    Total                                     3  160.00          0m
+
+  """
+
+const after_friday = """
+  # owed 2027-01-08 19:25 PC3 1h05m any
+  owed 2027-01-08 22:10 PC2 50m any Mia Cruz
+  owed 2027-01-09 02:00 PC1 4h 22:00-06:00 Jun
+
+  """
+
+const saturday = """
+  date 2027-01-09
+  shift 08:00-01:00 Ana
+  paid 15:00 PC3 20
+  timer 15:00-16:00 PC3
+  timer 21:30-00:30 PC4 Jun
+  """
+
+const saturday_report = """
+  VISITS
+    Visit       When                    Seat  What
+    1 Mia Cruz  2027-01-08 22:10        PC2   brought 50m
+                                              = 50m owed
+    2 Jun       2027-01-09 02:00        PC1   brought 4h, 22:00-06:00 only
+                2027-01-09 21:30-00:30  PC4   used 3h
+                                              = 30m unpaid, 1h30m owed
+    3           2027-01-09 15:00        PC3   paid 20.00 for Regular 1h
+                2027-01-09 15:00-16:00  PC3   used 1h
+                                              = nothing unpaid or owed
+
+  UNPAID USE
+    Visit  When                    Seat  Time  Worth
+    2 Jun  2027-01-09 21:30-22:00  PC4    30m  10.00
+    Total                                 30m  10.00
+
+  TIME STILL OWED
+    Visit       Last seen         Seat   Time  Valid
+    1 Mia Cruz  2027-01-08 22:10  PC2     50m  any time
+    2 Jun       2027-01-10 00:30  PC4   1h30m  22:00-06:00 only
+    Total                               2h20m
+
+  TO CHECK
+    None
+
+  CASH EXPECTED
+    Shift                   Attendant  Payments   Cash  Unpaid use
+    2027-01-09 08:00-01:00  Ana               1  20.00         30m
+    Total                                     1  20.00         30m
+
+  """
+
+const after_saturday_report = """
+  UNPAID USE
+    None
+
+  TIME STILL OWED
+    Visit       Last seen         Seat   Time  Valid
+    1 Mia Cruz  2027-01-08 22:10  PC2     50m  any time
+    2 Jun       2027-01-10 00:30  PC4   1h30m  22:00-06:00 only
+    Total                               2h20m
+
+  TO CHECK
+    None
+
+  CASH EXPECTED
+    Shift  Attendant  Payments  Cash  Unpaid use
+    Total                    0  0.00          0m
+
+  """
+
+test "--carry takes owed time from one closing to the next" with scenarios {
+  with_tool(() => {
+    write_file("friday", cut_friday)
+    expect run_command("--carry after-friday prices friday")
+      == CommandResult { stdout: cut_friday_report }
+    expect read_file("after-friday") == after_friday
+
+    write_file("saturday", saturday)
+    expect run_command("--carry after-saturday prices after-friday saturday")
+      == CommandResult { stdout: saturday_report }
+    expect run_command("--brief prices after-saturday")
+      == CommandResult { stdout: after_saturday_report }
+  })
+}
+
+test "--carry won't replace a file that's being read" with scenarios {
+  with_tool(() => {
+    write_file("carry", after_friday)
+    result = run_command("--carry {each("carry", "./carry")} prices carry")
+    expect result.exit_code == 2 and result.stdout == ""
+    expect result.stderr.contains("carry, which is being read")
+    expect read_file("carry") == after_friday
+  })
+}
+
+test "--carry leaves its file alone if the files have a mistake" with scenarios {
+  with_tool(() => {
+    write_file("friday", cut_friday)
+    write_file("carry", after_friday)
+    write_file("next", "as it was")
+    stderr = """
+      carry:2: this time may be counted twice, since the timer at friday:6 ends then
+      carry:3: this time may be counted twice, since the timer at friday:8 ends then
+
+      """
+    expect run_command("--carry next prices friday carry") == CommandResult { exit_code: 1, stderr }
+    expect read_file("next") == "as it was"
+  })
+}
+
+test "a carry file that can't be written exits with 3, after the report" with scenarios {
+  with_tool(() => {
+    result = run_command("--carry {each("missing/carry", "day/carry")} prices day")
+    expect result.exit_code == 3 and result.stdout == friday_report
+    expect result.stderr.starts_with("cafe-notebook: the carry file can't be written: ")
+  })
+}
+
+test "the carry file is replaced whole or not at all, whatever fails" with scenarios {
+  with_tool(() => {
+    write_file("carry", after_friday)
+    check_all_or_nothing("--carry carry prices day")
   })
 }

@@ -3,7 +3,7 @@ import unicode { Align }
 import ./book { Book, Session }
 import ./clock { Minute, date_time_text, length_text }
 import ./doubts { Doubt }
-import ./lapse { Standing }
+import ./lapse { Standing, TimeLeft }
 import ./prices { Money, Reading }
 import ./shifts
 import ./visit { Purchase, Visit }
@@ -140,33 +140,20 @@ fn unpaid_section(book: Book, visits: [Visit]) -> Text {
   section("UNPAID USE", headings, rows, [:left, :left, :left, :right, :right])
 }
 
-// Lists what's left of the visits that have this standing.
-fn time_left_section(
-  book: Book,
-  visits: [Visit],
-  standings: [Standing],
-  standing: Standing,
-) -> Text {
-  var rows = List<List<Text>>(), total = 0
-  for index, found in visits {
-    if standings[index] != standing { continue }
-    total += found.owed_minutes()
-    (at, seat) = found.last_seen(book)
-    for hours, minutes in found.owed_by_hours() {
-      valid = hours.map(limit => "{limit} only") else "any time"
-      label = visit_label(book, found, index)
-      rows.push([label, date_time_text(at), seat, length_text(minutes), valid])
-    }
+fn time_left_section(title: Str, book: Book, visits: [Visit], left: [TimeLeft]) -> Text {
+  var rows = List<List<Text>>()
+  for row in left {
+    (at, seat) = visits[row.visit].last_seen(book)
+    valid = row.hours.map(limit => "{limit} only") else "any time"
+    label = visit_label(book, visits[row.visit], row.visit)
+    rows.push([label, date_time_text(at), seat, length_text(row.minutes), valid])
   }
 
-  if not rows.is_empty() { rows.push(["Total", "", "", length_text(total)]) }
+  if not rows.is_empty() {
+    rows.push(["Total", "", "", length_text(left.sum(row => row.minutes))])
+  }
 
   headings: List<Text> = ["Visit", "Last seen", "Seat", "Time", "Valid"]
-  title = match standing {
-    :owed => "TIME STILL OWED"
-    :lapsed => "TIME LAPSED"
-  }
-
   section(title, headings, rows, [:left, :left, :left, :right])
 }
 
@@ -224,9 +211,11 @@ pub fn closing_report(book: Book, visits: [Visit], slack: Int, is_brief: Bool) -
   var sections = List<Text>()
   if not is_brief { sections.push(visits_section(book, visits, standings)) }
   sections.push(unpaid_section(book, visits))
-  sections.push(time_left_section(book, visits, standings, :owed))
+  owed = lapse.time_left(visits, standings, :owed)
+  sections.push(time_left_section("TIME STILL OWED", book, visits, owed))
   if book.keep is not none {
-    sections.push(time_left_section(book, visits, standings, :lapsed))
+    lapsed = lapse.time_left(visits, standings, :lapsed)
+    sections.push(time_left_section("TIME LAPSED", book, visits, lapsed))
   }
 
   sections.push(doubts_section(book, visits, slack))

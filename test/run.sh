@@ -29,6 +29,28 @@ expect_text err 'no such file or folder'
 expect_exit 0 "$PROGRAM" --help
 expect_text out usage
 
+# The carry file is replaced, unless it's an input by another name or can't be written.
+echo old > carry
+expect_exit 0 "$PROGRAM" --carry carry in
+echo '# owed 2027-01-08 09:00 PC1 1h any' | diff - carry
+
+cp in original
+ln -s in soft
+ln in hard
+mkdir folder
+for name in soft hard folder/../in "$PWD/in"; do
+  expect_exit 2 "$PROGRAM" --carry "$name" in
+  diff /dev/null out
+  diff original in
+done
+
+ln -s loop loop
+for name in folder missing/carry in/carry loop; do
+  expect_exit 3 "$PROGRAM" --carry "$name" in
+  expect_text out 20.00
+  expect_text err "the carry file can't be written"
+done
+
 if [ -w /dev/full ]; then
   expect_exit 3 sh -c '"$PROGRAM" in > /dev/full'
   expect_text err 'the report is incomplete'
