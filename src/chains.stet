@@ -5,8 +5,8 @@ import ./breaks { split_at_breaks }
 import ./clock { Minute, Span }
 import ./customers
 import ./settled {
-  all_ignore_cuts, are_settled, is_settled, lines_of, times_paid, times_seated, total_owed,
-  total_unpaid,
+  all_ignore_cuts, are_settled, bring_nothing, is_settled, lines_of, times_brought, times_paid,
+  times_seated, total_owed, total_unpaid,
 }
 import ./visit { Evidence, Visit }
 
@@ -185,7 +185,8 @@ fn Chainer.add(edit self, session: Size) {
   proved require are_settled(@visits, @evidence) and are_settled(@alone, @evidence)
   proved require every at, found in @alone { found.sessions == [at] }
   proved require all_ignore_cuts(@visits, @evidence) and all_ignore_cuts(@alone, @evidence)
-  claim all_ignore_cuts(@visits, @evidence)
+  proved require bring_nothing(@visits) and bring_nothing(@alone)
+  claim all_ignore_cuts(@visits, @evidence) and bring_nothing(@visits)
   claim are_settled(@visits, @evidence) and @alone == old @alone and @evidence == old @evidence
   claim every other: Size {
     times_seated(@visits, other) == times_seated(old @visits, other) + Int(other == session)
@@ -203,7 +204,9 @@ fn Chainer.add(edit self, session: Size) {
 }
 
 fn guess_visits(evidence: Evidence, gap: Int) -> List<Visit> {
-  claim are_settled(result, evidence) and all_ignore_cuts(result, evidence)
+  claim are_settled(result, evidence)
+    and all_ignore_cuts(result, evidence)
+    and bring_nothing(result)
   claim every session: Size {
     times_seated(result, session)
       == Int(evidence.book.sessions.get(session) is some(timer) and timer.customer is none)
@@ -220,12 +223,13 @@ fn guess_visits(evidence: Evidence, gap: Int) -> List<Visit> {
 
   spec alone = chainer.alone
   prove are_settled(alone, evidence) and every at, found in alone { found.sessions == [at] }
-  prove all_ignore_cuts(alone, evidence)
+  prove all_ignore_cuts(alone, evidence) and bring_nothing(alone)
   for at, session in sessions {
     invariant chainer.evidence == evidence
       and chainer.alone == alone
       and are_settled(chainer.visits, evidence)
       and all_ignore_cuts(chainer.visits, evidence)
+      and bring_nothing(chainer.visits)
     invariant every other: Size {
       times_seated(chainer.visits, other) == Int(other < at and sessions[other].customer is none)
     }
@@ -240,8 +244,8 @@ fn guess_visits(evidence: Evidence, gap: Int) -> List<Visit> {
 // sessions. This shows them as one visit if the timer restarts within a minute. The parts aren't
 // settled again, since it may just as well be the next customer in the queue.
 fn join_top_ups(evidence: Evidence, take visits: List<Visit>) -> List<Visit> {
-  proved require are_settled(visits, evidence)
-  claim are_settled(result, evidence)
+  proved require are_settled(visits, evidence) and bring_nothing(visits)
+  claim are_settled(result, evidence) and bring_nothing(result)
   claim every session: Size {
     times_seated(result, session) == times_seated(old visits, session)
   }
@@ -252,7 +256,7 @@ fn join_top_ups(evidence: Evidence, take visits: List<Visit>) -> List<Visit> {
 
   var joined = List<Visit>(), ran_out = Map<(Text, Int), Size>()
   for i, next in take visits {
-    invariant are_settled(joined, evidence)
+    invariant are_settled(joined, evidence) and bring_nothing(joined)
     invariant every session: Size {
       times_seated(joined, session) == times_seated((old visits)[..i], session)
     }
@@ -292,6 +296,10 @@ fn named_visits(evidence: Evidence, gap: Int) -> List<Visit> {
       == Int(evidence.book.sessions.get(session) is some(timer) and timer.customer is not none)
   }
 
+  claim every line: Size {
+    times_brought(result, line) == Int(line < evidence.book.owed_lines.size)
+  }
+
   // Each side of a break is read as `settle` reads it alone, and so ignores the cuts within it.
   claim every found in result {
     found
@@ -306,13 +314,18 @@ fn named_visits(evidence: Evidence, gap: Int) -> List<Visit> {
 // Returns the visits in order of time. `gap` is the longest wait between two sessions of a visit,
 // not counting power cuts.
 pub fn find_visits(evidence: Evidence, gap: Int) -> List<Visit> {
-  // However the guesses fall, each session and each payment is in exactly one visit.
+  // However the guesses fall, each session, each payment and each owed line is in exactly one
+  // visit.
   claim every session: Size {
     times_seated(result, session) == Int(session < evidence.book.sessions.size)
   }
 
   claim every payment: Size {
     times_paid(result, payment) == Int(payment < evidence.book.payments.size)
+  }
+
+  claim every line: Size {
+    times_brought(result, line) == Int(line < evidence.book.owed_lines.size)
   }
 
   claim every found in result { is_settled(found, evidence.book) }
@@ -336,6 +349,7 @@ pub fn find_visits(evidence: Evidence, gap: Int) -> List<Visit> {
       times_seated(visits, session) == times_seated(seated, session)
     }
 
+    invariant every line: Size { times_brought(visits, line) == times_brought(seated, line) }
     invariant every sold: Size {
       times_paid(visits, sold)
         == times_paid(seated, sold) + evidence.placing.unplaced[..i].count_of(sold)

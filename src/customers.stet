@@ -5,13 +5,45 @@ import ./clock { Minute, day_of }
 // These are positions in the book.
 pub data Records { sessions: List<Size> = [], owed_lines: List<Size> = [] }
 
+spec fn Records.are_all_of(self, name: Text, book: Book) -> Bool {
+  every at in @sessions {
+    book.sessions.get(at) is some(session) and session.customer == name
+  }
+    and every at in @owed_lines {
+      book.owed_lines.get(at) is some(line) and line.customer == name
+    }
+}
+
 // The days on which one timer starts and ends, or the day of an owed line.
-type Seen { first: Int, last: Int }
+type Seen { first: Int, last: Int } where first <= last
+
+// The customer had been there before that day, but every such time ended too long ago.
+spec fn is_too_late(book: Book, seen: [Seen], day: Int) -> Bool {
+  book.keep is some(days)
+    and seen.any(each => each.first < day)
+    and seen.all(each => each.first >= day or day - each.last > days)
+}
 
 // Returns the days on which a customer comes back too late for their earlier time, in order.
 fn late_returns(book: Book, seen: [Seen]) -> List<Int> {
+  claim every day: Int {
+    result.has(day) == (seen.any(each => each.first == day) and is_too_late(book, seen, day))
+  }
+
   var returns = List<Int>(), last_seen: Int? = none
-  for each in seen.sorted_by(each => each.first) {
+  in_order = seen.sorted_by(each => each.first)
+  for i, each in in_order {
+    invariant if last_seen is some(day) {
+      in_order[..i].any(done => done.last == day) and in_order[..i].all(done => done.last <= day)
+    } else {
+      i == 0
+    }
+
+    invariant every day: Int {
+      returns.has(day)
+        == (in_order[..i].any(done => done.first == day) and is_too_late(book, in_order, day))
+    }
+
     if last_seen is some(day) and book.is_past_keeping(day, each.first) { returns.push(each.first) }
     last_seen = max(last_seen else each.last, each.last)
   }
@@ -52,14 +84,33 @@ pub fn named_records(book: Book) -> List<Records> {
     result.sum(records => records.owed_lines.count_of(line)) == Int(line < book.owed_lines.size)
   }
 
+  // Nobody shares a visit, and so their time, with someone of another name.
+  claim every records in result {
+    any name: Text { records.are_all_of(name, book) }
+  }
+
   returns = late_returns_by_customer(book)
   var by_visit = Map<(Text, Size), Records>()
   for at, line in book.owed_lines {
+    invariant every key, records in by_visit {
+      records.are_all_of(key.0, book) and records.sessions.is_empty()
+    }
+
+    invariant every other: Size {
+      by_visit.values().sum(records => records.owed_lines.count_of(other)) == Int(other < at)
+    }
+
     key = visit_key(returns, line.customer, line.at)
     by_visit.get_or_insert(key, Records {}).owed_lines.push(at)
   }
 
   for at, session in book.sessions {
+    invariant every key, records in by_visit { records.are_all_of(key.0, book) }
+    invariant every other: Size {
+      by_visit.values().sum(records => records.owed_lines.count_of(other))
+        == Int(other < book.owed_lines.size)
+    }
+
     invariant every other: Size {
       by_visit.values().sum(records => records.sessions.count_of(other))
         == Int(other < at and book.sessions[other].customer is not none)

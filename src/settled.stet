@@ -194,6 +194,14 @@ pub spec fn times_seated(visits: [Visit], session: Size) -> Int {
   visits.sum(found => found.sessions.count_of(session))
 }
 
+pub spec fn times_brought(visits: [Visit], line: Size) -> Int {
+  visits.sum(found => lines_of(found).count_of(line))
+}
+
+pub spec fn bring_nothing(visits: [Visit]) -> Bool {
+  every found in visits { found.brought.is_empty() }
+}
+
 pub spec fn times_paid(visits: [Visit], payment: Size) -> Int {
   visits.sum(found => times_sold(found, payment))
 }
@@ -228,6 +236,8 @@ proof fn spending_adds(hours: Hours, a: [Credit], a_left: [Size], b: [Credit], b
 pub proof fn join_is_settled(joined: Visit, earlier: Visit, later: Visit, book: Book) {
   require is_join(joined, earlier, later), is_settled(earlier, book), is_settled(later, book)
   require total_owed(earlier) + total_unpaid(earlier) == 0
+    and earlier.brought.is_empty()
+    and later.brought.is_empty()
   claim is_settled(joined, book)
 
   prove credits_of(joined.purchases) == credits_of(earlier.purchases) + credits_of(later.purchases)

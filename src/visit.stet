@@ -94,7 +94,11 @@ pub fn Visit.owed_by_hours(self) -> Map<Hours?, Int> {
   claim if settled.is_shared_out(@purchases) { result.values().sum() == total_owed(self) }
 
   var owed = Map<Hours?, Int>()
-  for each in @brought {
+  for done, each in @brought {
+    invariant every hours: Hours? {
+      (owed.get(hours) else 0) == brought_left_for(hours, @brought[..done])
+    }
+
     if each.left > 0 { owed.get_or_insert(each.credit.hours, 0) += each.left }
   }
 
@@ -141,16 +145,33 @@ pub fn Visit.start(self, book: Book) -> Minute {
 
 // Returns the time and the seat of the last timer's end or owed line, or else of the payment.
 pub fn Visit.last_seen(self, book: Book) -> (Minute, Str) {
-  var seen = List<(Minute, Str)>()
-  for at in @sessions {
-    seen.push((book.sessions[at].span.until, book.sessions[at].seat))
+  claim every at in @sessions {
+    book.sessions.get(at) is some(timer) and timer.span.until <= result.0
   }
 
-  for each in @brought {
-    seen.push((book.owed_lines[each.line].at, book.owed_lines[each.line].seat))
+  claim every each in @brought {
+    book.owed_lines.get(each.line) is some(line) and line.at <= result.0
   }
 
-  if seen.max_by(((at, _)) => at) is some(last) { return last }
+  claim if @sessions.is_empty() and @brought.is_empty() {
+    result.0 == book.payments[@purchases[0].payment].at
+  } else {
+    @sessions.any(at => book.sessions.get(at)?.span.until == result.0)
+      or @brought.any(each => book.owed_lines.get(each.line)?.at == result.0)
+  }
+
+  timer = @sessions.max_by(at => book.sessions[at].span.until)
+  if @brought.max_by(each => book.owed_lines[each.line].at) is some(last) {
+    line = book.owed_lines[last.line]
+    if not (timer is some(at) and book.sessions[at].span.until >= line.at) {
+      return (line.at, line.seat)
+    }
+  }
+
+  if timer is some(at) {
+    return (book.sessions[at].span.until, book.sessions[at].seat)
+  }
+
   payment = book.payments[@purchases[0].payment]
   (payment.at, payment.seat)
 }
@@ -528,7 +549,7 @@ proof fn unpaid_at_most_once(
 }
 
 fn Evidence.settle_sales(self, sessions: [Size], sales: [Sale]) -> Visit {
-  claim is_settled(result, @book) and result.sessions == sessions
+  claim is_settled(result, @book) and result.sessions == sessions and result.brought.is_empty()
   claim result.purchases.size == sales.size
   claim every i, purchase in result.purchases { purchase.payment == sales[i].payment }
   claim every sold: Size {
@@ -586,7 +607,7 @@ fn Evidence.settle_sales(self, sessions: [Size], sales: [Sale]) -> Visit {
 
 // Settles these sessions as one customer's, with the payments that were made at them.
 pub fn Evidence.settle(self, sessions: [Size]) -> Visit {
-  claim is_settled(result, @book) and result.sessions == sessions
+  claim is_settled(result, @book) and result.sessions == sessions and result.brought.is_empty()
   claim has_its_payments(result, @placing)
 
   // The purchases are in the notebook's order, and each begins as those before it run out.
@@ -670,7 +691,7 @@ pub fn Evidence.settle_sides(self, sides: [List<Size>], owed_lines: [Size]) -> V
 
 // Returns a visit with no sessions, in which all that the payment bought is still owed.
 pub fn Evidence.settle_unplaced(self, payment: Size) -> Visit {
-  claim is_settled(result, @book) and result.sessions.is_empty()
+  claim is_settled(result, @book) and result.sessions.is_empty() and result.brought.is_empty()
   claim every sold: Size { times_sold(result, sold) == Int(sold == payment) }
 
   @settle_sales([], [Sale { payment, timer: none }])
