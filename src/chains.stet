@@ -306,9 +306,17 @@ fn named_visits(evidence: Evidence, gap: Int) -> List<Visit> {
       == evidence.settle_sides(split_at_breaks(evidence.book, found.sessions, gap), lines_of(found))
   }
 
-  customers.named_records(evidence.book).map(records => {
+  named = customers.named_records(evidence.book)
+  visits = named.map(records => {
     evidence.settle_sides(split_at_breaks(evidence.book, records.sessions, gap), records.owed_lines)
   })
+
+  // Each visit has just the records that it was settled from.
+  prove every i, found in visits {
+    found.sessions == named[i].sessions and lines_of(found) == named[i].owed_lines
+  }
+
+  visits
 }
 
 // Returns the visits in order of time. `gap` is the longest wait between two sessions of a visit,

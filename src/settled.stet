@@ -246,6 +246,8 @@ pub proof fn join_is_settled(joined: Visit, earlier: Visit, later: Visit, book: 
   owed_is_what_is_left(earlier.purchases)
   prove earlier.unpaid.is_empty()
   prove every left in left_of(earlier.purchases) { left == 0 }
+
+  // These go through the rules of `is_settled` in turn.
   prove is_shared_out(joined.purchases)
   prove adds_up(joined, book)
   prove every hours: Hours {

@@ -502,6 +502,7 @@ fn spend(
   unpaid = unpaid_uses(spent, sessions)
   visit = Visit { sessions: copy sessions, brought, purchases, unpaid }
 
+  // These go through the rules of `is_settled` in turn.
   prove settled.is_shared_out(visit.purchases)
   proof settled.owed_is_what_is_left(visit.purchases)
   prove settled.adds_up(visit, book)
@@ -663,7 +664,6 @@ pub fn Evidence.settle_sides(self, sides: [List<Size>], owed_lines: [Size]) -> V
   var sessions = List<Size>(), purchases = List<Purchase>()
   for i, side in sides {
     invariant sessions == sides[..i].flat_map(done => done)
-    invariant every purchase in purchases { is_fairly_sold(purchase, @book) }
     invariant every sold: Size {
       purchases.count(purchase => purchase.payment == sold)
         == sessions.sum(session => placed_at(@placing, session, sold))
