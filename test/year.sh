@@ -32,3 +32,25 @@ cat > expected <<END
  Total 43800 1606000.00 4866h40m
 END
 diff expected totals
+
+# The same year, with a slip for an hour from each of 100,000 customers. Half are too old to keep.
+awk 'BEGIN {
+  print "keep 30"
+  for (i = 0; i < 100000; i++) print "owed 2027-" (11 + i % 2) "-15 2:00 PC" (i % 40) " 1h any C" i
+}' > slips
+
+# December's 31 days leave 620h with no name, which is carried only as comments.
+"$PROGRAM" --brief --carry carry year slips > report
+grep '^  Total' report | tr -s ' ' > totals
+cat > expected <<END
+ Total 4866h40m 97382.00
+ Total 50620h
+ Total 56680h
+ Total 43800 1606000.00 4866h40m
+END
+diff expected totals
+
+printf 'hourly Regular 20\nkeep 30\n' > prices
+"$PROGRAM" --brief --carry again prices carry > report
+grep -v '^#' carry | diff - again
+grep -q '^  Total  *50000h$' report
