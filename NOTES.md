@@ -2,8 +2,8 @@
 
 ## Open questions
 - **Does a payment count as seeing a customer, for `keep`?** Not if it has a timer, just as for
-  "Last seen". So with `keep 30`, one who pays at 23:55 on the thirtieth day, for a timer from 00:05,
-  has lost their old time. The alternative is to count from the payment.
+  "Last seen". So with `keep 30`, one who pays at 23:55 on the thirtieth day, for a timer from
+  00:05, has lost their old time. The alternative is to count from the payment.
 
 ## Rules that must always hold
 1. A minute that was brought or bought covers at most one minute on one computer.
@@ -87,8 +87,8 @@ reported.
   one that ends last, so there's no break while a friend's timer is still running.
 - A cut in the middle of a visit doesn't make it cut off.
 - If a visit has more than 200 combinations, only the 200 that cover the most use are tried.
-- Credit whose hours close soonest is spent first. A late payment settles the earliest use, even on
-  an earlier day if the customer is named.
+- Credit whose hours close soonest is spent first. A late payment settles its visit's earliest use,
+  even on an earlier day if the customer is named.
 - So a night package also pays for minutes in its hours from before it was bought. After 20 at 22:00
   and Night at 23:00, an hour that a cut takes at 01:00 is owed at any time.
 - Unpaid use is valued at the first hourly rate that has no hours. Each line is rounded to the cent.

@@ -28,27 +28,28 @@ given at once. A word that begins with `#` starts a comment, unless it's a seat 
     paid   00:30 PC1 80 Night           # you can say what was sold
     timer  00:30-05:00 PC1 Jun          # and who was there
 
-Which sessions are one customer's, and what a payment bought, are guesses. The report shows each one,
-with the other prices that would fit. To overrule a guess, name the price or the customer, as in the
-last two lines. All the sessions with one name share their credit, and no other session does. That's
-also how to follow a customer who pays for a friend, or comes back another day for time that's owed.
+Which sessions are one customer's, and what a payment bought, are guesses. The report shows each
+one, with the other prices that would fit. To overrule a guess, name the price or the customer, as
+in the last two lines. All the sessions with one name share their credit until it lapses, and no
+other session does. That's also how to follow a customer who pays for a friend, or comes back
+another day for time that's owed.
 
 A package with hours gives what's left of them when it begins, so a customer who starts late gets
-less. A power cut doesn't shorten it: it's as long as it would have been had the power stayed on, and
-the minutes that the cut took are owed. But one that's bought on coming back from a long cut is only
-the rest of the night.
+less. A power cut doesn't shorten it: it's as long as it would have been had the power stayed on,
+and the minutes that the cut took are owed. But one that's bought on coming back from a long cut is
+only the rest of the night.
 
 One payment can buy a package with hours for several computers, if their timers have the same name.
 Their number is the most timers that run side by side for more than five minutes, in the package's
 hours on the night that it's for. The packages are shared among them as evenly as can be, all begin
 when the payment's time does, and are shown added up. So 160 for two friends at 23:00 is Night 14h.
 
-A visit is *cut off* if its last timer ends during a power cut (its first and last moments included),
-or up to five minutes before one begins. A payment is usually read so that the time bought adds up to
-the time used, but for such a visit that counts for nothing. It's read for the least unpaid use, then
-the fewest rates and packages, and then the most time. So 80 for a timer from 22:00 that's cut off at
-02:00 is Night 8h with 4h owed, and not Regular 4h. This is a guess, since the records can't say what
-was sold. A price that the notebook names still wins.
+A visit is *cut off* if its last timer ends during a power cut (its first and last moments
+included), or up to five minutes before one begins. A payment is usually read so that the time
+bought adds up to the time used, but for such a visit that counts for nothing. It's read for the
+least unpaid use, then the fewest rates and packages, and then the most time. So 80 for a timer from
+22:00 that's cut off at 02:00 is Night 8h with 4h owed, and not Regular 4h. This is a guess, since
+the records can't say what was sold. A price that the notebook names still wins.
 
 Where a named customer is cut off, and then stays away for longer than the gap (not counting power
 cuts), that's a *break*. The payments on each side of it are read just as they would be if the other
@@ -60,10 +61,49 @@ one visit, whose time is shared across the break. So that Night 8h stays, whatev
 | `--slack MINUTES` | How far off a time in the notebook may be. It's 15 by default. |
 | `--gap MINUTES` | The longest wait between a customer's sessions, not counting power cuts. It's 10 by default. |
 | `--brief` | Leaves out the list of visits. |
+| `--carry FILE` | Also writes the time that's still owed to FILE, for the next closing. |
 
 It exits with 0 after a report, with 1 after listing the mistakes in the files, with 2 for a wrong
-option or a file that's named twice or can't be read, and with 3 if the report couldn't be written.
-[NOTES.md](NOTES.md) has the rules that it guesses by.
+option, a file that's named twice or can't be read, or a carry file that's one of those being read,
+and with 3 if the report or the carry file couldn't be written. [NOTES.md](NOTES.md) has the rules
+that it guesses by.
+
+## The daily routine
+Close each day from the prices, yesterday's carry file and that day's file, and write a new carry
+file. On the first day there's none to give.
+
+    cafe-notebook --carry after-friday.txt   prices.txt friday.txt
+    cafe-notebook --carry after-saturday.txt prices.txt after-friday.txt saturday.txt
+    cafe-notebook --carry after-sunday.txt   prices.txt after-saturday.txt sunday.txt
+
+Give only the latest carry file, and none of the days that it came from. To correct a day, edit its
+file and run its command again, and then those of the days after it. The carry file is replaced
+whole or left as it was, and it's left if the files have a mistake. It has a line for each row of
+TIME STILL OWED, with when and where the customer was last seen, the length, its hours or `any`, and
+the name:
+
+    # owed 2027-01-08 19:25 PC3 1h05m any
+    owed 2027-01-08 22:10 PC2 50m any Mia Cruz
+    owed 2027-01-09 02:00 PC1 4h 22:00-06:00 Jun
+
+When Jun comes back, put that name on the timer. The time that's *brought* is spent like bought
+time, but isn't cash, and plays no part in reading a payment. A row with no name is a comment. If
+someone claims it, remove the `#` and add their name. A comment isn't carried again, so to claim an
+older one, copy it into the latest carry file. Unpaid use isn't carried.
+
+You can also type `owed` lines yourself. They need no `date` line, and a customer's lines add up. So
+that nothing is counted twice, they must all be in one file, and one is a mistake if a timer on its
+seat ends at its time.
+
+Time is owed for ever, unless you add one line such as this to the prices:
+
+    keep 30                             # days, from 1 to 9999
+
+What's left of a visit, named or not, then lapses if it was last seen more than that many days
+before the closing date. That's the latest date on which a timer ends, a payment is noted or an
+`owed` line falls. Lapsed time is listed under TIME LAPSED, and isn't carried. A named customer
+who's next seen after more than that many days starts a new visit, and neither visit's time pays for
+the other's use. Days are the difference between two dates, whether or not the power was on.
 
 ## Limits, and when to name the price or the customer
 - **A cut in the middle of a visit can make another price add up by chance,** since it doesn't make
@@ -78,23 +118,37 @@ option or a file that's named twice or can't be read, and with 3 if the report c
   and a missed one shows the same time as both owed and unpaid. Name a customer who changes seats
   while buying the night, or a cut may shorten it. Give friends who pay together the same name, and
   name anyone who comes back later for time that's owed.
+- **Friends who are cut off before the night count as one computer,** if they don't come back. So
+  `160 Night` at 21:30, for two timers that a cut ends at 21:50, is Night 8h + Regular 4h. Note it
+  as two payments of `80 Night`, one on each seat, to give each their night.
+- **Owed time that's used after a break doesn't count as paid when a package is dated.** A customer
+  who uses 30m that's owed at noon, and buys an hour at 22:00 and Night at 23:00, gets Night 7h30m
+  and is owed 30m. A longer `--gap` avoids that, but not for brought time, which never counts.
+- **A late payment doesn't go back across a break.** 80 at 01:00, for 22:00-23:00 and then
+  23:42-06:00 after a cut until 23:30, is Night 6h18m with 1h unpaid. A longer `--gap` avoids that.
 
 ## What's proved
 The proofs start from the records once they've been read, and end at the figures that the report
-prints. They hold for any price list, however the guesses fall, whenever the program gets as far as a
-report. [src/settled.stet](src/settled.stet) states the rules about a visit.
+prints. They hold for any price list, however the guesses fall, whenever the program gets as far as
+a report. [src/settled.stet](src/settled.stet) states the rules about a visit.
 
 For the visits:
-- Each payment and each session is in exactly one visit. A payment is only ever placed at a timer on
-  its own seat, and is then in that timer's visit.
-- In each visit, the time bought less the time owed is the time used less the time unpaid. The time
-  used is the minutes that its timers ran with the power on, which is also the figure behind "used".
+- Each payment, each session and each `owed` line is in exactly one visit. A payment is only ever
+  placed at a timer on its own seat, and is then in that timer's visit. An `owed` line brings just
+  its own length and hours, and is grouped only with timers and lines that have its name.
+- In each visit, the time brought and bought less the time left is the time used less the time
+  unpaid. The time used is the minutes that its timers ran with the power on, which is also the
+  figure behind "used".
 - A minute that's listed as unpaid is one of those, it's listed once, and no time that the visit has
   left could have paid for it.
 - Time that has hours, such as a night package, pays only for minutes in those hours. That's proved
   minute by minute as the time is spent, and as a total for each finished visit.
-- What's left of each purchase is no more than it bought, and is all listed as owed, under its
-  hours.
+- What's left of each purchase or `owed` line is no more than it gave, and is all listed once, under
+  its hours, as owed or as lapsed.
+- It lapses just when there's a `keep` line, and the visit was last seen more than that many days
+  before the closing date.
+- Of the dates on which a customer was seen, those that come too late for their earlier time are
+  found exactly. Collecting the dates, and starting a new visit at each of those, is only tested.
 - Showing a top-up with the visit before it changes neither the time owed nor the time unpaid.
 
 For what a payment buys:
@@ -112,8 +166,8 @@ For what a payment buys:
   payment that's noted within the slack of that moment, while the customer would still have been
   there. Each side of a top-up, or of a break, counts as a visit here.
 - A named customer's sessions are split at each break and nowhere else, and each payment buys just
-  what it does when its side is settled alone. That taking the other side out of the files also
-  leaves each payment at its timer is only tested.
+  what it does when its side is settled alone, with no brought time. That taking the other side out
+  of the files also leaves each payment at its timer is only tested.
 
 For the shifts:
 - Each payment is in exactly one row of the shift totals, and the rows add up to the notebook. It's
@@ -128,6 +182,8 @@ once the files have been read.
 ## What's only tested
 - Reading the files, and laying out the proved figures as text. Generated days check the printed
   tables against each other and against what was typed.
+- The carry file. On generated weeks, it gives each named customer just what they were still owed.
+  It stays whole through simulated crashes and disk failures.
 - The guesses: which timer on its seat a payment goes with, if any, which sessions make a visit,
   which prices with hours are on sale, which of the prices that fit was sold, and which credit is
   spent first. So are the list of other prices that would fit, the list to check, and what unpaid
@@ -140,4 +196,5 @@ once the files have been read.
 - That a package for several friends begins no later than it would for one alone. It's tested on
   generated nights, for friends who come and go together.
 
-A script runs a year of a 40-seat cafe, which takes a few seconds.
+A script runs a year of a 40-seat cafe, alone and with 100,000 `owed` lines. Each takes a few
+seconds.
