@@ -1,9 +1,11 @@
 # Notes
 
 ## Open questions
-- **Does a payment count as seeing a customer, for `keep`?** Not if it has a timer, just as for
-  "Last seen". So with `keep 30`, one who pays at 23:55 on the thirtieth day, for a timer from
-  00:05, has lost their old time. The alternative is to count from the payment.
+- **Should `--small` take a named customer's few minutes out of the carry file?** The ticket gives
+  no line to any row that's left out, but that would break rule 14: Mia's 3m would be in tonight's
+  Total and gone tomorrow, neither used nor lapsed. So a named customer's lines are still written,
+  and only the comments are left out. The alternative is to change rules 5 and 14, and write such
+  time off.
 
 ## Rules that must always hold
 1. A minute that was brought or bought covers at most one minute on one computer.
@@ -26,6 +28,9 @@
 14. A carry file, read with only the same prices and `keep`, gives each named customer just the time
     that they were still owed, with the same hours.
 15. A carry file is replaced whole or left as it was, and is never one of the files being read.
+16. In UNPAID USE, TIME STILL OWED and TIME LAPSED, the rows that are shown and the Small row add up
+    to the Total, which is the same with `--small` as without.
+17. Without `--small`, no row is left out of the report or the carry file.
 
 ## Other rules
 Time "adds up" when a visit's unpaid and owed minutes come to five or fewer. Those minutes are still
@@ -121,9 +126,19 @@ reported.
   timer ends at the time of their last `owed` line, "Last seen" has the timer's seat.
 - A customer is next seen when a timer starts, and last seen when one ends. A timer that ends at
   24:00 ends on the next date. Shifts, outages and `date` lines don't move the closing date.
+- A payment that has a timer doesn't count as seeing the customer. So with `keep 30`, one who pays at
+  23:55 on the thirtieth day, for a timer from 00:05, has lost their old time.
 - An `owed` line that falls between two timers can keep them in one visit, whose payments are then
   read together as usual.
 - An old visit that has no time left still says "nothing unpaid or owed". Unpaid use never lapses.
 - With nothing owed, the carry file is empty.
 - The carry file is written even if the report can't be, and the report is printed even if the carry
   file can't be written.
+
+### Small visits
+- A visit is small in a section if it has rows there, and they add up to `--small` minutes or less,
+  whatever their hours. It can be small in one section and shown in another.
+- The Small row counts visits, not rows. Its worth is the sum of its rows' rounded worths, so it can
+  differ by some cents from what its time would cost.
+- A visit that's small in TIME STILL OWED gets no comment in the carry file. One with a name keeps
+  its lines.
