@@ -61,7 +61,13 @@ one visit, whose time is shared across the break. So that Night 8h stays, whatev
 | `--slack MINUTES` | How far off a time in the notebook may be. It's 15 by default. |
 | `--gap MINUTES` | The longest wait between a customer's sessions, not counting power cuts. It's 10 by default. |
 | `--brief` | Leaves out the list of visits. |
+| `--small MINUTES` | Folds the visits of this many minutes or less into one row. It's from 0 to 1440, and 0 by default, which folds nothing. |
 | `--carry FILE` | Also writes the time that's still owed to FILE, for the next closing. |
+
+`--small` applies to UNPAID USE, TIME STILL OWED and TIME LAPSED, each by itself. A visit is *small*
+in a section if its rows there add up to MINUTES or less. Those rows are left out, and one row above
+the Total, such as "Small (3)" for three visits, has their time and any worth added up. The totals,
+the visits' numbers and the other sections don't change.
 
 It exits with 0 after a report, with 1 after listing the mistakes in the files, with 2 for a wrong
 option, a file that's named twice or can't be read, or a carry file that's one of those being read,

@@ -30,11 +30,16 @@ data Options {
   slack: Minutes = 15,  // how far off a time in the notebook may be
   gap: Minutes = 10,    // the longest wait between two sessions of a visit
   brief: Bool,          // leave out the list of visits
+  small: Minutes = 0,   // fold the visits with no more than this unpaid, owed or lapsed
   carry: cli.File?,     // write the time that's still owed, to give with the next day's file
 }
 
 Options is cli.Cli {
-  files as "FILE", slack as "--slack MINUTES", gap as "--gap MINUTES", carry as "--carry FILE"
+  files as "FILE",
+  slack as "--slack MINUTES",
+  gap as "--gap MINUTES",
+  small as "--small MINUTES",
+  carry as "--carry FILE"
 }
 
 fn read_sources(files: [cli.File]) -> List<Source> {
@@ -99,7 +104,7 @@ fn main() -> u8 {
     io.save(target.path(), carry.carry_text(book, visits)) catch e { carry_error = e }
   }
 
-  text = report.closing_report(book, visits, options.slack, options.brief)
+  text = report.closing_report(book, visits, options.slack, options.brief, options.small)
   var code: u8 = 0
   io.with_stdout(add => add(text)) catch e {
     code = io.report(3, "cafe-notebook: the report is incomplete: {e}")

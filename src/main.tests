@@ -406,3 +406,221 @@ test "the carry file is replaced whole or not at all, whatever fails" with scena
     check_all_or_nothing("--carry carry prices day")
   })
 }
+
+const untidy_day = """
+  date 2027-01-08
+  shift 08:00-16:00 Ana
+  paid 09:00 PC1 20
+  timer 09:00-10:02 PC1
+  paid 10:30 PC2 20
+  timer 10:30-11:27 PC2
+  paid 12:00 PC3 20
+  timer 12:00-13:05 PC3
+  paid 13:30 PC4 20
+  timer 13:30-14:36 PC4
+  paid 15:00 PC5 20
+  timer 15:00-15:20 PC5 Mia
+  paid 15:10 PC6 10
+  timer 15:10-15:39 PC6
+  """
+
+const untidy_day_folded = """
+  VISITS
+    Visit  When                    Seat  What
+    1      2027-01-08 09:00        PC1   paid 20.00 for Regular 1h
+           2027-01-08 09:00-10:02  PC1   used 1h02m
+                                         = 2m unpaid
+    2      2027-01-08 10:30        PC2   paid 20.00 for Regular 1h
+           2027-01-08 10:30-11:27  PC2   used 57m
+                                         = 3m owed
+    3      2027-01-08 12:00        PC3   paid 20.00 for Regular 1h
+           2027-01-08 12:00-13:05  PC3   used 1h05m
+                                         = 5m unpaid
+    4      2027-01-08 13:30        PC4   paid 20.00 for Regular 1h
+           2027-01-08 13:30-14:36  PC4   used 1h06m
+                                         = 6m unpaid
+    5 Mia  2027-01-08 15:00        PC5   paid 20.00 for Regular 1h
+           2027-01-08 15:00-15:20  PC5   used 20m
+                                         = 40m owed
+    6      2027-01-08 15:10        PC6   paid 10.00 for Regular 30m
+           2027-01-08 15:10-15:39  PC6   used 29m
+                                         = 1m owed
+
+  UNPAID USE
+    Visit      When                    Seat  Time  Worth
+    4          2027-01-08 14:30-14:36  PC4     6m   2.00
+    Small (2)                                  7m   2.34
+    Total                                     13m   4.34
+
+  TIME STILL OWED
+    Visit      Last seen         Seat  Time  Valid
+    5 Mia      2027-01-08 15:20  PC5    40m  any time
+    Small (2)                            4m
+    Total                               44m
+
+  TO CHECK
+    None
+
+  CASH EXPECTED
+    Shift                   Attendant  Payments    Cash  Unpaid use
+    2027-01-08 08:00-16:00  Ana               6  110.00         13m
+    Total                                     6  110.00         13m
+
+  """
+
+test "--small folds the visits of that many minutes or less into one row" with scenarios {
+  with_tool(() => {
+    write_file("day", untidy_day)
+    expect run_command("--small 5 prices day") == CommandResult { stdout: untidy_day_folded }
+  })
+}
+
+test "a section with no small visit has no Small row" with scenarios {
+  stdout = """
+    UNPAID USE
+      Visit  When                    Seat  Time  Worth
+      1      2027-01-08 10:00-10:02  PC1     2m   0.67
+      3      2027-01-08 13:00-13:05  PC3     5m   1.67
+      4      2027-01-08 14:30-14:36  PC4     6m   2.00
+      Total                                 13m   4.34
+
+    TIME STILL OWED
+      Visit      Last seen         Seat  Time  Valid
+      2          2027-01-08 11:27  PC2     3m  any time
+      5 Mia      2027-01-08 15:20  PC5    40m  any time
+      Small (1)                            1m
+      Total                               44m
+
+    TO CHECK
+      None
+
+    CASH EXPECTED
+      Shift                   Attendant  Payments    Cash  Unpaid use
+      2027-01-08 08:00-16:00  Ana               6  110.00         13m
+      Total                                     6  110.00         13m
+
+    """
+  with_tool(() => {
+    write_file("day", untidy_day)
+    expect run_command("--brief --small 1 prices day") == CommandResult { stdout }
+  })
+}
+
+test "a visit is small if its rows add up to little, in each section by itself" with scenarios {
+  day = """
+    date 2027-01-08
+    paid 09:00 PC1 20
+    timer 09:00-10:03 PC1 Jun
+    timer 14:00-14:04 PC1 Jun
+    paid 11:00 PC3 20
+    timer 11:00-12:01 PC3 Mia
+    timer 16:00-16:01 PC3 Mia
+    paid 22:00 PC2 80 Night
+    timer 21:57-02:00 PC2
+    """
+  stdout = """
+    UNPAID USE
+      Visit      When                    Seat  Time  Worth
+      1 Jun      2027-01-08 10:00-10:03  PC1     3m   1.00
+      1 Jun      2027-01-08 14:00-14:04  PC1     4m   1.33
+      Small (2)                                  5m   1.66
+      Total                                     12m   3.99
+
+    TIME STILL OWED
+      Visit  Last seen         Seat  Time  Valid
+      3      2027-01-09 02:00  PC2     4h  22:00-06:00 only
+      Total                            4h
+
+    TO CHECK
+      None
+
+    CASH EXPECTED
+      Shift              Attendant  Payments    Cash  Unpaid use
+      Outside any shift                    3  120.00         12m
+      Total                                3  120.00         12m
+
+    """
+  with_tool(() => {
+    write_file("day", day)
+    expect run_command("--brief --small 5 prices day") == CommandResult { stdout }
+  })
+}
+
+test "owed and lapsed time each have their own Small row" with scenarios {
+  day = """
+    date 2027-01-08
+    keep 2
+    owed 2027-01-02 06:00 PC1 2m any Ivy
+    owed 2027-01-02 06:00 PC1 3m 22:00-06:00 Ivy
+    owed 2027-01-03 12:00 PC2 6m any Leo
+    paid 10:00 PC3 20
+    timer 10:00-10:56 PC3
+    """
+  stdout = """
+    UNPAID USE
+      None
+
+    TIME STILL OWED
+      Visit      Last seen  Seat  Time  Valid
+      Small (1)                     4m
+      Total                         4m
+
+    TIME LAPSED
+      Visit      Last seen         Seat  Time  Valid
+      2 Leo      2027-01-03 12:00  PC2     6m  any time
+      Small (1)                            5m
+      Total                               11m
+
+    TO CHECK
+      None
+
+    CASH EXPECTED
+      Shift              Attendant  Payments   Cash  Unpaid use
+      Outside any shift                    1  20.00          0m
+      Total                                1  20.00          0m
+
+    """
+  with_tool(() => {
+    write_file("day", day)
+    expect run_command("--brief --small 5 prices day") == CommandResult { stdout }
+  })
+}
+
+test "the Small row has no worth if there's no rate" with scenarios {
+  day = """
+    date 2027-01-08
+    paid 10:00 PC1 50
+    timer 10:00-13:04 PC1
+    """
+  stdout = """
+    UNPAID USE
+      Visit      When  Seat  Time  Worth
+      Small (1)                4m      -
+      Total                    4m      -
+
+    TIME STILL OWED
+      None
+
+    TO CHECK
+      None
+
+    CASH EXPECTED
+      Shift              Attendant  Payments   Cash  Unpaid use
+      Outside any shift                    1  50.00          4m
+      Total                                1  50.00          4m
+
+    """
+  with_tool(() => {
+    write_file("prices", "package Promo 50 3h\n")
+    write_file("day", day)
+    expect run_command("--brief --small 1440 prices day") == CommandResult { stdout }
+  })
+}
+
+test "--small takes only a whole number from 0 to 1440" with scenarios {
+  with_tool(() => {
+    expect run_command("--small 0 prices day") == CommandResult { stdout: friday_report }
+    result = run_command("--small {each("1441", "-1", "2.5", "5m")} prices day")
+    expect result.exit_code == 2 and result.stdout == "" and result.stderr.contains("--small")
+  })
+}

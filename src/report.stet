@@ -3,10 +3,11 @@ import unicode { Align }
 import ./book { Book, Session }
 import ./clock { Minute, date_time_text, length_text }
 import ./doubts { Doubt }
+import ./folding { Folded }
 import ./lapse { Standing, TimeLeft }
 import ./prices { Money, Reading }
 import ./shifts
-import ./visit { Purchase, Visit }
+import ./visit { Purchase, UnpaidUse, Visit }
 
 // Every name that the owner typed goes through a table, which makes it safe for a terminal.
 fn section(title: Str, headings: [Text], rows: [List<Text>], alignments: [Align] = []) -> Text {
@@ -115,43 +116,75 @@ fn worth(book: Book, minutes: Int) -> Money? {
   rate.price.mul_div(minutes, 60, :half_up) else panic("no log has that many minutes")
 }
 
-fn unpaid_section(book: Book, visits: [Visit]) -> Text {
-  var rows = List<List<Text>>(), total: Money? = none
+// Each use is valued by itself, so that the printed rows add up to the cent.
+fn worth_text(book: Book, uses: [UnpaidUse]) -> Text {
+  values = uses.filter_map(use => worth(book, use.span.size()))
+  if values.is_empty() { "-" } else { "{values.sum()}" }
+}
+
+fn small_label<Row>(folded: Folded<Row>) -> Text { "Small ({folded.small_visits.size})" }
+
+// `visit` is a position among the visits.
+type UnpaidRow { visit: Size, use: UnpaidUse }
+
+fn unpaid_sum_row(label: Str, book: Book, unpaid: [UnpaidRow]) -> List<Text> {
+  uses = unpaid.map(row => row.use)
+  [label, "", "", length_text(uses.sum(use => use.span.size())), worth_text(book, uses)]
+}
+
+fn unpaid_section(book: Book, visits: [Visit], small: Int) -> Text {
+  var unpaid = List<UnpaidRow>()
   for index, found in visits {
-    for use in found.unpaid {
-      value = worth(book, use.span.size())
-      if value is some(money) { total = (total else 0) + money }
-      rows.push([
-        visit_label(book, found, index),
-        "{use.span}",
-        book.sessions[use.session].seat,
-        length_text(use.span.size()),
-        value.map(money => "{money}") else "-",
-      ])
-    }
+    for use in found.unpaid { unpaid.push(UnpaidRow { visit: index, use }) }
   }
 
-  if not rows.is_empty() {
-    minutes = visits.sum(found => found.unpaid_minutes())
-    rows.push(["Total", "", "", length_text(minutes), total.map(money => "{money}") else "-"])
+  folded = folding.fold(unpaid, small, row => row.visit, row => row.use.span.size())
+  var rows = List<List<Text>>()
+  for row in folded.shown {
+    rows.push([
+      visit_label(book, visits[row.visit], row.visit),
+      "{row.use.span}",
+      book.sessions[row.use.session].seat,
+      length_text(row.use.span.size()),
+      worth_text(book, [row.use]),
+    ])
   }
+
+  if not folded.left_out.is_empty() {
+    rows.push(unpaid_sum_row(small_label(folded), book, folded.left_out))
+  }
+
+  if not unpaid.is_empty() { rows.push(unpaid_sum_row("Total", book, unpaid)) }
 
   headings: List<Text> = ["Visit", "When", "Seat", "Time", "Worth"]
   section("UNPAID USE", headings, rows, [:left, :left, :left, :right, :right])
 }
 
-fn time_left_section(title: Str, book: Book, visits: [Visit], left: [TimeLeft]) -> Text {
+fn time_left_sum_row(label: Str, left: [TimeLeft]) -> List<Text> {
+  [label, "", "", length_text(left.sum(row => row.minutes))]
+}
+
+fn time_left_section(
+  title: Str,
+  book: Book,
+  visits: [Visit],
+  left: [TimeLeft],
+  small: Int,
+) -> Text {
+  folded = folding.fold(left, small, row => row.visit, row => row.minutes)
   var rows = List<List<Text>>()
-  for row in left {
+  for row in folded.shown {
     (at, seat) = visits[row.visit].last_seen(book)
     valid = row.hours.map(limit => "{limit} only") else "any time"
     label = visit_label(book, visits[row.visit], row.visit)
     rows.push([label, date_time_text(at), seat, length_text(row.minutes), valid])
   }
 
-  if not rows.is_empty() {
-    rows.push(["Total", "", "", length_text(left.sum(row => row.minutes))])
+  if not folded.left_out.is_empty() {
+    rows.push(time_left_sum_row(small_label(folded), folded.left_out))
   }
+
+  if not left.is_empty() { rows.push(time_left_sum_row("Total", left)) }
 
   headings: List<Text> = ["Visit", "Last seen", "Seat", "Time", "Valid"]
   section(title, headings, rows, [:left, :left, :left, :right])
@@ -206,16 +239,22 @@ fn cash_section(book: Book, visits: [Visit], slack: Int) -> Text {
 }
 
 // The totals come last, where they stay on the screen.
-pub fn closing_report(book: Book, visits: [Visit], slack: Int, is_brief: Bool) -> Text {
+pub fn closing_report(
+  book: Book,
+  visits: [Visit],
+  slack: Int,
+  is_brief: Bool,
+  small: Int = 0,
+) -> Text {
   standings = lapse.standings(book, visits)
   var sections = List<Text>()
   if not is_brief { sections.push(visits_section(book, visits, standings)) }
-  sections.push(unpaid_section(book, visits))
+  sections.push(unpaid_section(book, visits, small))
   owed = lapse.time_left(visits, standings, :owed)
-  sections.push(time_left_section("TIME STILL OWED", book, visits, owed))
+  sections.push(time_left_section("TIME STILL OWED", book, visits, owed, small))
   if book.keep is not none {
     lapsed = lapse.time_left(visits, standings, :lapsed)
-    sections.push(time_left_section("TIME LAPSED", book, visits, lapsed))
+    sections.push(time_left_section("TIME LAPSED", book, visits, lapsed, small))
   }
 
   sections.push(doubts_section(book, visits, slack))
