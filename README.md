@@ -97,6 +97,9 @@ time, but isn't cash, and plays no part in reading a payment. A row with no name
 someone claims it, remove the `#` and add their name. A comment isn't carried again, so to claim an
 older one, copy it into the latest carry file. Unpaid use isn't carried.
 
+With `--small`, a row that's left out of TIME STILL OWED gets no comment, and the Small row gets no
+line. A named customer's lines are always written, however small, so that they don't lose the time.
+
 You can also type `owed` lines yourself. They need no `date` line, and a customer's lines add up. So
 that nothing is counted twice, they must all be in one file, and one is a mistake if a timer on its
 seat ends at its time.

@@ -2,9 +2,9 @@ import ./chains
 import ./helpers { book_of }
 import ./visit { Evidence }
 
-fn carried(lines: Str) -> Text {
+fn carried(lines: Str, small: Int = 0) -> Text {
   book = book_of(lines)
-  carry_text(book, chains.find_visits(Evidence(book, 15), 10))
+  carry_text(book, chains.find_visits(Evidence(book, 15), 10), small)
 }
 
 // Also checks that the file reads back as itself.
@@ -26,6 +26,19 @@ test "lapsed time and unpaid use aren't carried" {
 
 test "a payment with no session is carried as a comment" {
   expect carried("paid 9:00 A 15") == "# owed 2027-01-08 09:00 A 45m any\n"
+}
+
+test "a small visit gets no comment, and its rows are judged together" {
+  night = "paid 22:00 A 81 Night; timer 22:00-5:57 A"
+  expect carried(night, small: 6) == ""
+  expect carried(night, small: 5)
+    == "# owed 2027-01-09 05:57 A 3m 22:00-06:00\n# owed 2027-01-09 05:57 A 3m any\n"
+}
+
+test "a named customer's time is carried, however little it is" {
+  lines = "paid 9:00 A 20; timer 9:00-9:57 A Jun; owed 2027-01-07 9:00 B 1m any Mia"
+  expect carried(lines, small: each(0, 5, 1440))
+    == "owed 2027-01-07 09:00 B 1m any Mia\nowed 2027-01-08 09:57 A 3m any Jun\n"
 }
 
 test "the first and last dates, and more time than any package has, are read back" {

@@ -101,7 +101,9 @@ fn main() -> u8 {
 
   // This comes first, since a reader that stops early ends the program.
   if options.carry is some(target) and carry_error is none {
-    io.save(target.path(), carry.carry_text(book, visits)) catch e { carry_error = e }
+    io.save(target.path(), carry.carry_text(book, visits, options.small)) catch e {
+      carry_error = e
+    }
   }
 
   text = report.closing_report(book, visits, options.slack, options.brief, options.small)

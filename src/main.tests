@@ -624,3 +624,30 @@ test "--small takes only a whole number from 0 to 1440" with scenarios {
     expect result.exit_code == 2 and result.stdout == "" and result.stderr.contains("--small")
   })
 }
+
+test "--small leaves the small visits' comments out of the carry file" with scenarios {
+  stdout = """
+    UNPAID USE
+      None
+
+    TIME STILL OWED
+      Visit  Last seen         Seat  Time  Valid
+      1 Mia  2027-01-08 15:20  PC5    40m  any time
+      Total                           40m
+
+    TO CHECK
+      None
+
+    CASH EXPECTED
+      Shift  Attendant  Payments  Cash  Unpaid use
+      Total                    0  0.00          0m
+
+    """
+  with_tool(() => {
+    write_file("day", untidy_day)
+    expect run_command("--small 5 --carry carry prices day")
+      == CommandResult { stdout: untidy_day_folded }
+    expect read_file("carry") == "owed 2027-01-08 15:20 PC5 40m any Mia\n"
+    expect run_command("--small 5 --brief prices carry") == CommandResult { stdout }
+  })
+}
