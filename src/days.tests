@@ -79,9 +79,9 @@ fn visits_in(book: Book, gap: Int = 10) -> List<Visit> {
   chains.find_visits(Evidence(book, 15), gap)
 }
 
-fn report_of(entries: [Text]) -> Text {
+fn report_of(entries: [Text], small: Int = 0) -> Text {
   book = book_of(entries.join("; "))
-  report.closing_report(book, visits_in(book), 15, false)
+  report.closing_report(book, visits_in(book), 15, false, small)
 }
 
 test "each payment and each session is in exactly one visit" (day: Day, is_evening: Bool) {
@@ -1051,4 +1051,71 @@ test "a carry file gives each named customer just what they were still owed" (
   expect printed_visits(after)
     .all(found => found == Printed { brought: found.owed, owed: found.owed })
   expect carried.lines().size == rows_of(before, "TIME STILL OWED").count(row => row[0] != "Total")
+}
+
+// Reads the worth at the end of a row of UNPAID USE.
+fn cents_of(row: [Text]) -> Int {
+  row[row.size - 1].replace(".", "").to_int() else panic("the cafe has an hourly rate")
+}
+
+// Works out a section's folded rows from those that are printed without --small.
+fn folded_by_hand(plain: Str, title: Str, small: Int) -> List<List<Text>> {
+  var rows = List<List<Text>>(), labels = Set<Text>(), cents = 0
+  for row in rows_of(plain, title) {
+    if row[0] != "Total" and minutes_listed(plain, title, row[0]) <= small {
+      labels.add(row[0])
+      if title == "UNPAID USE" { cents += cents_of(row) }
+    } else {
+      rows.push(row)
+    }
+  }
+
+  if labels.is_empty() { return rows }
+  minutes = labels.keys().sum(label => minutes_listed(plain, title, label))
+  var summary: List<Text> = ["Small", "({labels.size})", clock.length_text(minutes)]
+  if title == "UNPAID USE" { summary.push("{cents / 100}.{(cents % 100).zero_pad(2)}") }
+  rows.insert(rows.size - 1, summary)
+  rows
+}
+
+test "--small folds just the small visits, and what's printed adds up to the same totals" (
+  week: Week,
+  keep: Keep,
+  small: Lateness,
+) {
+  plain = report_of(week.entries(keep))
+  text = report_of(week.entries(keep), small)
+  expect not plain.contains("Small")
+  for title in ["UNPAID USE", "TIME STILL OWED", "TIME LAPSED"] {
+    expect rows_of(text, title) == folded_by_hand(plain, title, small)
+
+    labels = Set.of(rows_of(text, title).map(row => row[0])).keys()
+    expect labels.filter(label => label != "Total").sum(label => minutes_listed(text, title, label))
+      == minutes_listed(plain, title, "Total")
+  }
+
+  for title in ["VISITS", "TO CHECK", "CASH EXPECTED"] {
+    expect rows_of(text, title) == rows_of(plain, title)
+  }
+}
+
+test "with --small, a carry file has every name's lines, and a comment for each other row shown" (
+  week: Week,
+  keep: Keep?,
+  small: Lateness,
+) {
+  book = book_of(week.entries(keep).join("; "))
+  visits = visits_in(book)
+  plain = report_of(week.entries(keep))
+  owed = rows_of(plain, "TIME STILL OWED")
+  shown = rows_of(report_of(week.entries(keep), small), "TIME STILL OWED")
+  var expected = ""
+  for i, line in carry.carry_text(book, visits).lines() {
+    if not line.starts_with("#") or shown.has(owed[i]) { expected.add("{line}\n") }
+  }
+
+  carried = carry.carry_text(book, visits, small)
+  expect carried == expected
+  after = report_of([keep.map(days => "keep {days}") else "", carried])
+  expect owed_to_names(after) == owed_to_names(plain)
 }

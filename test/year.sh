@@ -54,3 +54,15 @@ printf 'hourly Regular 20\nkeep 30\n' > prices
 "$PROGRAM" --brief --carry again prices carry > report
 grep -v '^#' carry | diff - again
 grep -q '^  Total  *50000h$' report
+
+# Folding every visit changes no total, and takes only the comments out of the carry file.
+"$PROGRAM" --brief --small 1440 --carry folded year slips > report
+grep '^  Total' report | tr -s ' ' | diff expected -
+grep '^  Small' report | tr -s ' ' > small
+cat > expected <<END
+ Small (14600) 4866h40m 97382.00
+ Small (51240) 50620h
+ Small (63360) 56680h
+END
+diff expected small
+diff again folded
