@@ -184,13 +184,22 @@ For the shifts:
 - Each unpaid minute goes to the row of the shift that it fell in, or to the last row if there's
   none.
 
+For `--small`:
+- Of the rows that a section has, those that are left out are just those of the visits whose rows
+  add up to MINUTES or less, and those are the visits that are counted. The rest keep their order.
+- The minutes of the rows that are shown and of those that are left out add up to those of all the
+  rows. Listing the rows of UNPAID USE, and adding up their worth, is only tested.
+- The rows that are picked for the carry file have all of each named customer's owed time, under its
+  hours, whatever MINUTES is. Writing them as lines, and which comments are left out, is only
+  tested.
+
 ## What's checked as it runs
 The proofs rely on the shifts, and the outages, being in order and not overlapping. That's checked
 once the files have been read.
 
 ## What's only tested
 - Reading the files, and laying out the proved figures as text. Generated days check the printed
-  tables against each other and against what was typed.
+  tables against each other and against what was typed, and the folded tables against the plain ones.
 - The carry file. On generated weeks, it gives each named customer just what they were still owed.
   It stays whole through simulated crashes and disk failures.
 - The guesses: which timer on its seat a payment goes with, if any, which sessions make a visit,
@@ -205,5 +214,5 @@ once the files have been read.
 - That a package for several friends begins no later than it would for one alone. It's tested on
   generated nights, for friends who come and go together.
 
-A script runs a year of a 40-seat cafe, alone and with 100,000 `owed` lines. Each takes a few
-seconds.
+A script runs a year of a 40-seat cafe, alone, with 100,000 `owed` lines, and with those and
+`--small`. Each takes a few seconds.

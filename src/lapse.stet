@@ -46,7 +46,7 @@ pub fn standings(book: Book, visits: [Visit]) -> List<Standing> {
 // What one visit has left for some hours, or for any time. `visit` is a position among the visits.
 pub data TimeLeft { visit: Size, hours: Hours?, minutes: Int }
 
-spec fn minutes_listed(rows: [TimeLeft], visit: Int, hours: Hours?) -> Int {
+pub spec fn minutes_listed(rows: [TimeLeft], visit: Int, hours: Hours?) -> Int {
   rows.sum(row => if row.visit == visit and row.hours == hours { row.minutes } else { 0 })
 }
 
