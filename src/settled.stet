@@ -264,6 +264,8 @@ pub proof fn join_is_settled(joined: Visit, earlier: Visit, later: Visit, book: 
   }
 
   prove has_only_real_unpaid(joined, book)
+
+  // The earlier visit has no unpaid minute, and no credit left to pay for a later one.
   prove leaves_nothing_payable(joined)
 }
 
