@@ -137,58 +137,64 @@ the other's use. Days are the difference between two dates, whether or not the p
   23:42-06:00 after a cut until 23:30, is Night 6h18m with 1h unpaid. A longer `--gap` avoids that.
 
 ## What's proved
-The proofs start from the records once they've been read, and end at the figures that the report
-prints. They hold for any price list, however the guesses fall, whenever the program gets as far as
-a report. [src/settled.stet](src/settled.stet) states the rules about a visit.
+The proofs start from the records once they've been read, and end at the figures for each visit and
+each shift. They hold for any price list, whenever the program gets as far as a report. They show
+that time and money add up however the guesses fall, and not that the guesses are right.
+[src/settled.stet](src/settled.stet) states the rules about a visit.
 
 For the visits:
 - Each payment, each session and each `owed` line is in exactly one visit. A payment is only ever
   placed at a timer on its own seat, and is then in that timer's visit. An `owed` line brings just
-  its own length and hours, and is grouped only with timers and lines that have its name.
+  its own length and hours, and is grouped only with timers and lines that have its name. That a
+  name's timers and lines all end up together is only tested.
 - In each visit, the time brought and bought less the time left is the time used less the time
-  unpaid. The time used is the minutes that its timers ran with the power on, which is also the
-  figure behind "used".
-- A minute that's listed as unpaid is one of those, it's listed once, and no time that the visit has
-  left could have paid for it.
-- Time that has hours, such as a night package, pays only for minutes in those hours. That's proved
-  minute by minute as the time is spent, and as a total for each finished visit.
+  unpaid. The time used is the minutes that its timers ran with the power on.
+- An unpaid minute is one that was used, it's counted once, and no time that the visit has left
+  could have paid for it. The order in which time is spent isn't proved. So a minute can be unpaid
+  though another order would have covered it, or be put on the wrong one of a customer's computers,
+  and so in the wrong shift.
+- Time that has hours, such as a night package, pays only for minutes in those hours.
 - What's left of each purchase or `owed` line is no more than it gave, and is all listed once, under
   its hours, as owed or as lapsed.
-- It lapses just when there's a `keep` line, and the visit was last seen more than that many days
-  before the closing date.
-- Of the dates on which a customer was seen, those that come too late for their earlier time are
-  found exactly. Collecting the dates, and starting a new visit at each of those, is only tested.
+- What's left lapses just when there's a `keep` line, and the visit was last seen more than that
+  many days before the closing date.
+- A customer's return counts as too late just when they were away for more days than `keep` gives.
+  Collecting the dates that they were seen on, and starting a new visit then, is only tested.
 - Showing a top-up with the visit before it changes neither the time owed nor the time unpaid.
 
 For what a payment buys:
-- It's spent exactly, at the price that the notebook names, if any. An hourly rate gives every whole
-  minute that was paid for. A package gives its full length, or the rest of the night if that's
-  less. With several computers that goes for each one's share, so friends who split a payment evenly
-  each get what one would alone from the same start.
+- If a payment buys anything, all of it is spent. If the notebook names a price, it goes on that
+  first, and any rest may go on another.
+- An hourly rate gives every whole minute that was paid for. A package gives its full length, or if
+  that's less, the rest of the night from when it's taken to begin. With several computers that goes
+  for each one's share, so friends who split a payment evenly each get what one would alone from the
+  same start.
 - The count of computers is the most timers that run side by side for more than five minutes between
   two times. That a purchase gets the count for its own timers and its own night is only tested.
-- It isn't read as buying nothing if all of it fits the named price or, with none named, a price
-  that has no hours.
-- Power cuts don't move the time at which it begins, and so don't shorten a night package. It begins
-  when the visit's earlier purchases would have run out with the power on. This is proved for a
-  visit with one timer, or whose every pause is a power cut and at most the slack besides, and for a
-  payment that's noted within the slack of that moment, while the customer would still have been
-  there. Each side of a top-up, or of a break, counts as a visit here.
-- A named customer's sessions are split at each break and nowhere else, and each payment buys just
-  what it does when its side is settled alone, with no brought time. That taking the other side out
+- A payment always buys time if all of it fits the named price or, with none named, a price that has
+  no hours.
+- Power cuts don't move the time at which a purchase begins, and so don't shorten a night package,
+  though they can make a payment be read as another price. It begins when the visit's earlier
+  purchases would have run out with the power on, counting all their minutes, whatever their hours.
+  This is proved only where:
+  - the visit has one timer, or each pause between its timers is a power cut and at most the slack
+    besides. Each side of a top-up, or of a break, counts as a visit here.
+  - the payment is noted within the slack of that moment, and the customer would still have been
+    there then.
+- A named customer's breaks are all found, with no false ones. The payments on each side buy just
+  what they would for that side's timers alone, with no brought time. That taking the other side out
   of the files also leaves each payment at its timer is only tested.
 
 For the shifts:
 - Each payment is in exactly one row of the shift totals, and the rows add up to the notebook. It's
-  the row of the shift that was on, or else of the nearest within the slack, or else the last row.
-- Each unpaid minute goes to the row of the shift that it fell in, or to the last row if there's
-  none.
+  the row of the shift that was on, or else of the nearest within the slack, or else "Outside any
+  shift".
+- Each unpaid minute goes to the row of the shift that it fell in, or else to "Outside any shift".
 
 For `--small`:
-- Of the rows that a section has, those that are left out are just those of the visits whose rows
-  add up to MINUTES or less, and those are the visits that are counted. The rest keep their order.
-- The minutes of the rows that are shown and of those that are left out add up to those of all the
-  rows. Listing the rows of UNPAID USE, and adding up their worth, is only tested.
+- A visit's rows are left out of a section, and the visit is counted as small, just when those rows
+  add up to MINUTES or less. The other rows keep their order.
+- The rows that are shown and those that are left out have all of the section's minutes, once.
 - The rows that are picked for the carry file have all of each named customer's owed time, under its
   hours, whatever MINUTES is. Writing them as lines, and which comments are left out, is only
   tested.
@@ -198,8 +204,9 @@ The proofs rely on the shifts, and the outages, being in order and not overlappi
 once the files have been read.
 
 ## What's only tested
-- Reading the files, and laying out the proved figures as text. Generated days check the printed
-  tables against each other and against what was typed, and the folded tables against the plain ones.
+- Reading the files, listing the rows of UNPAID USE, adding up the Small and Total rows, and laying
+  the figures out as text. Generated days check the printed tables against each other and against
+  what was typed, and the folded tables against the plain ones.
 - The carry file. On generated weeks, it gives each named customer just what they were still owed.
   It stays whole through simulated crashes and disk failures.
 - The guesses: which timer on its seat a payment goes with, if any, which sessions make a visit,
