@@ -1,11 +1,7 @@
 # Notes
 
 ## Open questions
-- **Should `--small` take a named customer's few minutes out of the carry file?** The ticket gives
-  no line to any row that's left out, but that would break rule 14: Mia's 3m would be in tonight's
-  Total and gone tomorrow, neither used nor lapsed. So a named customer's lines are still written,
-  and only the comments are left out. The alternative is to change rules 5 and 14, and write such
-  time off.
+None.
 
 ## Rules that must always hold
 1. A minute that was brought or bought covers at most one minute on one computer.
@@ -140,5 +136,5 @@ reported.
   whatever their hours. It can be small in one section and shown in another.
 - The Small row counts visits, not rows. Its worth is the sum of its rows' rounded worths, so it can
   differ by some cents from what its time would cost.
-- A visit that's small in TIME STILL OWED gets no comment in the carry file. One with a name keeps
-  its lines.
+- A visit that's small in TIME STILL OWED gets no comment in the carry file. `--small` never takes a
+  named customer's lines out of it.
