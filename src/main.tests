@@ -377,6 +377,59 @@ test "--carry won't replace a file that's being read" with scenarios {
   })
 }
 
+const mias_friday = """
+  # Friday
+  owed 2027-01-07 18:00 PC2 30m any Mia
+  date 2027-01-08
+  paid 10:00 PC1 20
+  timer 10:00-11:00 PC1
+
+  """
+
+test "--carry with its file's name forgotten doesn't erase the day" with scenarios {
+  with_tool(() => {
+    write_file("friday", mias_friday)
+    result = run_command("--carry friday prices")
+    expect read_file("friday") == mias_friday
+    expect result.exit_code == 2 and result.stdout == ""
+    expect result.stderr.contains("friday isn't a carry file")
+  })
+}
+
+test "--carry replaces a carry file that has been edited by hand" with scenarios {
+  edited = """
+    # Leo has a slip
+
+    # owed 2027-01-06 19:25 PC3 1h05m any
+    owed 2027-01-06 22:10 PC2 50m any Leo  # claimed
+
+    """
+  stdout = """
+    UNPAID USE
+      None
+
+    TIME STILL OWED
+      Visit  Last seen         Seat  Time  Valid
+      1 Mia  2027-01-07 18:00  PC2    30m  any time
+      Total                           30m
+
+    TO CHECK
+      None
+
+    CASH EXPECTED
+      Shift              Attendant  Payments   Cash  Unpaid use
+      Outside any shift                    1  20.00          0m
+      Total                                1  20.00          0m
+
+    """
+  with_tool(() => {
+    write_file("friday", mias_friday)
+    write_file("old", edited)
+    expect run_command("--brief --carry old prices friday") == CommandResult { stdout }
+    expect read_file("old") == "owed 2027-01-07 18:00 PC2 30m any Mia\n"
+  })
+}
+
 test "--carry leaves its file alone if the files have a mistake" with scenarios {
   with_tool(() => {
     write_file("friday", cut_friday)
