@@ -1,6 +1,8 @@
 // These tests run the real main on a simulated machine.
+import file_details
 import server/scenarios {
-  CommandResult, check_all_or_nothing, read_file, run_command, start_command, write_file,
+  CommandResult, check_all_or_nothing, main_host, read_file, read_file_bytes, run_command,
+  start_command, write_file,
 }
 
 const price_list: Str = embed "../sample/prices.txt"
@@ -427,6 +429,65 @@ test "--carry replaces a carry file that has been edited by hand" with scenarios
     write_file("old", edited)
     expect run_command("--brief --carry old prices friday") == CommandResult { stdout }
     expect read_file("old") == "owed 2027-01-07 18:00 PC2 30m any Mia\n"
+  })
+}
+
+table Line    | text: Str                                | is_carried: Bool {
+  blank       | " \t"                                    | true
+  comment     | "# paid 10:00 PC1 20"                    | true
+  close_up    | "#3 owes 20"                             | true
+  owed        | "owed 2027-01-06 22:10 #2 50m any Leo"   | true
+  shouted     | "OWED\tan hour to Leo"                   | true
+  rate        | "hourly Regular 20"                      | false
+  promo       | "package Promo 50 3h"                    | false
+  keep        | "keep 30"                                | false
+  date        | "date 2027-01-08"                        | false
+  shift       | "shift 8:00-16:00 Ana"                   | false
+  paid        | "paid 10:00 #1 20  # owed"               | false
+  timer       | "timer 10:00-11:00 PC1"                  | false
+  outage      | "outage 14:00-14:30"                     | false
+  longer_word | "owed: 2027-01-06 22:10 PC2 50m any Leo" | false
+  prose       | "Leo is owed an hour"                    | false
+}
+
+// Editors differ in how they end a line, and in how they begin a file or spell an accent.
+table Editor | start: Str | line_end: Str {
+  unix       | ""         | "\n"
+  windows    | "\u{feff}" | "\r\n"
+  old_mac    | ""         | "\r"
+  latin      | ""         | "\n"
+}
+
+test "--carry replaces a file just when it has nothing but owed lines, comments and blanks" (
+  lines: [(Line, Bool)?; 4],
+  editor: Editor,
+) with scenarios {
+  typed = lines.filter_map(line => line)
+  texts = typed.map(((line, is_indented)) => "{if is_indented { "  " } else { "" }}{line.text}")
+  var before = concat([editor.start, texts.join(editor.line_end)])
+  if editor is :latin { before.extend(concat([" # Jos", [0xe9]])) }
+  with_tool(() => {
+    write_file("friday", cut_friday)
+    write_file("target", before)
+    result = run_command("--carry target prices friday")
+    if typed.all(((line, _)) => line.is_carried) {
+      expect result == CommandResult { stdout: cut_friday_report }
+      expect read_file("target") == after_friday
+    } else {
+      expect read_file_bytes("target") == before
+      expect result
+        == CommandResult { exit_code: 2, stderr: "cafe-notebook: target isn't a carry file\n" }
+    }
+  })
+}
+
+test "--carry leaves a file that it can't read, and exits with 3 after the report" with scenarios {
+  with_tool(() => {
+    write_file("friday", mias_friday)
+    main_host().run_function(() => file_details.chmod("friday", 0o200))
+    result = run_command("--carry friday prices day")
+    expect read_file("friday") == mias_friday
+    expect result.exit_code == 3 and result.stdout == friday_report
   })
 }
 
