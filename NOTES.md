@@ -24,6 +24,7 @@ None.
 14. A carry file, read with only the same prices and `keep`, gives each named customer just the time
     that they were still owed, with the same hours.
 15. A carry file is replaced whole or left as it was, and is never one of the files being read.
+    `--carry` never changes a file that has prices, payments or timers in it.
 16. In UNPAID USE, TIME STILL OWED and TIME LAPSED, the rows that are shown and the Small row add up
     to the Total, which is the same with `--small` as without.
 17. Without `--small`, no row is left out of the report or the carry file.
@@ -128,6 +129,8 @@ reported.
   read together as usual.
 - An old visit that has no time left still says "nothing unpaid or owed". Unpaid use never lapses.
 - With nothing owed, the carry file is empty.
+- In judging what's a carry file, `owed` can be in any case, the text needn't be UTF-8, and a bare
+  CR ends a line. A file that isn't one is refused before any mistakes in the others are listed.
 - The carry file is written even if the report can't be, and the report is printed even if the carry
   file can't be written.
 

@@ -70,9 +70,9 @@ the Total, such as "Small (3)" for three visits, has their time and any worth ad
 the visits' numbers and the other sections don't change.
 
 It exits with 0 after a report, with 1 after listing the mistakes in the files, with 2 for a wrong
-option, a file that's named twice or can't be read, or a carry file that's one of those being read,
-and with 3 if the report or the carry file couldn't be written. [NOTES.md](NOTES.md) has the rules
-that it guesses by.
+option, a file that's named twice or can't be read, or a `--carry` file that's one of those being
+read or isn't a carry file, and with 3 if the report or the carry file couldn't be written.
+[NOTES.md](NOTES.md) has the rules that it guesses by.
 
 ## The daily routine
 Close each day from the prices, yesterday's carry file and that day's file, and write a new carry
@@ -91,6 +91,10 @@ the name:
     # owed 2027-01-08 19:25 PC3 1h05m any
     owed 2027-01-08 22:10 PC2 50m any Mia Cruz
     owed 2027-01-09 02:00 PC1 4h 22:00-06:00 Jun
+
+`--carry` replaces a file only if each of its lines is blank, a comment or an `owed` line. Any other
+file is left alone, with no report. One that can't be read is left alone too, with the report and
+exit code 3.
 
 When Jun comes back, put that name on the timer. The time that's *brought* is spent like bought
 time, but isn't cash, and plays no part in reading a payment. A row with no name is a comment. If
@@ -199,6 +203,11 @@ For `--small`:
   hours, whatever MINUTES is. Writing them as lines, and which comments are left out, is only
   tested.
 
+For `--carry`:
+- The program changes no file but by saving the carry file. It does that only after finding that no
+  ordinary file has that name, or after reading it and judging it to be a carry file. That judgment
+  is only tested, and it doesn't see what another program writes there afterwards.
+
 ## What's checked as it runs
 The proofs rely on the shifts, and the outages, being in order and not overlapping. That's checked
 once the files have been read.
@@ -208,7 +217,8 @@ once the files have been read.
   the figures out as text. Generated days check the printed tables against each other and against
   what was typed, and the folded tables against the plain ones.
 - The carry file. On generated weeks, it gives each named customer just what they were still owed.
-  It stays whole through simulated crashes and disk failures.
+  It stays whole through simulated crashes and disk failures. Generated files of every kind of line
+  check which ones it may replace.
 - The guesses: which timer on its seat a payment goes with, if any, which sessions make a visit,
   which prices with hours are on sale, which of the prices that fit was sold, and which credit is
   spent first. So are the list of other prices that would fit, the list to check, and what unpaid

@@ -68,6 +68,21 @@ fn is_among(target: cli.File, files: [cli.File]) -> Bool {
   files.any(file => io.is_same_file(target.path(), file.path()))
 }
 
+// Whether saving to this path would lose nothing but an earlier carry file. A folder, a pipe or a
+// device has nothing to read, and is left for the save to deal with.
+fn is_free_for_carry(path: Path) -> Bool {
+  claim if succeeds and result {
+    any io.stat(asked) returned found { asked == path and found?.kind is not some(:file) }
+      or any io.read(asked, _) returned contents { asked == path and parse.is_carry_file(contents) }
+  }
+
+  io.stat(path)?.kind is not some(:file) or parse.is_carry_file(io.read(path))
+}
+
+// No file is changed, unless it has been looked at and found to be free.
+claim before io.save(path, _, _) { is_free_for_carry(path) returned true }
+claim never uses files except [files.read, io.save]
+
 fn main() -> u8 {
   options = cli.read<Options>("cafe-notebook") catch e { return cli.report(e) }
   sources = read_sources(options.files) catch e { return io.report(2, "cafe-notebook: {e}") }
@@ -82,13 +97,16 @@ fn main() -> u8 {
   // If there's no telling what the carry file is, it isn't safe to write.
   var carry_error: io.Error? = none
   if options.carry is some(target) {
-    is_input = is_among(target, options.files) catch e {
-      carry_error = e
-      false
-    }
+    {
+      if is_among(target, options.files) {
+        return io.report(2, "cafe-notebook: --carry would replace {target}, which is being read")
+      }
 
-    if is_input {
-      return io.report(2, "cafe-notebook: --carry would replace {target}, which is being read")
+      if not is_free_for_carry(target.path()) {
+        return io.report(2, "cafe-notebook: {target} isn't a carry file")
+      }
+    } catch e {
+      carry_error = e
     }
   }
 

@@ -495,14 +495,14 @@ test "--carry leaves its file alone if the files have a mistake" with scenarios 
   with_tool(() => {
     write_file("friday", cut_friday)
     write_file("carry", after_friday)
-    write_file("next", "as it was")
+    write_file("next", "# as it was")
     stderr = """
       carry:2: this time may be counted twice, since the timer at friday:6 ends then
       carry:3: this time may be counted twice, since the timer at friday:8 ends then
 
       """
     expect run_command("--carry next prices friday carry") == CommandResult { exit_code: 1, stderr }
-    expect read_file("next") == "as it was"
+    expect read_file("next") == "# as it was"
   })
 }
 

@@ -78,6 +78,15 @@ fn words_before_comment(line: Str) -> List<Str> {
   words
 }
 
+// Whether each line is blank, a comment or an owed line. A bare CR ends a line here, or a whole day
+// that was saved with those could pass for one comment.
+pub fn is_carry_file(contents: [u8]) -> Bool {
+  contents.utf8_lossy().replace("\r", "\n").lines().all(line => {
+    first = words_before_comment(line).first() else return true
+    Keyword.from_name(first.lower_ascii()) is some(:owed)
+  })
+}
+
 fn Parser.find_offer(self, name: Str) -> Size? {
   key = unicode.name_key(name)
   @book.offers.find_where(offer => unicode.name_key(offer.name) == key)

@@ -30,7 +30,7 @@ expect_exit 0 "$PROGRAM" --help
 expect_text out usage
 
 # The carry file is replaced, unless it's an input by another name or can't be written.
-echo old > carry
+echo '# old' > carry
 expect_exit 0 "$PROGRAM" --carry carry in
 echo '# owed 2027-01-08 09:00 PC1 1h any' | diff - carry
 
@@ -44,8 +44,20 @@ for name in soft hard folder/../in "$PWD/in"; do
   diff original in
 done
 
+# Nor is a notebook that isn't being read, by any name.
+echo 'hourly Regular 20' > prices
+for name in in soft hard; do
+  expect_exit 2 "$PROGRAM" --carry "$name" prices
+  expect_text err "isn't a carry file"
+  diff /dev/null out
+  diff original in
+done
+
+# A device or a pipe isn't read, which could take for ever.
+expect_exit 0 "$PROGRAM" --carry /dev/zero in
+mkfifo pipe
 ln -s loop loop
-for name in folder missing/carry in/carry loop; do
+for name in folder pipe missing/carry in/carry loop; do
   expect_exit 3 "$PROGRAM" --carry "$name" in
   expect_text out 20.00
   expect_text err "the carry file can't be written"
