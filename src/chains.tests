@@ -112,6 +112,30 @@ test "a timer isn't chained just so that its package becomes the next night's" {
   expect chained("{first}; paid 6:03 A 80 Night; timer 5:50-6:05 A") == "A+37 A+7-5"
 }
 
+test "a night stays whole if the power comes back for only a few minutes" {
+  cuts = "outage 21:30-22:00; outage 22:08-22:30; outage 23:00-23:30"
+  timers = "timer 21:00-21:30 A; timer 22:00-22:08 A; timer 22:30-23:00 A; timer 23:30-6:00 A"
+  expect chained("{cuts}; paid 21:00 A 20; paid 22:00 A 80 Night; {timers}") == "A+30 A>A>A+52"
+}
+
+test "a short timer doesn't shorten a night package" {
+  cuts = "outage 21:00-21:30; outage 22:20-23:00; outage 23:08-23:30"
+  timers = "timer 20:00-21:00 A; timer 21:30-22:20 A; timer 23:00-23:08 A; timer 23:30-6:00 A"
+  expect chained("{cuts}; paid 20:00 A 40; paid 23:00 A 80 Night; {timers}") == "A>A>A>A+92"
+}
+
+test "a short timer is followed with no power cut, and on another seat" {
+  seat = each("A", "B")
+  rest = "timer 13:31-13:39 {seat}; timer 13:40-15:02 {seat}"
+  expect chained("paid 13:00 A 40; timer 13:00-13:30 A; {rest}") == "A>{seat}>{seat}"
+}
+
+test "a visit resumes after someone else has borrowed its seat for a few minutes" {
+  back = "timer 9:39-10:09 A"
+  expect chained("{half_used}; paid 9:31 A 2; timer 9:31-9:37 A; {back}") == "A>A A"
+  expect chained("{half_used}; timer 9:31-9:37 A Mia; {back}") == "A>A A-6"
+}
+
 test "a new customer doesn't inherit the last one's credit" {
   expect chained("{half_used}; paid 9:32 A 20; timer 9:32-10:32 A") == "A+30 A"
   expect chained("{half_used}; paid 9:32 A 20; timer 9:32-10:35 A") == "A+30 A-3"
