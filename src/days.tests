@@ -288,6 +288,35 @@ type Rough = Int where -15 <= it <= 15
 type Lateness = Int where 0 <= it <= 180
 type Coins = Int where 1 <= it <= 60  // Each buys three minutes.
 
+type Gap = Int where 5 <= it <= 120
+
+// Jun takes over a seat that has time left on it, pays for all of their timers at the first, and
+// may move once. Each timer may be shorter than the gap, and may be followed by a power cut.
+test "a customer who has paid is followed through timers of any length, whatever the gap" (
+  left_behind: Coins?,
+  timers: [(Few, Upto5, Length?); 4],
+  moves_at: Upto5,
+  gap: Gap,
+) {
+  var entries = List<Text>(), now = 9 * 60
+  if left_behind is some(coins) {
+    entries.push(paid_line(now - 60, :a, "{20 + coins} Regular"))
+    entries.push(timer_line(now - 60, now, :a, is_named: false))
+  }
+
+  entries.push(paid_line(now, :a, "{timers.sum(timer => timer.0) + 2} Regular"))
+  for i, (coins, wait, cut) in timers {
+    // The last timer uses the two extra coins, since a move is only followed for over five minutes.
+    until = now + 3 * coins + if i == 3 { 6 } else { 0 }
+    entries.push(timer_line(now, until, if i > moves_at { :b } else { :a }, is_named: false))
+    if cut is some(length) { entries.push(outage_line(until, length)) }
+    now = until + (cut else 0) + wait
+  }
+
+  visits = visits_in(book_of(entries.join("; ")), gap)
+  expect visits.last().map(found => (found.sessions.size, found.mismatch())) == (4, 0)
+}
+
 // A timer runs on through a power cut, or else stops `early` and restarts `late`.
 type Reaction = runs_on | restarts(early: Upto5, late: Upto5, seat: Seat)
 
@@ -331,13 +360,13 @@ fn Evening.noted(self) -> Int { @begins() + max(@rough, -3 * @coins) }
 
 // Returns the entries, and the minutes that the cuts took. With no name, Jun changes seats only
 // once the night's payment is more than the slack ago, since before that it may be taken for a
-// newcomer's.
-fn Evening.entries(self, is_named: Bool) -> (List<Text>, Int) {
+// newcomer's. The power stays on for more than `steady` minutes at a time.
+fn Evening.entries(self, is_named: Bool, steady: Int = 10) -> (List<Text>, Int) {
   var from = @begins() - 3 * @coins, power_back = from, seat = Seat.a, lost = 0
   var entries: List<Text> = [paid_line(from, :a, "{@coins} Regular")]
   var paid_at = Seat.a
   for (wait, length, reaction) in @cuts {
-    cut = power_back + 10 + wait
+    cut = power_back + steady + wait
     if cut + length + 5 >= closing { break }
     entries.push(outage_line(cut, length))
     power_back = cut + length
@@ -364,8 +393,8 @@ test "power cuts leave a night package its length, and what they took is owed" (
 
 // With no name, Jun may be taken for a newcomer if that gives at least as much of the night. The
 // package then begins at most the slack before it was noted. Jun has still paid for every minute.
-fn expect_whole_night(evening: Evening) {
-  (entries, lost) = evening.entries(is_named: false)
+fn expect_whole_night(evening: Evening, steady: Int = 10) {
+  (entries, lost) = evening.entries(is_named: false, steady: steady)
   (night, unpaid, owed) = night_of(entries)
   gained = night - (closing - evening.begins())
   expect gained >= 0 and unpaid == 0 and owed == lost + gained
@@ -401,6 +430,17 @@ test "nor do short cuts in quick succession, just as the hourly time runs out" (
   }
 
   expect_whole_night(evening)
+}
+
+test "nor does the power coming back for only a few minutes" (
+  coins: Few,
+  lateness: Lateness,
+  rough: Rough,
+  cuts: [(Near, Length); 4],
+) {
+  var evening = Evening { coins, lateness, rough, cuts: [] }
+  for (wait, length) in cuts { evening.cuts.push((wait, length, :restarts(0, 0, :a))) }
+  expect_whole_night(evening, steady: 0)
 }
 
 type Overdue = Int where 0 <= it <= 8 * 60
