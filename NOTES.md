@@ -98,6 +98,8 @@ reported.
 ### Chains
 - A session can continue a visit if it starts from five minutes before that stopped to the gap
   after.
+- It can't if another unnamed timer on its seat came in between, however short, unless someone paid
+  to start that one, it has no time left, and it couldn't continue the visit itself.
 - On the same seat, it does if the visit's credit makes the time add up or pays for more than five
   minutes, or if there's credit left and nobody paid to start the session. It also does if its own
   payment settles the visit's unpaid use and the time then adds up.
@@ -111,7 +113,8 @@ reported.
   up. If nobody paid to start it, it's enough that the visit has more than five minutes left and
   pays for some of it.
 - When sessions compete for a visit, the order is: the same seat if the time adds up or there was a
-  power cut, another seat if the time adds up, the same seat, and another seat.
+  power cut, another seat if the time adds up, the same seat, and another seat. But a short session
+  goes before one that follows it, if the time adds up better with both.
 - A paid timer that starts within a minute of a fully used one on that seat is shown as a top-up,
   which changes no figure. So each side of it is judged to be cut off or not by its own last timer.
 

@@ -24,7 +24,8 @@ type Chainer {
   gap: Int,
   starts: List<Minute>,  // each session's, in powered time
   ends: List<Minute>,
-  alone: List<Visit>,  // each session, settled by itself
+  previous: List<Size?>,  // the last unnamed session before each on its seat
+  alone: List<Visit>,     // each session, settled by itself
   visits: List<Visit> = [],
   open: List<Size> = [],                    // the visits that may still be continued
   ranks: Map<(Size, Size), Rank?> = Map(),  // a cache, by a visit's last session and the next
@@ -141,21 +142,48 @@ fn Chainer.rank(self, earlier: Visit, next: Size) -> Rank? {
   (Int(grounds), joined.mismatch(), (@starts[next] - @ends[last_session(earlier)]).abs())
 }
 
+fn Chainer.link(edit self, at: Size, session: Size) -> Link? {
+  last = last_session(@visits[at])
+  may_matter = @needs_credit(session)
+    or @may_settle_debt(@visits[at], session)
+    or @timers_to_night(@visits[at], session) is not none
+  if not may_matter { return none }
+  if not @ranks.has((last, session)) { @ranks[(last, session)] = @rank(@visits[at], session) }
+  Link { visit: at, session, rank: try @ranks[(last, session)] }
+}
+
+// A timer that's shorter than the gap still comes before the later ones on its seat. A visit can
+// only pass over one that's plainly someone else's, who paid for it and has no time left.
+fn Chainer.skips_a_timer(edit self, at: Size, session: Size) -> Bool {
+  last = last_session(@visits[at])
+  var later = session
+  while @previous[later] is some(between) and @follows_in_time(last, between) {
+    is_spent =
+      @evidence.placing.sessions[between].has_opening and @alone[between].owed_minutes() == 0
+    if not is_spent or @link(at, between) is not none { return true }
+    later = between
+  }
+
+  false
+}
+
 fn Chainer.links_to(edit self, session: Size) -> List<Link> {
   var links = List<Link>()
   if @session(session).customer is not none { return links }
   for at in copy @open {
-    last = last_session(@visits[at])
-    if not @follows_in_time(last, session) { continue }
-    may_matter = @needs_credit(session)
-      or @may_settle_debt(@visits[at], session)
-      or @timers_to_night(@visits[at], session) is not none
-    if not may_matter { continue }
-    if not @ranks.has((last, session)) { @ranks[(last, session)] = @rank(@visits[at], session) }
-    if @ranks[(last, session)] is some(rank) { links.push(Link { visit: at, session, rank }) }
+    if not @follows_in_time(last_session(@visits[at]), session) { continue }
+    if @skips_a_timer(at, session) { continue }
+    if @link(at, session) is some(link) { links.push(link) }
   }
 
   links
+}
+
+// Whether a rival's link would leave out a short session that the time adds up better with.
+fn Chainer.leaves_out(self, session: Size, rival: Link) -> Bool {
+  if not @follows_in_time(session, rival.session) { return false }
+  both = @evidence.settle(@visits[rival.visit].sessions + [session, rival.session])
+  both.is_match() and both.mismatch() < rival.rank.1
 }
 
 // Returns the visit that a session continues. After a power cut many customers come back at once,
@@ -163,6 +191,7 @@ fn Chainer.links_to(edit self, session: Size) -> List<Link> {
 fn Chainer.visit_continued_by(edit self, session: Size) -> Size? {
   var links = @links_to(session)
   if links.is_empty() { return none }
+  wanted = Set.of(links.map(link => link.visit))
   for rival in session + 1..@starts.size {
     if @starts[rival] > @starts[session] + @gap + close_enough { break }
     links.append(@links_to(rival))
@@ -173,6 +202,7 @@ fn Chainer.visit_continued_by(edit self, session: Size) -> Size? {
   for link in links {
     if taken_visits.has(link.visit) or taken_sessions.has(link.session) { continue }
     if link.session == session { return link.visit }
+    if wanted.has(link.visit) and @leaves_out(session, link) { continue }
     taken_visits.add(link.visit)
     taken_sessions.add(link.session)
   }
@@ -203,6 +233,16 @@ fn Chainer.add(edit self, session: Size) {
   }
 }
 
+fn previous_on_seat(sessions: [Session]) -> List<Size?> {
+  var previous = List<Size?>(), latest = Map<Text, Size>()
+  for at, session in sessions {
+    previous.push(latest.get(session.seat))
+    if session.customer is none { latest[session.seat] = at }
+  }
+
+  previous
+}
+
 fn guess_visits(evidence: Evidence, gap: Int) -> List<Visit> {
   claim are_settled(result, evidence)
     and all_ignore_cuts(result, evidence)
@@ -218,6 +258,7 @@ fn guess_visits(evidence: Evidence, gap: Int) -> List<Visit> {
     gap,
     starts: sessions.map(session => evidence.book.powered_time(session.span.from)),
     ends: sessions.map(session => evidence.book.powered_time(session.span.until)),
+    previous: previous_on_seat(sessions),
     alone: List.filled_by(sessions.size, session => evidence.settle([session])),
   }
 

@@ -130,6 +130,12 @@ test "a short timer is followed with no power cut, and on another seat" {
   expect chained("paid 13:00 A 40; timer 13:00-13:30 A; {rest}") == "A>{seat}>{seat}"
 }
 
+test "a later timer on another seat follows a short one, if the time then adds up better" {
+  expect chained("{half_used}; timer 9:30-9:33 A; timer 9:33-10:00 B") == "A>A>B"
+  expect chained("{half_used}; timer 9:30-9:38 B; timer 9:38-10:00 A") == "A>B>A"
+  expect chained("{half_used}; timer 9:30-9:33 A; timer 9:33-10:03 B") == "A>B A-3"
+}
+
 test "a visit resumes after someone else has borrowed its seat for a few minutes" {
   back = "timer 9:39-10:09 A"
   expect chained("{half_used}; paid 9:31 A 2; timer 9:31-9:37 A; {back}") == "A>A A"

@@ -290,8 +290,9 @@ type Coins = Int where 1 <= it <= 60  // Each buys three minutes.
 
 type Gap = Int where 5 <= it <= 120
 
-// Jun takes over a seat that has time left on it, pays for all of their timers at the first, and
-// may move once. Each timer may be shorter than the gap, and may be followed by a power cut.
+// Jun pays for all of their timers at the first. Each may be shorter than the gap, and may be
+// followed by a power cut. They take over a seat that has time left on it, or else they may move.
+// With both, it could just as well be the last customer who moved.
 test "a customer who has paid is followed through timers of any length, whatever the gap" (
   left_behind: Coins?,
   timers: [(Few, Upto5, Length?); 4],
@@ -308,7 +309,8 @@ test "a customer who has paid is followed through timers of any length, whatever
   for i, (coins, wait, cut) in timers {
     // The last timer uses the two extra coins, since a move is only followed for over five minutes.
     until = now + 3 * coins + if i == 3 { 6 } else { 0 }
-    entries.push(timer_line(now, until, if i > moves_at { :b } else { :a }, is_named: false))
+    has_moved = left_behind is none and i > moves_at
+    entries.push(timer_line(now, until, if has_moved { :b } else { :a }, is_named: false))
     if cut is some(length) { entries.push(outage_line(until, length)) }
     now = until + (cut else 0) + wait
   }
