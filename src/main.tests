@@ -765,3 +765,65 @@ test "--small leaves the small visits' comments out of the carry file" with scen
     expect run_command("--small 5 --brief prices carry") == CommandResult { stdout }
   })
 }
+
+test "a night that's paid for on the way out is the next one, in full" with scenarios {
+  day = """
+    date 2027-01-08
+    paid 22:00 PC1 80 Night
+    timer 22:00-06:00 PC1 Jun
+    paid 22:20 PC2 80 Night
+    timer 22:20-06:00 PC2 Mia
+    paid 23:00 PC2 80 Night
+    timer 23:00-06:00 PC3 Mia
+    paid 23:30 PC4 80 Night
+    timer 23:30-06:00 PC4
+    timer 23:50-06:00 PC5
+    date 2027-01-09
+    paid 03:00 PC4 80 Night
+    paid 05:50 PC5 80 Night
+    paid 05:55 PC1 80 Night
+    timer 22:00-06:00 PC1 Jun
+    """
+  stdout = """
+    VISITS
+      Visit  When                    Seat  What
+      1 Jun  2027-01-08 22:00        PC1   paid 80.00 for Night 8h
+             2027-01-08 22:00-06:00  PC1   used 8h
+             2027-01-09 05:55        PC1   paid 80.00 for Night 8h
+             2027-01-09 22:00-06:00  PC1   used 8h
+                                           = nothing unpaid or owed
+      2 Mia  2027-01-08 22:20        PC2   paid 80.00 for Night 7h40m
+             2027-01-08 22:20-06:00  PC2   used 7h40m
+             2027-01-08 23:00        PC2   paid 80.00 for Night 7h
+             2027-01-08 23:00-06:00  PC3   used 7h
+                                           = nothing unpaid or owed
+      3      2027-01-08 23:30        PC4   paid 80.00 for Night 6h30m
+             2027-01-08 23:30-06:00  PC4   used 6h30m
+             2027-01-09 03:00        PC4   paid 80.00 for Night 8h
+                                           = 8h owed
+      4      2027-01-08 23:50-06:00  PC5   used 6h10m
+             2027-01-09 05:50        PC5   paid 80.00 for Night 6h10m
+                                           = nothing unpaid or owed
+
+    UNPAID USE
+      None
+
+    TIME STILL OWED
+      Visit  Last seen         Seat  Time  Valid
+      3      2027-01-09 06:00  PC4     8h  22:00-06:00 only
+      Total                            8h
+
+    TO CHECK
+      None
+
+    CASH EXPECTED
+      Shift              Attendant  Payments    Cash  Unpaid use
+      Outside any shift                    7  560.00          0m
+      Total                                7  560.00          0m
+
+    """
+  with_tool(() => {
+    write_file("day", day)
+    expect run_command("prices day") == CommandResult { stdout }
+  })
+}
