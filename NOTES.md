@@ -63,8 +63,12 @@ reported.
 - A price with hours is on sale during them, within the slack before, to a customer who stays into
   them, or when the notebook names it. One who's cut off until then counts as staying, if the time
   that they'd already bought would have lasted to within the slack of them.
-- A night package is sold for no more than what's left of that night. It doesn't expire: minutes
+- A night package is sold for no more than what's left of its night. It doesn't expire: minutes
   that go unused, as in a power cut, stay owed, and still apply only in its hours.
+- For paying ahead (see README.md), any package with the same hours counts as having the night, and
+  an hourly rate doesn't. A payment that starts an extra computer is always for tonight.
+- A package that's bought ahead, or outside its hours, counts for the next night that the visit has
+  a timer in. Friends can pay ahead for as many computers as they have tonight or on that night.
 - A package begins when the time bought before it would have run out, with the cuts' minutes counted
   as used. A timer that a cut stopped is taken to have run on.
 - One that's bought on coming back from a long cut is only the rest of the night. That's one that's

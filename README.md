@@ -39,6 +39,10 @@ less. A power cut doesn't shorten it: it's as long as it would have been had the
 and the minutes that the cut took are owed. But one that's bought on coming back from a long cut is
 only the rest of the night.
 
+If each of a visit's computers already has a package that lasts until its hours close, a further
+payment for it buys the next night, in full. So with Night for 22:00-06:00, `80 Night` at 05:55 is
+another Night 8h. A late payment for tonight, or one for a friend's computer, is still for tonight.
+
 One payment can buy a package with hours for several computers, if their timers have the same name.
 Their number is the most timers that run side by side for more than five minutes, in the package's
 hours on the night that it's for. The packages are shared among them as evenly as can be, all begin
@@ -139,6 +143,10 @@ the other's use. Days are the difference between two dates, whether or not the p
   and is owed 30m. A longer `--gap` avoids that, but not for brought time, which never counts.
 - **A late payment doesn't go back across a break.** 80 at 01:00, for 22:00-23:00 and then
   23:42-06:00 after a cut until 23:30, is Night 6h18m with 1h unpaid. A longer `--gap` avoids that.
+- **Paying ahead needs tonight's package to be in the same visit, on the same side of any break,**
+  and bought rather than brought. Otherwise the payment is taken to be for tonight, and may buy only
+  a few minutes. So is one from friends who haven't all got a package. Name a customer who pays
+  ahead just as their timer is restarted, or they may be taken for a newcomer.
 
 ## What's proved
 The proofs start from the records once they've been read, and end at the figures for each visit and
@@ -170,9 +178,9 @@ For what a payment buys:
 - If a payment buys anything, all of it is spent. If the notebook names a price, it goes on that
   first, and any rest may go on another.
 - An hourly rate gives every whole minute that was paid for. A package gives its full length, or if
-  that's less, the rest of the night from when it's taken to begin. With several computers that goes
-  for each one's share, so friends who split a payment evenly each get what one would alone from the
-  same start.
+  that's less, the rest of the night from when it's taken to begin, or all of its hours if it's
+  taken to be for the next night. With several computers that goes for each one's share, so friends
+  who split a payment evenly each get what one would alone from the same start.
 - The count of computers is the most timers that run side by side for more than five minutes between
   two times. That a purchase gets the count for its own timers and its own night is only tested.
 - A payment always buys time if all of it fits the named price or, with none named, a price that has
@@ -225,6 +233,7 @@ once the files have been read.
   use is worth.
 - When a purchase begins in the other cases: a payment that's early or late, a new timer for a
   top-up, two computers at once, or a customer who leaves and comes back.
+- Which payments are for the next night. It's tested on generated nights, for up to three friends.
 - That a customer who was cut off is followed closely enough to keep a night package's length. It's
   tested on generated nights, with a name on the timers and without. With no name it can still fall
   short for a customer who changes seats just as they buy it, who may be taken for a newcomer.

@@ -54,8 +54,11 @@ fn most_between(timers: [Span], opens: Int, closes: Int) -> Computers {
   most
 }
 
-// The night that a package is for is the one that's open at `start`, or else the next.
-pub fn side_by_side(timers: [Span], hours: Hours, start: Minute) -> Computers {
-  closes = start + hours.closes_in(start)
+pub fn on_night(timers: [Span], hours: Hours, closes: Int) -> Computers {
   most_between(timers, closes - hours.size(), closes)
+}
+
+// Counts them on the night that's open at `start`, or else on the next.
+pub fn side_by_side(timers: [Span], hours: Hours, start: Minute) -> Computers {
+  on_night(timers, hours, start + hours.closes_in(start))
 }

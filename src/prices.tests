@@ -10,7 +10,7 @@ const offers: List<Offer> = [
 ]
 
 fn could_buy(on_sale: [Size], amount: Amount, hour: Int) -> List<Text> {
-  readings(offers, on_sale, amount, hour * 60, [1, 1, 1]).map(reading => {
+  readings(offers, on_sale, amount, hour * 60, [Terms {}; 3]).map(reading => {
     reading.parts.map(part => "{offers[part.offer].name} {part.credit.minutes}").join(" + ")
   })
 }
@@ -42,11 +42,11 @@ test "two packages in either order are one reading" {
     Offer { name: "B", price: 60, kind: :package(240) },
   ]
 
-  expect readings(pair, [0, 1], 110, 0, [1, 1]).size == 1
+  expect readings(pair, [0, 1], 110, 0, [Terms {}; 2]).size == 1
 }
 
 test "no reading gives more time than the prices allow" (amount: Amount, start: i16) {
-  for reading in readings(offers, [0, 1, 2], amount, start, [1, 1, 1]) {
+  for reading in readings(offers, [0, 1, 2], amount, start, [Terms {}; 3]) {
     for part in reading.parts {
       length = [60, 180, 480][part.offer]
       expect 0 < part.credit.minutes

@@ -4,7 +4,7 @@ import ./book { Book }
 import ./clock { Hours, Minute, Span, is_outside, minutes_outside }
 import ./ledger { Credit, powered_in, spent_of }
 import ./placing { Placing, times_placed }
-import ./prices { Computers, Reading, is_priced, minutes_sold }
+import ./prices { Reading, Terms, is_priced, minutes_sold }
 import ./timeline { is_unbroken, would_end, would_start }
 import ./visit { Evidence, Purchase, UnpaidUse, Visit, times_unpaid }
 
@@ -59,25 +59,25 @@ pub spec fn is_fairly_read(
   book: Book,
   payment: Size,
   start: Int,
-  computers: [Computers],
+  terms: [Terms],
   reading: Reading,
 ) -> Bool {
   paid = book.payments.get(payment) else return false
-  if computers.size != book.offers.size { return false }
+  if terms.size != book.offers.size { return false }
   if reading.parts.first() is some(first) {
-    return is_priced(reading, book.offers, paid.amount, start, computers)
+    return is_priced(reading, book.offers, paid.amount, start, terms)
       and (paid.offer is none or paid.offer == first.offer)
   }
 
   every at, offer in book.offers {
     if paid.offer == at or (paid.offer is none and offer.hours is none) {
-      minutes_sold(offer, paid.amount.units, start, computers[at]) <= 0
+      minutes_sold(offer, paid.amount.units, start, terms[at]) <= 0
     }
   }
 }
 
 pub spec fn is_fairly_sold(purchase: Purchase, book: Book) -> Bool {
-  is_fairly_read(book, purchase.payment, purchase.start, purchase.computers, purchase.reading)
+  is_fairly_read(book, purchase.payment, purchase.start, purchase.terms, purchase.reading)
 }
 
 pub spec fn total_bought(purchases: [Purchase]) -> Int {

@@ -3,8 +3,9 @@ import ./book { Book, close_enough }
 import ./clock { Hours, Minute, Span, minutes_per_day }
 import ./computers { side_by_side }
 import ./ledger { Credit, Ledger }
+import ./nights { Nights }
 import ./placing { Placing }
-import ./prices { Computers, Reading }
+import ./prices { Reading, Terms }
 import ./settled {
   credits_of, has_its_payments, ignores_cuts, is_fairly_read, is_fairly_sold, is_settled, left_of,
   lines_of, placed_at, times_sold, total_bought, total_owed, total_unpaid,
@@ -31,11 +32,11 @@ pub fn Evidence.new(book: Book, slack: Int) -> Evidence {
 
 // What a payment is taken to have bought, and what else it could have. `reading` has no parts if no
 // price fits, and `left` has the unused minutes of each part. The time begins at `start`.
-// `computers` lines up with the price list.
+// `terms` lines up with the price list.
 pub data Purchase {
   payment: Size,
   start: Minute,
-  computers: List<Computers>,
+  terms: List<Terms>,
   reading: Reading,
   left: List<Size>,
   others: List<Reading>,
@@ -210,6 +211,7 @@ type Choice {
   pools: List<Size>,
   part_count: Size = 0,
   tally: Tally = Tally {},
+  nights: Nights = Nights(),
 }
 
 // An offer with hours is on sale during them and just before, or to a customer who stays into them.
@@ -249,6 +251,11 @@ fn Search.may_be_shared(self, sale: Sale, start: Minute) -> Bool {
   })
 }
 
+// Returns when the extra computer that a sale started would have started, if it did start one.
+fn Search.extra_start(self, sale: Sale) -> Minute? {
+  if sale.is_opening { @timeline.start_if_extra(try sale.timer) } else { none }
+}
+
 // Returns when the time that a sale bought begins. A late payment doesn't go back across a power
 // cut to the night before.
 fn Search.start_of(self, sale: Sale, before: Tally) -> Minute {
@@ -256,7 +263,7 @@ fn Search.start_of(self, sale: Sale, before: Tally) -> Minute {
   timer = sale.timer else return noted
 
   // What starts an extra computer doesn't wait for the other one's time to run out.
-  if sale.is_opening and @timeline.start_if_extra(timer) is some(started) { return started }
+  if @extra_start(sale) is some(started) { return started }
   var start = @timeline.start_of(timer, noted, before)
 
   // Friends spend their earlier time side by side. But if the notebook doesn't bear that out, it
@@ -270,17 +277,23 @@ fn Search.start_of(self, sale: Sale, before: Tally) -> Minute {
   @missed_closing(timer, start, noted) else start
 }
 
-// Returns how many computers each offer can be bought for.
-fn Search.computers_at(self, start: Minute) -> List<Computers> {
-  @evidence.book.offers.map(offer => {
-    if offer.hours is some(hours) { side_by_side(@timers, hours, start) } else { 1 }
-  })
+// What starts an extra computer is for tonight, whatever the others have.
+fn Search.terms_of(self, sale: Sale, start: Minute, nights: Nights) -> List<Terms> {
+  offers = @evidence.book.offers
+  if @extra_start(sale) is not none { return Nights().terms(offers, @timers, start) }
+  nights.terms(offers, @timers, start)
 }
 
 // Returns at least one reading, which has no parts if no price fits.
-fn Search.readings(self, sale: Sale, start: Minute, before: Tally) -> List<Reading> {
+fn Search.readings(
+  self,
+  sale: Sale,
+  start: Minute,
+  terms: [Terms],
+  before: Tally,
+) -> List<Reading> {
   claim every reading in result {
-    is_fairly_read(@evidence.book, sale.payment, start, @computers_at(start), reading)
+    is_fairly_read(@evidence.book, sale.payment, start, terms, reading)
   }
 
   offers = @evidence.book.offers
@@ -293,7 +306,7 @@ fn Search.readings(self, sale: Sale, start: Minute, before: Tally) -> List<Readi
     if @is_on_sale(offer, sale, start, before) { on_sale.push_unique(at) }
   }
 
-  var found = prices.readings(offers, on_sale, payment.amount, start, @computers_at(start))
+  var found = prices.readings(offers, on_sale, payment.amount, start, terms)
   if payment.offer is some(named) { found.retain(reading => reading.parts[0].offer == named) }
   if found.is_empty() { found.push(Reading { parts: [] }) }
   found
@@ -383,8 +396,12 @@ fn Search.best_picks(self, sales: [Sale]) -> List<Size> {
     for choice in choices {
       invariant every each in longer { each.picks.size == i + 1 }
 
-      for pick, reading in @readings(sale, @start_of(sale, choice.tally), choice.tally) {
-        longer.push(@extended(choice, sale, pick, reading))
+      start = @start_of(sale, choice.tally)
+      terms = @terms_of(sale, start, choice.nights)
+      for pick, reading in @readings(sale, start, terms, choice.tally) {
+        var next = @extended(choice, sale, pick, reading)
+        next.nights.add(@evidence.book.offers, @timers, start, terms, reading)
+        longer.push(next)
       }
     }
 
@@ -571,7 +588,7 @@ fn Evidence.settle_sales(self, sessions: [Size], sales: [Sale]) -> Visit {
     is_cut_off: last is some(timer) and @book.cut_that_ended(timer) is not none,
   }
 
-  var purchases = List<Purchase>(), tally = Tally {}
+  var purchases = List<Purchase>(), tally = Tally {}, nights = Nights()
   for i, pick in search.best_picks(sales) {
     invariant purchases.size == i
     invariant every done, purchase in purchases {
@@ -587,18 +604,12 @@ fn Evidence.settle_sales(self, sessions: [Size], sales: [Sale]) -> Visit {
     }
 
     start = search.start_of(sales[i], tally)
-    var others = search.readings(sales[i], start, tally)
+    terms = search.terms_of(sales[i], start, nights)
+    var others = search.readings(sales[i], start, terms, tally)
     reading = others.remove(pick)
     tally = search.tally_after(sales[i], tally, reading)
-    computers = search.computers_at(start)
-    purchases.push(Purchase {
-      payment: sales[i].payment,
-      start,
-      computers,
-      reading,
-      left: [],
-      others,
-    })
+    nights.add(@book.offers, timers, start, terms, reading)
+    purchases.push(Purchase { payment: sales[i].payment, start, terms, reading, left: [], others })
   }
 
   visit = spend(@book, sessions, [], purchases)
