@@ -142,6 +142,26 @@ test "a visit resumes after someone else has borrowed its seat for a few minutes
   expect chained("{half_used}; timer 9:31-9:37 A Mia; {back}") == "A>A A-6"
 }
 
+test "a top-up between two power cuts doesn't split a visit that adds up" {
+  paid = "paid 13:00 A 50 Promo; paid 14:30 A 20 Regular; outage 14:00-14:30; outage 15:00-15:30"
+  expect chained("{paid}; timer 13:00-14:00 A; timer 14:30-15:00 A; timer 15:30-18:00 A") == "A>A>A"
+}
+
+test "nor does paying on leaving" {
+  paid = "outage 11:00-11:30; outage 12:30-13:00; paid 14:00 A 60"
+  expect chained("{paid}; timer 10:00-11:00 A; timer 11:30-12:30 A; timer 13:00-14:00 A") == "A>A>A"
+}
+
+test "nor does topping up as the time from before a power cut runs out" {
+  paid = "outage 14:00-14:30; paid 13:15 A 20; paid 14:45 A 60"
+  expect chained("{paid}; timer 13:15-14:00 A; timer 14:30-17:45 A") == "A>A"
+}
+
+test "timers that add up apart stay apart, though a power cut comes between them" {
+  first = "paid 19:00 A 20; timer 19:00-20:00 A; outage 20:00-20:30"
+  expect chained("{first}; paid 20:30 A 20; timer 20:30-21:30 A") == "A A"
+}
+
 test "a new customer doesn't inherit the last one's credit" {
   expect chained("{half_used}; paid 9:32 A 20; timer 9:32-10:32 A") == "A+30 A"
   expect chained("{half_used}; paid 9:32 A 20; timer 9:32-10:35 A") == "A+30 A-3"
