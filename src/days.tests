@@ -288,6 +288,61 @@ type Rough = Int where -15 <= it <= 15
 type Lateness = Int where 0 <= it <= 180
 type Coins = Int where 1 <= it <= 60  // Each buys three minutes.
 
+// Something that's sold by day, whose price the notebook may or may not name.
+data Sold { coins: Coins, is_promo: Bool, is_price_named: Bool }
+
+fn Sold.minutes(self) -> Int {
+  if @is_promo { 180 } else { 3 * @coins }
+}
+
+fn Sold.text(self) -> Text {
+  (amount, price) = if @is_promo { (50, "Promo") } else { (@coins, "Regular") }
+  "{amount} {if @is_price_named { price } else { "" }}"
+}
+
+type Percent = Int where 0 <= it <= 100
+
+// Jun pays up to three times, at any point from arriving to leaving, and uses just what that buys.
+// Up to four power cuts stop the timer, which is restarted within the gap. Meanwhile, someone who's
+// cut off at the next seat leaves time that could be taken for Jun's.
+test "a customer who keeps their seat through power cuts, and uses just what they buy, is square" (
+  first: (Sold, Percent),
+  top_ups: [(Sold, Percent)?; 2],
+  cuts: [(Percent, Length, Upto5, Upto5)?; 4],
+  neighbor: Coins?,
+) {
+  sales = top_ups.filter_map(sale => sale) + [first]
+  total = sales.sum(sale => sale.0.minutes())
+  var entries = List<Text>(), clock_times = List<Int>(), now = 7 * 60
+  for (share, length, early, late) in cuts.filter_map(cut => cut).sorted_by(cut => cut.0) {
+    // The last timer isn't to be cut off, so it ends after the power is back.
+    used = min(total * share / 100, total - 1) - clock_times.size
+    if used <= 0 { continue }
+    if clock_times.is_empty() and neighbor is some(coins) {
+      entries.push(paid_line(now, :b, "{used.ceil_div(3) + coins} Regular"))
+      entries.push(timer_line(now, now + used, :b, is_named: false))
+    }
+
+    entries.push(timer_line(now, now + used, :a, is_named: false))
+    entries.push(outage_line(now + used + early, length))
+    for at in now..now + used { clock_times.push(at) }
+    now += used + early + length + late
+  }
+
+  until = now + total - clock_times.size
+  entries.push(timer_line(now, until, :a, is_named: false))
+  for at in now..=until { clock_times.push(at) }
+  for (sold, share) in sales {
+    entries.push(paid_line(clock_times[total * share / 100], :a, sold.text()))
+  }
+
+  book = book_of(entries.join("; "))
+  for found in visits_in(book) {
+    if found.sessions.all(at => book.sessions[at].seat == "b") { continue }
+    expect found.mismatch() == 0 and found.sessions.all(at => book.sessions[at].seat == "a")
+  }
+}
+
 type Gap = Int where 5 <= it <= 120
 
 // Jun pays for all of their timers at the first. Each may be shorter than the gap, and may be
