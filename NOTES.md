@@ -28,10 +28,13 @@ None.
 16. In UNPAID USE, TIME STILL OWED and TIME LAPSED, the rows that are shown and the Small row add up
     to the Total, which is the same with `--small` as without.
 17. Without `--small`, no row is left out of the report or the carry file.
+18. An unnamed customer who keeps their seat through cuts, uses just what they buy, and isn't cut
+    off, comes out square.
 
 ## Other rules
-Time "adds up" when a visit's unpaid and owed minutes come to five or fewer. Those minutes are still
-reported.
+The few minutes that are unpaid or owed in a visit that "adds up" (see README.md) are still
+reported. So a customer who used just what they bought can be up to five minutes from square, if
+another price fits that closely and is preferred.
 
 ### Input
 - Names of seats, customers and prices ignore case. A seat and a price are one word each.
@@ -100,6 +103,14 @@ reported.
 - Unpaid use is valued at the first hourly rate that has no hours. Each line is rounded to the cent.
 
 ### Chains
+- Timers add up "apart" if they can be split into groups that each add up by themselves. So one
+  who adds up alone, before or after a run (see README.md), isn't drawn into it.
+- For rule 18, a seat's last timers after its cuts are a run all the same if they're exactly square
+  together, and only within five minutes apart. No run is taken that would spoil their being square.
+- A run's first timer continues an earlier visit only if the rules below say so, and also the visit
+  pays for unpaid use in the run or in the timers that follow it on its seat. From another seat that
+  has to be more than five minutes. On the same seat it's also enough that they add up as well
+  together as the run does alone, or that a cut would otherwise shorten a night package.
 - A session can continue a visit if it starts from five minutes before that stopped to the gap
   after.
 - It can't if another unnamed timer on its seat came in between, however short, unless someone paid

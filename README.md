@@ -34,6 +34,11 @@ in the last two lines. All the sessions with one name share their credit until i
 other session does. That's also how to follow a customer who pays for a friend, or comes back
 another day for time that's owed.
 
+Unnamed timers that follow each other on one seat, with a power cut and at most the gap between each
+two, are a *run* if their time adds up together, but not apart. Time *adds up* when the unpaid and
+owed minutes come to five or fewer. A run is always in one visit. If runs overlap, the earliest is
+taken, and then the longest.
+
 A package with hours gives what's left of them when it begins, so a customer who starts late gets
 less. A power cut doesn't shorten it: it's as long as it would have been had the power stayed on,
 and the minutes that the cut took are owed. But one that's bought on coming back from a long cut is
@@ -135,6 +140,13 @@ the other's use. Days are the difference between two dates, whether or not the p
   and a missed one shows the same time as both owed and unpaid. Name a customer who changes seats
   while buying the night, or a cut may shorten it. Give friends who pay together the same name, and
   name anyone who comes back later for time that's owed.
+- **A run can be two customers whose time adds up by chance.** If one is cut off with 30m left, and
+  the next on that seat overruns by 30m, both look square. A promo that's cut off at 2h30m can
+  likewise be read at the hourly rate. Name the customer when a seat changes hands around a cut.
+- **A run is only found where the time adds up.** A customer who tops up between cuts, and then
+  leaves early, overruns, is cut off, changes seats or has a timer restarted with no cut, can still
+  have the same time both owed and unpaid. Name such a customer. Fifty or more cuts in a row on one
+  unnamed seat, with many payments that fit several prices, can take minutes to search for runs.
 - **Friends who are cut off before the night count as one computer,** if they don't come back. So
   `160 Night` at 21:30, for two timers that a cut ends at 21:50, is Night 8h + Regular 4h. Note it
   as two payments of `80 Night`, one on each seat, to give each their night.
@@ -233,6 +245,8 @@ once the files have been read.
   use is worth.
 - When a purchase begins in the other cases: a payment that's early or late, a new timer for a
   top-up, two computers at once, or a customer who leaves and comes back.
+- Finding runs, which is compared with trying every split. That an unnamed customer who keeps their
+  seat through cuts, and uses just what they buy, comes out square is tested on generated days.
 - Which payments are for the next night. It's tested on generated nights, for up to three friends.
 - That a customer who was cut off is followed closely enough to keep a night package's length. It's
   tested on generated nights, with a name on the timers and without. With no name it can still fall

@@ -1,9 +1,11 @@
 // Chains sessions into visits. Unless the owner names the customer, a session continues a visit
-// only if it has a use for that visit's credit, and starts about when the visit stopped.
+// only if it starts about when the visit stopped, and has a use for its credit or is in a run with
+// its last session.
 import ./book { Session, close_enough }
 import ./breaks { split_at_breaks }
 import ./clock { Minute, Span }
 import ./customers
+import ./runs { split_into_runs }
 import ./settled {
   all_ignore_cuts, are_settled, bring_nothing, is_settled, lines_of, times_brought, times_paid,
   times_seated, total_owed, total_unpaid,
@@ -26,6 +28,7 @@ type Chainer {
   ends: List<Minute>,
   previous: List<Size?>,  // the last unnamed session before each on its seat
   alone: List<Visit>,     // each session, settled by itself
+  next_in_run: Map<Size, Size> = Map(),
   visits: List<Visit> = [],
   open: List<Size> = [],                    // the visits that may still be continued
   ranks: Map<(Size, Size), Rank?> = Map(),  // a cache, by a visit's last session and the next
@@ -47,17 +50,43 @@ fn Chainer.may_settle_debt(self, earlier: Visit, next: Size) -> Bool {
     and @alone[next].owed_minutes() > 0
 }
 
-// Returns the next timer on a session's seat, if a power cut and at most the gap come between them.
-fn Chainer.restart_of(self, session: Size) -> Size? {
+// Returns the next timer on a session's seat, if it has no name and starts within the gap.
+fn Chainer.next_on_seat(self, session: Size) -> Size? {
   for later in session + 1..@starts.size {
     if @starts[later] > @ends[session] + @gap { break }
     if @session(later).seat != @session(session).seat { continue }
-    is_restart = @session(later).customer is none
-      and @evidence.book.has_outage_between(@session(session), @session(later))
-    return if is_restart { later } else { none }
+    return if @session(later).customer is none { later } else { none }
   }
 
   none
+}
+
+// The same, if a power cut comes between them.
+fn Chainer.restart_of(self, session: Size) -> Size? {
+  next = try @next_on_seat(session)
+  if @evidence.book.has_outage_between(@session(session), @session(next)) { next } else { none }
+}
+
+// Returns the next timer of each that's in a run, and isn't its last.
+fn Chainer.find_runs(self) -> Map<Size, Size> {
+  var next_in_run = Map<Size, Size>(), restarts = Set<Size>()
+  for first, session in @evidence.book.sessions {
+    if session.customer is not none or restarts.has(first) { continue }
+    var timers: List<Size> = [first]
+    while @restart_of(timers[timers.size - 1]) is some(next) { timers.push(next) }
+    if timers.size == 1 { continue }
+    restarts.extend(timers[1..])
+    for run in split_into_runs(@evidence, @alone, timers) {
+      for i in 1..run.size { next_in_run[run[i - 1]] = run[i] }
+    }
+  }
+
+  next_in_run
+}
+
+fn Chainer.previous_in_run(self, session: Size) -> Size? {
+  earlier = try @previous[session]
+  if @next_in_run.has(earlier) { earlier } else { none }
 }
 
 // Whether a visit lasted longer for a power cut, and has just used up its time.
@@ -96,6 +125,12 @@ fn lengthens_package(joined: Visit, apart: Visit) -> Bool {
   }))
 }
 
+// Whether a power cut would shorten a night package, if `next` were taken for a newcomer.
+fn Chainer.keeps_night_whole(self, earlier: Visit, next: Size) -> Bool {
+  @timers_to_night(earlier, next) is some(timers)
+    and lengthens_package(@evidence.settle(earlier.sessions + timers), @evidence.settle(timers))
+}
+
 // Whether a session's own payments leave its first minutes unpaid, as a night package does that's
 // started early.
 fn Chainer.starts_unpaid(self, session: Size) -> Bool {
@@ -124,11 +159,7 @@ fn Chainer.grounds(self, earlier: Visit, next: Size, joined: Visit) -> Grounds? 
 
   if explained > 0 and joined.is_match() { return :same_seat_match }
   if explained < 0 { return none }
-  if @timers_to_night(earlier, next) is some(timers)
-      and lengthens_package(@evidence.settle(earlier.sessions + timers), @evidence.settle(timers)) {
-    return :same_seat_after_outage
-  }
-
+  if @keeps_night_whole(earlier, next) { return :same_seat_after_outage }
   if earlier.owed_minutes() == 0 { return none }
   is_after_outage = @evidence.book.has_outage_between(before, @session(next))
   if is_after_outage and explained > 0 and @starts_unpaid(next) { return :same_seat_after_outage }
@@ -136,9 +167,41 @@ fn Chainer.grounds(self, earlier: Visit, next: Size, joined: Visit) -> Grounds? 
   if is_after_outage { :same_seat_after_outage } else { :same_seat }
 }
 
+// Whether a visit pays for some of these timers' unpaid use, or adds up with them at least as well
+// as they do alone. It takes more to believe in another seat.
+fn Chainer.is_better_with(self, earlier: Visit, timers: [Size]) -> Bool {
+  apart = @evidence.settle(timers)
+  joined = @evidence.settle(earlier.sessions + timers)
+  explained = apart.unpaid_minutes() - joined.unpaid_minutes()
+  if @session(last_session(earlier)).seat != @session(timers[0]).seat {
+    return explained > close_enough
+  }
+
+  explained > 0 or (joined.is_match() and joined.mismatch() <= apart.mismatch())
+}
+
+// A run adds up by itself, so it may have no use for an earlier visit that its first timer would
+// continue. The timers that follow it on its seat count too, for as long as they need credit.
+fn Chainer.run_needs(self, earlier: Visit, first: Size) -> Bool {
+  var timers: List<Size> = [first], last = first
+  while @next_in_run.has(last) or not @is_better_with(earlier, timers) {
+    last = @next_on_seat(last) else return false
+    if @previous_in_run(last) is none and not @needs_credit(last) { return false }
+    timers.push(last)
+  }
+
+  true
+}
+
 fn Chainer.rank(self, earlier: Visit, next: Size) -> Rank? {
   joined = @evidence.settle(earlier.sessions + [next])
   grounds = try @grounds(earlier, next, joined)
+  if @next_in_run.has(next)
+      and not @run_needs(earlier, next)
+      and not @keeps_night_whole(earlier, next) {
+    return none
+  }
+
   (Int(grounds), joined.mismatch(), (@starts[next] - @ends[last_session(earlier)]).abs())
 }
 
@@ -169,9 +232,13 @@ fn Chainer.skips_a_timer(edit self, at: Size, session: Size) -> Bool {
 
 fn Chainer.links_to(edit self, session: Size) -> List<Link> {
   var links = List<Link>()
-  if @session(session).customer is not none { return links }
+  if @session(session).customer is not none or @previous_in_run(session) is not none {
+    return links
+  }
+
   for at in copy @open {
-    if not @follows_in_time(last_session(@visits[at]), session) { continue }
+    last = last_session(@visits[at])
+    if not @follows_in_time(last, session) or @next_in_run.has(last) { continue }
     if @skips_a_timer(at, session) { continue }
     if @link(at, session) is some(link) { links.push(link) }
   }
@@ -189,6 +256,11 @@ fn Chainer.leaves_out(self, session: Size, rival: Link) -> Bool {
 // Returns the visit that a session continues. After a power cut many customers come back at once,
 // so the sessions that are about to start compete with it, and the strongest links win.
 fn Chainer.visit_continued_by(edit self, session: Size) -> Size? {
+  if @previous_in_run(session) is some(earlier) {
+    return @open.first_where(at => last_session(@visits[at]) == earlier)
+      else panic("nothing else continues a run")
+  }
+
   var links = @links_to(session)
   if links.is_empty() { return none }
   wanted = Set.of(links.map(link => link.visit))
@@ -262,6 +334,7 @@ fn guess_visits(evidence: Evidence, gap: Int) -> List<Visit> {
     alone: List.filled_by(sessions.size, session => evidence.settle([session])),
   }
 
+  chainer.next_in_run = chainer.find_runs()
   spec alone = chainer.alone
   prove are_settled(alone, evidence) and every at, found in alone { found.sessions == [at] }
   prove all_ignore_cuts(alone, evidence) and bring_nothing(alone)

@@ -62,7 +62,10 @@ test "a promo that's cut off just where the hourly rate would end is still follo
 
   cut_off = "paid 9:00 A 50; timer 9:00-11:30 A; outage 11:30-12:00"
   expect chained("{cut_off}; timer 12:01-12:21 A") == "A>A+10"
-  expect chained("{cut_off}; paid 12:01 A 20; timer 12:01-13:01 A") == "A+30 A"
+  expect chained("{cut_off}; paid 12:01 A 20; timer 12:01-12:51 A") == "A+30 A+10"
+
+  // At the hourly rate, these add up together.
+  expect chained("{cut_off}; paid 12:01 A 20; timer 12:01-13:01 A") == "A>A"
 }
 
 // This customer is cut off at 21:50, with 10 minutes left.
@@ -160,6 +163,58 @@ test "nor does topping up as the time from before a power cut runs out" {
 test "timers that add up apart stay apart, though a power cut comes between them" {
   first = "paid 19:00 A 20; timer 19:00-20:00 A; outage 20:00-20:30"
   expect chained("{first}; paid 20:30 A 20; timer 20:30-21:30 A") == "A A"
+}
+
+// Returns the lines for up to four timers of an hour, with these payments and power cuts between.
+fn hours_between_cuts(amounts: [Int]) -> Text {
+  var lines = "outage 10:00-10:30; outage 11:30-12:00; outage 13:00-13:30"
+  for i, amount in amounts {
+    from = clock.time_text(9 * 60 + 90 * i)
+    lines.add("; timer {from}-{clock.time_text(10 * 60 + 90 * i)} A")
+    lines.add("; paid {from} A {amount}")
+  }
+
+  lines
+}
+
+test "of the runs that add up, the earliest is taken, and no one who adds up apart" {
+  expect chained(hours_between_cuts([10, 20, 30, 10])) == "A>A>A A-30"
+  expect chained(hours_between_cuts([20, 10, 30, 20])) == "A A>A A"
+  expect chained(hours_between_cuts([10, 30, 10, 30])) == "A>A A>A"
+}
+
+test "timers that are each a few minutes out are one visit, if that makes it square" {
+  expect chained(hours_between_cuts([21, 20, 19])) == "A>A>A"
+  expect chained(hours_between_cuts([21, 20, 21])) == "A+3 A A+3"
+}
+
+test "a run needs a power cut and at most the gap between its timers, and no name" {
+  first = "paid 9:00 A 10; timer 9:00-10:00 A; outage 10:00-10:30; paid 10:45 A 20"
+  lines = "{first}; paid 11:45 A 30; timer 11:45-12:45 A"
+  expect chained("{lines}; timer 10:40-11:40 A; outage 11:41-11:44") == "A>A>A"
+  expect chained("{lines}; timer 10:40-11:40 A") == "A-30 A A+30"
+  expect chained("{lines}; timer 10:41-11:41 A; outage 11:41-11:44") == "A-30 A A+30"
+  expect chained("{lines}; timer 10:40-11:40 A Mia; outage 11:41-11:44") == "A-30 A A+30"
+}
+
+test "a run doesn't take someone else's time that it has no use for" {
+  run = "outage 10:30-11:00; timer 10:00-10:30 A; timer 11:00-11:30 A; paid 11:30 A 20"
+  seat = each("A", "B")
+  expect chained("paid 9:30 {seat} 20; timer 9:30-10:00 {seat}; {run}") == "{seat}+30 A>A"
+
+  // Read at the hourly rate, this promo would be within five minutes of using that time up.
+  promo = "outage 7:03-7:04; timer 7:04-7:06 A; outage 7:06-7:07; timer 7:07-10:05 A"
+  expect chained("paid 7:00 B 10; timer 7:00-7:03 B; {promo}; paid 7:07 A 50") == "B+27 A>A"
+  expect chained("paid 7:00 B 11; timer 7:00-7:03 B; {promo}; paid 7:07 A 50") == "B+30 A>A"
+}
+
+test "a run can be the middle of a longer visit" {
+  run = "timer 9:32-10:02 A; outage 10:02-10:30; paid 10:30 A 20; timer 10:30-11:00 A"
+  expect chained("{half_used}; {run}; timer 11:02-11:32 A") == "A>A>A>A"
+
+  // The hour pays for the minute before the night.
+  night = "paid 22:00 A 80 Night; timer 21:59-22:00 A; outage 22:00-22:03; timer 22:03-6:00 A"
+  expect chained("paid 21:00 A 20; timer 21:00-21:50 A; outage 21:50-21:59; {night}") == "A>A>A+12"
 }
 
 test "a new customer doesn't inherit the last one's credit" {

@@ -101,6 +101,12 @@ pub spec fn is_priced(
   }
 }
 
+// Returns what `amount` would buy if a package could be sold in part, and was never cut short.
+pub fn Offer.minutes_at_its_rate(self, amount: Amount) -> Int {
+  length = if @kind is :package(minutes) { minutes } else { 60 }
+  Int(i128(amount.units) * length / @price.units)
+}
+
 // Returns the most that a package can give a computer from `start`, which is the rest of one night.
 fn Offer.minutes_available(self, start: Minute, terms: Terms) -> Int? {
   claim if @hours is some(hours) {

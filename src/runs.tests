@@ -1,0 +1,65 @@
+import ./clock { time_text }
+import ./helpers { book_of }
+
+table Sum | text: Str {
+  few     | "1"
+  half    | "10"
+  hour    | "20"
+  promo   | "50"
+  night   | "80"
+  named   | "80 Night"
+  happy   | "10 Happy"
+  misfit  | "7 Promo"
+}
+
+type Halves = Int where 1 <= it <= 6
+type Overrun = Int where -4 <= it <= 4
+type Lead = Int where 0 <= it <= 7
+type Hour = Int where 0 <= it <= 6
+
+fn adds_up(evidence: Evidence, timers: [Size]) -> Bool { evidence.settle(timers).is_match() }
+
+// Tries every way to split the timers.
+fn adds_up_apart(evidence: Evidence, timers: [Size]) -> Bool {
+  for at in 1..timers.size {
+    if adds_up(evidence, timers[..at])
+        and (adds_up(evidence, timers[at..]) or adds_up_apart(evidence, timers[at..])) {
+      return true
+    }
+  }
+
+  false
+}
+
+test "each run is the longest that adds up together and not apart, unless all can be square" (
+  stay: [(Halves, Overrun?, Sum?, Lead); 5],
+  hour: Hour,
+) {
+  var lines = "hourly Happy 10 3:00-8:00", now = hour * 60
+  for (halves, overrun, paid, lead) in stay {
+    until = now + halves * 30 + (overrun else 0)
+    lines.add("; timer {time_text(now)}-{time_text(until)} A")
+    lines.add("; outage {time_text(until + lead)}-{time_text(until + 10)}")
+    if paid is some(sum) { lines.add("; paid {time_text(now)} A {sum.text}") }
+    now = until + 10
+  }
+
+  book = book_of(lines)
+  evidence = Evidence(book, 15)
+  timers = List.filled_by(5, at => Size(at))
+  runs = split_into_runs(evidence, timers.map(timer => evidence.settle([timer])), timers)
+  expect runs.flat_map(run => copy run) == timers
+  for i, run in runs {
+    if runs[i..].all(later => evidence.settle(later).mismatch() == 0) { return }
+    rest = timers[run[0]..]
+    expect evidence.settle(rest).mismatch() > 0
+    var longest = 1
+    for size in 2..=rest.size {
+      if adds_up(evidence, rest[..size]) and not adds_up_apart(evidence, rest[..size]) {
+        longest = size
+      }
+    }
+
+    expect run.size == longest
+  }
+}
