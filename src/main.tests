@@ -827,3 +827,40 @@ test "a night that's paid for on the way out is the next one, in full" with scen
     expect run_command("prices day") == CommandResult { stdout }
   })
 }
+
+test "a regular who uses just what they pay for each night isn't owed hours" with scenarios {
+  var days = """
+    date 2027-01-08
+    paid 10:00 PC3 50
+    timer 10:00-12:30 PC3 Leo
+    timer 15:00-15:30 PC3 Leo
+
+    """
+  for day in 8..=27 {
+    days.add("date 2027-01-{day.zero_pad(2)}\npaid 22:00 PC1 80\ntimer 22:00-02:00 PC1 Jun\n")
+    if 9 <= day <= 11 { days.add("paid 22:00 PC2 80\ntimer 22:00-01:58 PC2 Mia\n") }
+  }
+
+  stdout = """
+    UNPAID USE
+      None
+
+    TIME STILL OWED
+      Visit  Last seen         Seat  Time  Valid
+      3 Mia  2027-01-12 01:58  PC2     6m  any time
+      Total                            6m
+
+    TO CHECK
+      None
+
+    CASH EXPECTED
+      Shift              Attendant  Payments     Cash  Unpaid use
+      Outside any shift                   24  1890.00          0m
+      Total                               24  1890.00          0m
+
+    """
+  with_tool(() => {
+    write_file("days", days)
+    expect run_command("--brief prices days") == CommandResult { stdout }
+  })
+}
