@@ -1016,6 +1016,36 @@ test "any other break leaves a visit's payments to be read together" (
   expect found == Evidence(book, 15).settle(found.sessions)
 }
 
+table Habit  | sum: Int | minutes: Int {
+  hour       | 20       | 60
+  by_rate    | 50       | 150
+  promo      | 50       | 180
+  half_night | 80       | 240
+  mixed      | 80       | 270
+}
+
+type Days = Int where 1 <= it <= 23  // These all fall in January.
+
+// Jun comes back day after day, with a few habits, and leaves within five minutes of running out.
+test "a regular is owed no more than the minutes that they left, however many days are read" (
+  habits: [(Habit, Upto5, Lateness); 3],
+  days: Days,
+) {
+  var entries = List<Text>(), bought = List<Int>(), left = 0
+  for day in 0..days {
+    (habit, early, lateness) = habits[day % 3]
+    from = day * 1440 + opening - lateness
+    entries.push(paid_line(from, :a, "{habit.sum}"))
+    entries.push(timer_line(from, from + habit.minutes - early, :a, is_named: true))
+    bought.push(habit.minutes)
+    left += early
+  }
+
+  expect minutes_bought(entries) == bought
+  [found] = visits_in(book_of(entries.join("; "))) else panic("the name makes it one visit")
+  expect (found.unpaid_minutes(), found.owed_minutes()) == (0, left)
+}
+
 // Jun and some friends come together, pay by the hour and then for the night, and go through the
 // same power cuts. Their timers run on, or are restarted, or the power may never come back.
 type Party {
