@@ -1,7 +1,14 @@
 # Notes
 
 ## Open questions
-None.
+- **Should a sitting that adds up always be read alone?** The ticket says so, but it isn't in two
+  cases, where that would sell a short night. One is where it would buy hours that the customer
+  already has, as when Jun steps out at 05:00, is back at 05:20, and pays for the next night at
+  05:55. The rule for paying ahead wins there. The other is where they were away for no longer than
+  the slack, and a power cut before that would shorten their package, against rule 8.
+- **What does it mean that timers add up "apart"?** It's taken to mean in any smaller groups, and
+  not only one by one. Otherwise a customer who is square alone would be drawn into a neighboring
+  run. That would change the list of visits, and hardly any figure.
 
 ## Rules that must always hold
 1. A minute that was brought or bought covers at most one minute on one computer.
@@ -90,10 +97,14 @@ another price fits that closely and is preferred.
   a break.
 - Time that's used after a break doesn't count as paid when a package is dated, and a late payment
   doesn't go back across a break, since each side is read as if the other weren't there.
-- A visit's payments are read together, or those of each side if it has a break: first so that the
-  time adds up, then for the least unpaid use, then for the fewest rates and packages, and then for
-  the most time. One that's cut off (see README.md) skips the first of those. Its last timer is the
-  one that ends last, so there's no break while a friend's timer is still running.
+- A visit's payments are read together, apart from its breaks and the sittings that are read alone:
+  first so that the time adds up, then for the least unpaid use, then for the fewest rates and
+  packages, and then for the most time. One that's cut off (see README.md) skips the first of those.
+  Its last timer is the one that ends last, so there's no break, and no sitting ends, while a
+  friend's timer is still running.
+- A sitting isn't read alone if that would sell it less than the next night, when an earlier sitting
+  already has tonight. Nor are those with at most the slack between them, if they have a power cut
+  and a package in a later one begins sooner and is longer when they're read together.
 - A cut in the middle of a visit doesn't make it cut off.
 - If a visit has more than 200 combinations, only the 200 that cover the most use are tried.
 - Credit whose hours close soonest is spent first. A late payment settles its visit's earliest use,
@@ -144,7 +155,7 @@ another price fits that closely and is preferred.
 - A payment that has a timer doesn't count as seeing the customer. So with `keep 30`, one who pays at
   23:55 on the thirtieth day, for a timer from 00:05, has lost their old time.
 - An `owed` line that falls between two timers can keep them in one visit, whose payments are then
-  read together as usual.
+  read as usual.
 - An old visit that has no time left still says "nothing unpaid or owed". Unpaid use never lapses.
 - With nothing owed, the carry file is empty.
 - In judging what's a carry file, `owed` can be in any case, the text needn't be UTF-8, and a bare

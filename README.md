@@ -65,6 +65,12 @@ cuts), that's a *break*. The payments on each side of it are read just as they w
 side weren't in the files, and a payment is on the side of the timer that it goes with. It's still
 one visit, whose time is shared across the break. So that Night 8h stays, whatever they do next day.
 
+A named customer's timers are one *sitting* until they're away for longer than the gap, not counting
+power cuts. If a sitting adds up by itself, its payments are read as they would be alone, unless the
+next sitting on its side of any break has, by itself, more than five minutes unpaid. The other
+sittings are read together, without it, and the visit still shares all its time. So twenty nights of
+80 for 22:00-02:00 are each Regular 4h. [NOTES.md](NOTES.md) has two exceptions for night packages.
+
 | Option | Meaning |
 |-|-|
 | `--slack MINUTES` | How far off a time in the notebook may be. It's 15 by default. |
@@ -151,10 +157,18 @@ the other's use. Days are the difference between two dates, whether or not the p
   `160 Night` at 21:30, for two timers that a cut ends at 21:50, is Night 8h + Regular 4h. Note it
   as two payments of `80 Night`, one on each seat, to give each their night.
 - **Owed time that's used after a break doesn't count as paid when a package is dated.** A customer
-  who uses 30m that's owed at noon, and buys an hour at 22:00 and Night at 23:00, gets Night 7h30m
-  and is owed 30m. A longer `--gap` avoids that, but not for brought time, which never counts.
+  who uses 30m that's owed at noon, buys an hour at 22:00 and Night at 23:00, and leaves early, gets
+  Night 7h30m. A longer `--gap` avoids that, but not for brought time, which never counts.
 - **A late payment doesn't go back across a break.** 80 at 01:00, for 22:00-23:00 and then
   23:42-06:00 after a cut until 23:30, is Night 6h18m with 1h unpaid. A longer `--gap` avoids that.
+- **A sitting can add up by chance, and only the next one is asked.** 50 for 2h30m is read at the
+  hourly rate, though it may be a promo whose last 30m is used two sittings later. Those then show
+  as unpaid. And a late payment doesn't go back from a sitting that adds up: 80 at 01:00, for
+  22:00-23:00 and 23:30-06:00, is Night 6h30m with 1h unpaid. Name the price, or use a longer
+  `--gap`.
+- **Sittings that don't add up can still be read as too much time.** 80 for 22:00-01:54 is Night 8h,
+  every night. So is 80 for 22:00-02:00, if the next sitting overruns by more than five minutes.
+  Name the price for a regular, as in `80 Regular`.
 - **Paying ahead needs tonight's package to be in the same visit, on the same side of any break,**
   and bought rather than brought. Otherwise the payment is taken to be for tonight, and may buy only
   a few minutes. So is one from friends who haven't all got a package. Name a customer who pays
@@ -202,12 +216,14 @@ For what a payment buys:
   purchases would have run out with the power on, counting all their minutes, whatever their hours.
   This is proved only where:
   - the visit has one timer, or each pause between its timers is a power cut and at most the slack
-    besides. Each side of a top-up, or of a break, counts as a visit here.
+    besides. Each side of a top-up counts as a visit here, and so does each group of a named
+    customer's timers that's read together.
   - the payment is noted within the slack of that moment, and the customer would still have been
     there then.
 - A named customer's breaks are all found, with no false ones. The payments on each side buy just
   what they would for that side's timers alone, with no brought time. That taking the other side out
-  of the files also leaves each payment at its timer is only tested.
+  of the files also leaves each payment at its timer is only tested. So is which of a side's
+  sittings are read alone.
 
 For the shifts:
 - Each payment is in exactly one row of the shift totals, and the rows add up to the notebook. It's
@@ -247,6 +263,7 @@ once the files have been read.
   top-up, two computers at once, or a customer who leaves and comes back.
 - Finding runs, which is compared with trying every split. That an unnamed customer who keeps their
   seat through cuts, and uses just what they buy, comes out square is tested on generated days.
+- That a regular whose sittings each add up is owed only the stray minutes, on generated weeks.
 - Which payments are for the next night. It's tested on generated nights, for up to three friends.
 - That a customer who was cut off is followed closely enough to keep a night package's length. It's
   tested on generated nights, with a name on the timers and without. With no name it can still fall

@@ -10,6 +10,7 @@ import ./settled {
   all_ignore_cuts, are_settled, bring_nothing, is_settled, lines_of, times_brought, times_paid,
   times_seated, total_owed, total_unpaid,
 }
+import ./sittings { groups_to_read }
 import ./visit { Evidence, Visit }
 
 // The grounds for a link, strongest first. A match is when the time used adds up to the time
@@ -116,19 +117,10 @@ fn Chainer.timers_to_night(self, earlier: Visit, next: Size) -> List<Size>? {
   timers
 }
 
-// Whether some payment buys more time in `joined` than it does in `apart`, by beginning sooner.
-fn lengthens_package(joined: Visit, apart: Visit) -> Bool {
-  apart.purchases.any(short => joined.purchases.any(long => {
-    long.payment == short.payment
-      and long.start < short.start
-      and long.reading.outlasts(short.reading)
-  }))
-}
-
 // Whether a power cut would shorten a night package, if `next` were taken for a newcomer.
 fn Chainer.keeps_night_whole(self, earlier: Visit, next: Size) -> Bool {
   @timers_to_night(earlier, next) is some(timers)
-    and lengthens_package(@evidence.settle(earlier.sessions + timers), @evidence.settle(timers))
+    and @evidence.settle(earlier.sessions + timers).lengthens_package(@evidence.settle(timers))
 }
 
 // Whether a session's own payments leave its first minutes unpaid, as a night package does that's
@@ -403,6 +395,13 @@ fn join_top_ups(evidence: Evidence, take visits: List<Visit>) -> List<Visit> {
   joined
 }
 
+// Each side of a break is grouped by itself, so nothing on one side changes how another is read.
+fn settle_named(evidence: Evidence, sessions: [Size], owed_lines: [Size], gap: Int) -> Visit {
+  sides = split_at_breaks(evidence.book, sessions, gap)
+  groups = sides.flat_map(side => groups_to_read(evidence, side, gap))
+  evidence.settle_groups(sessions, groups, owed_lines)
+}
+
 fn named_visits(evidence: Evidence, gap: Int) -> List<Visit> {
   claim are_settled(result, evidence)
   claim every session: Size {
@@ -414,16 +413,12 @@ fn named_visits(evidence: Evidence, gap: Int) -> List<Visit> {
     times_brought(result, line) == Int(line < evidence.book.owed_lines.size)
   }
 
-  // Each side of a break is read as `settle` reads it alone, and so ignores the cuts within it.
   claim every found in result {
-    found
-      == evidence.settle_sides(split_at_breaks(evidence.book, found.sessions, gap), lines_of(found))
+    found == settle_named(evidence, found.sessions, lines_of(found), gap)
   }
 
   named = customers.named_records(evidence.book)
-  visits = named.map(records => {
-    evidence.settle_sides(split_at_breaks(evidence.book, records.sessions, gap), records.owed_lines)
-  })
+  visits = named.map(records => settle_named(evidence, records.sessions, records.owed_lines, gap))
 
   // Each visit has just the records that it was settled from.
   prove every i, found in visits {

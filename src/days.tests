@@ -745,9 +745,14 @@ test "an earlier power cut never shortens a night package, and lengthens it only
   // With a gap this long, there's no break.
   expect night_of(entries, gap: 24 * 60) == (closing - begins, 0, taken - used_at_noon)
 
-  // Without the morning, the evening's hourly time pays for noon first, and runs out sooner.
-  sooner = min(min(used_at_noon, 3 * coins), lateness)
-  expect night_of(entries) == (closing - begins + sooner, 0, taken - used_at_noon + sooner)
+  // Nor does the break matter, since the evening adds up by itself.
+  expect night_of(entries) == (closing - begins, 0, taken - used_at_noon)
+
+  // With a cut in the night it doesn't. Then, without the morning, its hourly time pays for noon
+  // first and runs out sooner, unless noon was so short as to add up by itself.
+  entries.push(outage_line(closing - 60, 10))
+  sooner = if used_at_noon <= 5 { 0 } else { min(min(used_at_noon, 3 * coins), lateness) }
+  expect night_of(entries) == (closing - begins + sooner, 0, taken - used_at_noon + sooner + 10)
 }
 
 test "a span's powered minutes are those of the clock that stops for power cuts" (day: Day) {
@@ -987,10 +992,15 @@ test "what a customer bought on one side of a break doesn't depend on the other 
     == sides.flat_map(side => read_alone(book, side)).sorted()
 }
 
+fn night_minutes(found: Visit) -> Int {
+  parts = found.purchases.flat_map(purchase => copy purchase.reading.parts)
+  parts.sum(part => if part.credit.hours is none { 0 } else { part.credit.minutes })
+}
+
 // Jun isn't cut off, or is back within the gap, or has a friend whose timer outlasts the cut.
 type Pause = before_cut(Near, Away) | within_gap(Upto5, Upto5) | friend_stays(Away)
 
-test "any other break leaves a visit's payments to be read together" (
+test "any other pause leaves a visit's payments to be read together, unless a sitting adds up" (
   before: Turn,
   pause: Pause,
   length: Length,
@@ -1013,7 +1023,29 @@ test "any other break leaves a visit's payments to be read together" (
 
   book = book_of(entries.join("; "))
   [found] = visits_in(book) else panic("the name makes it one visit")
-  expect found == Evidence(book, 15).settle(found.sessions)
+  evidence = Evidence(book, 15)
+  together = evidence.settle(found.sessions)
+  absence = if pause is :friend_stays(_) { away - 1 } else { early + away }
+  if absence <= 10 {
+    expect found == together
+    return
+  }
+
+  last = found.sessions.size - 1
+  (one, two) = (evidence.settle(found.sessions[..last]), evidence.settle([last]))
+  adds_up = two.mismatch() <= 5 or (one.mismatch() <= 5 and two.unpaid_minutes() <= 5)
+
+  // Even so, the cut mustn't shorten a package, and the same night isn't sold twice.
+  is_shortened = absence <= 15 and together.lengthens_package(two)
+  is_sold_twice = night_minutes(one) > 0
+    and 0 < night_minutes(two) < 480
+    and (not is_evening or (last == 1 and end + early + length + away < closing))
+  if adds_up and not is_shortened and not is_sold_twice {
+    expect as_read(book, found.purchases).sorted()
+      == as_read(book, one.purchases + two.purchases).sorted()
+  } else {
+    expect found == together
+  }
 }
 
 table Habit  | sum: Int | minutes: Int {

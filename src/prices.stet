@@ -138,7 +138,7 @@ pub fn Offer.computers_until_close(self, cost: Amount, start: Minute, terms: Ter
 }
 
 // Returns the minutes that `cost` buys from `start`, or none if it can't all go on this offer.
-fn Offer.minutes_for(self, cost: Amount, start: Minute, terms: Terms) -> Int? {
+pub fn Offer.minutes_for(self, cost: Amount, start: Minute, terms: Terms) -> Int? {
   claim (result else 0) == minutes_sold(self, cost.units, start, terms) and result != 0
 
   // Nobody gets time that they didn't pay for. They lose less than a minute on an hourly rate, and

@@ -136,6 +136,15 @@ pub fn Visit.mismatch(self) -> Int { @unpaid_minutes() + @owed_minutes() }
 
 pub fn Visit.is_match(self) -> Bool { @mismatch() <= close_enough }
 
+// Whether some payment buys more time here than it does in `apart`, by beginning sooner.
+pub fn Visit.lengthens_package(self, apart: Visit) -> Bool {
+  apart.purchases.any(short => @purchases.any(long => {
+    long.payment == short.payment
+      and long.start < short.start
+      and long.reading.outlasts(short.reading)
+  }))
+}
+
 // A visit starts at its first timer or owed line, or if it has neither, at its payment.
 pub fn Visit.start(self, book: Book) -> Minute {
   brought = @brought.first().map(each => book.owed_lines[each.line].at)
@@ -655,37 +664,41 @@ pub fn Evidence.settle(self, sessions: [Size]) -> Visit {
   @settle_sales(sessions, sales)
 }
 
-// Settles the sides of a customer's breaks as one visit. Each side's payments are read by
-// themselves, and then all the time that they bought is shared, along with what was brought.
-pub fn Evidence.settle_sides(self, sides: [List<Size>], owed_lines: [Size]) -> Visit {
+// Settles a named customer's sessions as one visit. Each group's payments are read by themselves,
+// and then all the time that they bought is shared, along with what was brought.
+pub fn Evidence.settle_groups(
+  self,
+  sessions: [Size],
+  groups: [List<Size>],
+  owed_lines: [Size],
+) -> Visit {
+  proved require is_permutation(groups.flat_map(group => group), sessions)
   claim lines_of(result) == owed_lines
-  claim is_settled(result, @book) and result.sessions == sides.flat_map(side => side)
+  claim is_settled(result, @book) and result.sessions == sessions
   claim has_its_payments(result, @placing)
 
-  // Each purchase is just as it is when its side is settled alone, apart from what's left of it.
-  claim every side in sides {
-    every alone in @settle(side).purchases {
+  // Each purchase is just as it is when its group is settled alone, apart from what's left of it.
+  claim every group in groups {
+    every alone in @settle(group).purchases {
       any purchase in result.purchases { purchase == Purchase { ..alone, left: purchase.left } }
     }
   }
 
   // Spending is the slow part of a long visit, so it's only done again if it could differ.
-  if sides is [only] and owed_lines.is_empty() { return @settle(only) }
+  if groups is [only] and only == sessions and owed_lines.is_empty() { return @settle(only) }
 
-  var sessions = List<Size>(), purchases = List<Purchase>()
-  for i, side in sides {
-    invariant sessions == sides[..i].flat_map(done => done)
+  var purchases = List<Purchase>()
+  for i, group in groups {
     invariant every sold: Size {
       purchases.count(purchase => purchase.payment == sold)
-        == sessions.sum(session => placed_at(@placing, session, sold))
+        == groups[..i].flat_map(done => done).sum(session => placed_at(@placing, session, sold))
     }
 
-    invariant every done in sides[..i] {
+    invariant every done in groups[..i] {
       every alone in @settle(done).purchases { purchases.has(alone) }
     }
 
-    sessions.extend(side)
-    purchases.extend(@settle(side).purchases)
+    purchases.extend(@settle(group).purchases)
   }
 
   purchases.sort_by(purchase => purchase.payment)
