@@ -395,10 +395,29 @@ fn join_top_ups(evidence: Evidence, take visits: List<Visit>) -> List<Visit> {
   joined
 }
 
-// Each side of a break is grouped by itself, so nothing on one side changes how another is read.
 fn settle_named(evidence: Evidence, sessions: [Size], owed_lines: [Size], gap: Int) -> Visit {
+  claim is_settled(result, evidence.book) and settled.has_its_payments(result, evidence.placing)
+  claim result.sessions == sessions and lines_of(result) == owed_lines
+
+  // Each side of a break is grouped by itself, and each group is read as `settle` reads it alone.
+  // So nothing on one side changes how another is read, and the cuts within a group are ignored.
+  claim every side in split_at_breaks(evidence.book, sessions, gap) {
+    every group in groups_to_read(evidence, side, gap) {
+      every alone in evidence.settle(group).purchases { settled.has_purchase(result, alone) }
+    }
+  }
+
   sides = split_at_breaks(evidence.book, sessions, gap)
-  groups = sides.flat_map(side => groups_to_read(evidence, side, gap))
+  var groups = List<List<Size>>()
+  for i, side in sides {
+    invariant is_permutation(groups.flat_map(group => group), sides[..i].flat_map(done => done))
+    invariant every done in sides[..i] {
+      every group in groups_to_read(evidence, done, gap) { groups.has(group) }
+    }
+
+    groups.append(groups_to_read(evidence, side, gap))
+  }
+
   evidence.settle_groups(sessions, groups, owed_lines)
 }
 

@@ -167,6 +167,11 @@ pub spec fn times_sold(visit: Visit, payment: Size) -> Int {
   visit.purchases.count(purchase => purchase.payment == payment)
 }
 
+// The visit has that purchase, apart from what's left of it.
+pub spec fn has_purchase(visit: Visit, wanted: Purchase) -> Bool {
+  any purchase in visit.purchases { purchase == Purchase { ..wanted, left: purchase.left } }
+}
+
 pub spec fn placed_at(placing: Placing, session: Size, payment: Size) -> Int {
   paid = placing.sessions.get(session) else return 0
   paid.payments.count_of(payment)

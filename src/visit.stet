@@ -677,11 +677,9 @@ pub fn Evidence.settle_groups(
   claim is_settled(result, @book) and result.sessions == sessions
   claim has_its_payments(result, @placing)
 
-  // Each purchase is just as it is when its group is settled alone, apart from what's left of it.
+  // Each purchase is just as it is when its group is settled alone.
   claim every group in groups {
-    every alone in @settle(group).purchases {
-      any purchase in result.purchases { purchase == Purchase { ..alone, left: purchase.left } }
-    }
+    every alone in @settle(group).purchases { settled.has_purchase(result, alone) }
   }
 
   // Spending is the slow part of a long visit, so it's only done again if it could differ.
