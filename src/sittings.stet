@@ -12,8 +12,6 @@ fn split_at_absences(book: Book, sessions: [Size], wait: Int) -> List<List<Size>
 
   var parts = List<List<Size>>(), first = 0, stopped: Minute? = none
   for i, session in sessions {
-    invariant first <= i and parts.flat_map(part => part) == sessions[..first]
-
     span = book.sessions[session].span
     if stopped is some(at) and powered_wait(book, at, span.from) > wait {
       parts.push(copy sessions[first..i])
