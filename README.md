@@ -212,9 +212,9 @@ For what a payment buys:
 - A payment always buys time if all of it fits the named price or, with none named, a price that has
   no hours.
 - Power cuts don't move the time at which a purchase begins, and so don't shorten a night package,
-  though they can make a payment be read as another price. It begins when the visit's earlier
-  purchases would have run out with the power on, counting all their minutes, whatever their hours.
-  This is proved only where:
+  though they can make a payment be read as another price, and which night it's for is only tested.
+  It begins when the visit's earlier purchases would have run out with the power on, counting all
+  their minutes, whatever their hours. This is proved only where:
   - the visit has one timer, or each pause between its timers is a power cut and at most the slack
     besides. Each side of a top-up counts as a visit here, and so does each group of a named
     customer's timers that's read together.
@@ -272,4 +272,5 @@ once the files have been read.
   generated nights, for friends who come and go together.
 
 A script runs a year of a 40-seat cafe, alone, with 100,000 `owed` lines, and with those and
-`--small`. Each takes a few seconds.
+`--small`. Each takes a few seconds. Another runs a year of regulars, and of customers who top up
+between cuts, who all come out square.
