@@ -164,8 +164,8 @@ the other's use. Days are the difference between two dates, whether or not the p
 - **A sitting can add up by chance, and only the next one is asked.** 50 for 2h30m is read at the
   hourly rate, though it may be a promo whose last 30m is used two sittings later. Those then show
   as unpaid. And a late payment doesn't go back from a sitting that adds up: 80 at 01:00, for
-  22:00-23:00 and 23:30-06:00, is Night 6h30m with 1h unpaid. Name the price, or use a longer
-  `--gap`.
+  22:00-23:00 and 23:30-06:00, is Night 6h30m with 1h unpaid. Naming the price avoids the first, and
+  a longer `--gap` the second.
 - **Sittings that don't add up can still be read as too much time.** 80 for 22:00-01:54 is Night 8h,
   every night. So is 80 for 22:00-02:00, if the next sitting overruns by more than five minutes.
   Name the price for a regular, as in `80 Regular`.

@@ -864,7 +864,9 @@ test "nobody is sold hours that they already have, but gets the whole of the nex
 ) {
   begins = opening + lateness
   again = min(paid_for, friends)
-  price = if is_price_named { "Night" } else { "" }
+
+  // Time that's owed for a cut can make another price add up by chance on the next night.
+  price = if is_price_named or (comes_back and cut is not none) { "Night" } else { "" }
   var entries: List<Text> = [
     paid_line(begins, :a, "{80 * friends} Night"),
     paid_line(max(closing - 1 - ahead, begins + 1), :a, "{80 * again} {price}"),

@@ -38,6 +38,12 @@ test "a night that's paid for ahead leaves a friend's to be bought when it comes
   expect bought("{all_night}; {morning}; paid 5:55 A 80 Night; {second}") == [480, 480, 420]
 }
 
+test "with no price named, another that adds up still wins" {
+  second = "{morning}; paid 5:55 A 80; timer 22:00-6:00 A"
+  expect bought("{all_night}; {second}") == [480, 480]
+  expect bought("{all_night}; outage 22:00-1:27; {second}") == [480, 270]
+}
+
 test "the last date has a next night too" {
   expect bought("date 9999-12-30; {all_night}; paid 23:00 A 80 Night; paid 23:30 A 80 Night")
     == [480, 480, 480]
