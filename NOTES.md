@@ -121,7 +121,8 @@ another price fits that closely and is preferred.
 - A run's first timer continues an earlier visit only if the rules below say so, and also the visit
   pays for unpaid use in the run or in the timers that follow it on its seat. From another seat that
   has to be more than five minutes. On the same seat it's also enough that they add up as well
-  together as the run does alone, or that a cut would otherwise shorten a night package.
+  together as the run does alone, that the run's package would otherwise go back over time that the
+  visit paid for, or that a cut would otherwise shorten a night package.
 - A session can continue a visit if it starts from five minutes before that stopped to the gap
   after.
 - It can't if another unnamed timer on its seat came in between, however short, unless someone paid

@@ -159,8 +159,9 @@ fn Chainer.grounds(self, earlier: Visit, next: Size, joined: Visit) -> Grounds? 
   if is_after_outage { :same_seat_after_outage } else { :same_seat }
 }
 
-// Whether a visit pays for some of these timers' unpaid use, or adds up with them at least as well
-// as they do alone. It takes more to believe in another seat.
+// Whether a visit pays for some of these timers' unpaid use, or for time that their package would
+// otherwise go back over, or adds up with them at least as well as they do alone. It takes more to
+// believe in another seat.
 fn Chainer.is_better_with(self, earlier: Visit, timers: [Size]) -> Bool {
   apart = @evidence.settle(timers)
   joined = @evidence.settle(earlier.sessions + timers)
@@ -169,7 +170,9 @@ fn Chainer.is_better_with(self, earlier: Visit, timers: [Size]) -> Bool {
     return explained > close_enough
   }
 
-  explained > 0 or (joined.is_match() and joined.mismatch() <= apart.mismatch())
+  explained > 0
+    or apart.lengthens_package(joined)
+    or (joined.is_match() and joined.mismatch() <= apart.mismatch())
 }
 
 // A run adds up by itself, so it may have no use for an earlier visit that its first timer would

@@ -215,6 +215,16 @@ test "a run can be the middle of a longer visit" {
   // The hour pays for the minute before the night.
   night = "paid 22:00 A 80 Night; timer 21:59-22:00 A; outage 22:00-22:03; timer 22:03-6:00 A"
   expect chained("paid 21:00 A 20; timer 21:00-21:50 A; outage 21:50-21:59; {night}") == "A>A>A+12"
+
+  // The last two are within a minute of a whole night, but all four add up too.
+  hourly = "paid 21:36 A 9; timer 21:36-21:47 A; outage 21:47-21:48; timer 21:48-21:59 A"
+  late = "timer 22:00-22:11 A; outage 22:11-22:12; timer 22:12-6:00 A; paid 22:17 A 80 Night"
+  expect chained("{hourly}; outage 21:59-22:00; {late}") == "A>A>A>A+3"
+
+  // So are these, but the night begins only when the 33 minutes have run out.
+  first = "paid 21:45 A 11; timer 21:45-21:57 A; outage 21:57-21:59; timer 22:00-22:09 A"
+  expect chained("{first}; outage 22:10-22:11; timer 22:12-6:00 A; paid 22:18 A 80 Night")
+    == "A>A>A+6"
 }
 
 test "a new customer doesn't inherit the last one's credit" {
