@@ -54,7 +54,7 @@ for name in in soft hard; do
 done
 
 # A device or a pipe isn't read, which could take for ever.
-expect_exit 0 "$PROGRAM" --carry /dev/zero in
+expect_exit 0 "$PROGRAM" --carry /dev/null in
 mkfifo pipe
 ln -s loop loop
 for name in folder pipe missing/carry in/carry loop; do
