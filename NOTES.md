@@ -1,15 +1,5 @@
 # Notes
 
-## Open questions
-- **Should a sitting that adds up always be read alone?** The ticket says so, but it isn't in two
-  cases, where that would sell a short night. One is where it would buy hours that the customer
-  already has, as when Jun steps out at 05:00, is back at 05:20, and pays for the next night at
-  05:55. The rule for paying ahead wins there. The other is where they were away for no longer than
-  the slack, and a power cut before that would shorten their package, against rule 8.
-- **What does it mean that timers add up "apart"?** It's taken to mean in any smaller groups, and
-  not only one by one. Otherwise a customer who is square alone would be drawn into a neighboring
-  run. That would change the list of visits, and hardly any figure.
-
 ## Rules that must always hold
 1. A minute that was brought or bought covers at most one minute on one computer.
 2. A power cut never uses up a customer's credit.
@@ -36,13 +26,10 @@
     to the Total, which is the same with `--small` as without.
 17. Without `--small`, no row is left out of the report or the carry file.
 18. An unnamed customer who keeps their seat through cuts, uses just what they buy, and isn't cut
-    off, comes out square.
+    off, comes out square. But another price that fits within five minutes may be preferred, and
+    those minutes are then left over, and reported as unpaid or owed.
 
 ## Other rules
-The few minutes that are unpaid or owed in a visit that "adds up" (see README.md) are still
-reported. So a customer who used just what they bought can be up to five minutes from square, if
-another price fits that closely and is preferred.
-
 ### Input
 - Names of seats, customers and prices ignore case. A seat and a price are one word each.
 - Times are on the wall clock, with no allowance for daylight saving.
@@ -102,9 +89,11 @@ another price fits that closely and is preferred.
   packages, and then for the most time. One that's cut off (see README.md) skips the first of those.
   Its last timer is the one that ends last, so there's no break, and no sitting ends, while a
   friend's timer is still running.
-- A sitting isn't read alone if that would sell it less than the next night, when an earlier sitting
-  already has tonight. Nor are those with at most the slack between them, if they have a power cut
-  and a package in a later one begins sooner and is longer when they're read together.
+- A sitting that adds up isn't read alone in two cases, where that would sell a short night. One is
+  where it would buy less than the next night, when an earlier sitting already has tonight, as when
+  Jun steps out at 05:00, is back at 05:20 and pays at 05:55. The other is where sittings have at
+  most the slack between them, and after a power cut, a package in a later one begins sooner and is
+  longer when they're read together.
 - A cut in the middle of a visit doesn't make it cut off.
 - If a visit has more than 200 combinations, only the 200 that cover the most use are tried.
 - Credit whose hours close soonest is spent first. A late payment settles its visit's earliest use,
@@ -114,8 +103,8 @@ another price fits that closely and is preferred.
 - Unpaid use is valued at the first hourly rate that has no hours. Each line is rounded to the cent.
 
 ### Chains
-- Timers add up "apart" if they can be split into groups that each add up by themselves. So one
-  who adds up alone, before or after a run (see README.md), isn't drawn into it.
+- Timers add up "apart" if they can be split into any smaller groups that each add up, and not only
+  one by one. So a customer who adds up alone, before or after a run, isn't drawn into it.
 - For rule 18, a seat's last timers after its cuts are a run all the same if they're exactly square
   together, and only within five minutes apart. No run is taken that would spoil their being square.
 - A run's first timer continues an earlier visit only if the rules below say so, and also the visit
