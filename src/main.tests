@@ -864,3 +864,350 @@ test "a regular who uses just what they pay for each night isn't owed hours" wit
     expect run_command("--brief prices days") == CommandResult { stdout }
   })
 }
+
+test "a seat move is listed to check only if the time doesn't add up" with scenarios {
+  day = """
+    date 2027-01-08
+    shift 08:00-16:00 Ana
+    paid 09:00 PC1 40
+    timer 09:00-09:45 PC1
+    timer 09:48-11:03 PC2
+    paid 13:00 PC3 20
+    timer 13:00-13:30 PC3
+    timer 13:31-13:46 PC4
+    """
+  stdout = """
+    VISITS
+      Visit  When                    Seat  What
+      1      2027-01-08 09:00        PC1   paid 40.00 for Regular 2h
+             2027-01-08 09:00-09:45  PC1   used 45m
+             2027-01-08 09:48-11:03  PC2   used 1h15m, moved from PC1
+                                           = nothing unpaid or owed
+      2      2027-01-08 13:00        PC3   paid 20.00 for Regular 1h
+             2027-01-08 13:00-13:30  PC3   used 30m
+             2027-01-08 13:31-13:46  PC4   used 15m, moved from PC3
+                                           = 15m owed
+
+    UNPAID USE
+      None
+
+    TIME STILL OWED
+      Visit  Last seen         Seat  Time  Valid
+      2      2027-01-08 13:46  PC4    15m  any time
+      Total                           15m
+
+    TO CHECK
+      Visit  What
+      2      The seat move is a guess, and the time used isn't the time that was bought.
+
+    CASH EXPECTED
+      Shift                   Attendant  Payments   Cash  Unpaid use
+      2027-01-08 08:00-16:00  Ana               2  60.00          0m
+      Total                                     2  60.00          0m
+
+    """
+  with_tool(() => {
+    write_file("day", day)
+    expect run_command("prices day") == CommandResult { stdout }
+  })
+}
+
+test "payments with no session or no price are listed to check" with scenarios {
+  day = """
+    date 2027-01-08
+    paid 10:00 PC5 15
+    timer 10:03-10:48 PC6
+    paid 12:00 PC1 20 Promo
+    timer 12:00-13:00 PC1
+    paid 15:00 PC2 10
+    """
+  stdout = """
+    VISITS
+      Visit  When                    Seat  What
+      1      2027-01-08 10:00        PC5   paid 15.00 for Regular 45m
+                                           = 45m owed
+      2      2027-01-08 10:03-10:48  PC6   used 45m
+                                           = 45m unpaid
+      3      2027-01-08 12:00        PC1   paid 20.00, which fits no price
+             2027-01-08 12:00-13:00  PC1   used 1h
+                                           = 1h unpaid
+      4      2027-01-08 15:00        PC2   paid 10.00 for Regular 30m
+                                           = 30m owed
+
+    UNPAID USE
+      Visit  When                    Seat   Time  Worth
+      2      2027-01-08 10:03-10:48  PC6     45m  15.00
+      3      2027-01-08 12:00-13:00  PC1      1h  20.00
+      Total                                1h45m  35.00
+
+    TIME STILL OWED
+      Visit  Last seen         Seat   Time  Valid
+      1      2027-01-08 10:00  PC5     45m  any time
+      4      2027-01-08 15:00  PC2     30m  any time
+      Total                          1h15m
+
+    TO CHECK
+      Visit  What
+      1      15.00 for PC5 at 2027-01-08 10:00 has no session. Was it for PC6?
+      3      20.00 for PC1 at 2027-01-08 12:00 fits no price.
+      4      10.00 for PC2 at 2027-01-08 15:00 has no session.
+
+    CASH EXPECTED
+      Shift              Attendant  Payments   Cash  Unpaid use
+      Outside any shift                    3  45.00       1h45m
+      Total                                3  45.00       1h45m
+
+    """
+  with_tool(() => {
+    write_file("day", day)
+    expect run_command("prices day") == CommandResult { stdout }
+  })
+}
+
+test "a payment just outside a shift goes to it, and unpaid use is split between shifts"
+    with scenarios {
+  day = """
+    date 2027-01-08
+    shift 08:00-16:00 Ana
+    shift 16:00-20:00 Ben
+    paid 07:44 PC2 10
+    timer 07:44-08:14 PC2
+    paid 07:45 PC1 20
+    timer 07:45-08:45 PC1
+    paid 15:00 PC3 15
+    timer 15:00-16:20 PC3
+    paid 16:00 PC4 20
+    timer 16:00-17:00 PC4
+    paid 19:30 PC5 10
+    timer 19:30-20:10 PC5
+    """
+  stdout = """
+    UNPAID USE
+      Visit  When                    Seat  Time  Worth
+      3      2027-01-08 15:45-16:20  PC3    35m  11.67
+      5      2027-01-08 20:00-20:10  PC5    10m   3.33
+      Total                                 45m  15.00
+
+    TIME STILL OWED
+      None
+
+    TO CHECK
+      None
+
+    CASH EXPECTED
+      Shift                   Attendant  Payments   Cash  Unpaid use
+      2027-01-08 08:00-16:00  Ana               2  35.00         15m
+      2027-01-08 16:00-20:00  Ben               2  30.00         20m
+      Outside any shift                         1  10.00         10m
+      Total                                     5  75.00         45m
+
+    """
+  with_tool(() => {
+    write_file("day", day)
+    expect run_command("--brief prices day") == CommandResult { stdout }
+  })
+}
+
+test "--slack and --gap reach just as far as they say" with scenarios {
+  day = """
+    date 2027-01-08
+    paid 09:35 PC1 20
+    timer 10:00-10:30 PC1
+    timer 11:00-11:30 PC1
+    paid 12:34 PC2 20
+    timer 13:00-14:00 PC2
+    paid 15:00 PC3 20
+    timer 15:00-15:30 PC3
+    timer 16:01-16:31 PC3
+    """
+  stdout = """
+    VISITS
+      Visit  When                    Seat  What
+      1      2027-01-08 09:35        PC1   paid 20.00 for Regular 1h
+             2027-01-08 10:00-10:30  PC1   used 30m
+             2027-01-08 11:00-11:30  PC1   used 30m, resumed
+                                           = nothing unpaid or owed
+      2      2027-01-08 12:34        PC2   paid 20.00 for Regular 1h
+                                           = 1h owed
+      3      2027-01-08 13:00-14:00  PC2   used 1h
+                                           = 1h unpaid
+      4      2027-01-08 15:00        PC3   paid 20.00 for Regular 1h
+             2027-01-08 15:00-15:30  PC3   used 30m
+                                           = 30m owed
+      5      2027-01-08 16:01-16:31  PC3   used 30m
+                                           = 30m unpaid
+
+    UNPAID USE
+      Visit  When                    Seat   Time  Worth
+      3      2027-01-08 13:00-14:00  PC2      1h  20.00
+      5      2027-01-08 16:01-16:31  PC3     30m  10.00
+      Total                                1h30m  30.00
+
+    TIME STILL OWED
+      Visit  Last seen         Seat   Time  Valid
+      2      2027-01-08 12:34  PC2      1h  any time
+      4      2027-01-08 15:30  PC3     30m  any time
+      Total                          1h30m
+
+    TO CHECK
+      Visit  What
+      2      20.00 for PC2 at 2027-01-08 12:34 has no session.
+
+    CASH EXPECTED
+      Shift              Attendant  Payments   Cash  Unpaid use
+      Outside any shift                    3  60.00       1h30m
+      Total                                3  60.00       1h30m
+
+    """
+  with_tool(() => {
+    write_file("day", day)
+    expect run_command("--slack 25 --gap 30 prices day") == CommandResult { stdout }
+  })
+}
+
+test "overlapping timers on one seat are refused, however it's spelled" with scenarios {
+  day = """
+    date 2027-01-08
+    timer 09:00-10:00 PC1
+    timer 09:59-11:00 pc1
+    """
+  stderr = "day:3: this overlaps the timer for PC1 at day:2\n"
+  with_tool(() => {
+    write_file("day", day)
+    expect run_command("prices day") == CommandResult { exit_code: 1, stderr }
+  })
+}
+
+test "a rate with hours pays only in them, and a seat may begin with #" with scenarios {
+  day = """
+    date 2027-01-08
+    hourly Happy 10 14:00-17:00
+    paid 15:00 #3 20 happy  # two hours
+    timer 15:00-17:20 #3 Jun Reyes
+    PAID 16:30 pc1 10 Happy
+    timer 16:30-17:30 PC1
+    """
+  stdout = """
+    VISITS
+      Visit        When                    Seat  What
+      1 Jun Reyes  2027-01-08 15:00        #3    paid 20.00 for Happy 2h
+                   2027-01-08 15:00-17:20  #3    used 2h20m
+                                                 = 20m unpaid
+      2            2027-01-08 16:30        pc1   paid 10.00 for Happy 1h
+                   2027-01-08 16:30-17:30  pc1   used 1h
+                                                 = 30m unpaid, 30m owed
+
+    UNPAID USE
+      Visit        When                    Seat  Time  Worth
+      1 Jun Reyes  2027-01-08 17:00-17:20  #3     20m   6.67
+      2            2027-01-08 17:00-17:30  pc1    30m  10.00
+      Total                                       50m  16.67
+
+    TIME STILL OWED
+      Visit  Last seen         Seat  Time  Valid
+      2      2027-01-08 17:30  pc1    30m  14:00-17:00 only
+      Total                           30m
+
+    TO CHECK
+      None
+
+    CASH EXPECTED
+      Shift              Attendant  Payments   Cash  Unpaid use
+      Outside any shift                    2  30.00         50m
+      Total                                2  30.00         50m
+
+    """
+  with_tool(() => {
+    write_file("day", day)
+    expect run_command("prices day") == CommandResult { stdout }
+  })
+}
+
+test "a paid timer is shown as a top-up only within a minute of the last" with scenarios {
+  day = """
+    date 2027-01-08
+    paid 09:00 PC1 20
+    timer 09:00-10:00 PC1
+    paid 10:00 PC1 10
+    timer 10:01-10:31 PC1
+    paid 12:00 PC2 20
+    timer 12:00-13:00 PC2
+    paid 13:00 PC2 10
+    timer 13:02-13:32 PC2
+    """
+  stdout = """
+    VISITS
+      Visit  When                    Seat  What
+      1      2027-01-08 09:00        PC1   paid 20.00 for Regular 1h
+             2027-01-08 09:00-10:00  PC1   used 1h
+             2027-01-08 10:00        PC1   paid 10.00 for Regular 30m
+             2027-01-08 10:01-10:31  PC1   used 30m, resumed
+                                           = nothing unpaid or owed
+      2      2027-01-08 12:00        PC2   paid 20.00 for Regular 1h
+             2027-01-08 12:00-13:00  PC2   used 1h
+                                           = nothing unpaid or owed
+      3      2027-01-08 13:00        PC2   paid 10.00 for Regular 30m
+             2027-01-08 13:02-13:32  PC2   used 30m
+                                           = nothing unpaid or owed
+
+    UNPAID USE
+      None
+
+    TIME STILL OWED
+      None
+
+    TO CHECK
+      None
+
+    CASH EXPECTED
+      Shift              Attendant  Payments   Cash  Unpaid use
+      Outside any shift                    4  60.00          0m
+      Total                                4  60.00          0m
+
+    """
+  with_tool(() => {
+    write_file("day", day)
+    expect run_command("prices day") == CommandResult { stdout }
+  })
+}
+
+test "a customer who steps out before dawn can pay for the whole of the next night" with scenarios {
+  day = """
+    date 2027-01-08
+    paid 22:00 PC1 80 Night
+    timer 22:00-05:00 PC1 Jun
+    date 2027-01-09
+    timer 05:20-06:00 PC1 Jun
+    paid 05:55 PC1 80 Night
+    """
+  stdout = """
+    VISITS
+      Visit  When                    Seat  What
+      1 Jun  2027-01-08 22:00        PC1   paid 80.00 for Night 8h
+             2027-01-08 22:00-05:00  PC1   used 7h
+             2027-01-09 05:20-06:00  PC1   used 40m
+             2027-01-09 05:55        PC1   paid 80.00 for Night 8h
+                                           = 8h20m owed
+
+    UNPAID USE
+      None
+
+    TIME STILL OWED
+      Visit  Last seen         Seat   Time  Valid
+      1 Jun  2027-01-09 06:00  PC1   8h20m  22:00-06:00 only
+      Total                          8h20m
+
+    TO CHECK
+      None
+
+    CASH EXPECTED
+      Shift              Attendant  Payments    Cash  Unpaid use
+      Outside any shift                    2  160.00          0m
+      Total                                2  160.00          0m
+
+    """
+  with_tool(() => {
+    write_file("day", day)
+    expect run_command("prices day") == CommandResult { stdout }
+  })
+}
