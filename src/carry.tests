@@ -1,10 +1,8 @@
-import ./chains
-import ./helpers { book_of }
-import ./visit { Evidence }
+import ./helpers { book_of, visits_in }
 
 fn carried(lines: Str, small: Int = 0) -> Text {
   book = book_of(lines)
-  carry_text(book, chains.find_visits(Evidence(book, 15), 10), small)
+  carry_text(book, visits_in(book), small)
 }
 
 // Also checks that the file reads back as itself.

@@ -1,9 +1,9 @@
-import ./helpers { book_of }
+import ./helpers { book_of, visits_in }
 
 // Describes each visit by its seats, with +n for minutes owed and -n for minutes unpaid.
 fn chained(lines: Str) -> Text {
   book = book_of(lines)
-  descriptions = find_visits(Evidence(book, 15), 10).map(found => {
+  descriptions = visits_in(book).map(found => {
     var text = found.sessions.map(session => book.sessions[session].seat).join(">")
     if found.owed_minutes() > 0 { text.add("+{found.owed_minutes()}") }
     if found.unpaid_minutes() > 0 { text.add("-{found.unpaid_minutes()}") }

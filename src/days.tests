@@ -1,12 +1,10 @@
 // Generates crowded, untidy days, and checks the rules on all that's made of them.
 import ./book { Book }
 import ./carry
-import ./chains
 import ./clock { time_text }
-import ./helpers { book_of }
+import ./helpers { as_read, book_of, evidence_of, only_visit, purchases_in, report_for, visits_in }
 import ./lapse
-import ./report
-import ./visit { Evidence, Purchase, Visit }
+import ./visit { Visit }
 
 type Seat = a | b | c
 type Wait = Int where 0 <= it <= 12
@@ -75,13 +73,8 @@ fn start_time(is_evening: Bool) -> Int {
   if is_evening { 21 * 60 } else { 5 * 60 }
 }
 
-fn visits_in(book: Book, gap: Int = 10) -> List<Visit> {
-  chains.find_visits(Evidence(book, 15), gap)
-}
-
 fn report_of(entries: [Text], small: Int = 0) -> Text {
-  book = book_of(entries.join("; "))
-  report.closing_report(book, visits_in(book), 15, false, small)
+  report_for(book_of(entries.join("; ")), small)
 }
 
 test "each payment and each session is in exactly one visit" (day: Day, is_evening: Bool) {
@@ -589,7 +582,7 @@ test "power cuts that were made up for don't shorten a night package on a new ti
   // began with that timer if it looks bought on coming back from a long cut, or as a newcomer's is
   // no shorter.
   book = book_of(entries.join("; "))
-  placed = Evidence(book, 15).placing.sessions
+  placed = evidence_of(book).placing.sessions
   begins = if placed[placed.size - 1].has_opening {
     due + pause
   } else if due + 15 < noted <= from + 15 and stopped <= due + 5 {
@@ -684,13 +677,13 @@ test "a night package that starts a computer is the rest of the night, whatever 
   }
 
   if cut is some((ahead, length)) { entries.push(outage_line(closing - ahead, length)) }
-  purchases = visits_in(book_of(entries.join("; "))).flat_map(found => copy found.purchases)
+  purchases = purchases_in(book_of(entries.join("; ")))
   expect purchases.map(purchase => purchase.reading.minutes()).sorted() == nights.sorted()
 }
 
 // Returns each payment's readings, the chosen one or not, in the notebook's order.
 fn prices_that_fit(entries: [Text]) -> List<List<Text>> {
-  purchases = visits_in(book_of(entries.join("; "))).flat_map(found => copy found.purchases)
+  purchases = purchases_in(book_of(entries.join("; ")))
   purchases.sorted_by(purchase => purchase.payment).map(purchase => {
     (purchase.others + [purchase.reading]).map(reading => "{reading}").sorted()
   })
@@ -844,7 +837,7 @@ test "friends who pay for the night together have no unpaid use, and are each ow
 
 // Returns the minutes that each payment bought, in the notebook's order.
 fn minutes_bought(entries: [Text]) -> List<Int> {
-  purchases = visits_in(book_of(entries.join("; "))).flat_map(found => copy found.purchases)
+  purchases = purchases_in(book_of(entries.join("; ")))
   purchases.sorted_by(purchase => purchase.payment).map(purchase => purchase.reading.minutes())
 }
 
@@ -950,16 +943,9 @@ fn turn_entries(turns: [Turn], start: Int) -> (List<Text>, Int) {
   (entries, free_at.max() else start)
 }
 
-// Returns how each payment was read, in the notebook's order.
-fn as_read(book: Book, purchases: [Purchase]) -> List<Text> {
-  purchases.map(purchase => {
-    "{book.payments[purchase.payment]} {purchase.start} {purchase.reading} {purchase.others}"
-  })
-}
-
 // Returns how the payments are read if the files have just these sessions, and their payments.
 fn read_alone(book: Book, sessions: [Size]) -> List<Text> {
-  placed = Evidence(book, 15).placing.sessions
+  placed = evidence_of(book).placing.sessions
   payments = sessions.flat_map(session => copy placed[session].payments).sorted()
   alone = Book {
     ..book,
@@ -989,7 +975,7 @@ test "what a customer bought on one side of a break doesn't depend on the other 
   }
 
   book = book_of(entries.join("; "))
-  [found] = visits_in(book) else panic("the name makes it one visit")
+  found = only_visit(book)
   expect as_read(book, found.purchases).sorted()
     == sides.flat_map(side => read_alone(book, side)).sorted()
 }
@@ -1024,8 +1010,8 @@ test "any other pause leaves a visit's payments to be read together, unless a si
   }
 
   book = book_of(entries.join("; "))
-  [found] = visits_in(book) else panic("the name makes it one visit")
-  evidence = Evidence(book, 15)
+  found = only_visit(book)
+  evidence = evidence_of(book)
   together = evidence.settle(found.sessions)
   absence = if pause is :friend_stays(_) { away - 1 } else { early + away }
   if absence <= 10 {
@@ -1076,7 +1062,7 @@ test "a regular is owed no more than the minutes that they left, however many da
   }
 
   expect minutes_bought(entries) == bought
-  [found] = visits_in(book_of(entries.join("; "))) else panic("the name makes it one visit")
+  found = only_visit(book_of(entries.join("; ")))
   expect (found.unpaid_minutes(), found.owed_minutes()) == (0, left)
 }
 
@@ -1266,8 +1252,8 @@ test "owed lines change no payment's reading" (week: Week) {
   entries = week.entries(none)
   with_owed = book_of(entries.join("; "))
   without = book_of(entries.filter(entry => not entry.starts_with("owed")).join("; "))
-  expect as_read(with_owed, visits_in(with_owed).flat_map(found => copy found.purchases)).sorted()
-    == as_read(without, visits_in(without).flat_map(found => copy found.purchases)).sorted()
+  expect as_read(with_owed, purchases_in(with_owed)).sorted()
+    == as_read(without, purchases_in(without)).sorted()
 }
 
 // Returns the rows of TIME STILL OWED that have a name, without their visits' numbers.

@@ -1,11 +1,9 @@
-import ./chains
-import ./helpers { book_of }
-import ./visit { Evidence }
+import ./helpers { book_of, usual_slack, visits_in }
 
 fn all_doubts(lines: Str) -> List<Doubt> {
   book = book_of(lines)
-  visits = chains.find_visits(Evidence(book, 15), 10)
-  visits.flat_map(found => doubts_about(found, book, visits, 15))
+  visits = visits_in(book)
+  visits.flat_map(found => doubts_about(found, book, visits, usual_slack))
 }
 
 test "a payment with no session points to the unpaid use that starts closest to it" {

@@ -1,5 +1,9 @@
+// Reads a cafe's lines and runs the program's steps on them, for the other tests.
 import ./book { Book }
+import ./chains
 import ./parse { Source }
+import ./report
+import ./visit { Evidence, Purchase, Visit }
 
 // Reads lines that happened on one day, at a cafe with three prices.
 pub fn book_of(lines: Str) -> Book {
@@ -11,4 +15,39 @@ pub fn book_of(lines: Str) -> Book {
     {lines.replace("; ", "\n")}
     """
   parse.read_book([Source { name: "day", text }])
+}
+
+// These are the command's defaults.
+pub const usual_slack = 15
+pub const usual_gap = 10
+
+pub fn evidence_of(book: Book) -> Evidence { Evidence(book, usual_slack) }
+
+pub fn visits_in(book: Book, gap: Int = usual_gap) -> List<Visit> {
+  chains.find_visits(evidence_of(book), gap)
+}
+
+pub fn only_visit(book: Book) -> Visit {
+  [found] = visits_in(book) else panic("the name makes it one visit")
+  found
+}
+
+pub fn purchases_in(book: Book) -> List<Purchase> {
+  visits_in(book).flat_map(found => copy found.purchases)
+}
+
+// Settles all the sessions as one visit, and reads all their payments together.
+pub fn settle_all(book: Book) -> Visit {
+  evidence_of(book).settle(List.filled_by(book.sessions.size, at => Size(at)))
+}
+
+// Describes how each payment was read, in a way that can be compared from one book to another.
+pub fn as_read(book: Book, purchases: [Purchase]) -> List<Text> {
+  purchases.map(purchase => {
+    "{book.payments[purchase.payment]} {purchase.start} {purchase.reading} {purchase.others}"
+  })
+}
+
+pub fn report_for(book: Book, small: Int = 0) -> Text {
+  report.closing_report(book, visits_in(book), usual_slack, false, small)
 }

@@ -1,11 +1,9 @@
-import ./helpers { book_of }
-import ./visit { Evidence }
+import ./helpers { book_of, settle_all }
 
 // Settles all the sessions as one visit, and returns the minutes that each payment bought.
 fn bought(lines: Str) -> List<Int> {
   book = book_of("package Owl 30 3h 22:00-06:00; package Early 40 4h 05:00-09:00; {lines}")
-  found = Evidence(book, 15).settle(List.filled_by(book.sessions.size, at => Size(at)))
-  found.purchases.map(purchase => purchase.reading.minutes())
+  settle_all(book).purchases.map(purchase => purchase.reading.minutes())
 }
 
 const all_night = "paid 22:00 A 80 Night; timer 22:00-6:00 A"

@@ -1,12 +1,9 @@
-import ./chains
-import ./helpers { book_of }
+import ./helpers { book_of, report_for }
 import ./parse { Source }
-import ./visit { Evidence }
 
 // Returns the report with single spaces between the columns.
 fn report_of(book: Book) -> Text {
-  text = closing_report(book, chains.find_visits(Evidence(book, 15), 10), 15, false)
-  text.lines().map(line => line.words().list().join(" ")).join("\n")
+  report_for(book).lines().map(line => line.words().list().join(" ")).join("\n")
 }
 
 test "a day with no business" {

@@ -1,5 +1,5 @@
 import ./clock { time_text }
-import ./helpers { book_of }
+import ./helpers { book_of, evidence_of }
 
 table Sum | text: Str {
   few     | "1"
@@ -45,7 +45,7 @@ test "each run is the longest that adds up together and not apart, unless all ca
   }
 
   book = book_of(lines)
-  evidence = Evidence(book, 15)
+  evidence = evidence_of(book)
   timers = List.filled_by(5, at => Size(at))
   runs = split_into_runs(evidence, timers.map(timer => evidence.settle([timer])), timers)
   expect runs.flat_map(run => copy run) == timers

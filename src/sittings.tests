@@ -1,11 +1,5 @@
-import ./chains
-import ./clock { date_time_text, time_text }
-import ./helpers { book_of }
-
-fn only_visit(book: Book) -> Visit {
-  [found] = chains.find_visits(Evidence(book, 15), 10) else panic("the name makes it one visit")
-  found
-}
+import ./clock { time_text }
+import ./helpers { as_read, book_of, only_visit, settle_all }
 
 // Returns the minutes that each payment bought, and those that are unpaid and owed.
 fn figures(lines: Str) -> Text {
@@ -76,17 +70,14 @@ test "a sitting that adds up is read as if alone, and the others as if it weren'
   var expected = List<Text>(), others = List<Text>()
   for i, day in days {
     if alone[i].mismatch() <= 5 and (i == 4 or alone[i + 1].unpaid_minutes() <= 5) {
-      expected.append(readings(alone[i]))
+      expected.append(as_read(book_of(day), alone[i].purchases))
     } else {
       others.push(day)
     }
   }
 
-  book = book_of(others.join("; "))
-  expected.append(readings(Evidence(book, 15).settle(List.filled_by(others.size, at => Size(at)))))
-  expect readings(only_visit(book_of(days.join("; ")))).sorted() == expected.sorted()
-}
-
-fn readings(found: Visit) -> List<Text> {
-  found.purchases.map(purchase => "{date_time_text(purchase.start)} {purchase.reading}")
+  rest = book_of(others.join("; "))
+  expected.append(as_read(rest, settle_all(rest).purchases))
+  book = book_of(days.join("; "))
+  expect as_read(book, only_visit(book).purchases).sorted() == expected.sorted()
 }

@@ -1,13 +1,15 @@
-import ./helpers { book_of }
+import ./helpers { book_of, evidence_of, settle_all }
 
 // Settles all the sessions as one visit, and returns what was bought, what's unpaid and what's
 // owed.
 fn settled(lines: Str) -> (Text, Int, Int) {
   book = book_of(lines)
-  var sessions = List<Size>()
-  for at in 0..book.sessions.size { sessions.push(at) }
-  evidence = Evidence(book, 15)
-  found = if sessions.is_empty() { evidence.settle_unplaced(0) } else { evidence.settle(sessions) }
+  found = if book.sessions.is_empty() {
+    evidence_of(book).settle_unplaced(0)
+  } else {
+    settle_all(book)
+  }
+
   names = found.purchases.map(purchase => {
     purchase.reading.parts.map(part => book.offers[part.offer].name).join("+")
   })
@@ -111,7 +113,7 @@ test "a friend's night package isn't shortened by what's left of the first" {
 
 test "unpaid use is split around a power cut" {
   book = book_of("paid 9:00 A 10; timer 9:00-10:00 A; outage 9:40-9:50")
-  expect Evidence(book, 15).settle([0]).unpaid.map(use => "{use.span}")
+  expect settle_all(book).unpaid.map(use => "{use.span}")
     == ["2027-01-08 09:30-09:40", "2027-01-08 09:50-10:00"]
 }
 
