@@ -4,30 +4,19 @@ import ./carry
 import ./clock { time_text }
 import ./helpers { as_read, book_of, evidence_of, only_visit, purchases_in, report_for, visits_in }
 import ./lapse
+import ./typing {
+  Seat, Sum, closing, date_line, opening, outage_line, paid_line, range_text, start_time,
+  timer_line,
+}
 import ./visit { Visit }
 
-type Seat = a | b | c
 type Wait = Int where 0 <= it <= 12
 type Length = Int where 1 <= it <= 100
 type Offset = Int where -20 <= it <= 40
 
-table Sum | text: Str {
-  small   | "5"
-  hour    | "20"
-  promo   | "50"
-  night   | "80"
-  mixed   | "130"
-  named   | "80 Night"
-  misfit  | "7 Promo"
-}
-
 // A session starts `wait` minutes after the last one on its seat, and is paid for at an offset.
 type Sitting { seat: Seat, wait: Wait, length: Length, paid: (Offset, Sum)?, is_jun: Bool }
 type Day { sittings: List<Sitting>, cuts: List<(Length, Length)> }
-
-fn date_line(at: Int) -> Text { "date 2027-01-{(8 + at / 1440).zero_pad(2)}" }
-
-fn range_text(from: Int, length: Int) -> Text { "{time_text(from)}-{time_text(from + length)}" }
 
 // Returns the start and the end of each sitting, in minutes since the first midnight.
 fn Day.timers(self, start: Int) -> List<(Int, Int)> {
@@ -54,23 +43,16 @@ fn Day.outages(self, start: Int) -> List<(Int, Int)> {
 // Each entry has its own date, so that they can go in any order.
 fn Day.entries(self, start: Int) -> List<Text> {
   var entries = List<Text>()
-  for i, (from, _) in @timers(start) {
+  for i, (from, until) in @timers(start) {
     sitting = @sittings[i]
-    who = "{sitting.seat.name} {if sitting.is_jun { "Jun" } else { "" }}"
-    entries.push("{date_line(from)}; timer {range_text(from, sitting.length)} {who}")
+    entries.push(timer_line(from, until, sitting.seat, sitting.is_jun))
     if sitting.paid is some((offset, sum)) {
-      at = from + offset
-      entries.push("{date_line(at)}; paid {time_text(at)} {sitting.seat.name} {sum.text}")
+      entries.push(paid_line(from + offset, sitting.seat, sum.text()))
     }
   }
 
   for (from, until) in @outages(start) { entries.push(outage_line(from, until - from)) }
   entries
-}
-
-// The days start an hour before the night hours open or close.
-fn start_time(is_evening: Bool) -> Int {
-  if is_evening { 21 * 60 } else { 5 * 60 }
 }
 
 fn report_of(entries: [Text], small: Int = 0) -> Text {
@@ -132,8 +114,7 @@ test "the order of the lines doesn't change the report" (day: Day, is_evening: B
 }
 
 test "the report's total is the notebook's" (day: Day) {
-  amounts = day.sittings.first_items(40)
-    .filter_map(sitting => { (try sitting.paid).1.text.cut(' ').0.to_int() })
+  amounts = day.sittings.first_items(40).filter_map(sitting => sitting.paid?.1.amount)
   entries = day.entries(start_time(true)) + ["date 2027-01-08; shift 21:30-23:00 Ana"]
   text = report_of(entries)
   total = text.lines().last() else panic("there's a report")
@@ -240,7 +221,7 @@ test "each shift's printed row has its own cash and unpaid use" (day: Day) {
       if day.sittings[i].paid is some((offset, sum))
           and attendant_at(from + offset, 21 * 60 + 5, 22 * 60 + 45) == name {
         count += 1
-        cash += sum.text.cut(' ').0.to_int() else panic("it begins with the amount")
+        cash += sum.amount
       }
     }
 
@@ -267,9 +248,9 @@ test "a customer who uses just what they bought is square, whatever interrupts t
   seat: Seat,
 ) {
   back = 540 + stop + (cut else 0) + min(wait, 10)
-  var lines = "paid 9:00 a 50 Promo; timer {range_text(540, stop)} a"
-  lines.add("; timer {range_text(back, 180 - stop)} {seat.name}")
-  if cut is some(length) { lines.add("; outage {range_text(540 + stop, length)}") }
+  var lines = "paid 9:00 a 50 Promo; timer {range_text(540, 540 + stop)} a"
+  lines.add("; timer {range_text(back, back + 180 - stop)} {seat.name}")
+  if cut is some(length) { lines.add("; {outage_line(540 + stop, length)}") }
 
   // Five minutes or less aren't taken as a sign of a move.
   expected = if seat is not :a and 180 - stop <= 5 { [180 - stop, 180 - stop][..] } else { [0][..] }
@@ -370,19 +351,6 @@ test "a customer who has paid is followed through timers of any length, whatever
 // A timer runs on through a power cut, or else stops `early` and restarts `late`.
 type Reaction = runs_on | restarts(early: Upto5, late: Upto5, seat: Seat)
 
-fn paid_line(at: Int, seat: Seat, what: Str) -> Text {
-  "{date_line(at)}; paid {time_text(at)} {seat.name} {what}"
-}
-
-fn timer_line(from: Int, until: Int, seat: Seat, is_named: Bool) -> Text {
-  name = if is_named { "Jun" } else { "" }
-  "{date_line(from)}; timer {range_text(from, until - from)} {seat.name} {name}"
-}
-
-fn outage_line(from: Int, length: Int) -> Text {
-  "{date_line(from)}; outage {range_text(from, length)}"
-}
-
 // Returns the length of the last night package, and all the minutes that are unpaid and owed.
 fn night_of(entries: [Text], gap: Int = 10) -> (Int, Int, Int) {
   visits = visits_in(book_of(entries.join("; ")), gap)
@@ -392,9 +360,6 @@ fn night_of(entries: [Text], gap: Int = 10) -> (Int, Int, Int) {
   unpaid = visits.sum(found => found.unpaid_minutes())
   (night.credit.minutes, unpaid, visits.sum(found => found.owed_minutes()))
 }
-
-const opening = 22 * 60
-const closing = 30 * 60
 
 // Jun pays by the hour, then for the night as that runs out, and stays until the morning.
 type Evening {
@@ -699,7 +664,7 @@ test "a power cut that lasts the night takes no price away from a payment before
   from = opening - 3 * coins
   noted = max(opening - ahead, from + 1)
   cut = noted + stop
-  paid: List<Text> = [paid_line(from, :a, "{coins} Regular"), paid_line(noted, :a, sum.text)]
+  paid: List<Text> = [paid_line(from, :a, "{coins} Regular"), paid_line(noted, :a, sum.text())]
   cut_off: List<Text> = [timer_line(from, cut, :a, is_named), outage_line(cut, closing - cut)]
   expect prices_that_fit(paid + cut_off)
     == prices_that_fit(paid + [timer_line(from, closing, :a, is_named)])
@@ -805,7 +770,7 @@ test "a payment's packages are shared evenly among the computers that run side b
   var lines = "package Owl 30 3h 22:00-06:00; {paid_line(begins, :a, "{30 * packages} Owl")}"
   for i, (from, until) in timers {
     seat = if i == 0 { "a" } else { "PC{i}" }
-    lines.add("; {date_line(from)}; timer {range_text(from, until - from)} {seat} Jun")
+    lines.add("; {date_line(from)}; timer {range_text(from, until)} {seat} Jun")
   }
 
   var shares = List.filled(computers_in(timers), 0), dealt = 0
@@ -828,7 +793,7 @@ test "friends who pay for the night together have no unpaid use, and are each ow
   begins = opening + lateness
   var entries: List<Text> = [paid_line(begins + overdue, :a, "{80 * friends} Night")]
   for seat in ["a", "b", "c", "d"][..friends] {
-    entries.push("{date_line(begins)}; timer {range_text(begins, closing - begins)} {seat} Jun")
+    entries.push("{date_line(begins)}; timer {range_text(begins, closing)} {seat} Jun")
   }
 
   if cut is some((wait, length)) { entries.push(outage_line(begins + wait, length)) }
@@ -936,7 +901,7 @@ fn turn_entries(turns: [Turn], start: Int) -> (List<Text>, Int) {
     free_at[Int(turn.seat)] = until
     entries.push(timer_line(from, until, turn.seat, is_named: true))
     if turn.paid is some((rough, sum)) {
-      entries.push(paid_line(from + rough, turn.seat, sum.text))
+      entries.push(paid_line(from + rough, turn.seat, sum.text()))
     }
   }
 
@@ -1006,7 +971,7 @@ test "any other pause leaves a visit's payments to be read together, unless a si
   var entries = first + turn_entries([after], end + early + length + away).0
   entries.push(outage_line(end + early, length))
   if pause is :friend_stays(_) {
-    entries.push("{date_line(start)}; timer {range_text(start, end + length + 1 - start)} d Jun")
+    entries.push("{date_line(start)}; timer {range_text(start, end + length + 1)} d Jun")
   }
 
   book = book_of(entries.join("; "))
@@ -1171,14 +1136,14 @@ fn Week.entries(self, keep: Keep?) -> List<Text> {
     (date, time) = (date_line(each.from()), time_text(each.from()))
     match each.what {
       :timer(paid) => {
-        entries.push("{date}; timer {range_text(each.from(), each.length)} #{i} {each.name()}")
-        if paid is some(sum) { entries.push("{date}; paid {time} #{i} {sum.text}") }
+        entries.push("{date}; timer {range_text(each.from(), each.until())} #{i} {each.name()}")
+        if paid is some(sum) { entries.push("{date}; paid {time} #{i} {sum.text()}") }
       }
       :owed(valid) => {
         day = date.trim_prefix("date ")
         entries.push("owed {day} {time} #{i} {each.length}m {valid.word} {each.name()}")
       }
-      :stray_payment(sum) => entries.push("{date}; paid {time} #{i} {sum.text}")
+      :stray_payment(sum) => entries.push("{date}; paid {time} #{i} {sum.text()}")
     }
   }
 

@@ -1,5 +1,6 @@
 import ./clock
 import ./helpers { book_of }
+import ./typing { range_text }
 
 // Returns the positions of each session's payments.
 fn placed(lines: Str) -> Text {
@@ -47,8 +48,6 @@ test "a top-up after a power cut stays with the session that's running" {
 type Wait = Int where 0 <= it <= 20
 type Length = Int where 1 <= it <= 40
 type Offset = Int where -30 <= it <= 60
-
-fn range_text(from: Int, until: Int) -> Text { "{clock.time_text(from)}-{clock.time_text(until)}" }
 
 // One seat has four timers, with payments around their starts, and the power may fail between them.
 test "a payment goes to a session that's close to it, if there's one" (

@@ -1,16 +1,6 @@
 import ./clock { time_text }
 import ./helpers { book_of, evidence_of }
-
-table Sum | text: Str {
-  few     | "1"
-  half    | "10"
-  hour    | "20"
-  promo   | "50"
-  night   | "80"
-  named   | "80 Night"
-  happy   | "10 Happy"
-  misfit  | "7 Promo"
-}
+import ./typing { Sum, range_text }
 
 type Halves = Int where 1 <= it <= 6
 type Overrun = Int where -4 <= it <= 4
@@ -32,15 +22,19 @@ fn adds_up_apart(evidence: Evidence, timers: [Size]) -> Bool {
 }
 
 test "each run is the longest that adds up together and not apart, unless all can be square" (
-  stay: [(Halves, Overrun?, Sum?, Lead); 5],
+  stay: [(Halves, Overrun?, Sum?, Bool, Lead); 5],
   hour: Hour,
 ) {
   var lines = "hourly Happy 10 3:00-8:00", now = hour * 60
-  for (halves, overrun, paid, lead) in stay {
+  for (halves, overrun, paid, is_happy, lead) in stay {
     until = now + halves * 30 + (overrun else 0)
-    lines.add("; timer {time_text(now)}-{time_text(until)} A")
-    lines.add("; outage {time_text(until + lead)}-{time_text(until + 10)}")
-    if paid is some(sum) { lines.add("; paid {time_text(now)} A {sum.text}") }
+    lines.add("; timer {range_text(now, until)} A")
+    lines.add("; outage {range_text(until + lead, until + 10)}")
+    if paid is some(sum) {
+      sold = if sum is :half and is_happy { "10 Happy" } else { sum.text() }
+      lines.add("; paid {time_text(now)} A {sold}")
+    }
+
     now = until + 10
   }
 
