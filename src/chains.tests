@@ -76,7 +76,7 @@ test "a night package that's bought in a power cut continues the visit on its se
   expect chained("{cut_short}; paid 22:00 A {sold}; timer 23:04-6:00 A") == "A>A+74"
 }
 
-test "it's a newcomer's if that doesn't shorten it, or it's bought on another seat" {
+test "a night package is a newcomer's if that doesn't shorten it, or it's on another seat" {
   expect chained("{cut_short}; paid 22:00 A 80 Night; timer 23:00-6:00 A") == "A+10 A+60"
   expect chained("{cut_short}; paid 23:04 A 80 Night; timer 23:04-6:00 A") == "A+10 A"
   expect chained("{cut_short}; paid 22:00 B 80 Night; timer 23:04-6:00 B") == "A+10 B+60"
@@ -150,12 +150,12 @@ test "a top-up between two power cuts doesn't split a visit that adds up" {
   expect chained("{paid}; timer 13:00-14:00 A; timer 14:30-15:00 A; timer 15:30-18:00 A") == "A>A>A"
 }
 
-test "nor does paying on leaving" {
+test "paying on leaving after two power cuts doesn't split a visit" {
   paid = "outage 11:00-11:30; outage 12:30-13:00; paid 14:00 A 60"
   expect chained("{paid}; timer 10:00-11:00 A; timer 11:30-12:30 A; timer 13:00-14:00 A") == "A>A>A"
 }
 
-test "nor does topping up as the time from before a power cut runs out" {
+test "topping up as the time from before a power cut runs out doesn't split a visit" {
   paid = "outage 14:00-14:30; paid 13:15 A 20; paid 14:45 A 60"
   expect chained("{paid}; timer 13:15-14:00 A; timer 14:30-17:45 A") == "A>A"
 }

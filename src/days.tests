@@ -14,20 +14,20 @@ type Wait = Int where 0 <= it <= 12
 type Length = Int where 1 <= it <= 100
 type Offset = Int where -20 <= it <= 40
 
-// A session starts `wait` minutes after the last one on its seat, and is paid for at an offset.
-type Sitting { seat: Seat, wait: Wait, length: Length, paid: (Offset, Sum)?, is_jun: Bool }
-type Day { sittings: List<Sitting>, cuts: List<(Length, Length)> }
+// A timer starts `wait` minutes after the last one on its seat, and is paid for at an offset.
+type Timer { seat: Seat, wait: Wait, length: Length, paid: (Offset, Sum)?, is_jun: Bool }
+type Day { timers: List<Timer>, cuts: List<(Length, Length)> }
 
-// Returns the start and the end of each sitting, in minutes since the first midnight.
-fn Day.timers(self, start: Int) -> List<(Int, Int)> {
-  var timers = List<(Int, Int)>(), free_at = [start; 3]
-  for sitting in @sittings.first_items(40) {
-    from = free_at[Int(sitting.seat)] + sitting.wait
-    free_at[Int(sitting.seat)] = from + sitting.length
-    timers.push((from, from + sitting.length))
+// Returns the start and the end of each timer, in minutes since the first midnight.
+fn Day.spans(self, start: Int) -> List<(Int, Int)> {
+  var spans = List<(Int, Int)>(), free_at = [start; 3]
+  for timer in @timers.first_items(40) {
+    from = free_at[Int(timer.seat)] + timer.wait
+    free_at[Int(timer.seat)] = from + timer.length
+    spans.push((from, from + timer.length))
   }
 
-  timers
+  spans
 }
 
 fn Day.outages(self, start: Int) -> List<(Int, Int)> {
@@ -43,11 +43,11 @@ fn Day.outages(self, start: Int) -> List<(Int, Int)> {
 // Each entry has its own date, so that they can go in any order.
 fn Day.entries(self, start: Int) -> List<Text> {
   var entries = List<Text>()
-  for i, (from, until) in @timers(start) {
-    sitting = @sittings[i]
-    entries.push(timer_line(from, until, sitting.seat, sitting.is_jun))
-    if sitting.paid is some((offset, sum)) {
-      entries.push(paid_line(from + offset, sitting.seat, sum.text()))
+  for i, (from, until) in @spans(start) {
+    timer = @timers[i]
+    entries.push(timer_line(from, until, timer.seat, timer.is_jun))
+    if timer.paid is some((offset, sum)) {
+      entries.push(paid_line(from + offset, timer.seat, sum.text()))
     }
   }
 
@@ -114,7 +114,7 @@ test "the order of the lines doesn't change the report" (day: Day, is_evening: B
 }
 
 test "the report's total is the notebook's" (day: Day) {
-  amounts = day.sittings.first_items(40).filter_map(sitting => sitting.paid?.1.amount)
+  amounts = day.timers.first_items(40).filter_map(timer => timer.paid?.1.amount)
   entries = day.entries(start_time(true)) + ["date 2027-01-08; shift 21:30-23:00 Ana"]
   text = report_of(entries)
   total = text.lines().last() else panic("there's a report")
@@ -193,7 +193,7 @@ test "the printed minutes add up, and are the same in every table" (day: Day, is
 
   var powered = 0
   outages = day.outages(start)
-  for (from, until) in day.timers(start) {
+  for (from, until) in day.spans(start) {
     for at in from..until {
       if not outages.any(cut => cut.0 <= at < cut.1) { powered += 1 }
     }
@@ -217,8 +217,8 @@ test "each shift's printed row has its own cash and unpaid use" (day: Day) {
   // The last of these is how "Outside any shift" ends. Only a payment is allowed the slack.
   for name in ["Ana", "Ben", "shift"] {
     var count = 0, cash = 0, unpaid = 0
-    for i, (from, _) in day.timers(start) {
-      if day.sittings[i].paid is some((offset, sum))
+    for i, (from, _) in day.spans(start) {
+      if day.timers[i].paid is some((offset, sum))
           and attendant_at(from + offset, 21 * 60 + 5, 22 * 60 + 45) == name {
         count += 1
         cash += sum.amount
@@ -259,8 +259,9 @@ test "a customer who uses just what they bought is square, whatever interrupts t
 
 type Upto5 = Int where 0 <= it <= 5
 type Rough = Int where -15 <= it <= 15
-type Lateness = Int where 0 <= it <= 180
-type Coins = Int where 1 <= it <= 60  // Each buys three minutes.
+type Upto3h = Int where 0 <= it <= 180
+type Lateness = Int where 0 <= it <= 180  // How long after the night opens a package begins.
+type Coins = Int where 1 <= it <= 60      // Each buys three minutes.
 
 // Something that's sold by day, whose price the notebook may or may not name.
 data Sold { coins: Coins, is_promo: Bool, is_price_named: Bool }
@@ -433,7 +434,7 @@ test "with no name, power cuts never shorten a night package" (evening: Evening)
 type Near = Int where 1 <= it <= 12
 type Few = Int where 1 <= it <= 10
 
-test "nor do short cuts in quick succession, just as the hourly time runs out" (
+test "quick, short cuts just as the hourly time runs out don't shorten a night package" (
   coins: Few,
   lateness: Lateness,
   rough: Rough,
@@ -447,7 +448,7 @@ test "nor do short cuts in quick succession, just as the hourly time runs out" (
   expect_whole_night(evening)
 }
 
-test "nor does the power coming back for only a few minutes" (
+test "power that comes back for only a few minutes doesn't shorten a night package" (
   coins: Few,
   lateness: Lateness,
   rough: Rough,
@@ -488,26 +489,27 @@ test "power cuts don't shorten a night package that's in use, however late it's 
 }
 
 type Left = Int where 16 <= it <= 59
+type LongCut = Int where 1 <= it <= 181
 
 // Jun comes back from the cut to more than the slack of hourly time, and pays once that's used up.
-test "nor one that's bought as the hourly time runs out, however long the cut" (
+test "a long cut doesn't shorten a night package that's bought as the hourly time runs out" (
   lateness: Lateness,
   left: Left,
-  length: Lateness,
+  length: LongCut,
   overdue: Overdue,
   is_named: Bool,
 ) {
   begins = opening + lateness
-  back = begins - left + length + 1
+  back = begins - left + length
   entries: List<Text> = [
     paid_line(begins - 60, :a, "20 Regular"),
     timer_line(begins - 60, begins - left, :a, is_named),
-    outage_line(begins - left, length + 1),
+    outage_line(begins - left, length),
     timer_line(back, closing, :a, is_named),
     paid_line(min(back + left + overdue, closing), :a, "80 Night"),
   ]
 
-  expect night_of(entries) == (closing - begins, 0, length + 1)
+  expect night_of(entries) == (closing - begins, 0, length)
 }
 
 // Jun uses all of the hourly time, which the cuts make last longer, and then buys the night. It has
@@ -582,7 +584,7 @@ test "a night package keeps its length if the power fails before it begins, and 
   coins: Coins,
   lateness: Lateness,
   rough: Rough,
-  stop: Lateness,
+  stop: Upto3h,
   is_named: Bool,
 ) {
   begins = opening + lateness
@@ -601,9 +603,9 @@ test "a night package keeps its length if the power fails before it begins, and 
 // The power is off from before one night ends until around the start of the next.
 test "a package that's bought after a day-long power cut has at least the rest of that night" (
   coins: Coins,
-  ahead: Lateness,
+  ahead: Upto3h,
   back: Offset,
-  overdue: Lateness,
+  overdue: Upto3h,
   is_restarted: Bool,
   is_named: Bool,
 ) {
@@ -630,8 +632,8 @@ test "a package that's bought after a day-long power cut has at least the rest o
 // Jun buys the night for two computers. One may start a little later, and either may stop early.
 test "a night package that starts a computer is the rest of the night, whatever the other one does" (
   lateness: Lateness,
-  computers: [(Wait, Rough, Lateness); 2],
-  cut: (Lateness, Length)?,
+  computers: [(Wait, Rough, Upto3h); 2],
+  cut: (Upto3h, Length)?,
 ) {
   var entries = List<Text>(), nights = List<Int>()
   for i, (wait, rough, early) in computers {
@@ -656,8 +658,8 @@ fn prices_that_fit(entries: [Text]) -> List<List<Text>> {
 
 test "a power cut that lasts the night takes no price away from a payment before it" (
   coins: Coins,
-  ahead: Lateness,
-  stop: Lateness,
+  ahead: Upto3h,
+  stop: Upto3h,
   sum: Sum,
   is_named: Bool,
 ) {
@@ -674,7 +676,7 @@ test "a power cut that lasts the night takes no price away from a payment before
 // evening's hourly time runs out.
 test "an earlier power cut never shortens a night package, and lengthens it only across a break" (
   taken: Length,
-  made_up: Lateness,
+  made_up: Upto3h,
   coins: Coins,
   lateness: Lateness,
   is_named: Bool,
@@ -787,8 +789,8 @@ test "a payment's packages are shared evenly among the computers that run side b
 test "friends who pay for the night together have no unpaid use, and are each owed a power cut" (
   friends: Friends,
   lateness: Lateness,
-  overdue: Lateness,
-  cut: (Lateness, Length)?,
+  overdue: Upto3h,
+  cut: (Upto3h, Length)?,
 ) {
   begins = opening + lateness
   var entries: List<Text> = [paid_line(begins + overdue, :a, "{80 * friends} Night")]
@@ -815,7 +817,7 @@ test "nobody is sold hours that they already have, but gets the whole of the nex
   paid_for: Trio,
   lateness: Lateness,
   ahead: Overdue,
-  cut: (Lateness, Length)?,
+  cut: (Upto3h, Length)?,
   is_named: Bool,
   is_price_named: Bool,
   comes_back: Bool,
@@ -842,10 +844,10 @@ test "nobody is sold hours that they already have, but gets the whole of the nex
   expect minutes_bought(entries) == [friends * (closing - begins), again * 480]
 }
 
-test "but a payment is for tonight while one of the friends' computers has no package" (
+test "a payment is for tonight while one of the friends' computers has no package" (
   lateness: Lateness,
   waits: [Length; 2],
-  overdue: [Lateness; 2],
+  overdue: [Upto3h; 2],
 ) {
   var from = opening + lateness, nights: List<Int> = [closing - from]
   var entries: List<Text> = [paid_line(from, :a, "80 Night"), timer_line(from, closing, :a, true)]
@@ -863,7 +865,7 @@ test "but a payment is for tonight while one of the friends' computers has no pa
 
 // Jun leaves each morning having paid for the next visit, which may be some nights later.
 test "a regular who always pays for the next night on the way out is never short" (
-  nights: [(Trio, Lateness); 4],
+  nights: [(Trio, Upto3h); 4],
   lateness: Lateness,
 ) {
   var entries: List<Text> = [paid_line(opening + lateness, :a, "80 Night")], midnight = 0
@@ -879,14 +881,14 @@ test "a regular who always pays for the next night on the way out is never short
 }
 
 type Away = Int where 1 <= it <= 20 * 60
-type Hours = Int where 1 <= it <= 8
+type Units = Int where 1 <= it <= 8
 type Overrun = Int where -6 <= it <= 6
 
 // One of Jun's timers. It runs for about a whole number of hours or half hours, as prices do.
 type Turn {
   seat: Seat,
   wait: Wait,
-  hours: Hours,
+  units: Units,
   is_halved: Bool,
   overrun: Overrun,
   paid: (Rough, Sum)?,
@@ -897,7 +899,7 @@ fn turn_entries(turns: [Turn], start: Int) -> (List<Text>, Int) {
   var entries = List<Text>(), free_at = [start; 3]
   for i, turn in turns {
     from = free_at[Int(turn.seat)] + if i == 0 { 0 } else { turn.wait }
-    until = from + turn.hours * (if turn.is_halved { 30 } else { 60 }) + turn.overrun
+    until = from + turn.units * (if turn.is_halved { 30 } else { 60 }) + turn.overrun
     free_at[Int(turn.seat)] = until
     entries.push(timer_line(from, until, turn.seat, is_named: true))
     if turn.paid is some((rough, sum)) {
@@ -921,14 +923,14 @@ fn read_alone(book: Book, sessions: [Size]) -> List<Text> {
   as_read(alone, visits_in(alone)[0].purchases)
 }
 
-// Jun comes three times. Each stay ends in a power cut or just before one, and they're then away
+// Jun comes three times. Each time ends in a power cut or just before one, and they're then away
 // for longer than the gap: by a few minutes, or by up to a day.
 test "what a customer bought on one side of a break doesn't depend on the other side" (
-  stays: [(Turn, Turn?, Upto5, Length, Near, Away?); 3],
+  comings: [(Turn, Turn?, Upto5, Length, Near, Away?); 3],
   is_evening: Bool,
 ) {
   var entries = List<Text>(), sides = List<List<Size>>(), now = start_time(is_evening) + 60
-  for (first, second, early, length, over_gap, away) in stays {
+  for (first, second, early, length, over_gap, away) in comings {
     var turns: List<Turn> = [first]
     if second is some(turn) { turns.push(turn) }
     (lines, end) = turn_entries(turns, now)
@@ -953,7 +955,7 @@ fn night_minutes(found: Visit) -> Int {
 // Jun isn't cut off, or is back within the gap, or has a friend whose timer outlasts the cut.
 type Pause = before_cut(Near, Away) | within_gap(Upto5, Upto5) | friend_stays(Away)
 
-test "any other pause leaves a visit's payments to be read together, unless a sitting adds up" (
+test "a pause that's no break leaves the payments to be read together, unless a sitting adds up" (
   before: Turn,
   pause: Pause,
   length: Length,
@@ -1013,13 +1015,13 @@ type Days = Int where 1 <= it <= 23  // These all fall in January.
 
 // Jun comes back day after day, with a few habits, and leaves within five minutes of running out.
 test "a regular is owed no more than the minutes that they left, however many days are read" (
-  habits: [(Habit, Upto5, Lateness); 3],
+  habits: [(Habit, Upto5, Upto3h); 3],
   days: Days,
 ) {
   var entries = List<Text>(), bought = List<Int>(), left = 0
   for day in 0..days {
-    (habit, early, lateness) = habits[day % 3]
-    from = day * 1440 + opening - lateness
+    (habit, early, ahead) = habits[day % 3]
+    from = day * 1440 + opening - ahead
     entries.push(paid_line(from, :a, "{habit.sum}"))
     entries.push(timer_line(from, from + habit.minutes - early, :a, is_named: true))
     bought.push(habit.minutes)
@@ -1037,9 +1039,9 @@ type Party {
   coins: Coins,
   lateness: Lateness,
   rough: Rough,
-  overdue: Lateness?,
+  overdue: Upto3h?,
   cuts: [(Length, Length, (Upto5, Upto5)?)?; 2],
-  last_cut: Lateness?,
+  last_cut: Upto3h?,
   payer: Seat,
 }
 
@@ -1106,7 +1108,7 @@ table Valid | word: Str {
 }
 
 // Something that happens late on one day of a week, or just after that midnight.
-type Happening { day: Weekday, late: Lateness, customer: Customer, length: Length, what: What }
+type Happening { day: Weekday, late: Upto3h, customer: Customer, length: Length, what: What }
 type What = timer(paid: Sum?) | owed(Valid) | stray_payment(Sum)
 
 fn Happening.from(self) -> Int { @day * 1440 + 21 * 60 + 30 + @late }
@@ -1124,7 +1126,7 @@ fn Happening.name(self) -> Str {
   }
 }
 
-type Week { happenings: List<Happening>, cuts: [(Lateness, Length)?; 7] }
+type Week { happenings: List<Happening>, cuts: [(Upto3h, Length)?; 7] }
 
 fn Week.listed(self) -> [Happening] { @happenings.first_items(20) }
 
@@ -1266,10 +1268,12 @@ fn folded_by_hand(plain: Str, title: Str, small: Int) -> List<List<Text>> {
   rows
 }
 
+type SmallLimit = Int where 0 <= it <= 180
+
 test "--small folds just the small visits, and what's printed adds up to the same totals" (
   week: Week,
   keep: Keep,
-  small: Lateness,
+  small: SmallLimit,
 ) {
   plain = report_of(week.entries(keep))
   text = report_of(week.entries(keep), small)
@@ -1290,7 +1294,7 @@ test "--small folds just the small visits, and what's printed adds up to the sam
 test "with --small, a carry file has every name's lines, and a comment for each other row shown" (
   week: Week,
   keep: Keep?,
-  small: Lateness,
+  small: SmallLimit,
 ) {
   book = book_of(week.entries(keep).join("; "))
   visits = visits_in(book)

@@ -51,10 +51,10 @@ type Offset = Int where -30 <= it <= 60
 
 // One seat has four timers, with payments around their starts, and the power may fail between them.
 test "a payment goes to a session that's close to it, if there's one" (
-  sittings: [(Wait, Length?, Length, [Offset; 2]?); 4],
+  timers: [(Wait, Length?, Length, [Offset; 2]?); 4],
 ) {
   var lines = List<Text>(), now = 9 * 60
-  for (wait, cut, length, paid) in sittings {
+  for (wait, cut, length, paid) in timers {
     from = now + wait + (cut else 0)
     if cut is some(minutes) { lines.push("outage {range_text(now, now + minutes)}") }
     if paid is some(offsets) {

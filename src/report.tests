@@ -145,7 +145,7 @@ test "friends who paid by the hour first get the night from when that runs out" 
   expect late.contains("paid 160.00 for Night 16h ") and late.contains("= nothing unpaid or owed\n")
 }
 
-test "a power cut in that hour doesn't shorten their night" {
+test "a power cut in the hour that friends paid for first doesn't shorten their night" {
   hour = "paid 21:00 A 40; timer 21:00-6:00 A Jun; timer 21:00-6:00 B Jun; outage 21:20-21:30"
   text = report_of(book_of("{hour}; paid 22:10 A 160"))
   expect text.contains("paid 160.00 for Night 16h ") and text.contains("= 20m owed\n")
@@ -220,7 +220,7 @@ test "time lapses once a timer ends, a payment is noted or an owed line falls pa
   expect not report_of(book_of("{half_left}; {later}")).lower_ascii().contains("lapsed")
 }
 
-test "it's owed to the end of its last day, and shifts and outages don't move the closing date" {
+test "time is owed to the end of its last day, and shifts and outages don't move the closing date" {
   later =
     "date 2027-01-10; timer 23:00-23:59 B; date 2027-01-20; shift 8:00-9:00 Ana; outage 8:00-9:00"
   text = report_of(book_of("keep 2; {half_left}; {later}"))

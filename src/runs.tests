@@ -22,11 +22,11 @@ fn adds_up_apart(evidence: Evidence, timers: [Size]) -> Bool {
 }
 
 test "each run is the longest that adds up together and not apart, unless all can be square" (
-  stay: [(Halves, Overrun?, Sum?, Bool, Lead); 5],
+  series: [(Halves, Overrun?, Sum?, Bool, Lead); 5],
   hour: Hour,
 ) {
   var lines = "hourly Happy 10 3:00-8:00", now = hour * 60
-  for (halves, overrun, paid, is_happy, lead) in stay {
+  for (halves, overrun, paid, is_happy, lead) in series {
     until = now + halves * 30 + (overrun else 0)
     lines.add("; timer {range_text(now, until)} A")
     lines.add("; outage {range_text(until + lead, until + 10)}")

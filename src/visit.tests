@@ -92,7 +92,7 @@ test "a timer that runs through a day-long power cut doesn't make tonight's pack
   expect settled(lines) == ("Regular Night", 0, 415)
 }
 
-test "it goes back before the cut if the earlier time had run out by more than five minutes" {
+test "a night package goes back before a cut if the earlier time was overrun by over five minutes" {
   night = "outage 22:10-23:00; paid 23:00 A 80 Night; timer 23:00-6:00 A"
   expect settled("paid 21:00 A 20; timer 21:00-22:05 A; {night}") == ("Regular Night", 5, 0)
   expect settled("paid 21:00 A 20; timer 21:00-22:06 A; {night}") == ("Regular Night", 0, 54)
