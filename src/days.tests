@@ -1,18 +1,15 @@
 // Generates crowded, untidy days, and checks the rules on all that's made of them.
 import ./book { Book }
-import ./carry
-import ./clock { time_text }
-import ./helpers { as_read, book_of, evidence_of, only_visit, purchases_in, report_for, visits_in }
-import ./lapse
+import ./drawn {
+  Coins, FewCoins, Lateness, Length, Near, Offset, Overdue, Rough, Upto3h, Upto5, Wait,
+}
+import ./helpers { as_read, book_of, evidence_of, only_visit, purchases_in, visits_in }
+import ./printed { minutes_listed, minutes_of, printed_visits, report_of, rows_of }
 import ./typing {
   Seat, Sum, closing, date_line, opening, outage_line, paid_line, range_text, start_time,
   timer_line,
 }
 import ./visit { Visit }
-
-type Wait = Int where 0 <= it <= 12
-type Length = Int where 1 <= it <= 100
-type Offset = Int where -20 <= it <= 40
 
 // A timer starts `wait` minutes after the last one on its seat, and is paid for at an offset.
 type Timer { seat: Seat, wait: Wait, length: Length, paid: (Offset, Sum)?, is_jun: Bool }
@@ -53,10 +50,6 @@ fn Day.entries(self, start: Int) -> List<Text> {
 
   for (from, until) in @outages(start) { entries.push(outage_line(from, until - from)) }
   entries
-}
-
-fn report_of(entries: [Text], small: Int = 0) -> Text {
-  report_for(book_of(entries.join("; ")), small)
 }
 
 test "each payment and each session is in exactly one visit" (day: Day, is_evening: Bool) {
@@ -119,62 +112,6 @@ test "the report's total is the notebook's" (day: Day) {
   text = report_of(entries)
   total = text.lines().last() else panic("there's a report")
   expect total.words().list()[..3].join(" ") == "Total {amounts.size} {amounts.sum()}.00"
-}
-
-// Returns the words of each row of one of the report's tables.
-fn rows_of(text: Str, title: Str) -> List<List<Text>> {
-  section = text.split_text("\n\n").first_where(each => each.starts_with(title))
-    else panic("the report has that table")
-  section.lines()[2..].map(line => line.words().map(word => Text(word.trim_suffix(","))))
-}
-
-// Reads a length such as "2h05m".
-fn minutes_of(word: Str) -> Int {
-  (before, after) = word.trim_suffix("m").cut('h')
-  number = before.to_int() else panic("it's a length")
-  rest = after else return number
-  number * 60 + if rest.is_empty() { 0 } else { rest.to_int() else panic("it's a length") }
-}
-
-// One visit's figures, as they're printed in the list of visits.
-type Printed {
-  brought: Int = 0,
-  bought: Int = 0,
-  used: Int = 0,
-  unpaid: Int = 0,
-  owed: Int = 0,
-  lapsed: Int = 0,
-}
-
-fn printed_visits(text: Str) -> List<Printed> {
-  var visits = List<Printed>(), figures = Printed {}
-  for row in rows_of(text, "VISITS") {
-    for i, word in row {
-      if word == "(or" or word == "nothing" { break }
-      match word[..] {
-        "Regular" | "Promo" | "Night" => figures.bought += minutes_of(row[i + 1])
-        "brought" => figures.brought += minutes_of(row[i + 1])
-        "used" => figures.used += minutes_of(row[i + 1])
-        "unpaid" => figures.unpaid = minutes_of(row[i - 1])
-        "owed" => figures.owed = minutes_of(row[i - 1])
-        "lapsed" => figures.lapsed = minutes_of(row[i - 1])
-        else => {}
-      }
-    }
-
-    if row[0] == "=" { visits.push(replace(edit figures, Printed {})) }
-  }
-
-  visits
-}
-
-// Adds up the lengths in a table's rows that begin with `label`.
-fn minutes_listed(text: Str, title: Str, label: Str) -> Int {
-  rows_of(text, title).filter(row => row[0] == label).sum(row => {
-    length =
-      row.first_where(word => word[0].is_digit() and (word.ends_with("h") or word.ends_with("m")))
-    minutes_of(length else panic("each row has a length"))
-  })
 }
 
 test "the printed minutes add up, and are the same in every table" (day: Day, is_evening: Bool) {
@@ -257,12 +194,6 @@ test "a customer who uses just what they bought is square, whatever interrupts t
   expect visits_in(book_of(lines)).map(found => found.mismatch()) == expected
 }
 
-type Upto5 = Int where 0 <= it <= 5
-type Rough = Int where -15 <= it <= 15
-type Upto3h = Int where 0 <= it <= 180
-type Lateness = Int where 0 <= it <= 180  // How long after the night opens a package begins.
-type Coins = Int where 1 <= it <= 60      // Each buys three minutes.
-
 // Something that's sold by day, whose price the notebook may or may not name.
 data Sold { coins: Coins, is_promo: Bool, is_price_named: Bool }
 
@@ -325,7 +256,7 @@ type Gap = Int where 5 <= it <= 120
 // With both, it could just as well be the last customer who moved.
 test "a customer who has paid is followed through timers of any length, whatever the gap" (
   left_behind: Coins?,
-  timers: [(Few, Upto5, Length?); 4],
+  timers: [(FewCoins, Upto5, Length?); 4],
   moves_at: Upto5,
   gap: Gap,
 ) {
@@ -431,11 +362,8 @@ test "with no name, power cuts never shorten a night package" (evening: Evening)
   expect_whole_night(evening)
 }
 
-type Near = Int where 1 <= it <= 12
-type Few = Int where 1 <= it <= 10
-
 test "quick, short cuts just as the hourly time runs out don't shorten a night package" (
-  coins: Few,
+  coins: FewCoins,
   lateness: Lateness,
   rough: Rough,
   cuts: [(Near, Near, Upto5, Upto5); 3],
@@ -449,7 +377,7 @@ test "quick, short cuts just as the hourly time runs out don't shorten a night p
 }
 
 test "power that comes back for only a few minutes doesn't shorten a night package" (
-  coins: Few,
+  coins: FewCoins,
   lateness: Lateness,
   rough: Rough,
   cuts: [(Near, Length); 4],
@@ -458,8 +386,6 @@ test "power that comes back for only a few minutes doesn't shorten a night packa
   for (wait, length) in cuts { evening.cuts.push((wait, length, :restarts(0, 0, :a))) }
   expect_whole_night(evening, steady: 0)
 }
-
-type Overdue = Int where 0 <= it <= 8 * 60
 
 // Jun has been into the night for more than five minutes when a cut first stops the timer, and pays
 // for it at any time until the morning.
@@ -1093,221 +1019,4 @@ test "friends who buy the night together each get as much of it as one would alo
 
   // If they pay on time, they get no more either.
   expect party.overdue is not none or shared == friends * alone
-}
-
-type Keep = Int where 1 <= it <= 3
-type Weekday = Int where 0 <= it <= 6
-type Customer = Int where 0 <= it <= 2
-
-const customers: List<Text> = ["Jun", "Mia", ""]
-
-table Valid | word: Str {
-  always    | "any"
-  night     | "22:00-06:00"
-  evening   | "18:00-23:30"
-}
-
-// Something that happens late on one day of a week, or just after that midnight.
-type Happening { day: Weekday, late: Upto3h, customer: Customer, length: Length, what: What }
-type What = timer(paid: Sum?) | owed(Valid) | stray_payment(Sum)
-
-fn Happening.from(self) -> Int { @day * 1440 + 21 * 60 + 30 + @late }
-
-fn Happening.until(self) -> Int {
-  @from() + if @what is :timer(_) { @length } else { 0 }
-}
-
-// An owed line needs a name.
-fn Happening.name(self) -> Str {
-  match @what {
-    :timer(_) => customers[@customer]
-    :owed(_) => customers[@customer % 2]
-    :stray_payment(_) => ""
-  }
-}
-
-type Week { happenings: List<Happening>, cuts: [(Upto3h, Length)?; 7] }
-
-fn Week.listed(self) -> [Happening] { @happenings.first_items(20) }
-
-// Each happening has a seat of its own.
-fn Week.entries(self, keep: Keep?) -> List<Text> {
-  var entries = List<Text>()
-  if keep is some(days) { entries.push("keep {days}") }
-  for i, each in @listed() {
-    (date, time) = (date_line(each.from()), time_text(each.from()))
-    match each.what {
-      :timer(paid) => {
-        entries.push("{date}; timer {range_text(each.from(), each.until())} #{i} {each.name()}")
-        if paid is some(sum) { entries.push("{date}; paid {time} #{i} {sum.text()}") }
-      }
-      :owed(valid) => {
-        day = date.trim_prefix("date ")
-        entries.push("owed {day} {time} #{i} {each.length}m {valid.word} {each.name()}")
-      }
-      :stray_payment(sum) => entries.push("{date}; paid {time} #{i} {sum.text()}")
-    }
-  }
-
-  for day, cut in @cuts {
-    if cut is some((late, length)) {
-      entries.push(outage_line(day * 1440 + opening + late, length))
-    }
-  }
-
-  entries
-}
-
-test "every printed minute that's brought or bought is used, lapsed or still owed" (
-  week: Week,
-  keep: Keep,
-) {
-  text = report_of(week.entries(keep))
-  visits = printed_visits(text)
-  for i, found in visits {
-    expect found.brought + found.bought == found.used - found.unpaid + found.lapsed + found.owed
-    expect minutes_listed(text, "TIME STILL OWED", "{i + 1}") == found.owed
-    expect minutes_listed(text, "TIME LAPSED", "{i + 1}") == found.lapsed
-  }
-
-  expect minutes_listed(text, "TIME STILL OWED", "Total") == visits.sum(found => found.owed)
-  expect minutes_listed(text, "TIME LAPSED", "Total") == visits.sum(found => found.lapsed)
-  expect visits.sum(found => found.brought)
-    == week.listed().sum(each => if each.what is :owed(_) { each.length } else { 0 })
-}
-
-// Whether a customer was seen on any of the `keep` days before this one.
-fn Week.is_remembered(self, name: Str, day: Int, keep: Keep) -> Bool {
-  @listed().any(
-    each => each.name() == name and each.from() / 1440 < day and each.until() / 1440 >= day - keep
-  )
-}
-
-test "a name's records share a visit unless the customer was forgotten, and old visits lapse" (
-  week: Week,
-  keep: Keep,
-) {
-  book = book_of(week.entries(keep).join("; "))
-  visits = visits_in(book)
-  var visit_of = Map<Text, Size>()
-  for index, found in visits {
-    for at in found.sessions { visit_of[book.sessions[at].seat] = index }
-    for each in found.brought { visit_of[book.owed_lines[each.line].seat] = index }
-    for each in found.purchases { visit_of[book.payments[each.payment].seat] = index }
-  }
-
-  var last_days = List.filled(visits.size, 0)
-  for i, first in week.listed() {
-    edit last_day = last_days[visit_of["#{i}"]]
-    last_day = max(last_day, first.until() / 1440)
-    for j, second in week.listed() {
-      if first.name().is_empty() or first.from() > second.from() { continue }
-      var is_one_visit = first.name() == second.name()
-      for day in first.from() / 1440 + 1..=second.from() / 1440 {
-        if not week.is_remembered(first.name(), day, keep) { is_one_visit = false }
-      }
-
-      expect (visit_of["#{i}"] == visit_of["#{j}"]) == is_one_visit
-    }
-  }
-
-  expect lapse.standings(book, visits).map(standing => standing is :lapsed)
-    == last_days.map(day => week.listed().any(each => each.until() / 1440 > day + keep))
-}
-
-test "owed lines change no payment's reading" (week: Week) {
-  entries = week.entries(none)
-  with_owed = book_of(entries.join("; "))
-  without = book_of(entries.filter(entry => not entry.starts_with("owed")).join("; "))
-  expect as_read(with_owed, purchases_in(with_owed)).sorted()
-    == as_read(without, purchases_in(without)).sorted()
-}
-
-// Returns the rows of TIME STILL OWED that have a name, without their visits' numbers.
-fn owed_to_names(text: Str) -> List<Text> {
-  rows = rows_of(text, "TIME STILL OWED").filter(row => customers.has(row[1]))
-  rows.map(row => row[1..].join(" ")).sorted()
-}
-
-test "a carry file gives each named customer just what they were still owed" (
-  week: Week,
-  keep: Keep?,
-) {
-  book = book_of(week.entries(keep).join("; "))
-  before = report_of(week.entries(keep))
-  carried = carry.carry_text(book, visits_in(book))
-  after = report_of([keep.map(days => "keep {days}") else "", carried])
-  expect owed_to_names(after) == owed_to_names(before)
-  expect printed_visits(after)
-    .all(found => found == Printed { brought: found.owed, owed: found.owed })
-  expect carried.lines().size == rows_of(before, "TIME STILL OWED").count(row => row[0] != "Total")
-}
-
-// Reads the worth at the end of a row of UNPAID USE.
-fn cents_of(row: [Text]) -> Int {
-  row[row.size - 1].replace(".", "").to_int() else panic("the cafe has an hourly rate")
-}
-
-// Works out a section's folded rows from those that are printed without --small.
-fn folded_by_hand(plain: Str, title: Str, small: Int) -> List<List<Text>> {
-  var rows = List<List<Text>>(), labels = Set<Text>(), cents = 0
-  for row in rows_of(plain, title) {
-    if row[0] != "Total" and minutes_listed(plain, title, row[0]) <= small {
-      labels.add(row[0])
-      if title == "UNPAID USE" { cents += cents_of(row) }
-    } else {
-      rows.push(row)
-    }
-  }
-
-  if labels.is_empty() { return rows }
-  minutes = labels.keys().sum(label => minutes_listed(plain, title, label))
-  var summary: List<Text> = ["Small", "({labels.size})", clock.length_text(minutes)]
-  if title == "UNPAID USE" { summary.push("{cents / 100}.{(cents % 100).zero_pad(2)}") }
-  rows.insert(rows.size - 1, summary)
-  rows
-}
-
-type SmallLimit = Int where 0 <= it <= 180
-
-test "--small folds just the small visits, and what's printed adds up to the same totals" (
-  week: Week,
-  keep: Keep,
-  small: SmallLimit,
-) {
-  plain = report_of(week.entries(keep))
-  text = report_of(week.entries(keep), small)
-  expect not plain.contains("Small")
-  for title in ["UNPAID USE", "TIME STILL OWED", "TIME LAPSED"] {
-    expect rows_of(text, title) == folded_by_hand(plain, title, small)
-
-    labels = Set.of(rows_of(text, title).map(row => row[0])).keys()
-    expect labels.filter(label => label != "Total").sum(label => minutes_listed(text, title, label))
-      == minutes_listed(plain, title, "Total")
-  }
-
-  for title in ["VISITS", "TO CHECK", "CASH EXPECTED"] {
-    expect rows_of(text, title) == rows_of(plain, title)
-  }
-}
-
-test "with --small, a carry file has every name's lines, and a comment for each other row shown" (
-  week: Week,
-  keep: Keep?,
-  small: SmallLimit,
-) {
-  book = book_of(week.entries(keep).join("; "))
-  visits = visits_in(book)
-  plain = report_of(week.entries(keep))
-  owed = rows_of(plain, "TIME STILL OWED")
-  shown = rows_of(report_of(week.entries(keep), small), "TIME STILL OWED")
-  var expected = ""
-  for i, line in carry.carry_text(book, visits).lines() {
-    if not line.starts_with("#") or shown.has(owed[i]) { expected.add("{line}\n") }
-  }
-
-  carried = carry.carry_text(book, visits, small)
-  expect carried == expected
-  after = report_of([keep.map(days => "keep {days}") else "", carried])
-  expect owed_to_names(after) == owed_to_names(plain)
 }
