@@ -51,3 +51,19 @@ pub fn as_read(book: Book, purchases: [Purchase]) -> List<Text> {
 pub fn report_for(book: Book, small: Int = 0) -> Text {
   report.closing_report(book, visits_in(book), usual_slack, false, small)
 }
+
+// Returns the length of the last night package, and all the minutes that are unpaid and owed.
+pub fn night_figures(entries: [Text], gap: Int = usual_gap) -> (Int, Int, Int) {
+  visits = visits_in(book_of(entries.join("; ")), gap)
+  purchases = visits.flat_map(found => copy found.purchases)
+  parts = purchases.flat_map(purchase => copy purchase.reading.parts)
+  night = parts.last_where(part => part.credit.hours is not none) else panic("Jun bought one")
+  unpaid = visits.sum(found => found.unpaid_minutes())
+  (night.credit.minutes, unpaid, visits.sum(found => found.owed_minutes()))
+}
+
+// Returns the minutes that each payment bought, in the notebook's order.
+pub fn minutes_bought(entries: [Text]) -> List<Int> {
+  purchases = purchases_in(book_of(entries.join("; ")))
+  purchases.sorted_by(purchase => purchase.payment).map(purchase => purchase.reading.minutes())
+}
