@@ -1,5 +1,7 @@
 import ./clock { time_text }
-import ./helpers { as_read, book_of, only_visit, settle_all }
+import ./drawn { Upto3h, Upto5 }
+import ./helpers { as_read, book_of, minutes_bought, only_visit, settle_all }
+import ./typing { opening, paid_line, timer_line }
 
 // Returns the minutes that each payment bought, and those that are unpaid and owed.
 fn figures(lines: Str) -> Text {
@@ -80,4 +82,34 @@ test "a sitting that adds up is read as if alone, and the others as if it weren'
   expected.append(as_read(rest, settle_all(rest).purchases))
   book = book_of(days.join("; "))
   expect as_read(book, only_visit(book).purchases).sorted() == expected.sorted()
+}
+
+table Habit  | sum: Int | minutes: Int {
+  hour       | 20       | 60
+  by_rate    | 50       | 150
+  promo      | 50       | 180
+  half_night | 80       | 240
+  mixed      | 80       | 270
+}
+
+type Days = Int where 1 <= it <= 23  // These all fall in January.
+
+// Jun comes back day after day, with a few habits, and leaves within five minutes of running out.
+test "a regular is owed no more than the minutes that they left, however many days are read" (
+  habits: [(Habit, Upto5, Upto3h); 3],
+  days: Days,
+) {
+  var entries = List<Text>(), bought = List<Int>(), left = 0
+  for day in 0..days {
+    (habit, early, ahead) = habits[day % 3]
+    from = day * 1440 + opening - ahead
+    entries.push(paid_line(from, :a, "{habit.sum}"))
+    entries.push(timer_line(from, from + habit.minutes - early, :a, is_named: true))
+    bought.push(habit.minutes)
+    left += early
+  }
+
+  expect minutes_bought(entries) == bought
+  found = only_visit(book_of(entries.join("; ")))
+  expect (found.unpaid_minutes(), found.owed_minutes()) == (0, left)
 }
