@@ -2,15 +2,9 @@
 // only if it starts about when the visit stopped, and has a use for its credit or is in a run with
 // its last session.
 import ./book { Session, close_enough }
-import ./breaks { split_at_breaks }
 import ./clock { Minute, Span }
-import ./customers
 import ./runs { split_into_runs }
-import ./settled {
-  all_ignore_cuts, are_settled, bring_nothing, is_settled, lines_of, times_brought, times_paid,
-  times_seated, total_owed, total_unpaid,
-}
-import ./sittings { groups_to_read }
+import ./settled { all_ignore_cuts, are_settled, bring_nothing, times_seated }
 import ./visit { Evidence, Visit }
 
 // The grounds for a link, strongest first. A match is when the time used adds up to the time
@@ -35,8 +29,6 @@ type Chainer {
   ranks: Map<(Size, Size), Rank?> = Map(),  // a cache, by a visit's last session and the next
 }
 
-fn last_session(found: Visit) -> Size { found.sessions.last() else panic("it has a session") }
-
 fn Chainer.session(self, at: Size) -> read Session { @evidence.book.sessions[at] }
 
 fn Chainer.needs_credit(self, session: Size) -> Bool {
@@ -46,7 +38,7 @@ fn Chainer.needs_credit(self, session: Size) -> Bool {
 // A payment that's noted between two sessions is taken to open the second, but it may have been a
 // late one for the first.
 fn Chainer.may_settle_debt(self, earlier: Visit, next: Size) -> Bool {
-  @session(last_session(earlier)).seat == @session(next).seat
+  @session(earlier.last_session()).seat == @session(next).seat
     and not earlier.unpaid.is_empty()
     and @alone[next].owed_minutes() > 0
 }
@@ -94,7 +86,7 @@ fn Chainer.previous_in_run(self, session: Size) -> Size? {
 fn Chainer.made_up_for_cut(self, earlier: Visit) -> Bool {
   span = Span {
     from: earlier.start(@evidence.book),
-    until: @session(last_session(earlier)).span.until,
+    until: @session(earlier.last_session()).span.until,
   }
 
   earlier.is_match() and @evidence.book.powered_minutes(span) < span.size()
@@ -105,7 +97,7 @@ fn Chainer.made_up_for_cut(self, earlier: Visit) -> Bool {
 // the new timer, and the cut would have shortened it. This returns the timers from `next` to that
 // one.
 fn Chainer.timers_to_night(self, earlier: Visit, next: Size) -> List<Size>? {
-  stopped = last_session(earlier)
+  stopped = earlier.last_session()
   if @session(stopped).seat != @session(next).seat { return none }
   if @restart_of(stopped) != next and not @made_up_for_cut(earlier) { return none }
   var timers: List<Size> = [next], last = next
@@ -139,7 +131,7 @@ fn Chainer.follows_in_time(self, last: Size, next: Size) -> Bool {
 // Returns none unless `next` is likely to be the same customer. A wrong link hides unpaid use, so
 // it takes more to believe in another seat, or in a session that someone paid to start.
 fn Chainer.grounds(self, earlier: Visit, next: Size, joined: Visit) -> Grounds? {
-  before = @session(last_session(earlier))
+  before = @session(earlier.last_session())
   has_opening = @evidence.placing.sessions[next].has_opening
   explained = earlier.unpaid_minutes() + @alone[next].unpaid_minutes() - joined.unpaid_minutes()
 
@@ -166,7 +158,7 @@ fn Chainer.is_better_with(self, earlier: Visit, timers: [Size]) -> Bool {
   apart = @evidence.settle(timers)
   joined = @evidence.settle(earlier.sessions + timers)
   explained = apart.unpaid_minutes() - joined.unpaid_minutes()
-  if @session(last_session(earlier)).seat != @session(timers[0]).seat {
+  if @session(earlier.last_session()).seat != @session(timers[0]).seat {
     return explained > close_enough
   }
 
@@ -197,11 +189,11 @@ fn Chainer.rank(self, earlier: Visit, next: Size) -> Rank? {
     return none
   }
 
-  (Int(grounds), joined.mismatch(), (@starts[next] - @ends[last_session(earlier)]).abs())
+  (Int(grounds), joined.mismatch(), (@starts[next] - @ends[earlier.last_session()]).abs())
 }
 
 fn Chainer.link(edit self, at: Size, session: Size) -> Link? {
-  last = last_session(@visits[at])
+  last = @visits[at].last_session()
   may_matter = @needs_credit(session)
     or @may_settle_debt(@visits[at], session)
     or @timers_to_night(@visits[at], session) is not none
@@ -213,7 +205,7 @@ fn Chainer.link(edit self, at: Size, session: Size) -> Link? {
 // A timer that's shorter than the gap still comes before the later ones on its seat. A visit can
 // only pass over one that's plainly someone else's, who paid for it and has no time left.
 fn Chainer.skips_a_timer(edit self, at: Size, session: Size) -> Bool {
-  last = last_session(@visits[at])
+  last = @visits[at].last_session()
   var later = session
   while @previous[later] is some(between) and @follows_in_time(last, between) {
     is_spent =
@@ -232,7 +224,7 @@ fn Chainer.links_to(edit self, session: Size) -> List<Link> {
   }
 
   for at in copy @open {
-    last = last_session(@visits[at])
+    last = @visits[at].last_session()
     if not @follows_in_time(last, session) or @next_in_run.has(last) { continue }
     if @skips_a_timer(at, session) { continue }
     if @link(at, session) is some(link) { links.push(link) }
@@ -252,7 +244,7 @@ fn Chainer.leaves_out(self, session: Size, rival: Link) -> Bool {
 // so the sessions that are about to start compete with it, and the strongest links win.
 fn Chainer.visit_continued_by(edit self, session: Size) -> Size? {
   if @previous_in_run(session) is some(earlier) {
-    return @open.first_where(at => last_session(@visits[at]) == earlier)
+    return @open.first_where(at => @visits[at].last_session() == earlier)
       else panic("nothing else continues a run")
   }
 
@@ -289,7 +281,7 @@ fn Chainer.add(edit self, session: Size) {
     times_seated(@visits, other) == times_seated(old @visits, other) + Int(other == session)
   }
 
-  @open = @open.filter(at => @ends[last_session(@visits[at])] + @gap >= @starts[session])
+  @open = @open.filter(at => @ends[@visits[at].last_session()] + @gap >= @starts[session])
   if @visit_continued_by(session) is some(at) {
     var sessions = replace(edit @visits[at].sessions, [])
     sessions.push(session)
@@ -310,7 +302,8 @@ fn previous_on_seat(sessions: [Session]) -> List<Size?> {
   previous
 }
 
-fn guess_visits(evidence: Evidence, gap: Int) -> List<Visit> {
+// Returns the visits of the sessions that have no name.
+pub fn guess_visits(evidence: Evidence, gap: Int) -> List<Visit> {
   claim are_settled(result, evidence)
     and all_ignore_cuts(result, evidence)
     and bring_nothing(result)
@@ -347,156 +340,4 @@ fn guess_visits(evidence: Evidence, gap: Int) -> List<Visit> {
   }
 
   take chainer.visits
-}
-
-// A customer who tops up just as their time runs out carries no credit over, so nothing links their
-// sessions. This shows them as one visit if the timer restarts within a minute. The parts aren't
-// settled again, since it may just as well be the next customer in the queue.
-fn join_top_ups(evidence: Evidence, take visits: List<Visit>) -> List<Visit> {
-  proved require are_settled(visits, evidence) and bring_nothing(visits)
-  claim are_settled(result, evidence) and bring_nothing(result)
-  claim every session: Size {
-    times_seated(result, session) == times_seated(old visits, session)
-  }
-
-  // It changes no figure.
-  claim result.sum(found => total_owed(found)) == (old visits).sum(found => total_owed(found))
-  claim result.sum(found => total_unpaid(found)) == (old visits).sum(found => total_unpaid(found))
-
-  var joined = List<Visit>(), ran_out = Map<(Text, Int), Size>()
-  for i, next in take visits {
-    invariant are_settled(joined, evidence) and bring_nothing(joined)
-    invariant every session: Size {
-      times_seated(joined, session) == times_seated((old visits)[..i], session)
-    }
-
-    invariant joined.sum(found => total_owed(found))
-      == (old visits)[..i].sum(found => total_owed(found))
-    invariant joined.sum(found => total_unpaid(found))
-      == (old visits)[..i].sum(found => total_unpaid(found))
-
-    first = evidence.book.sessions[next.sessions[0]]
-    last = evidence.book.sessions[last_session(next)]
-    earlier =
-      ran_out.get((first.seat, first.span.from)) else ran_out.get((first.seat, first.span.from - 1))
-    var at = joined.size
-    has_opening = evidence.placing.sessions[next.sessions[0]].has_opening
-
-    // A one-minute timer may have topped that visit up already.
-    if has_opening and earlier is some(found) and joined[found].mismatch() == 0 {
-      at = found
-      spec before = joined[at]
-      joined[at].append(next)
-      proof settled.join_is_settled(joined[at], before, next, evidence.book)
-    } else {
-      joined.push(next)
-    }
-
-    if next.mismatch() == 0 { ran_out[(last.seat, last.span.until)] = at }
-  }
-
-  joined
-}
-
-fn settle_named(evidence: Evidence, sessions: [Size], owed_lines: [Size], gap: Int) -> Visit {
-  claim is_settled(result, evidence.book) and settled.has_its_payments(result, evidence.placing)
-  claim result.sessions == sessions and lines_of(result) == owed_lines
-
-  // Each side of a break is grouped by itself, and each group is read as `settle` reads it alone.
-  // So nothing on one side changes how another is read, and the cuts within a group are ignored.
-  claim every side in split_at_breaks(evidence.book, sessions, gap) {
-    every group in groups_to_read(evidence, side, gap) {
-      every alone in evidence.settle(group).purchases { settled.has_purchase(result, alone) }
-    }
-  }
-
-  sides = split_at_breaks(evidence.book, sessions, gap)
-  var groups = List<List<Size>>()
-  for i, side in sides {
-    invariant is_permutation(groups.flat_map(group => group), sides[..i].flat_map(done => done))
-    invariant every done in sides[..i] {
-      every group in groups_to_read(evidence, done, gap) { groups.has(group) }
-    }
-
-    groups.append(groups_to_read(evidence, side, gap))
-  }
-
-  evidence.settle_groups(sessions, groups, owed_lines)
-}
-
-fn named_visits(evidence: Evidence, gap: Int) -> List<Visit> {
-  claim are_settled(result, evidence)
-  claim every session: Size {
-    times_seated(result, session)
-      == Int(evidence.book.sessions.get(session) is some(timer) and timer.customer is not none)
-  }
-
-  claim every line: Size {
-    times_brought(result, line) == Int(line < evidence.book.owed_lines.size)
-  }
-
-  claim every found in result {
-    found == settle_named(evidence, found.sessions, lines_of(found), gap)
-  }
-
-  named = customers.named_records(evidence.book)
-  visits = named.map(records => settle_named(evidence, records.sessions, records.owed_lines, gap))
-
-  // Each visit has just the records that it was settled from.
-  prove every i, found in visits {
-    found.sessions == named[i].sessions and lines_of(found) == named[i].owed_lines
-  }
-
-  visits
-}
-
-// Returns the visits in order of time. `gap` is the longest wait between two sessions of a visit,
-// not counting power cuts.
-pub fn find_visits(evidence: Evidence, gap: Int) -> List<Visit> {
-  // However the guesses fall, each session, each payment and each owed line is in exactly one
-  // visit.
-  claim every session: Size {
-    times_seated(result, session) == Int(session < evidence.book.sessions.size)
-  }
-
-  claim every payment: Size {
-    times_paid(result, payment) == Int(payment < evidence.book.payments.size)
-  }
-
-  claim every line: Size {
-    times_brought(result, line) == Int(line < evidence.book.owed_lines.size)
-  }
-
-  claim every found in result { is_settled(found, evidence.book) }
-
-  // No payment moves from the session that it was placed at to another customer's visit.
-  claim every found in result {
-    found.sessions.is_empty() or settled.has_its_payments(found, evidence.placing)
-  }
-
-  var visits = join_top_ups(evidence, guess_visits(evidence, gap))
-  visits.append(named_visits(evidence, gap))
-  proof settled.payments_follow_sessions(visits, evidence)
-  spec seated = visits
-  for i, payment in evidence.placing.unplaced {
-    invariant every found in visits { is_settled(found, evidence.book) }
-    invariant every found in visits {
-      found.sessions.is_empty() or settled.has_its_payments(found, evidence.placing)
-    }
-
-    invariant every session: Size {
-      times_seated(visits, session) == times_seated(seated, session)
-    }
-
-    invariant every line: Size { times_brought(visits, line) == times_brought(seated, line) }
-    invariant every sold: Size {
-      times_paid(visits, sold)
-        == times_paid(seated, sold) + evidence.placing.unplaced[..i].count_of(sold)
-    }
-
-    visits.push(evidence.settle_unplaced(payment))
-  }
-
-  visits.sort_by(found => found.start(evidence.book))
-  visits
 }

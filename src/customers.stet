@@ -1,9 +1,14 @@
-// Finds which of the records that have a customer's name make up each visit.
+// Makes the visits of the named customers. It finds which timers and owed lines make up each one,
+// and settles them.
 import ./book { Book }
+import ./breaks { split_at_breaks }
 import ./clock { Minute, day_of }
+import ./settled { are_settled, is_settled, lines_of, times_brought, times_seated }
+import ./sittings { groups_to_read }
+import ./visit { Evidence, Visit }
 
 // These are positions in the book.
-pub data Records { sessions: List<Size> = [], owed_lines: List<Size> = [] }
+data Records { sessions: List<Size> = [], owed_lines: List<Size> = [] }
 
 spec fn Records.are_all_of(self, name: Text, book: Book) -> Bool {
   every at in @sessions {
@@ -74,7 +79,7 @@ fn visit_key(returns: Map<Text, List<Int>>, name: Str, at: Minute) -> (Text, Siz
 
 // A customer's name joins the records that have it, and no others, until they're away for longer
 // than time is kept.
-pub fn named_records(book: Book) -> List<Records> {
+fn named_records(book: Book) -> List<Records> {
   claim every session: Size {
     result.sum(records => records.sessions.count_of(session))
       == Int(book.sessions.get(session) is some(timer) and timer.customer is not none)
@@ -122,4 +127,56 @@ pub fn named_records(book: Book) -> List<Records> {
   }
 
   by_visit.values()
+}
+
+fn settle_named(evidence: Evidence, sessions: [Size], owed_lines: [Size], gap: Int) -> Visit {
+  claim is_settled(result, evidence.book) and settled.has_its_payments(result, evidence.placing)
+  claim result.sessions == sessions and lines_of(result) == owed_lines
+
+  // Each side of a break is grouped by itself, and each group is read as `settle` reads it alone.
+  // So nothing on one side changes how another is read, and the cuts within a group are ignored.
+  claim every side in split_at_breaks(evidence.book, sessions, gap) {
+    every group in groups_to_read(evidence, side, gap) {
+      every alone in evidence.settle(group).purchases { settled.has_purchase(result, alone) }
+    }
+  }
+
+  sides = split_at_breaks(evidence.book, sessions, gap)
+  var groups = List<List<Size>>()
+  for i, side in sides {
+    invariant is_permutation(groups.flat_map(group => group), sides[..i].flat_map(done => done))
+    invariant every done in sides[..i] {
+      every group in groups_to_read(evidence, done, gap) { groups.has(group) }
+    }
+
+    groups.append(groups_to_read(evidence, side, gap))
+  }
+
+  evidence.settle_groups(sessions, groups, owed_lines)
+}
+
+pub fn named_visits(evidence: Evidence, gap: Int) -> List<Visit> {
+  claim are_settled(result, evidence)
+  claim every session: Size {
+    times_seated(result, session)
+      == Int(evidence.book.sessions.get(session) is some(timer) and timer.customer is not none)
+  }
+
+  claim every line: Size {
+    times_brought(result, line) == Int(line < evidence.book.owed_lines.size)
+  }
+
+  claim every found in result {
+    found == settle_named(evidence, found.sessions, lines_of(found), gap)
+  }
+
+  named = named_records(evidence.book)
+  visits = named.map(records => settle_named(evidence, records.sessions, records.owed_lines, gap))
+
+  // Each visit has just the records that it was settled from.
+  prove every i, found in visits {
+    found.sessions == named[i].sessions and lines_of(found) == named[i].owed_lines
+  }
+
+  visits
 }

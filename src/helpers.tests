@@ -1,6 +1,6 @@
 // Reads a cafe's lines and runs the program's steps on them, for the other tests.
 import ./book { Book }
-import ./chains
+import ./matching
 import ./parse { Source }
 import ./report
 import ./visit { Evidence, Purchase, Visit }
@@ -24,7 +24,7 @@ pub const usual_gap = 10
 pub fn evidence_of(book: Book) -> Evidence { Evidence(book, usual_slack) }
 
 pub fn visits_in(book: Book, gap: Int = usual_gap) -> List<Visit> {
-  chains.find_visits(evidence_of(book), gap)
+  matching.find_visits(evidence_of(book), gap)
 }
 
 pub fn only_visit(book: Book) -> Visit {

@@ -5,8 +5,8 @@
 import cli
 import io
 import ./carry
-import ./chains
 import ./clock { minutes_per_day }
+import ./matching
 import ./parse { Source }
 import ./report
 import ./visit { Evidence }
@@ -115,7 +115,7 @@ fn main() -> u8 {
     return 1
   }
 
-  visits = chains.find_visits(Evidence(book, options.slack), options.gap)
+  visits = matching.find_visits(Evidence(book, options.slack), options.gap)
 
   // This comes first, since a reader that stops early ends the program.
   if options.carry is some(target) and carry_error is none {

@@ -186,6 +186,8 @@ pub fn Visit.last_seen(self, book: Book) -> (Minute, Str) {
   (payment.at, payment.seat)
 }
 
+pub fn Visit.last_session(self) -> Size { @sessions.last() else panic("it has a session") }
+
 pub fn Visit.customer(self, book: Book) -> Str? {
   if @brought.first() is some(first) { return book.owed_lines[first.line].customer }
   book.sessions[try @sessions.first()].customer
