@@ -1,9 +1,10 @@
 // Chains sessions into visits. Unless the owner names the customer, a session continues a visit
 // only if it starts about when the visit stopped, and has a use for its credit or is in a run with
 // its last session.
-import ./book { Session, close_enough }
-import ./clock { Minute, Span }
-import ./runs { split_into_runs }
+import ./book { close_enough }
+import ./clock { Span }
+import ./lineup { Lineup }
+import ./runs { Runs, find_runs }
 import ./settled { all_ignore_cuts, are_settled, bring_nothing, times_seated }
 import ./visit { Evidence, Visit }
 
@@ -17,79 +18,29 @@ type Rank = (Int, Int, Int)
 type Link { visit: Size, session: Size, rank: Rank }
 
 type Chainer {
-  evidence: read Evidence,
-  gap: Int,
-  starts: List<Minute>,  // each session's, in powered time
-  ends: List<Minute>,
-  previous: List<Size?>,  // the last unnamed session before each on its seat
-  alone: List<Visit>,     // each session, settled by itself
-  next_in_run: Map<Size, Size> = Map(),
+  lineup: read Lineup,
+  runs: Runs,
   visits: List<Visit> = [],
   open: List<Size> = [],                    // the visits that may still be continued
   ranks: Map<(Size, Size), Rank?> = Map(),  // a cache, by a visit's last session and the next
 }
 
-fn Chainer.session(self, at: Size) -> read Session { @evidence.book.sessions[at] }
-
-fn Chainer.needs_credit(self, session: Size) -> Bool {
-  not @evidence.placing.sessions[session].has_opening or not @alone[session].unpaid.is_empty()
-}
-
 // A payment that's noted between two sessions is taken to open the second, but it may have been a
 // late one for the first.
 fn Chainer.may_settle_debt(self, earlier: Visit, next: Size) -> Bool {
-  @session(earlier.last_session()).seat == @session(next).seat
+  @lineup.session(earlier.last_session()).seat == @lineup.session(next).seat
     and not earlier.unpaid.is_empty()
-    and @alone[next].owed_minutes() > 0
-}
-
-// Returns the next timer on a session's seat, if it has no name and starts within the gap.
-fn Chainer.next_on_seat(self, session: Size) -> Size? {
-  for later in session + 1..@starts.size {
-    if @starts[later] > @ends[session] + @gap { break }
-    if @session(later).seat != @session(session).seat { continue }
-    return if @session(later).customer is none { later } else { none }
-  }
-
-  none
-}
-
-// The same, if a power cut comes between them.
-fn Chainer.restart_of(self, session: Size) -> Size? {
-  next = try @next_on_seat(session)
-  if @evidence.book.has_outage_between(@session(session), @session(next)) { next } else { none }
-}
-
-// Returns the next timer of each that's in a run, and isn't its last.
-fn Chainer.find_runs(self) -> Map<Size, Size> {
-  var next_in_run = Map<Size, Size>(), restarts = Set<Size>()
-  for first, session in @evidence.book.sessions {
-    if session.customer is not none or restarts.has(first) { continue }
-    var timers: List<Size> = [first]
-    while @restart_of(timers[timers.size - 1]) is some(next) { timers.push(next) }
-    if timers.size == 1 { continue }
-    restarts.extend(timers[1..])
-    for run in split_into_runs(@evidence, @alone, timers) {
-      for i in 1..run.size { next_in_run[run[i - 1]] = run[i] }
-    }
-  }
-
-  next_in_run
-}
-
-fn Chainer.previous_in_run(self, session: Size) -> Size? {
-  earlier = try @previous[session]
-  if @next_in_run.has(earlier) { earlier } else { none }
+    and @lineup.alone[next].owed_minutes() > 0
 }
 
 // Whether a visit lasted longer for a power cut, and has just used up its time.
 fn Chainer.made_up_for_cut(self, earlier: Visit) -> Bool {
   span = Span {
-    from: earlier.start(@evidence.book),
-    until: @session(earlier.last_session()).span.until,
+    from: earlier.start(@lineup.evidence.book),
+    until: @lineup.session(earlier.last_session()).span.until,
   }
 
-  earlier.is_match() and @evidence.book.powered_minutes(span) < span.size()
+  earlier.is_match() and @lineup.evidence.book.powered_minutes(span) < span.size()
 }
 
 // A customer who lost time to a power cut may have bought the night at the next timer on their
@@ -98,11 +49,11 @@ fn Chainer.made_up_for_cut(self, earlier: Visit) -> Bool {
 // one.
 fn Chainer.timers_to_night(self, earlier: Visit, next: Size) -> List<Size>? {
   stopped = earlier.last_session()
-  if @session(stopped).seat != @session(next).seat { return none }
-  if @restart_of(stopped) != next and not @made_up_for_cut(earlier) { return none }
+  if @lineup.session(stopped).seat != @lineup.session(next).seat { return none }
+  if @lineup.restart_of(stopped) != next and not @made_up_for_cut(earlier) { return none }
   var timers: List<Size> = [next], last = next
-  while not @alone[last].purchases.any(purchase => purchase.reading.has_hours()) {
-    last = try @restart_of(last)
+  while not @lineup.alone[last].purchases.any(purchase => purchase.reading.has_hours()) {
+    last = try @lineup.restart_of(last)
     timers.push(last)
   }
 
@@ -112,30 +63,25 @@ fn Chainer.timers_to_night(self, earlier: Visit, next: Size) -> List<Size>? {
 // Whether a power cut would shorten a night package, if `next` were taken for a newcomer.
 fn Chainer.keeps_night_whole(self, earlier: Visit, next: Size) -> Bool {
   @timers_to_night(earlier, next) is some(timers)
-    and @evidence.settle(earlier.sessions + timers).lengthens_package(@evidence.settle(timers))
+    and @lineup.evidence.settle(earlier.sessions + timers)
+      .lengthens_package(@lineup.evidence.settle(timers))
 }
 
 // Whether a session's own payments leave its first minutes unpaid, as a night package does that's
 // started early.
 fn Chainer.starts_unpaid(self, session: Size) -> Bool {
-  @alone[session].unpaid.first()?.span.from == @session(session).span.from
-}
-
-// The attendant may start the new timer a little before stopping the old one.
-fn Chainer.follows_in_time(self, last: Size, next: Size) -> Bool {
-  @starts[next] <= @ends[last] + @gap
-    and @session(next).span.from >= @session(last).span.until - close_enough
-    and @session(next).span.until > @session(last).span.until
+  @lineup.alone[session].unpaid.first()?.span.from == @lineup.session(session).span.from
 }
 
 // Returns none unless `next` is likely to be the same customer. A wrong link hides unpaid use, so
 // it takes more to believe in another seat, or in a session that someone paid to start.
 fn Chainer.grounds(self, earlier: Visit, next: Size, joined: Visit) -> Grounds? {
-  before = @session(earlier.last_session())
-  has_opening = @evidence.placing.sessions[next].has_opening
-  explained = earlier.unpaid_minutes() + @alone[next].unpaid_minutes() - joined.unpaid_minutes()
+  before = @lineup.session(earlier.last_session())
+  has_opening = @lineup.has_opening(next)
+  explained =
+    earlier.unpaid_minutes() + @lineup.alone[next].unpaid_minutes() - joined.unpaid_minutes()
 
-  if before.seat != @session(next).seat {
+  if before.seat != @lineup.session(next).seat {
     if explained > close_enough and joined.is_match() { return :move_match }
     is_likely = explained > 0 and earlier.owed_minutes() > close_enough and not has_opening
     return if is_likely { :move } else { none }
@@ -145,7 +91,7 @@ fn Chainer.grounds(self, earlier: Visit, next: Size, joined: Visit) -> Grounds? 
   if explained < 0 { return none }
   if @keeps_night_whole(earlier, next) { return :same_seat_after_outage }
   if earlier.owed_minutes() == 0 { return none }
-  is_after_outage = @evidence.book.has_outage_between(before, @session(next))
+  is_after_outage = @lineup.evidence.book.has_outage_between(before, @lineup.session(next))
   if is_after_outage and explained > 0 and @starts_unpaid(next) { return :same_seat_after_outage }
   if has_opening and explained <= close_enough { return none }
   if is_after_outage { :same_seat_after_outage } else { :same_seat }
@@ -155,10 +101,10 @@ fn Chainer.grounds(self, earlier: Visit, next: Size, joined: Visit) -> Grounds? 
 // otherwise go back over, or adds up with them at least as well as they do alone. It takes more to
 // believe in another seat.
 fn Chainer.is_better_with(self, earlier: Visit, timers: [Size]) -> Bool {
-  apart = @evidence.settle(timers)
-  joined = @evidence.settle(earlier.sessions + timers)
+  apart = @lineup.evidence.settle(timers)
+  joined = @lineup.evidence.settle(earlier.sessions + timers)
   explained = apart.unpaid_minutes() - joined.unpaid_minutes()
-  if @session(earlier.last_session()).seat != @session(timers[0]).seat {
+  if @lineup.session(earlier.last_session()).seat != @lineup.session(timers[0]).seat {
     return explained > close_enough
   }
 
@@ -171,9 +117,9 @@ fn Chainer.is_better_with(self, earlier: Visit, timers: [Size]) -> Bool {
 // continue. The timers that follow it on its seat count too, for as long as they need credit.
 fn Chainer.run_needs(self, earlier: Visit, first: Size) -> Bool {
   var timers: List<Size> = [first], last = first
-  while @next_in_run.has(last) or not @is_better_with(earlier, timers) {
-    last = @next_on_seat(last) else return false
-    if @previous_in_run(last) is none and not @needs_credit(last) { return false }
+  while @runs.goes_on_after(last) or not @is_better_with(earlier, timers) {
+    last = @lineup.next_on_seat(last) else return false
+    if @runs.previous(last) is none and not @lineup.needs_credit(last) { return false }
     timers.push(last)
   }
 
@@ -181,20 +127,24 @@ fn Chainer.run_needs(self, earlier: Visit, first: Size) -> Bool {
 }
 
 fn Chainer.rank(self, earlier: Visit, next: Size) -> Rank? {
-  joined = @evidence.settle(earlier.sessions + [next])
+  joined = @lineup.evidence.settle(earlier.sessions + [next])
   grounds = try @grounds(earlier, next, joined)
-  if @next_in_run.has(next)
+  if @runs.goes_on_after(next)
       and not @run_needs(earlier, next)
       and not @keeps_night_whole(earlier, next) {
     return none
   }
 
-  (Int(grounds), joined.mismatch(), (@starts[next] - @ends[earlier.last_session()]).abs())
+  (
+    Int(grounds),
+    joined.mismatch(),
+    (@lineup.starts[next] - @lineup.ends[earlier.last_session()]).abs(),
+  )
 }
 
 fn Chainer.link(edit self, at: Size, session: Size) -> Link? {
   last = @visits[at].last_session()
-  may_matter = @needs_credit(session)
+  may_matter = @lineup.needs_credit(session)
     or @may_settle_debt(@visits[at], session)
     or @timers_to_night(@visits[at], session) is not none
   if not may_matter { return none }
@@ -207,9 +157,8 @@ fn Chainer.link(edit self, at: Size, session: Size) -> Link? {
 fn Chainer.skips_a_timer(edit self, at: Size, session: Size) -> Bool {
   last = @visits[at].last_session()
   var later = session
-  while @previous[later] is some(between) and @follows_in_time(last, between) {
-    is_spent =
-      @evidence.placing.sessions[between].has_opening and @alone[between].owed_minutes() == 0
+  while @lineup.previous[later] is some(between) and @lineup.follows_in_time(last, between) {
+    is_spent = @lineup.has_opening(between) and @lineup.alone[between].owed_minutes() == 0
     if not is_spent or @link(at, between) is not none { return true }
     later = between
   }
@@ -219,13 +168,13 @@ fn Chainer.skips_a_timer(edit self, at: Size, session: Size) -> Bool {
 
 fn Chainer.links_to(edit self, session: Size) -> List<Link> {
   var links = List<Link>()
-  if @session(session).customer is not none or @previous_in_run(session) is not none {
+  if @lineup.session(session).customer is not none or @runs.previous(session) is not none {
     return links
   }
 
   for at in copy @open {
     last = @visits[at].last_session()
-    if not @follows_in_time(last, session) or @next_in_run.has(last) { continue }
+    if not @lineup.follows_in_time(last, session) or @runs.goes_on_after(last) { continue }
     if @skips_a_timer(at, session) { continue }
     if @link(at, session) is some(link) { links.push(link) }
   }
@@ -235,15 +184,15 @@ fn Chainer.links_to(edit self, session: Size) -> List<Link> {
 
 // Whether a rival's link would leave out a short session that the time adds up better with.
 fn Chainer.leaves_out(self, session: Size, rival: Link) -> Bool {
-  if not @follows_in_time(session, rival.session) { return false }
-  both = @evidence.settle(@visits[rival.visit].sessions + [session, rival.session])
+  if not @lineup.follows_in_time(session, rival.session) { return false }
+  both = @lineup.evidence.settle(@visits[rival.visit].sessions + [session, rival.session])
   both.is_match() and both.mismatch() < rival.rank.1
 }
 
 // Returns the visit that a session continues. After a power cut many customers come back at once,
 // so the sessions that are about to start compete with it, and the strongest links win.
 fn Chainer.visit_continued_by(edit self, session: Size) -> Size? {
-  if @previous_in_run(session) is some(earlier) {
+  if @runs.previous(session) is some(earlier) {
     return @open.first_where(at => @visits[at].last_session() == earlier)
       else panic("nothing else continues a run")
   }
@@ -251,8 +200,8 @@ fn Chainer.visit_continued_by(edit self, session: Size) -> Size? {
   var links = @links_to(session)
   if links.is_empty() { return none }
   wanted = Set.of(links.map(link => link.visit))
-  for rival in session + 1..@starts.size {
-    if @starts[rival] > @starts[session] + @gap + close_enough { break }
+  for rival in session + 1..@lineup.starts.size {
+    if @lineup.starts[rival] > @lineup.starts[session] + @lineup.gap + close_enough { break }
     links.append(@links_to(rival))
   }
 
@@ -271,35 +220,25 @@ fn Chainer.visit_continued_by(edit self, session: Size) -> Size? {
 
 // Sessions have to be added in order.
 fn Chainer.add(edit self, session: Size) {
-  proved require are_settled(@visits, @evidence) and are_settled(@alone, @evidence)
-  proved require every at, found in @alone { found.sessions == [at] }
-  proved require all_ignore_cuts(@visits, @evidence) and all_ignore_cuts(@alone, @evidence)
-  proved require bring_nothing(@visits) and bring_nothing(@alone)
-  claim all_ignore_cuts(@visits, @evidence) and bring_nothing(@visits)
-  claim are_settled(@visits, @evidence) and @alone == old @alone and @evidence == old @evidence
+  proved require are_settled(@visits, @lineup.evidence)
+  proved require all_ignore_cuts(@visits, @lineup.evidence) and bring_nothing(@visits)
+  claim all_ignore_cuts(@visits, @lineup.evidence) and bring_nothing(@visits)
+  claim are_settled(@visits, @lineup.evidence) and @lineup == old @lineup
   claim every other: Size {
     times_seated(@visits, other) == times_seated(old @visits, other) + Int(other == session)
   }
 
-  @open = @open.filter(at => @ends[@visits[at].last_session()] + @gap >= @starts[session])
+  @open = @open.filter(
+    at => @lineup.ends[@visits[at].last_session()] + @lineup.gap >= @lineup.starts[session]
+  )
   if @visit_continued_by(session) is some(at) {
     var sessions = replace(edit @visits[at].sessions, [])
     sessions.push(session)
-    @visits[at] = @evidence.settle(sessions)
+    @visits[at] = @lineup.evidence.settle(sessions)
   } else {
     @open.push(@visits.size)
-    @visits.push(@alone[session])
+    @visits.push(@lineup.alone[session])
   }
-}
-
-fn previous_on_seat(sessions: [Session]) -> List<Size?> {
-  var previous = List<Size?>(), latest = Map<Text, Size>()
-  for at, session in sessions {
-    previous.push(latest.get(session.seat))
-    if session.customer is none { latest[session.seat] = at }
-  }
-
-  previous
 }
 
 // Returns the visits of the sessions that have no name.
@@ -313,22 +252,10 @@ pub fn guess_visits(evidence: Evidence, gap: Int) -> List<Visit> {
   }
 
   sessions = evidence.book.sessions
-  var chainer = Chainer {
-    evidence,
-    gap,
-    starts: sessions.map(session => evidence.book.powered_time(session.span.from)),
-    ends: sessions.map(session => evidence.book.powered_time(session.span.until)),
-    previous: previous_on_seat(sessions),
-    alone: List.filled_by(sessions.size, session => evidence.settle([session])),
-  }
-
-  chainer.next_in_run = chainer.find_runs()
-  spec alone = chainer.alone
-  prove are_settled(alone, evidence) and every at, found in alone { found.sessions == [at] }
-  prove all_ignore_cuts(alone, evidence) and bring_nothing(alone)
+  lineup = Lineup(evidence, gap)
+  var chainer = Chainer { lineup, runs: find_runs(lineup) }
   for at, session in sessions {
-    invariant chainer.evidence == evidence
-      and chainer.alone == alone
+    invariant chainer.lineup == lineup
       and are_settled(chainer.visits, evidence)
       and all_ignore_cuts(chainer.visits, evidence)
       and bring_nothing(chainer.visits)

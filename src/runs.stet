@@ -1,7 +1,8 @@
-// Finds the runs among timers that follow each other on one seat through power cuts. A run is
-// several of them whose time adds up together, but not when they're taken in smaller groups.
+// Finds the runs. A series is all the unnamed timers that follow each other on one seat through
+// power cuts. A run is several of them whose time adds up together, but not in smaller groups.
 import ./book { Book, close_enough }
-import ./visit { Evidence, Purchase, Visit }
+import ./lineup { Lineup }
+import ./visit { Purchase, Visit }
 
 // The least and the most by which the time bought can exceed the time used, however it's read.
 type Surplus { least: Int = 0, most: Int = 0 }
@@ -34,17 +35,16 @@ fn surplus_of(book: Book, found: Visit) -> Surplus {
 type Piece { until: Size, mismatch: Int }
 
 // Returns the mismatch that would make some timers a run, if there's one. `apart` is theirs in
-// pieces. Those that end the stay may be one customer's who wasn't cut off, and who has to come out
-// square even if each piece is close.
-fn allowed_mismatch(apart: Int?, ends_stay: Bool) -> Int? {
-  if apart is none { close_enough } else if ends_stay and apart != 0 { 0 } else { none }
+// pieces. Those that end the series may be one customer's who wasn't cut off, and who has to come
+// out square even if each piece is close.
+fn allowed_mismatch(apart: Int?, ends_series: Bool) -> Int? {
+  if apart is none { close_enough } else if ends_series and apart != 0 { 0 } else { none }
 }
 
 // Splits the timers into runs and single timers, taking the earliest run and then the longest.
-// `alone` has each of the book's sessions, settled by itself.
-pub fn split_into_runs(evidence: Evidence, alone: [Visit], timers: [Size]) -> List<List<Size>> {
+fn split_into_runs(lineup: Lineup, timers: [Size]) -> List<List<Size>> {
   count = timers.size
-  surpluses = timers.map(timer => surplus_of(evidence.book, alone[timer]))
+  surpluses = timers.map(timer => surplus_of(lineup.evidence.book, lineup.alone[timer]))
 
   // For the timers between two positions that can be split into pieces, this has the mismatch of
   // the worst piece, in the best split.
@@ -62,9 +62,9 @@ pub fn split_into_runs(evidence: Evidence, alone: [Visit], timers: [Size]) -> Li
       // Settling is slow, so it's left out where the time can't add up.
       if surplus.least > allowed or surplus.most < -allowed { continue }
       mismatch = if until == from + 1 {
-        alone[timers[from]].mismatch()
+        lineup.alone[timers[from]].mismatch()
       } else {
-        evidence.settle(timers[from..until]).mismatch()
+        lineup.evidence.settle(timers[from..until]).mismatch()
       }
 
       if mismatch <= allowed {
@@ -88,6 +88,39 @@ pub fn split_into_runs(evidence: Evidence, alone: [Visit], timers: [Size]) -> Li
   while from < count {
     runs.push(copy timers[from..ends[from]])
     from = ends[from]
+  }
+
+  runs
+}
+
+// Which sessions are in a run with which.
+pub type Runs {
+  earlier: Map<Size, Size> = Map(),  // the session before each in its run
+  continued: Set<Size> = Set(),      // the sessions that have one after them
+}
+
+// Returns the session before this one in its run, if there's one.
+pub fn Runs.previous(self, session: Size) -> Size? { @earlier.get(session) }
+
+// Whether a session is in a run, and isn't its last.
+pub fn Runs.goes_on_after(self, session: Size) -> Bool { @continued.has(session) }
+
+fn Runs.add(edit self, run: [Size]) {
+  for i in 1..run.size {
+    @earlier[run[i]] = run[i - 1]
+    @continued.add(run[i - 1])
+  }
+}
+
+pub fn find_runs(lineup: Lineup) -> Runs {
+  var runs = Runs {}, restarts = Set<Size>()
+  for first, session in lineup.evidence.book.sessions {
+    if session.customer is not none or restarts.has(first) { continue }
+    var series: List<Size> = [first]
+    while lineup.restart_of(series[series.size - 1]) is some(next) { series.push(next) }
+    if series.size == 1 { continue }
+    restarts.extend(series[1..])
+    for run in split_into_runs(lineup, series) { runs.add(run) }
   }
 
   runs

@@ -1,6 +1,7 @@
 import ./clock { time_text }
-import ./helpers { book_of, evidence_of }
+import ./helpers { book_of, evidence_of, usual_gap }
 import ./typing { Sum, range_text }
+import ./visit { Evidence }
 
 type Halves = Int where 1 <= it <= 6
 type Overrun = Int where -4 <= it <= 4
@@ -41,7 +42,7 @@ test "each run is the longest that adds up together and not apart, unless all ca
   book = book_of(lines)
   evidence = evidence_of(book)
   timers = List.filled_by(5, at => Size(at))
-  runs = split_into_runs(evidence, timers.map(timer => evidence.settle([timer])), timers)
+  runs = split_into_runs(Lineup(evidence, usual_gap), timers)
   expect runs.flat_map(run => copy run) == timers
   for i, run in runs {
     if runs[i..].all(later => evidence.settle(later).mismatch() == 0) { return }
