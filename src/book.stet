@@ -7,7 +7,7 @@ import ./prices { Amount, Offer }
 // says what was sold.
 pub data Payment { at: Minute, seat: Text, amount: Amount, offer: Size? = none }
 
-// One run of a computer's timer.
+// What one computer's timer logged, from its start to its stop.
 pub data Session { span: Span, seat: Text, customer: Text? = none }
 
 // Time that a customer brings from an earlier closing, and when and where they were last seen.

@@ -13,13 +13,13 @@ pub data Tally { bought: Int = 0, skipped: Int = 0 }
 // timeline has before it, and how many of those were lost to power cuts.
 type Stay { minutes_before: Int, lost_before: Int }
 
-// When one timer ran, when it would have started, and when the run that it's part of would have.
+// When one timer ran, when it would have started, and when the stint that it's part of would have.
 // `lost` is the minutes that power cuts took from it, and from the wait for it.
-type Timer { span: Span, start: Minute, run_start: Minute, lost: Size, stay: Stay }
+type Timer { span: Span, start: Minute, stint_start: Minute, lost: Size, stay: Stay }
 
-// A run is a timer, or several that only power cuts came between, with the cuts' minutes included.
-// `timers` lines up with the visit's sessions.
-pub type Timeline { slack: Int, runs: List<Span> = [], timers: List<Timer> = [] }
+// A stint is a timer, or several that only power cuts came between, with the cuts' minutes
+// included. `timers` lines up with the visit's sessions.
+pub type Timeline { slack: Int, stints: List<Span> = [], timers: List<Timer> = [] }
 
 // The minutes from one time to another that the power was out for, or 0 if that isn't later.
 spec fn minutes_cut(book: Book, from: Int, until: Int) -> Int {
@@ -56,10 +56,13 @@ pub spec fn is_unbroken(book: Book, sessions: [Size], slack: Int) -> Bool {
 }
 
 // The timeline is that of one timer that ran between these times, with no power cut.
-pub spec fn Timeline.is_one_run(self, from: Int, until: Int) -> Bool {
-  @runs.size == 1 and @runs[0].from == from and @runs[0].until == until and every timer in @timers {
-    timer.run_start == from and timer.stay.minutes_before == 0 and timer.stay.lost_before == 0
-  }
+pub spec fn Timeline.is_one_stint(self, from: Int, until: Int) -> Bool {
+  @stints.size == 1
+    and @stints[0].from == from
+    and @stints[0].until == until
+    and every timer in @timers {
+      timer.stint_start == from and timer.stay.minutes_before == 0 and timer.stay.lost_before == 0
+    }
 }
 
 // Returns how long the power was on from one time to another, or 0 if that isn't later.
@@ -79,19 +82,19 @@ fn start_without_cuts(book: Book, placing: Placing, session: Size) -> Minute {
   min(paid + powered_wait(book, paid, started), started)
 }
 
-// Returns the position of the last run that would have gone on, had a power cut not stopped it.
-fn resumed_run(book: Book, runs: [Span], restarted: Minute, slack: Int) -> Size? {
+// Returns the position of the last stint that would have gone on, had a power cut not stopped it.
+fn resumed_stint(book: Book, stints: [Span], restarted: Minute, slack: Int) -> Size? {
   claim if result is some(at) {
-    at < runs.size and is_pause_for_cut(book, runs[at].until, restarted, slack)
+    at < stints.size and is_pause_for_cut(book, stints[at].until, restarted, slack)
   }
 
   claim if result is none {
-    every run in runs { not is_pause_for_cut(book, run.until, restarted, slack) }
+    every stint in stints { not is_pause_for_cut(book, stint.until, restarted, slack) }
   }
 
-  for at, run in reverse runs {
-    waited = powered_wait(book, run.until, restarted)
-    if waited < restarted - run.until and waited <= slack { return at }
+  for at, stint in reverse stints {
+    waited = powered_wait(book, stint.until, restarted)
+    if waited < restarted - stint.until and waited <= slack { return at }
   }
 
   none
@@ -100,49 +103,49 @@ fn resumed_run(book: Book, runs: [Span], restarted: Minute, slack: Int) -> Size?
 // Adds the sessions of one stay, which comes after `used` minutes with the power on.
 fn Timeline.add_stay(edit self, book: Book, placing: Placing, sessions: [Size], used: Int) {
   claim @slack == old @slack and @timers.size == (old @timers).size + sessions.size
-  claim if (old @runs).is_empty()
+  claim if (old @stints).is_empty()
       and (old @timers).is_empty()
       and used == 0
       and is_unbroken(book, sessions, @slack) {
-    @is_one_run(
+    @is_one_stint(
       would_start(book, placing, sessions[0]),
       would_end(book, book.sessions[sessions[sessions.size - 1]].span),
     )
   }
 
-  minutes_before = @runs.sum(run => run.size())
+  minutes_before = @stints.sum(stint => stint.size())
   stay = Stay { minutes_before, lost_before: minutes_before - used }
-  var runs = List<Span>()
+  var stints = List<Span>()
   for i, session in sessions {
     invariant if i > 0 and (old @timers).is_empty() and is_unbroken(book, sessions, @slack) {
-      runs.size == 1
-        and runs[0].from == would_start(book, placing, sessions[0])
-        and runs[0].until == book.sessions[sessions[i - 1]].span.until
-        and every timer in @timers { timer.run_start == runs[0].from and timer.stay == stay }
+      stints.size == 1
+        and stints[0].from == would_start(book, placing, sessions[0])
+        and stints[0].until == book.sessions[sessions[i - 1]].span.until
+        and every timer in @timers { timer.stint_start == stints[0].from and timer.stay == stay }
     }
 
     span = book.sessions[session].span
     start = start_without_cuts(book, placing, session)
-    var run_start = start, waited_from = start
-    if resumed_run(book, runs, span.from, @slack) is some(resumed) {
-      edit run = runs[resumed]
-      waited_from = run.until
-      run.until = span.until
-      run_start = run.from
+    var stint_start = start, waited_from = start
+    if resumed_stint(book, stints, span.from, @slack) is some(resumed) {
+      edit stint = stints[resumed]
+      waited_from = stint.until
+      stint.until = span.until
+      stint_start = stint.from
     } else {
-      runs.push(Span { from: start, until: span.until })
+      stints.push(Span { from: start, until: span.until })
     }
 
     lost = span.until - waited_from - book.powered_minutes(span)
-    @timers.push(Timer { span, start, run_start, lost, stay })
+    @timers.push(Timer { span, start, stint_start, lost, stay })
   }
 
   // A customer who was cut off, and didn't come back, would have stayed on.
-  if edit runs.last() is some(last) and book.cut_that_ended(last) is some(cut) {
+  if edit stints.last() is some(last) and book.cut_that_ended(last) is some(cut) {
     last.until = cut.until
   }
 
-  @runs.append(runs)
+  @stints.append(stints)
 }
 
 pub fn Timeline.new(book: Book, placing: Placing, sessions: [Size], slack: Int) -> Timeline {
@@ -150,7 +153,7 @@ pub fn Timeline.new(book: Book, placing: Placing, sessions: [Size], slack: Int) 
 
   // However many power cuts there were, they leave no trace.
   claim if is_unbroken(book, sessions, slack) {
-    result.is_one_run(
+    result.is_one_stint(
       would_start(book, placing, sessions[0]),
       would_end(book, book.sessions[sessions[sessions.size - 1]].span),
     )
@@ -162,7 +165,7 @@ pub fn Timeline.new(book: Book, placing: Placing, sessions: [Size], slack: Int) 
     invariant if is_unbroken(book, sessions, slack) {
       first == 0
         and used_before == 0
-        and timeline.runs.is_empty()
+        and timeline.stints.is_empty()
         and if i == 0 {
           stopped is none
         } else {
@@ -187,18 +190,18 @@ pub fn Timeline.new(book: Book, placing: Placing, sessions: [Size], slack: Int) 
 
 // Returns the minute that follows the first `count` of the timeline, or none if it ends first.
 fn Timeline.minute_after(self, count: Int) -> Minute? {
-  claim if @runs.size == 1 and count >= 0 {
-    if @runs[0].from + count < @runs[0].until {
-      result == @runs[0].from + count
+  claim if @stints.size == 1 and count >= 0 {
+    if @stints[0].from + count < @stints[0].until {
+      result == @stints[0].from + count
     } else {
       result is none
     }
   }
 
   var left = count
-  for run in @runs {
-    if left < run.size() { return run.from + left }
-    left -= run.size()
+  for stint in @stints {
+    if left < stint.size() { return stint.from + left }
+    left -= stint.size()
   }
 
   none
@@ -223,19 +226,19 @@ fn Timeline.runs_out(self, timer: Size, tally: Tally) -> Minute? {
 // bought enough to last until about then.
 pub fn Timeline.lasts_into(self, timer: Size, tally: Tally, opens: Int, closes: Int) -> Bool {
   if @runs_out(timer, tally) is some(at) and at < opens - @slack { return false }
-  @runs.any(run => run.until > opens and run.from < closes)
+  @stints.any(stint => stint.until > opens and stint.from < closes)
 }
 
-// Returns how much sooner a timer's run would have started, had the customer not first made up for
-// the power cuts in their stay. Timers that ran side by side count once.
+// Returns how much sooner a timer's stint would have started, had the customer not first made up
+// for the power cuts in their stay. Timers that ran side by side count once.
 fn Timeline.delay_of(self, timer: Size) -> Int {
   claim result >= 0
 
   own = @timers[timer]
-  var delay = 0, from = own.run_start
+  var delay = 0, from = own.stint_start
   for earlier in reverse @timers[..timer] {
     if earlier.stay != own.stay { break }
-    if earlier.run_start < own.run_start and earlier.span.until <= from + close_enough {
+    if earlier.stint_start < own.stint_start and earlier.span.until <= from + close_enough {
       delay += earlier.lost
       from = earlier.span.from
     }
@@ -247,10 +250,10 @@ fn Timeline.delay_of(self, timer: Size) -> Int {
 // Returns when a timer would have started, if it's an extra computer: one that runs beside another
 // from about its start, and doesn't take over from one that has just stopped.
 pub fn Timeline.start_if_extra(self, timer: Size) -> Minute? {
-  claim if @runs.size == 1 { result is none }
+  claim if @stints.size == 1 { result is none }
 
   own = @timers[timer]
-  if @runs.size == 1 or own.start != own.run_start { return none }
+  if @stints.size == 1 or own.start != own.stint_start { return none }
   var is_beside_another = false
   for at, other in @timers {
     if other.span.from > own.span.from + @slack { break }
@@ -266,7 +269,7 @@ pub fn Timeline.start_if_extra(self, timer: Size) -> Minute? {
 // had begun to use.
 fn Timeline.is_paid_on_return(self, timer: Size, noted: Minute, runs_out: Minute) -> Bool {
   runs_out < noted - @slack
-    and @timers[timer].run_start < @timers[timer].start
+    and @timers[timer].stint_start < @timers[timer].start
     and noted <= @timers[timer].span.from + @slack
     and @timers[..timer].all(earlier => earlier.span.until <= runs_out + close_enough)
 }
@@ -274,14 +277,14 @@ fn Timeline.is_paid_on_return(self, timer: Size, noted: Minute, runs_out: Minute
 // The time that a payment buys starts when the earlier payments' would have run out. That's more
 // exact than the notebook. A late payment goes back across power cuts, unless it's made on return.
 pub fn Timeline.start_of(self, timer: Size, noted: Minute, tally: Tally) -> Minute {
-  // On one run, it's the run's start plus what was bought, unless the notebook is too far from
+  // On one stint, it's the stint's start plus what was bought, unless the notebook is too far from
   // that.
-  claim if @runs.size == 1
-      and @is_one_run(@runs[0].from, @runs[0].until)
+  claim if @stints.size == 1
+      and @is_one_stint(@stints[0].from, @stints[0].until)
       and tally.skipped == 0
       and tally.bought >= 0 {
-    due = @runs[0].from + tally.bought
-    if due >= @runs[0].until or due > noted + @slack {
+    due = @stints[0].from + tally.bought
+    if due >= @stints[0].until or due > noted + @slack {
       result == noted
     } else if due >= noted - @slack
         or noted > @timers[timer].span.from + @slack
@@ -293,33 +296,33 @@ pub fn Timeline.start_of(self, timer: Size, noted: Minute, tally: Tally) -> Minu
   }
 
   // On any timeline, it begins by the slack after it was noted, or by the start of its timer or
-  // run.
-  claim result <= max(noted + max(@slack, 0), max(@timers[timer].start, @timers[timer].run_start))
+  // stint.
+  claim result <= max(noted + max(@slack, 0), max(@timers[timer].start, @timers[timer].stint_start))
 
   runs_out = @runs_out(timer, tally) else return noted
   if runs_out > noted + @slack { return noted }
   if @is_paid_on_return(timer, noted, runs_out) { return max(runs_out, @timers[timer].start) }
-  max(runs_out, @timers[timer].run_start - @delay_of(timer))
+  max(runs_out, @timers[timer].stint_start - @delay_of(timer))
 }
 
 // As `runs_out`, but the computers spend the time side by side, and not one after another.
 fn Timeline.runs_out_together(self, book: Book, timer: Size, tally: Tally) -> Minute? {
-  last = try @runs.last()
+  last = try @stints.last()
 
-  // Friends who were cut off beside the last run would have stayed on too.
-  runs = @runs.map(run => {
-    if run.until > last.from and book.cut_that_ended(run) is some(cut) {
-      Span { ..run, until: cut.until }
+  // Friends who were cut off beside the last stint would have stayed on too.
+  stints = @stints.map(stint => {
+    if stint.until > last.from and book.cut_that_ended(stint) is some(cut) {
+      Span { ..stint, until: cut.until }
     } else {
-      run
+      stint
     }
   })
 
   bought = tally.bought + @carried_to(timer, tally).skipped
-  from = try runs.map(run => run.from).min()
-  length = (try runs.map(run => run.until).max()) - from
+  from = try stints.map(stint => stint.from).min()
+  length = (try stints.map(stint => stint.until).max()) - from
   lasts = length.partition_point(minutes => {
-    runs.sum(run => (from + minutes + 1 - run.from).clamp(0, run.size())) <= bought
+    stints.sum(stint => (from + minutes + 1 - stint.from).clamp(0, stint.size())) <= bought
   })
 
   if lasts < length { from + lasts } else { none }
@@ -334,9 +337,9 @@ pub fn Timeline.start_together(
   noted: Minute,
   tally: Tally,
 ) -> Minute? {
-  claim if @runs.size == 1 { result is none }
+  claim if @stints.size == 1 { result is none }
 
-  if @runs.size == 1 { return none }
+  if @stints.size == 1 { return none }
   runs_out = try @runs_out_together(book, timer, tally)
   if runs_out > noted + @slack { return none }
 
@@ -344,5 +347,5 @@ pub fn Timeline.start_together(
   own = @timers[timer]
   first = @timers[..timer].find_where(other => other.span.until > own.span.from + close_enough)
   if @is_paid_on_return(first else timer, noted, runs_out) { return max(runs_out, own.start) }
-  max(runs_out, own.run_start - @delay_of(timer))
+  max(runs_out, own.stint_start - @delay_of(timer))
 }
