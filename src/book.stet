@@ -72,6 +72,32 @@ pub fn Book.powered_minutes(self, span: Span) -> Int {
   span.size() - cuts.sum(cut => min(cut.until, span.until) - max(cut.from, span.from))
 }
 
+// Returns how long the power was on from one time to another, or 0 if that isn't later.
+pub fn Book.powered_wait(self, from: Minute, until: Minute) -> Int {
+  claim result == minutes_outside(@outages, from, until)
+
+  if from < until { @powered_minutes(Span { from, until }) } else { 0 }
+}
+
+// Splits the sessions wherever the power is on for longer than `wait` with no timer running.
+pub fn Book.split_at_absences(self, sessions: [Size], wait: Int) -> List<List<Size>> {
+  claim result.flat_map(part => part) == sessions
+
+  var parts = List<List<Size>>(), first = 0, stopped: Minute? = none
+  for i, session in sessions {
+    span = @sessions[session].span
+    if stopped is some(at) and @powered_wait(at, span.from) > wait {
+      parts.push(copy sessions[first..i])
+      first = i
+    }
+
+    stopped = max(stopped else span.until, span.until)
+  }
+
+  parts.push(copy sessions[first..])
+  parts
+}
+
 // A timer may be stopped, or last be logged, this many minutes before the power is noted as out.
 const cut_lead = 5
 

@@ -1,7 +1,6 @@
 // Finds where a customer was cut off, and then stayed away for longer than the gap.
 import ./book { Book }
 import ./clock { Span, minutes_outside }
-import ./timeline { powered_wait }
 
 // Of the timers before timer i, the one that ends last was cut off, and the power was then on for
 // longer than the gap.
@@ -41,7 +40,7 @@ pub fn split_at_breaks(book: Book, sessions: [Size], gap: Int) -> List<List<Size
 
     if last is some(stopped)
         and book.cut_that_ended(stopped) is not none
-        and powered_wait(book, stopped.until, timer.from) > gap {
+        and book.powered_wait(stopped.until, timer.from) > gap {
       sides.push(copy sessions[first..i])
       first = i
     }

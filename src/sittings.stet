@@ -1,29 +1,9 @@
 // Decides which of a named customer's timers have their payments read together. A sitting lasts
 // until the customer is away for longer than the gap, and one that adds up is read by itself.
 import ./book { Book, close_enough }
-import ./clock { Minute, Span }
+import ./clock { Span }
 import ./nights { Nights }
-import ./timeline { powered_wait }
 import ./visit { Evidence, Visit }
-
-// Splits the sessions wherever the power is on for longer than `wait` with no timer running.
-fn split_at_absences(book: Book, sessions: [Size], wait: Int) -> List<List<Size>> {
-  claim result.flat_map(part => part) == sessions
-
-  var parts = List<List<Size>>(), first = 0, stopped: Minute? = none
-  for i, session in sessions {
-    span = book.sessions[session].span
-    if stopped is some(at) and powered_wait(book, at, span.from) > wait {
-      parts.push(copy sessions[first..i])
-      first = i
-    }
-
-    stopped = max(stopped else span.until, span.until)
-  }
-
-  parts.push(copy sessions[first..])
-  parts
-}
 
 // Returns the sessions of the sittings that, read alone, would buy hours that the customer already
 // has. Those payments are for the next night.
@@ -54,8 +34,8 @@ fn paying_ahead(book: Book, side: [Size], sittings: [Visit]) -> List<Size> {
 fn staying_through_cuts(evidence: Evidence, side: [Size], gap: Int) -> List<Size> {
   book = evidence.book
   var found = List<Size>()
-  for stay in split_at_absences(book, side, evidence.slack) {
-    sittings = split_at_absences(book, stay, gap)
+  for stay in book.split_at_absences(side, evidence.slack) {
+    sittings = book.split_at_absences(stay, gap)
     if sittings.size == 1 { continue }
     together = evidence.settle(stay)
     is_shortened = sittings[1..].any(sitting => {
@@ -75,7 +55,7 @@ fn staying_through_cuts(evidence: Evidence, side: [Size], gap: Int) -> List<Size
 pub fn groups_to_read(evidence: Evidence, side: [Size], gap: Int) -> List<List<Size>> {
   claim is_permutation(result.flat_map(group => group), side)
 
-  sittings = split_at_absences(evidence.book, side, gap)
+  sittings = evidence.book.split_at_absences(side, gap)
   if sittings.size == 1 { return sittings }
   alone = sittings.map(sitting => evidence.settle(sitting))
   tied =

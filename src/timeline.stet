@@ -65,13 +65,6 @@ pub spec fn Timeline.is_one_stint(self, from: Int, until: Int) -> Bool {
     }
 }
 
-// Returns how long the power was on from one time to another, or 0 if that isn't later.
-pub fn powered_wait(book: Book, from: Minute, until: Minute) -> Int {
-  claim result == minutes_outside(book.outages, from, until)
-
-  if from < until { book.powered_minutes(Span { from, until }) } else { 0 }
-}
-
 // A customer who had paid, and was waiting for the power, would have started that much sooner.
 fn start_without_cuts(book: Book, placing: Placing, session: Size) -> Minute {
   claim result == would_start(book, placing, session)
@@ -79,7 +72,7 @@ fn start_without_cuts(book: Book, placing: Placing, session: Size) -> Minute {
   started = book.sessions[session].span.from
   first = placing.sessions[session].payments.first() else return started
   paid = book.payments[first].at
-  min(paid + powered_wait(book, paid, started), started)
+  min(paid + book.powered_wait(paid, started), started)
 }
 
 // Returns the position of the last stint that would have gone on, had a power cut not stopped it.
@@ -93,7 +86,7 @@ fn resumed_stint(book: Book, stints: [Span], restarted: Minute, slack: Int) -> S
   }
 
   for at, stint in reverse stints {
-    waited = powered_wait(book, stint.until, restarted)
+    waited = book.powered_wait(stint.until, restarted)
     if waited < restarted - stint.until and waited <= slack { return at }
   }
 
@@ -159,32 +152,12 @@ pub fn Timeline.new(book: Book, placing: Placing, sessions: [Size], slack: Int) 
     )
   }
 
-  var timeline = Timeline { slack }
-  var first = 0, used = 0, used_before = 0, stopped: Minute? = none
-  for i, session in sessions {
-    invariant if is_unbroken(book, sessions, slack) {
-      first == 0
-        and used_before == 0
-        and timeline.stints.is_empty()
-        and if i == 0 {
-          stopped is none
-        } else {
-          stopped == book.sessions[sessions[i - 1]].span.until
-        }
-    }
-
-    span = book.sessions[session].span
-    if stopped is some(at) and powered_wait(book, at, span.from) > slack {
-      timeline.add_stay(book, placing, sessions[first..i], used_before)
-      first = i
-      used_before = used
-    }
-
-    used += book.powered_minutes(span)
-    stopped = max(stopped else span.until, span.until)
+  var timeline = Timeline { slack }, used = 0
+  for stay in book.split_at_absences(sessions, slack) {
+    timeline.add_stay(book, placing, stay, used)
+    used += stay.sum(session => book.powered_minutes(book.sessions[session].span))
   }
 
-  timeline.add_stay(book, placing, sessions[first..], used_before)
   timeline
 }
 
