@@ -247,8 +247,24 @@ fn Timeline.is_paid_on_return(self, timer: Size, noted: Minute, runs_out: Minute
     and @timers[..timer].all(earlier => earlier.span.until <= runs_out + close_enough)
 }
 
+// Returns when a payment's time begins, if the earlier time `runs_out` then, or none if that's well
+// after it was noted. A late payment goes back across power cuts, unless it's made on return.
+// That's judged by `first`, which is the payment's own timer or the first of those that run beside
+// it.
+fn Timeline.start_after(
+  self,
+  runs_out: Minute,
+  noted: Minute,
+  timer: Size,
+  first: Size,
+) -> Minute? {
+  if runs_out > noted + @slack { return none }
+  if @is_paid_on_return(first, noted, runs_out) { return max(runs_out, @timers[timer].start) }
+  max(runs_out, @timers[timer].stint_start - @delay_of(timer))
+}
+
 // The time that a payment buys starts when the earlier payments' would have run out. That's more
-// exact than the notebook. A late payment goes back across power cuts, unless it's made on return.
+// exact than the notebook.
 pub fn Timeline.start_of(self, timer: Size, noted: Minute, tally: Tally) -> Minute {
   // On one stint, it's the stint's start plus what was bought, unless the notebook is too far from
   // that.
@@ -273,9 +289,7 @@ pub fn Timeline.start_of(self, timer: Size, noted: Minute, tally: Tally) -> Minu
   claim result <= max(noted + max(@slack, 0), max(@timers[timer].start, @timers[timer].stint_start))
 
   runs_out = @runs_out(timer, tally) else return noted
-  if runs_out > noted + @slack { return noted }
-  if @is_paid_on_return(timer, noted, runs_out) { return max(runs_out, @timers[timer].start) }
-  max(runs_out, @timers[timer].stint_start - @delay_of(timer))
+  @start_after(runs_out, noted, timer, first: timer) else noted
 }
 
 // As `runs_out`, but the computers spend the time side by side, and not one after another.
@@ -314,11 +328,9 @@ pub fn Timeline.start_together(
 
   if @stints.size == 1 { return none }
   runs_out = try @runs_out_together(book, timer, tally)
-  if runs_out > noted + @slack { return none }
 
   // A friend's timer that's running beside this one isn't an earlier one.
   own = @timers[timer]
   first = @timers[..timer].find_where(other => other.span.until > own.span.from + close_enough)
-  if @is_paid_on_return(first else timer, noted, runs_out) { return max(runs_out, own.start) }
-  max(runs_out, own.stint_start - @delay_of(timer))
+  @start_after(runs_out, noted, timer, first else timer)
 }
