@@ -2,11 +2,12 @@
 // a run with that visit's last session. Otherwise it has to start about when the visit stopped,
 // have grounds for a link, and win against the other sessions that do.
 import ./book { close_enough }
+import ./evidence { Evidence }
 import ./lineup { Lineup }
 import ./links { Pairing, Rank }
 import ./runs { Runs, find_runs }
 import ./settled { all_ignore_cuts, are_settled, bring_nothing, times_seated }
-import ./visit { Evidence, Visit }
+import ./visit { Visit }
 
 type Link { visit: Size, session: Size, rank: Rank }
 

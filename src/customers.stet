@@ -3,9 +3,10 @@
 import ./book { Book }
 import ./breaks { split_at_breaks }
 import ./clock { Minute, day_of }
+import ./evidence { Evidence }
 import ./settled { are_settled, is_settled, lines_of, times_brought, times_seated }
 import ./sittings { groups_to_read }
-import ./visit { Evidence, Visit }
+import ./visit { Visit }
 
 // These are positions in the book.
 data Records { sessions: List<Size> = [], owed_lines: List<Size> = [] }

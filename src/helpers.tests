@@ -1,9 +1,10 @@
 // Reads a cafe's lines and runs the program's steps on them, for the other tests.
 import ./book { Book }
+import ./evidence { Evidence }
 import ./matching
 import ./parse { Source }
 import ./report
-import ./visit { Evidence, Purchase, Visit }
+import ./visit { Purchase, Visit }
 
 // Reads lines that happened on one day, at a cafe with three prices.
 pub fn book_of(lines: Str) -> Book {

@@ -2,8 +2,9 @@
 // which can follow which.
 import ./book { Session, close_enough }
 import ./clock { Minute }
+import ./evidence { Evidence }
 import ./settled { all_ignore_cuts, are_settled, bring_nothing }
-import ./visit { Evidence, Visit }
+import ./visit { Visit }
 
 // The lists line up with the book's sessions.
 pub type Lineup {

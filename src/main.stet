@@ -6,10 +6,10 @@ import cli
 import io
 import ./carry
 import ./clock { minutes_per_day }
+import ./evidence { Evidence }
 import ./matching
 import ./parse { Source }
 import ./report
-import ./visit { Evidence }
 
 type Minutes = Int where 0 <= it <= minutes_per_day
 type Files = List<cli.File> where it.size > 0, "name at least one file"

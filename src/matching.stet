@@ -2,9 +2,10 @@
 // payment that has no session.
 import ./chains { guess_visits }
 import ./customers { named_visits }
+import ./evidence { Evidence }
 import ./settled { is_settled, times_brought, times_paid, times_seated }
 import ./top_ups { join_top_ups }
-import ./visit { Evidence, Visit }
+import ./visit { Visit }
 
 // Returns the visits in order of time. `gap` is the longest wait between two sessions of a visit,
 // not counting power cuts.

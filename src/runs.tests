@@ -1,7 +1,7 @@
 import ./clock { time_text }
+import ./evidence { Evidence }
 import ./helpers { book_of, evidence_of, usual_gap }
 import ./typing { Sum, range_text }
-import ./visit { Evidence }
 
 type Halves = Int where 1 <= it <= 6
 type Overrun = Int where -4 <= it <= 4

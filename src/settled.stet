@@ -2,11 +2,12 @@
 // use this module.
 import ./book { Book }
 import ./clock { Hours, Minute, Span, is_outside, minutes_outside }
+import ./evidence { Evidence }
 import ./ledger { Credit, powered_in, spent_of }
 import ./placing { Placing, times_placed }
 import ./prices { Reading, Terms, is_priced, minutes_sold }
 import ./timeline { is_unbroken, would_end, would_start }
-import ./visit { Evidence, Purchase, UnpaidUse, Visit, times_unpaid }
+import ./visit { Purchase, UnpaidUse, Visit, times_unpaid }
 
 // All that was bought, and in the same order, what's left of it.
 pub spec fn credits_of(purchases: [Purchase]) -> [Credit] {

@@ -2,8 +2,9 @@
 // until the customer is away for longer than the gap, and one that adds up is read by itself.
 import ./book { Book, close_enough }
 import ./clock { Span }
+import ./evidence { Evidence }
 import ./nights { Nights }
-import ./visit { Evidence, Visit }
+import ./visit { Visit }
 
 // Returns the sessions of the sittings that, read alone, would buy hours that the customer already
 // has. Those payments are for the next night.

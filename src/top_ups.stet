@@ -1,7 +1,8 @@
 // A customer who tops up just as their time runs out carries no credit over, so nothing links their
 // sessions. This module shows them as one visit all the same.
+import ./evidence { Evidence }
 import ./settled { are_settled, bring_nothing, times_seated, total_owed, total_unpaid }
-import ./visit { Evidence, Visit }
+import ./visit { Visit }
 
 // Joins a visit to the one before it if its timer was paid for, and restarts within a minute. The
 // parts aren't settled again, since it may just as well be the next customer in the queue.

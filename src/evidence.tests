@@ -1,4 +1,5 @@
 import ./helpers { book_of, evidence_of, settle_all }
+import ./clock
 
 // Settles all the sessions as one visit, and returns what was bought, what's unpaid and what's
 // owed.
