@@ -1,5 +1,5 @@
-import ./helpers { book_of, visits_in }
 import ./clock
+import ./helpers { book_of, visits_in }
 
 // Describes each visit by its seats, with +n for minutes owed and -n for minutes unpaid.
 fn chained(lines: Str) -> Text {

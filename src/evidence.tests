@@ -1,5 +1,5 @@
-import ./helpers { book_of, evidence_of, settle_all }
 import ./clock
+import ./helpers { book_of, evidence_of, settle_all }
 
 // Settles all the sessions as one visit, and returns what was bought, what's unpaid and what's
 // owed.

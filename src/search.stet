@@ -28,14 +28,31 @@ type Search {
   is_cut_off: Bool,
 }
 
-// A reading for each payment so far, as its position among that payment's. Credits with the same
+fn Search.new(evidence: Evidence, sessions: [Size], timers: [Span]) -> Search {
+  book = evidence.book
+  last = timers.max_by(timer => timer.until)
+  Search {
+    evidence,
+    timers,
+    uses: ledger.powered_uses(timers, book.outages),
+    timeline: Timeline(book, evidence.placing, sessions, evidence.slack),
+    is_cut_off: last is some(timer) and book.cut_that_ended(timer) is not none,
+  }
+}
+
+// All that the sales so far can change about the next one.
+type Progress { tally: Tally = Tally {}, nights: Nights = Nights() }
+
+// What a sale could buy, after some progress. `terms` lines up with the price list.
+type Quote { start: Minute, terms: List<Terms>, readings: List<Reading> }
+
+// A reading for each payment so far, as its position in that payment's quote. Credits with the same
 // hours are interchangeable, so they're added up, under the first offer with those hours.
 type Choice {
   picks: List<Size> = [],
   pools: List<Size>,
   part_count: Size = 0,
-  tally: Tally = Tally {},
-  nights: Nights = Nights(),
+  progress: Progress = Progress {},
 }
 
 // An offer with hours is on sale during them and just before, or to a customer who stays into them.
@@ -136,19 +153,32 @@ fn Search.readings(
   found
 }
 
-fn Search.tally_after(self, sale: Sale, before: Tally, reading: Reading) -> Tally {
-  carried = sale.timer.map(timer => @timeline.carried_to(timer, before)) else before
-  Tally { ..carried, bought: carried.bought + reading.minutes() }
+// `best_picks` and `read_sales` each walk through the sales, and a pick only means the same reading
+// to both if they get the same quotes. So they take each step by `quote` and `advance`, and nothing
+// else.
+fn Search.quote(self, sale: Sale, before: Progress) -> Quote {
+  start = @start_of(sale, before.tally)
+  terms = @terms_of(sale, start, before.nights)
+  readings = @readings(sale, start, terms, before.tally)
+  Quote { start, terms, readings }
 }
 
-fn Search.extended(self, choice: Choice, sale: Sale, pick: Size, reading: Reading) -> Choice {
+fn Search.advance(self, edit progress: Progress, sale: Sale, quote: Quote, pick: Size) {
+  reading = quote.readings[pick]
+  carried = sale.timer.map(timer => @timeline.carried_to(timer, progress.tally)) else progress.tally
+  progress.tally = Tally { ..carried, bought: carried.bought + reading.minutes() }
+  progress.nights.add(@evidence.book.offers, @timers, quote.start, quote.terms, reading)
+}
+
+fn Search.extended(self, choice: Choice, sale: Sale, quote: Quote, pick: Size) -> Choice {
   claim result.picks == choice.picks + [pick]
 
   var next = copy choice
-  next.tally = @tally_after(sale, choice.tally, reading)
+  @advance(edit next.progress, sale, quote, pick)
   next.picks.push(pick)
-  next.part_count += reading.parts.size
-  for part in reading.parts {
+  parts = quote.readings[pick].parts
+  next.part_count += parts.size
+  for part in parts {
     pool = @evidence.book.offers.find_where(offer => offer.hours == part.credit.hours)
       else panic("a part has its offer's hours")
     next.pools[pool] += part.credit.minutes
@@ -220,15 +250,14 @@ fn Search.best_picks(self, sales: [Sale]) -> List<Size> {
     for choice in choices {
       invariant every each in longer { each.picks.size == i + 1 }
 
-      start = @start_of(sale, choice.tally)
-      terms = @terms_of(sale, start, choice.nights)
-      for pick, reading in @readings(sale, start, terms, choice.tally) {
-        var next = @extended(choice, sale, pick, reading)
-        next.nights.add(@evidence.book.offers, @timers, start, terms, reading)
-        longer.push(next)
-      }
+      quote = @quote(sale, choice.progress)
+      for pick in 0..quote.readings.size { longer.push(@extended(choice, sale, quote, pick)) }
     }
 
+    // Choices with the same pools pay for the same minutes, so only the preferred one is kept, or
+    // else the search would grow with every payment. Their progress isn't compared. It can differ,
+    // as when an hourly rate has a package's hours and gives as much, and a later sale may then buy
+    // less than it would have after the one that's dropped.
     longer.sort_by(choice => (choice.preference(), choice.pools[..]))
     var seen = Set<List<Size>>()
     choices.clear()
@@ -258,16 +287,8 @@ pub fn read_sales(evidence: Evidence, sessions: [Size], sales: [Sale]) -> List<P
   claim if sales.all(sale => sale.timer is not none) { ignores_cuts(result, sessions, evidence) }
 
   timers = sessions.map(session => evidence.book.sessions[session].span)
-  last = timers.max_by(timer => timer.until)
-  search = Search {
-    evidence,
-    timers,
-    uses: ledger.powered_uses(timers, evidence.book.outages),
-    timeline: Timeline(evidence.book, evidence.placing, sessions, evidence.slack),
-    is_cut_off: last is some(timer) and evidence.book.cut_that_ended(timer) is not none,
-  }
-
-  var purchases = List<Purchase>(), tally = Tally {}, nights = Nights()
+  search = Search(evidence, sessions, timers)
+  var purchases = List<Purchase>(), progress = Progress {}
   for i, pick in search.best_picks(sales) {
     invariant purchases.size == i
     invariant every done, purchase in purchases {
@@ -276,21 +297,20 @@ pub fn read_sales(evidence: Evidence, sessions: [Size], sales: [Sale]) -> List<P
         and is_fairly_sold(purchase, evidence.book)
     }
 
-    invariant tally.bought == total_bought(purchases) and tally.bought >= 0
+    invariant progress.tally.bought == total_bought(purchases) and progress.tally.bought >= 0
     invariant if timeline.is_unbroken(evidence.book, sessions, evidence.slack) {
-      tally.skipped == 0
+      progress.tally.skipped == 0
     }
 
     invariant if sales.all(sale => sale.timer is not none) {
       ignores_cuts(purchases, sessions, evidence)
     }
 
-    start = search.start_of(sales[i], tally)
-    terms = search.terms_of(sales[i], start, nights)
-    var others = search.readings(sales[i], start, terms, tally)
+    quote = search.quote(sales[i], progress)
+    search.advance(edit progress, sales[i], quote, pick)
+    Quote { start, terms, readings } = take quote
+    var others = take readings
     reading = others.remove(pick)
-    tally = search.tally_after(sales[i], tally, reading)
-    nights.add(evidence.book.offers, timers, start, terms, reading)
     purchases.push(Purchase { payment: sales[i].payment, start, terms, reading, left: [], others })
   }
 
