@@ -31,8 +31,53 @@ fn surplus_of(book: Book, found: Visit) -> Surplus {
   surplus
 }
 
+// `totals[i]` is the surplus of the first i timers.
+type Series { lineup: read Lineup, timers: [Size], totals: List<Surplus> }
+
+fn Series.new(lineup: Lineup, timers: [Size]) -> Series {
+  var totals: List<Surplus> = [Surplus {}]
+  for i, timer in timers {
+    totals.push(totals[i].plus(surplus_of(lineup.evidence.book, lineup.alone[timer])))
+  }
+
+  Series { lineup, timers, totals }
+}
+
+// Settling is slow, so this rules out the timers whose time can't add up, however it's read.
+fn Series.may_add_up(self, from: Size, until: Size, allowed: Int) -> Bool {
+  @totals[until].least - @totals[from].least <= allowed
+    and @totals[until].most - @totals[from].most >= -allowed
+}
+
+// Returns the mismatch of the timers from one position to just before another, if it's allowed.
+fn Series.mismatch_within(self, from: Size, until: Size, allowed: Int) -> Int? {
+  if not @may_add_up(from, until, allowed) { return none }
+  mismatch = if until == from + 1 {
+    @lineup.alone[@timers[from]].mismatch()
+  } else {
+    @lineup.evidence.settle(@timers[from..until]).mismatch()
+  }
+
+  if mismatch <= allowed { mismatch } else { none }
+}
+
 // A run, or one timer that adds up. It's the timers from some position to just before `until`.
 type Piece { until: Size, mismatch: Int }
+
+// All of a series's pieces, which may overlap.
+type Pieces {
+  starting_at: List<List<Piece>>,  // by position, with the shortest first
+  // For the timers between two positions that can be split into pieces, this has the mismatch of
+  // the worst piece, in the best split.
+  best_split: Map<(Size, Size), Int> = Map(),
+}
+
+// Returns the mismatch of the best split into two or more pieces, if there's one.
+fn Pieces.mismatch_apart(self, from: Size, until: Size) -> Int? {
+  @starting_at[from]
+    .filter_map(first => max(first.mismatch, try @best_split.get((first.until, until))))
+    .min()
+}
 
 // Returns the mismatch that would make some timers a run, if there's one. `apart` is theirs in
 // pieces. Those that end the series may be one customer's who wasn't cut off, and who has to come
@@ -41,53 +86,47 @@ fn allowed_mismatch(apart: Int?, ends_series: Bool) -> Int? {
   if apart is none { close_enough } else if ends_series and apart != 0 { 0 } else { none }
 }
 
-// Splits the timers into runs and single timers, taking the earliest run and then the longest.
-fn split_into_runs(lineup: Lineup, timers: [Size]) -> List<List<Size>> {
-  count = timers.size
-  surpluses = timers.map(timer => surplus_of(lineup.evidence.book, lineup.alone[timer]))
-
-  // For the timers between two positions that can be split into pieces, this has the mismatch of
-  // the worst piece, in the best split.
-  var in_pieces = Map<(Size, Size), Int>(), ends = List.filled(count, Size(0))
+// Whether some timers are a piece depends on the smaller groups among them, so those are done
+// first.
+fn find_pieces(series: Series) -> Pieces {
+  count = series.timers.size
+  var pieces = Pieces { starting_at: List.filled(count, List<Piece>()) }
   for from in reverse 0..count {
-    var pieces = List<Piece>(), surplus = Surplus {}
     for until in from + 1..=count {
-      surplus = surplus.plus(surpluses[until - 1])
-      apart = pieces
-        .filter_map(piece => max(piece.mismatch, try in_pieces.get((piece.until, until))))
-        .min()
-      if apart is some(worst) { in_pieces[(from, until)] = worst }
-      allowed = allowed_mismatch(apart, until == count) else continue
-
-      // Settling is slow, so it's left out where the time can't add up.
-      if surplus.least > allowed or surplus.most < -allowed { continue }
-      mismatch = if until == from + 1 {
-        lineup.alone[timers[from]].mismatch()
-      } else {
-        lineup.evidence.settle(timers[from..until]).mismatch()
-      }
-
-      if mismatch <= allowed {
-        pieces.push(Piece { until, mismatch })
-        in_pieces[(from, until)] = mismatch
+      apart = pieces.mismatch_apart(from, until)
+      if allowed_mismatch(apart, until == count) is some(allowed)
+          and series.mismatch_within(from, until, allowed) is some(mismatch) {
+        pieces.starting_at[from].push(Piece { until, mismatch })
+        pieces.best_split[(from, until)] = mismatch
+      } else if apart is some(mismatch) {
+        pieces.best_split[(from, until)] = mismatch
       }
     }
-
-    // A customer who can be square isn't given a longer run that's only close.
-    if in_pieces.get((from, count)) == 0 {
-      pieces.retain(
-        piece => piece.mismatch == 0
-          and (piece.until == count or in_pieces.get((piece.until, count)) == 0)
-      )
-    }
-
-    ends[from] = pieces.last()?.until else from + 1
   }
 
+  pieces
+}
+
+// Whether the timers from a position to the end can be split into pieces that are all square.
+fn Pieces.can_be_square_from(self, from: Size) -> Bool {
+  count = @starting_at.size
+  from == count or @best_split.get((from, count)) == 0
+}
+
+// A customer who can be square isn't given a longer run that's only close.
+fn Pieces.longest_from(self, from: Size) -> Piece? {
+  if not @can_be_square_from(from) { return @starting_at[from].last() }
+  @starting_at[from].last_where(piece => piece.mismatch == 0 and @can_be_square_from(piece.until))
+}
+
+// Splits a series into runs and single timers, taking the earliest run and then the longest.
+fn split_into_runs(lineup: Lineup, timers: [Size]) -> List<List<Size>> {
+  pieces = find_pieces(Series(lineup, timers))
   var runs = List<List<Size>>(), from = 0
-  while from < count {
-    runs.push(copy timers[from..ends[from]])
-    from = ends[from]
+  while from < timers.size {
+    until = pieces.longest_from(from)?.until else from + 1
+    runs.push(copy timers[from..until])
+    from = until
   }
 
   runs
@@ -116,11 +155,11 @@ pub fn find_runs(lineup: Lineup) -> Runs {
   var runs = Runs {}, restarts = Set<Size>()
   for first, session in lineup.evidence.book.sessions {
     if session.customer is not none or restarts.has(first) { continue }
-    var series: List<Size> = [first]
-    while lineup.restart_of(series[series.size - 1]) is some(next) { series.push(next) }
-    if series.size == 1 { continue }
-    restarts.extend(series[1..])
-    for run in split_into_runs(lineup, series) { runs.add(run) }
+    var timers: List<Size> = [first]
+    while lineup.restart_of(timers[timers.size - 1]) is some(next) { timers.push(next) }
+    if timers.size == 1 { continue }
+    restarts.extend(timers[1..])
+    for run in split_into_runs(lineup, timers) { runs.add(run) }
   }
 
   runs
