@@ -4,12 +4,14 @@
 // uses a port.
 import cli
 import io
+import ./book { Book }
 import ./carry
 import ./clock { minutes_per_day }
 import ./evidence { Evidence }
 import ./matching
 import ./parse { Source }
 import ./report
+import ./visit { Visit }
 
 type Minutes = Int where 0 <= it <= minutes_per_day
 type Files = List<cli.File> where it.size > 0, "name at least one file"
@@ -79,6 +81,36 @@ fn is_free_for_carry(path: Path) -> Bool {
   io.stat(path)?.kind is not some(:file) or parse.is_carry_file(io.read(path))
 }
 
+// What `--carry` names. If there's no telling what that is, it isn't safe to write.
+type CarryFile =
+  | not_wanted
+  | free(Path)
+  | being_read(cli.File)
+  | other_kind(cli.File)
+  | unknown(io.Error)
+
+fn inspect_carry_file(options: Options) -> CarryFile {
+  claim if result is :free(path) { is_free_for_carry(path) returned true }
+
+  target = options.carry else return :not_wanted
+  {
+    if is_among(target, options.files) { return :being_read(target) }
+    if is_free_for_carry(target.path()) { :free(target.path()) } else { :other_kind(target) }
+  } catch e {
+    :unknown(e)
+  }
+}
+
+// Returns why the carry file wasn't written, if one was wanted.
+fn save_carry_file(file: CarryFile, book: Book, visits: [Visit], small: Int) -> io.Error? {
+  if file is :unknown(e) { return e }
+  if file is :free(path) {
+    io.save(path, carry.carry_text(book, visits, small)) catch e { return e }
+  }
+
+  none
+}
+
 // No file is changed, unless it has been looked at and found to be free.
 claim before io.save(path, _, _) { is_free_for_carry(path) returned true }
 claim never uses files except [files.read, io.save]
@@ -94,20 +126,13 @@ fn main() -> u8 {
     return io.report(2, "cafe-notebook: {options.files[at]} is named twice")
   }
 
-  // If there's no telling what the carry file is, it isn't safe to write.
-  var carry_error: io.Error? = none
-  if options.carry is some(target) {
-    {
-      if is_among(target, options.files) {
-        return io.report(2, "cafe-notebook: --carry would replace {target}, which is being read")
-      }
-
-      if not is_free_for_carry(target.path()) {
-        return io.report(2, "cafe-notebook: {target} isn't a carry file")
-      }
-    } catch e {
-      carry_error = e
+  carry_file = inspect_carry_file(options)
+  match carry_file {
+    :being_read(target) => {
+      return io.report(2, "cafe-notebook: --carry would replace {target}, which is being read")
     }
+    :other_kind(target) => return io.report(2, "cafe-notebook: {target} isn't a carry file")
+    :not_wanted | :free(_) | :unknown(_) => {}
   }
 
   book = parse.read_book(sources) catch mistakes {
@@ -118,12 +143,7 @@ fn main() -> u8 {
   visits = matching.find_visits(Evidence(book, options.slack), options.gap)
 
   // This comes first, since a reader that stops early ends the program.
-  if options.carry is some(target) and carry_error is none {
-    io.save(target.path(), carry.carry_text(book, visits, options.small)) catch e {
-      carry_error = e
-    }
-  }
-
+  carry_error = save_carry_file(carry_file, book, visits, options.small)
   text = report.closing_report(book, visits, options.slack, options.brief, options.small)
   var code: u8 = 0
   io.with_stdout(add => add(text)) catch e {
