@@ -24,7 +24,7 @@ fn rows_to_carry(book: Book, visits: [Visit], owed: [TimeLeft], small: Int) -> L
 }
 
 // Names and seats are written just as they were typed, so that they match when they're read back.
-pub fn carry_text(book: Book, visits: [Visit], small: Int = 0) -> Text {
+pub fn carry_text(book: Book, visits: [Visit], small: Int) -> Text {
   owed = lapse.time_left(visits, lapse.standings(book, visits), :owed)
   var text = ""
   for row in rows_to_carry(book, visits, owed, small) {

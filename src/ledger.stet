@@ -116,8 +116,9 @@ pub fn powered_uses(timers: [Span], outages: [Span]) -> List<Use> {
   uses
 }
 
-// Pays for the minutes in order, so a late payment settles what was used before it, and any unpaid
-// use comes last.
+// Pays for one timer after another, each from its start, so a late payment settles what was used
+// before it. With two computers at once, the first timer is paid for to its end, and the second may
+// be left unpaid though it ended sooner.
 pub fn settle(timers: [Span], outages: [Span], credits: [Credit]) -> Ledger {
   // Each bought minute pays for one minute of use, or else is left.
   claim result.payers.size == result.uses.size and result.left.size == credits.size

@@ -205,17 +205,8 @@ pub fn readings(
 ) -> List<Reading> {
   require terms.size == offers.size
 
-  // No money is spent twice, and none is left over.
-  claim every reading in result { reading.parts.sum(part => part.cost.units) == amount.units }
-
-  // Time that's bought from a night offer is limited to that offer's hours.
-  claim every reading in result {
-    every part in reading.parts {
-      part.offer < offers.size and part.credit.hours == offers[part.offer].hours
-    }
-  }
-
-  // Each part has just the minutes that its offer gives.
+  // No money is spent twice or left over, and each part has just the minutes and the hours that its
+  // offer gives.
   claim every reading in result { is_priced(reading, offers, amount, start, terms) }
 
   // No offer that the whole amount fits is overlooked.

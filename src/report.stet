@@ -239,13 +239,7 @@ fn cash_section(book: Book, visits: [Visit], slack: Int) -> Text {
 }
 
 // The totals come last, where they stay on the screen.
-pub fn closing_report(
-  book: Book,
-  visits: [Visit],
-  slack: Int,
-  is_brief: Bool,
-  small: Int = 0,
-) -> Text {
+pub fn closing_report(book: Book, visits: [Visit], slack: Int, is_brief: Bool, small: Int) -> Text {
   standings = lapse.standings(book, visits)
   var sections = List<Text>()
   if not is_brief { sections.push(visits_section(book, visits, standings)) }

@@ -147,7 +147,7 @@ test "a carry file gives each named customer just what they were still owed" (
 ) {
   book = book_of(week.entries(keep).join("; "))
   before = report_of(week.entries(keep))
-  carried = carry.carry_text(book, visits_in(book))
+  carried = carry.carry_text(book, visits_in(book), small: 0)
   after = report_of([keep.map(days => "keep {days}") else "", carried])
   expect owed_to_names(after) == owed_to_names(before)
   expect printed_visits(after)
@@ -209,7 +209,7 @@ test "with --small, a carry file has every name's lines, and a comment for each 
   owed = rows_of(plain, "TIME STILL OWED")
   shown = rows_of(report_of(week.entries(keep), small), "TIME STILL OWED")
   var expected = ""
-  for i, line in carry.carry_text(book, visits).lines() {
+  for i, line in carry.carry_text(book, visits, small: 0).lines() {
     if not line.starts_with("#") or shown.has(owed[i]) { expected.add("{line}\n") }
   }
 
