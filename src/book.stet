@@ -79,12 +79,28 @@ pub fn Book.powered_wait(self, from: Minute, until: Minute) -> Int {
   if from < until { @powered_minutes(Span { from, until }) } else { 0 }
 }
 
+// Each session starts after the one before it ends, and the power is on for at most `wait` between.
+pub spec fn Book.has_no_absence(self, sessions: [Size], wait: Int) -> Bool {
+  every session in sessions { session < @sessions.size } and every i in 1..sessions.size {
+    stopped = @sessions[sessions[i - 1]].span.until
+    restarted = @sessions[sessions[i]].span.from
+    stopped <= restarted and minutes_outside(@outages, stopped, restarted) <= wait
+  }
+}
+
 // Splits the sessions wherever the power is on for longer than `wait` with no timer running.
 pub fn Book.split_at_absences(self, sessions: [Size], wait: Int) -> List<List<Size>> {
   claim result.flat_map(part => part) == sessions
+  claim if @has_no_absence(sessions, wait) { result.size == 1 and result[0] == sessions }
 
   var parts = List<List<Size>>(), first = 0, stopped: Minute? = none
   for i, session in sessions {
+    invariant if @has_no_absence(sessions, wait) {
+      first == 0
+        and parts.is_empty()
+        and if i == 0 { stopped is none } else { stopped == @sessions[sessions[i - 1]].span.until }
+    }
+
     span = @sessions[session].span
     if stopped is some(at) and @powered_wait(at, span.from) > wait {
       parts.push(copy sessions[first..i])

@@ -96,6 +96,10 @@ pub fn spend(
   unpaid = unpaid_uses(spent, sessions)
   visit = Visit { sessions: copy sessions, brought, purchases, unpaid }
 
+  // The visit has the ledger's figures.
+  prove settled.all_credits(visit) == credits and settled.all_left(visit) == spent.left
+  prove sessions.sum(session => settled.used(book, session)) == spent.uses.size
+
   // These go through the rules of `is_settled` in turn.
   prove settled.is_shared_out(visit.purchases)
   proof settled.owed_is_what_is_left(visit.purchases)
