@@ -134,6 +134,8 @@ pub fn guess_visits(evidence: Evidence, gap: Int) -> List<Visit> {
       and are_settled(chainer.visits, evidence)
       and all_ignore_cuts(chainer.visits, evidence)
       and bring_nothing(chainer.visits)
+
+    // Each unnamed session so far is in one visit.
     invariant every other: Size {
       times_seated(chainer.visits, other) == Int(other < at and sessions[other].customer is none)
     }

@@ -269,6 +269,7 @@ pub proof fn join_is_settled(joined: Visit, earlier: Visit, later: Visit, book: 
     )
   }
 
+  // The unpaid minutes are all the later visit's.
   prove has_only_real_unpaid(joined, book)
 
   // The earlier visit has no unpaid minute, and no credit left to pay for a later one.

@@ -85,7 +85,6 @@ pub fn spend(
 
   timers = sessions.map(session => book.sessions[session].span)
   bought = purchases.flat_map(purchase => purchase.reading.parts.map(part => part.credit))
-  prove bought == credits_of(purchases)
   credits = owed_lines.map(line => book.owed_lines[line].credit) + bought
   spent = ledger.settle(timers, book.outages, credits)
   brought = List.filled_by(owed_lines.size, i => {

@@ -152,19 +152,14 @@ pub fn Timeline.new(book: Book, placing: Placing, sessions: [Size], slack: Int) 
     )
   }
 
-  stays = book.split_at_absences(sessions, slack)
+  // Timers that only power cuts came between are one stay.
   prove if is_unbroken(book, sessions, slack) { book.has_no_absence(sessions, slack) }
+
+  stays = book.split_at_absences(sessions, slack)
   var timeline = Timeline { slack }, used = 0
   for i, stay in stays {
     invariant timeline.slack == slack
       and timeline.timers.size == stays[..i].flat_map(done => done).size
-    invariant i > 0 or (timeline.stints.is_empty() and used == 0)
-    invariant if i > 0 and is_unbroken(book, sessions, slack) {
-      timeline.is_one_stint(
-        would_start(book, placing, sessions[0]),
-        would_end(book, book.sessions[sessions[sessions.size - 1]].span),
-      )
-    }
 
     timeline.add_stay(book, placing, stay, used)
     used += stay.sum(session => book.powered_minutes(book.sessions[session].span))
