@@ -1,13 +1,101 @@
 # cafe-notebook
 
-Matches an internet cafe's handwritten sales to its computers' session timers. It works out what
-each payment bought, follows the time through top-ups, seat moves and power cuts, and reports unpaid
-use, time still owed and the cash expected from each shift.
+This command is for the owner of an internet cafe. During the day, the attendant notes a rough time,
+a seat and an amount whenever someone pays. At closing, you type those notes into a text file, along
+with the times from the computers' timers. The command works out what each payment bought, and
+follows that time through top-ups, seat moves and power cuts. It then tells you what was used and
+not paid for, what time you still owe, and how much cash each shift should hand in.
+
+It's proved that every payment and every minute is counted exactly once. Which timers were one
+customer's, and what a payment bought, are guesses that are only tested. The report shows each
+guess, and you can overrule it. [What's proved](#whats-proved) has the details.
+
+## Closing a day
+Type your prices once. In [sample/prices.txt](sample/prices.txt), an hour costs 20, three hours cost
+50, and the night costs 80:
+
+    hourly  Regular 20
+    package Promo   50 3h
+    package Night   80 8h 22:00-06:00
+
+Then type the day. In [sample/saturday.txt](sample/saturday.txt), one customer stays too long, and a
+power cut ends Jun's night early:
+
+    date   2027-01-09
+    shift  16:00-07:00 Ben
+    paid   19:30 PC3 20
+    timer  19:32-20:52 PC3
+    paid   22:00 PC1 80 Night
+    timer  22:00-02:00 PC1 Jun
+
+    date   2027-01-10
+    outage 02:00-07:00
+
+From the top of this project, build the command and give it both files:
 
     stet build -o tmp/cafe-notebook
-    tmp/cafe-notebook sample/prices.txt sample/friday.txt
+    tmp/cafe-notebook --carry tmp/after-saturday.txt sample/prices.txt sample/saturday.txt
 
-That prints [sample/friday.report](sample/friday.report).
+It prints this report:
+
+    VISITS
+      Visit  When                    Seat  What
+      1      2027-01-09 19:30        PC3   paid 20.00 for Regular 1h
+             2027-01-09 19:32-20:52  PC3   used 1h20m
+                                           = 20m unpaid
+      2 Jun  2027-01-09 22:00        PC1   paid 80.00 for Night 8h
+             2027-01-09 22:00-02:00  PC1   used 4h
+                                           = 4h owed
+
+    UNPAID USE
+      Visit  When                    Seat  Time  Worth
+      1      2027-01-09 20:32-20:52  PC3    20m   6.67
+      Total                                 20m   6.67
+
+    TIME STILL OWED
+      Visit  Last seen         Seat  Time  Valid
+      2 Jun  2027-01-10 02:00  PC1     4h  22:00-06:00 only
+      Total                            4h
+
+    TO CHECK
+      None
+
+    CASH EXPECTED
+      Shift                   Attendant  Payments    Cash  Unpaid use
+      2027-01-09 16:00-07:00  Ben               2  100.00         20m
+      Total                                     2  100.00         20m
+
+A *visit* is one customer's payments and timers, and each timer is also called a *session*. TO CHECK
+lists records that look wrong, such as a payment with no timer. A shift's cash is what the notebook
+says was taken, and its unpaid use is shown beside that. For a busier day, see
+[sample/friday.txt](sample/friday.txt) and [its report](sample/friday.report).
+
+## The daily routine
+`--carry` also wrote a *carry file*, which has the time that's still owed. Close each later day from
+the prices, yesterday's carry file and that day's file, and write a new carry file:
+
+    tmp/cafe-notebook --carry tmp/after-sunday.txt \
+      sample/prices.txt tmp/after-saturday.txt sample/sunday.txt
+
+When a customer comes back, put their name on the timer. Jun uses three of the four hours on Sunday,
+so tmp/after-sunday.txt has this line:
+
+    owed 2027-01-11 01:00 PC4 1h 22:00-06:00 Jun
+
+There's a line for each row of TIME STILL OWED. It gives when and where the customer was last seen,
+the length, its hours or `any`, and the name. The time that such a line *brings* is spent like
+bought time, but isn't cash, and plays no part in reading a payment. Unpaid use isn't carried.
+
+A row with no name is written as a comment. If someone claims it, remove the `#` and add their name.
+A comment isn't carried again, so to claim an older one, copy it into the latest carry file.
+
+Give only the latest carry file, and none of the days that it came from. To correct a day, edit its
+file and run its command again, and then those of the days after it.
+
+The carry file is replaced whole or left as it was, and it's left if the files have a mistake.
+`--carry` replaces a file only if each of its lines is blank, a comment or an `owed` line. Any other
+file is left alone, with no report. One that can't be read is left alone too, with the report and
+exit code 3.
 
 ## What to type
 Give it one or more text files. The prices can have a file of their own, and several days can be
@@ -28,96 +116,9 @@ given at once. A word that begins with `#` starts a comment, unless it's a seat 
     paid   00:30 PC1 80 Night           # you can say what was sold
     timer  00:30-05:00 PC1 Jun          # and who was there
 
-Which sessions are one customer's, and what a payment bought, are guesses. The report shows each
-one, with the other prices that would fit. To overrule a guess, name the price or the customer, as
-in the last two lines. All the sessions with one name share their credit until it lapses, and no
-other session does. That's also how to follow a customer who pays for a friend, or comes back
-another day for time that's owed.
-
-Unnamed timers that follow each other on one seat, with a power cut and at most the gap between each
-two, are a *run* if their time adds up together, but not apart. Time *adds up* when the unpaid and
-owed minutes come to five or fewer. A run is always in one visit. If runs overlap, the earliest is
-taken, and then the longest.
-
-A package with hours gives what's left of them when it begins, so a customer who starts late gets
-less. A power cut doesn't shorten it: it's as long as it would have been had the power stayed on,
-and the minutes that the cut took are owed. But one that's bought on coming back from a long cut is
-only the rest of the night.
-
-If each of a visit's computers already has a package that lasts until its hours close, a further
-payment for it buys the next night, in full. So with Night for 22:00-06:00, `80 Night` at 05:55 is
-another Night 8h. A late payment for tonight, or one for a friend's computer, is still for tonight.
-
-One payment can buy a package with hours for several computers, if their timers have the same name.
-Their number is the most timers that run side by side for more than five minutes, in the package's
-hours on the night that it's for. The packages are shared among them as evenly as can be, all begin
-when the payment's time does, and are shown added up. So 160 for two friends at 23:00 is Night 14h.
-
-A visit is *cut off* if its last timer ends during a power cut (its first and last moments
-included), or up to five minutes before one begins. A payment is usually read so that the time
-bought adds up to the time used, but for such a visit that counts for nothing. It's read for the
-least unpaid use, then the fewest rates and packages, and then the most time. So 80 for a timer from
-22:00 that's cut off at 02:00 is Night 8h with 4h owed, and not Regular 4h. This is a guess, since
-the records can't say what was sold. A price that the notebook names still wins.
-
-Where a named customer is cut off, and then stays away for longer than the gap (not counting power
-cuts), that's a *break*. The payments on each side of it are read just as they would be if the other
-side weren't in the files, and a payment is on the side of the timer that it goes with. It's still
-one visit, whose time is shared across the break. So that Night 8h stays, whatever they do next day.
-
-A named customer's timers are one *sitting* until they're away for longer than the gap, not counting
-power cuts. If a sitting adds up by itself, its payments are read as they would be alone, unless the
-next sitting on its side of any break has, by itself, more than five minutes unpaid. The other
-sittings are read together, without it, and the visit still shares all its time. So twenty nights of
-80 for 22:00-02:00 are each Regular 4h. [NOTES.md](NOTES.md) has two exceptions for night packages.
-
-| Option | Meaning |
-|-|-|
-| `--slack MINUTES` | How far off a time in the notebook may be. It's 15 by default. |
-| `--gap MINUTES` | The longest wait between a customer's sessions, not counting power cuts. It's 10 by default. |
-| `--brief` | Leaves out the list of visits. |
-| `--small MINUTES` | Folds the visits of this many minutes or less into one row. It's from 0 to 1440, and 0 by default, which folds nothing. |
-| `--carry FILE` | Also writes the time that's still owed to FILE, for the next closing. |
-
-`--small` applies to UNPAID USE, TIME STILL OWED and TIME LAPSED, each by itself. A visit is *small*
-in a section if its rows there add up to MINUTES or less. Those rows are left out, and one row above
-the Total, such as "Small (3)" for three visits, has their time and any worth added up. The totals,
-the visits' numbers and the other sections don't change.
-
-It exits with 0 after a report, with 1 after listing the mistakes in the files, with 2 for a wrong
-option, a file that's named twice or can't be read, or a `--carry` file that's one of those being
-read or isn't a carry file, and with 3 if the report or the carry file couldn't be written.
-[NOTES.md](NOTES.md) has the rules that it guesses by.
-
-## The daily routine
-Close each day from the prices, yesterday's carry file and that day's file, and write a new carry
-file. On the first day there's none to give.
-
-    cafe-notebook --carry after-friday.txt   prices.txt friday.txt
-    cafe-notebook --carry after-saturday.txt prices.txt after-friday.txt saturday.txt
-    cafe-notebook --carry after-sunday.txt   prices.txt after-saturday.txt sunday.txt
-
-Give only the latest carry file, and none of the days that it came from. To correct a day, edit its
-file and run its command again, and then those of the days after it. The carry file is replaced
-whole or left as it was, and it's left if the files have a mistake. It has a line for each row of
-TIME STILL OWED, with when and where the customer was last seen, the length, its hours or `any`, and
-the name:
-
-    # owed 2027-01-08 19:25 PC3 1h05m any
-    owed 2027-01-08 22:10 PC2 50m any Mia Cruz
-    owed 2027-01-09 02:00 PC1 4h 22:00-06:00 Jun
-
-`--carry` replaces a file only if each of its lines is blank, a comment or an `owed` line. Any other
-file is left alone, with no report. One that can't be read is left alone too, with the report and
-exit code 3.
-
-When Jun comes back, put that name on the timer. The time that's *brought* is spent like bought
-time, but isn't cash, and plays no part in reading a payment. A row with no name is a comment. If
-someone claims it, remove the `#` and add their name. A comment isn't carried again, so to claim an
-older one, copy it into the latest carry file. Unpaid use isn't carried.
-
-With `--small`, a row that's left out of TIME STILL OWED gets no comment, and the Small row gets no
-line. A named customer's lines are always written, however small, so that they don't lose the time.
+To overrule a guess, name the price or the customer, as in the last two lines. All the sessions with
+one name share their credit until it lapses, and no other session does. That's also how to follow a
+customer who pays for a friend.
 
 You can also type `owed` lines yourself. They need no `date` line, and a customer's lines add up. So
 that nothing is counted twice, they must all be in one file, and one is a mistake if a timer on its
@@ -129,9 +130,82 @@ Time is owed for ever, unless you add one line such as this to the prices:
 
 What's left of a visit, named or not, then lapses if it was last seen more than that many days
 before the closing date. That's the latest date on which a timer ends, a payment is noted or an
-`owed` line falls. Lapsed time is listed under TIME LAPSED, and isn't carried. A named customer
-who's next seen after more than that many days starts a new visit, and neither visit's time pays for
-the other's use. Days are the difference between two dates, whether or not the power was on.
+`owed` line falls. Lapsed time is listed under TIME LAPSED, and isn't carried. Unpaid use never
+lapses. A named customer who's next seen after more than that many days starts a new visit, and
+neither visit's time pays for the other's use. Days are the difference between two dates, whether or
+not the power was on.
+
+## Options and exit codes
+| Option | Meaning |
+|-|-|
+| `--slack MINUTES` | How far off a time in the notebook may be. It's 15 by default. |
+| `--gap MINUTES` | The longest wait between a customer's sessions, not counting power cuts. It's 10 by default. |
+| `--brief` | Leaves out the list of visits. |
+| `--small MINUTES` | Folds the visits of this many minutes or less into one row. It's from 0 to 1440, and 0 by default, which folds nothing. |
+| `--carry FILE` | Also writes the time that's still owed to FILE, for the next closing. |
+
+`--small` applies to UNPAID USE, TIME STILL OWED and TIME LAPSED, each by itself. A visit is *small*
+in a section if it has rows there that add up to MINUTES or less, whatever their hours. Those rows
+are left out, and one row above the Total, such as "Small (3)" for three visits, has their time and
+any worth added up. The totals, the visits' numbers and the other sections don't change.
+
+With `--small`, a row that's left out of TIME STILL OWED gets no comment, and the Small row gets no
+line. A named customer's lines are always written, however small, so that they don't lose the time.
+
+The command exits with 0 after a report, and with 1 after listing the mistakes in the files. It
+exits with 2 for a wrong option, a file that's named twice or can't be read, or a `--carry` file
+that's one of those being read or isn't a carry file. It exits with 3 if the report or the carry
+file couldn't be written.
+
+## How it guesses
+You don't need this section to close a day, but it helps when a report surprises you.
+[NOTES.md](NOTES.md) has the finer rules.
+
+### What a payment bought
+A payment may fit several prices, and the report lists the others beside the one that was chosen.
+Time *adds up* when the unpaid and owed minutes come to five or fewer. A visit's payments are read
+together: first so that the time adds up, then for the least unpaid use, then for the fewest rates
+and packages, and then for the most time. A price that the notebook names always wins.
+
+A visit is *cut off* if its last timer ends during a power cut (its first and last moments
+included), or up to five minutes before one begins. For such a visit, adding up counts for nothing.
+So 80 for a timer from 22:00 that's cut off at 02:00 is Night 8h with 4h owed, and not Regular 4h.
+
+### Night packages
+A package with hours gives what's left of them when it begins, so a customer who starts late gets
+less. A power cut doesn't shorten it: it's as long as it would have been had the power stayed on,
+and the minutes that the cut took are owed. But one that's bought on coming back from a long cut is
+only the rest of the night.
+
+If each of a visit's computers already has a package that lasts until its hours close, a further
+payment for it buys the next night, in full. So with Night for 22:00-06:00, `80 Night` at 05:55 is
+another Night 8h. A late payment for tonight, or one for a friend's computer, is still for tonight.
+
+One payment can buy a package with hours for several computers, if their timers have the same name.
+Their number is the most timers that run side by side for more than five minutes, with the power on
+or off, in the package's hours on the night that it's for. The packages are shared among them as
+evenly as can be, all begin when the payment's time does, and are shown added up. So 160 for two
+friends at 23:00 is Night 14h.
+
+### Customers with no name
+An unnamed timer can continue a visit that has just stopped, usually because it has a use for that
+visit's time. It takes more to believe in a move to another seat.
+
+Unnamed timers that follow each other on one seat, with a power cut and at most the gap between each
+two, are a *run* if their time adds up together, but not apart. A run is always in one visit. If
+runs overlap, the earliest is taken, and then the longest.
+
+### Customers with a name
+Where a named customer is cut off, and then stays away for longer than the gap (not counting power
+cuts), that's a *break*. The payments on each side of it are read just as they would be if the other
+side weren't in the files, and a payment is on the side of the timer that it goes with. It's still
+one visit, whose time is shared across the break. So a Night 8h stays, whatever they do next day.
+
+A named customer's timers are one *sitting* until they're away for longer than the gap, not counting
+power cuts. If a sitting adds up by itself, its payments are read as they would be alone, unless the
+next sitting on its side of any break has, by itself, more than five minutes unpaid. The other
+sittings are read together, without it, and the visit still shares all its time. So twenty nights of
+80 for 22:00-02:00 are each Regular 4h. [NOTES.md](NOTES.md) has two exceptions for night packages.
 
 ## Limits, and when to name the price or the customer
 - **A cut in the middle of a visit can make another price add up by chance,** since it doesn't make
@@ -180,7 +254,7 @@ each shift. They hold for any price list, whenever the program gets as far as a 
 that time and money add up however the guesses fall, and not that the guesses are right.
 [src/settled.stet](src/settled.stet) states the rules about a visit.
 
-For the visits:
+These are proved of the visits:
 - Each payment, each session and each `owed` line is in exactly one visit. A payment is only ever
   placed at a timer on its own seat, and is then in that timer's visit. An `owed` line brings just
   its own length and hours, and is grouped only with timers and lines that have its name. That a
@@ -200,7 +274,7 @@ For the visits:
   Collecting the dates that they were seen on, and starting a new visit then, is only tested.
 - Showing a top-up with the visit before it changes neither the time owed nor the time unpaid.
 
-For what a payment buys:
+These are proved of what a payment buys:
 - If a payment buys anything, all of it is spent. If the notebook names a price, it goes on that
   first, and any rest may go on another.
 - An hourly rate gives every whole minute that was paid for. A package gives its full length, or if
@@ -225,13 +299,13 @@ For what a payment buys:
   of the files also leaves each payment at its timer is only tested. So is which of a side's
   sittings are read alone.
 
-For the shifts:
+These are proved of the shifts:
 - Each payment is in exactly one row of the shift totals, and the rows add up to the notebook. It's
   the row of the shift that was on, or else of the nearest within the slack, or else "Outside any
   shift".
 - Each unpaid minute goes to the row of the shift that it fell in, or else to "Outside any shift".
 
-For `--small`:
+These are proved of `--small`:
 - A visit's rows are left out of a section, and the visit is counted as small, just when those rows
   add up to MINUTES or less. The other rows keep their order.
 - The rows that are shown and those that are left out have all of the section's minutes, once.
@@ -239,7 +313,7 @@ For `--small`:
   hours, whatever MINUTES is. Writing them as lines, and which comments are left out, is only
   tested.
 
-For `--carry`:
+This is proved of `--carry`:
 - The program changes no file but by saving the carry file. It does that only after finding that no
   ordinary file has that name, or after reading it and judging it to be a carry file. That judgment
   is only tested, and it doesn't see what another program writes there afterwards.
@@ -250,27 +324,46 @@ once the files have been read.
 
 ## What's only tested
 - Reading the files, listing the rows of UNPAID USE, adding up the Small and Total rows, and laying
-  the figures out as text. Generated days check the printed tables against each other and against
-  what was typed, and the folded tables against the plain ones.
-- The carry file. On generated weeks, it gives each named customer just what they were still owed.
-  It stays whole through simulated crashes and disk failures. Generated files of every kind of line
-  check which ones it may replace.
-- The guesses: which timer on its seat a payment goes with, if any, which sessions make a visit,
-  which prices with hours are on sale, which of the prices that fit was sold, and which credit is
-  spent first. So are the list of other prices that would fit, the list to check, and what unpaid
-  use is worth.
-- When a purchase begins in the other cases: a payment that's early or late, a new timer for a
+  the figures out as text are only tested. Generated days check the printed tables against each
+  other and against what was typed, and the folded tables against the plain ones.
+- Generated weeks check that the carry file gives each named customer just what they were still
+  owed. It stays whole through simulated crashes and disk failures. Generated files of every kind of
+  line check which ones it may replace.
+- All the guesses are only tested: which timer on its seat a payment goes with, if any, which
+  sessions make a visit, which prices with hours are on sale, which of the prices that fit was sold,
+  and which credit is spent first. So are the list of other prices that would fit, the list to
+  check, and what unpaid use is worth.
+- When a purchase begins is only tested for a payment that's early or late, a new timer for a
   top-up, two computers at once, or a customer who leaves and comes back.
-- Finding runs, which is compared with trying every split. That an unnamed customer who keeps their
-  seat through cuts, and uses just what they buy, comes out square is tested on generated days.
-- That a regular whose sittings each add up is owed only the stray minutes, on generated weeks.
-- Which payments are for the next night. It's tested on generated nights, for up to three friends.
-- That a customer who was cut off is followed closely enough to keep a night package's length. It's
-  tested on generated nights, with a name on the timers and without. With no name it can still fall
-  short for a customer who changes seats just as they buy it, who may be taken for a newcomer.
-- That a package for several friends begins no later than it would for one alone. It's tested on
-  generated nights, for friends who come and go together.
+- The search for runs is compared with trying every split. Generated days check that an unnamed
+  customer who keeps their seat through cuts, and uses just what they buy, comes out square.
+- Generated weeks check that a regular whose sittings each add up is owed only the stray minutes.
+- Generated nights check which payments are for the next night, for up to three friends.
+- Generated nights check that a customer who was cut off is followed closely enough to keep a night
+  package's length, with a name on the timers and without. With no name it can still fall short for
+  a customer who changes seats just as they buy it, who may be taken for a newcomer.
+- Generated nights check that a package for several friends, who come and go together, begins no
+  later than it would for one alone.
 
 A script runs a year of a 40-seat cafe, alone, with 100,000 `owed` lines, and with those and
 `--small`. Each takes a few seconds. Another runs a year of regulars, and of customers who top up
 between cuts, who all come out square.
+
+## Finding your way in the code
+[src/main.stet](src/main.stet) is the only module that touches files. These are the steps,
+with their modules in src/:
+
+| Step | Modules |
+|-|-|
+| The files are read into a book. | parse, fields, book, clock |
+| Each payment is placed at a timer. | placing |
+| Unnamed sessions are chained into visits. | lineup, runs, links, chains, top_ups |
+| Named customers' sessions are grouped into visits. | customers, breaks, sittings |
+| A visit's payments are read. | evidence, search, prices, timeline, nights, computers |
+| Its time is spent. | spending, ledger, visit |
+| All the visits are put in order. | matching |
+| The report and the carry file are written. | report, carry, lapse, shifts, doubts, folding |
+
+The tests share helpers.tests, typing.tests, drawn.tests and printed.tests. Any other test file is
+named for its module, or says at its top what it generates. To check a change, run
+`stet prove --thorough` and then `stet test --thorough --scripts`.

@@ -8,6 +8,9 @@ import server/scenarios {
 const price_list: Str = embed "../sample/prices.txt"
 const friday: Str = embed "../sample/friday.txt"
 const friday_report: Str = embed "../sample/friday.report"
+const sample_saturday: Str = embed "../sample/saturday.txt"
+const sample_sunday: Str = embed "../sample/sunday.txt"
+const readme: Str = embed "../README.md"
 
 fn with_tool(scene: fn()) {
   scenarios.run(main, autostart: false, files: [("prices", price_list), ("day", friday)], scene)
@@ -16,6 +19,23 @@ fn with_tool(scene: fn()) {
 test "prints the sample's report" with scenarios {
   with_tool(() => {
     expect run_command("prices day") == CommandResult { stdout: friday_report }
+  })
+}
+
+// Whether README.md has just these lines as an indented block.
+fn is_shown_in_readme(text: Str) -> Bool {
+  block = text.lines().map(line => if line.is_empty() { "\n" } else { "    {line}\n" }).join("")
+  readme.contains("\n\n{block}\n")
+}
+
+test "README.md's example gives the report and the carry file that it shows" with scenarios {
+  with_tool(() => {
+    write_file("saturday", sample_saturday)
+    write_file("sunday", sample_sunday)
+    expect is_shown_in_readme(price_list) and is_shown_in_readme(sample_saturday)
+    expect is_shown_in_readme(run_command("--carry after-saturday prices saturday").stdout)
+    expect run_command("--carry after-sunday prices after-saturday sunday").exit_code == 0
+    expect read_file("after-sunday") is some(carried) and is_shown_in_readme(carried)
   })
 }
 
