@@ -247,6 +247,27 @@ sittings are read together, without it, and the visit still shares all its time.
   and bought rather than brought. Otherwise the payment is taken to be for tonight, and may buy only
   a few minutes. So is one from friends who haven't all got a package. Name a customer who pays
   ahead just as their timer is restarted, or they may be taken for a newcomer.
+- **Packages with overlapping hours can show time as both owed and unpaid.** With Evening for
+  18:00-24:00, one name's full Night and next day's 18:00-22:00 give 2h of each.
+- **Time left from earlier, or paying well ahead, can change a night's length.** With 15m left from
+  the afternoon, Night at 23:00 can be 6h45m. One that's noted more than the slack before the
+  earlier time runs out begins when it's noted, and so is longer.
+- **A payment on leaving can go to the next customer,** if it's the closest to their start, and
+  names don't stop that. A newcomer can also hide an overrun in the time that the last one left.
+- **A cut-off visit is read at the cheapest rate,** which can give time away. Name the price.
+- **One payment can't go on two hourly rates.** Note it as two payments, and name each rate.
+- **An hourly rate with a package's hours can be taken for it,** if it gives the same time and comes
+  first in the prices. Paying ahead then doesn't see that night. Name the price.
+- **Running a day again replaces what was typed into its carry file,** so type that in again.
+- **A debt that's paid the next day is carried as owed time,** since unpaid use isn't carried.
+
+These slips get no warning:
+- `outage 12:30-1:30` is a cut of 13 hours, since times are on the 24-hour clock.
+- `Guest #1` and `Guest #2` are one customer, since `#` starts a comment.
+- A repeated `owed` line counts twice.
+- A copy of a notebook under another name doubles the cash, if it has only payments.
+- With `keep`, one mistyped year can lapse everyone's time, until the corrected day is run again.
+- If a file's lines end in bare CRs, all that follows a comment is ignored.
 
 ## What's proved
 The proofs start from the records once they've been read, and end at the figures for each visit and
