@@ -6,9 +6,10 @@ with the times from the computers' timers. The command works out what each payme
 follows that time through top-ups, seat moves and power cuts. It then tells you what was used and
 not paid for, what time you still owe, and how much cash each shift should hand in.
 
-It's proved that every payment and every minute is counted exactly once. Which timers were one
-customer's, and what a payment bought, are guesses that are only tested. The report shows each
-guess, and you can overrule it. [What's proved](#whats-proved) has the details.
+Which timers were one customer's, and what a payment bought, are guesses. They're only tested, so
+the report shows each one, and you can overrule it. It's proved that, once the files have been read,
+each visit's time and each shift's cash add up however the guesses fall.
+[What's proved](#whats-proved) has the details.
 
 ## Closing a day
 Type your prices once. In [sample/prices.txt](sample/prices.txt), an hour costs 20, three hours cost
